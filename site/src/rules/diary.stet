@@ -1,0 +1,81 @@
+// A diary holds only the nights that were recorded. A missing night has no entry at all, so there
+// is no placeholder that a sum could mistake for zero.
+import time
+
+// This is ten years. The scan's work grows with the square of the span.
+pub const longest_span = 3653
+
+// A night is known by the date of its evening, in days since 1970.
+pub type Day = time.DayNumber
+
+pub type Figure = Decimal(3) where -1_000_000_000 <= it <= 1_000_000_000
+
+pub data Night { day: Day, figure: Figure }
+
+pub type Diary { pub readonly nights: List<Night> }
+  claim @nights.size > 0
+  claim every later in 0..@nights.size {
+    every earlier in 0..later { @nights[earlier].day < @nights[later].day }
+  }
+
+pub fn Diary.new(first: Night) -> Diary {
+  claim result.nights == [first]
+
+  Diary { nights: [first] }
+}
+
+// Adds a night in its place by date. Returns false if that date already has a figure.
+pub fn Diary.record(edit self, night: Night) -> Bool {
+  claim result == (every known in old @nights { known.day != night.day })
+  claim if result { is_permutation(@nights, old @nights + [night]) }
+  claim if not result { identical(self, old self) }
+
+  at = @nights.partition_point(known => known.day < night.day)
+  if at < @nights.size and @nights[at].day == night.day { return false }
+  @nights.insert(at, night)
+  true
+}
+
+pub fn Diary.figure_on(self, day: Int) -> Figure? {
+  claim (result is none) == (every night in @nights { night.day != day })
+  claim every night in @nights {
+    if night.day == day { result == night.figure }
+  }
+
+  @nights.first_where(night => night.day == day)?.figure
+}
+
+pub fn Diary.first_day(self) -> Day { @nights[0].day }
+
+pub fn Diary.last_day(self) -> Day { @nights[@nights.size - 1].day }
+
+// Counts the nights from the first to the last, whether or not they were recorded.
+pub fn Diary.span(self) -> Int {
+  claim result >= 1
+  claim every a in @nights {
+    every b in @nights { b.day - a.day < result }
+  }
+
+  claim any a in @nights {
+    any b in @nights { b.day - a.day + 1 == result }
+  }
+
+  @last_day() - @first_day() + 1
+}
+
+pub fn Diary.missing_count(self) -> Int { @span() - @nights.size }
+
+pub fn Diary.figures(self) -> List<Figure> { @nights.map(night => night.figure) }
+
+// Returns a diary of the same dates, and so of the same gaps, with other figures on them.
+pub fn Diary.with_figures(self, figures: [Figure]) -> Diary {
+  require figures.size == @nights.size
+  claim result.nights.size == @nights.size
+  claim every i, night in result.nights {
+    night.day == @nights[i].day and night.figure == figures[i]
+  }
+
+  Diary {
+    nights: List.filled_by(figures.size, i => Night { day: @nights[i].day, figure: figures[i] }),
+  }
+}
