@@ -1,0 +1,59 @@
+// The one place that decides whether a period may be suggested.
+import ./diary { Diary }
+import ./period { Period }
+import ./rivals { rival_count }
+import ./score { Score }
+
+// Noise beats this many of 200 shuffles 3 times in 201. The moon, the week and the scan each get a
+// try, so together they raise a false alarm less than once in 20.
+pub const pass_mark = 198
+
+// An echo passes the test, but only because of a rhythm at another period.
+pub type Standing = too_few_cycles | like_chance | echo(of: Period) | suggested
+
+pub type Finding {
+  pub readonly period: Period,
+  pub readonly diary_span: Int,
+  pub readonly score: Score,
+  pub readonly rival_scores: List<Score>,
+  pub echo_of: Period? = none,
+}
+  claim @rival_scores.size == rival_count
+
+pub fn Finding.new(diary: Diary, tried: Period, rival_scores: [Score]) -> Finding {
+  require rival_scores.size == rival_count
+  claim result.period == tried and result.rival_scores == rival_scores and result.is_about(diary)
+
+  Finding {
+    period: tried,
+    diary_span: diary.span(),
+    score: score.score_at(diary, tried),
+    rival_scores,
+  }
+}
+
+pub spec fn Finding.is_about(self, diary: Diary) -> Bool {
+  @diary_span == diary.span() and @score == score.score_at(diary, @period)
+}
+
+// A tie goes to the shuffle.
+pub fn Finding.rivals_beaten(self) -> Int { @rival_scores.count(rival => rival < @score) }
+
+pub fn Finding.standing(self) -> Standing {
+  spec has_three_cycles = @diary_span * 10_000 >= 3 * @period.units
+  spec passes = @rival_scores.count(rival => rival < @score) >= 198
+  claim (result is :suggested) == (has_three_cycles and passes and @echo_of is none)
+  claim (result is :too_few_cycles) == not has_three_cycles
+
+  // Nobody is told of a rhythm that chance has matched more than twice.
+  claim if result is :suggested { @rival_scores.count(rival => rival >= @score) <= 2 }
+
+  if @diary_span < period.span_needed(@period) { return :too_few_cycles }
+  if @rivals_beaten() < pass_mark { return :like_chance }
+  if @echo_of is some(source) { :echo(source) } else { :suggested }
+}
+
+pub fn Finding.is_suggested(self) -> Bool { @standing() is :suggested }
+
+// Returns the highest score that would fail against these rivals.
+pub fn score_to_beat(rival_scores: [Score]) -> Score { rival_scores.sorted()[pass_mark - 1] }
