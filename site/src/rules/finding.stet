@@ -4,19 +4,20 @@ import ./period { Period }
 import ./rivals { rival_count }
 import ./score { Score }
 
-// Noise beats this many of 200 shuffles 3 times in 201. The moon, the week and the scan each get a
-// try, so together they raise a false alarm less than once in 20.
+// Noise beats this many of 200 shuffles about 3 times in 201. The moon, the week and the sweep each
+// get a try, so together they raise a false alarm about once in 20.
 pub const pass_mark = 198
 
-// An echo passes the test, but only because of a rhythm at another period.
-pub type Standing = too_few_cycles | like_chance | echo(of: Period) | suggested
+// An echo passes the test, but only because of another period's rhythm, or of a slow trend.
+pub type Standing = too_few_cycles | like_chance | echo(of: Source) | suggested
+pub type Source = rhythm(Period) | trend
 
 pub type Finding {
   pub readonly period: Period,
   pub readonly diary_span: Int,
   pub readonly score: Score,
   pub readonly rival_scores: List<Score>,
-  pub echo_of: Period? = none,
+  pub echo_of: Source? = none,
 }
   claim @rival_scores.size == rival_count
 

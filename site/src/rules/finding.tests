@@ -15,5 +15,5 @@ test "no score makes up for being a night short of three cycles" {
 }
 
 test "an echo isn't suggested" {
-  expect Finding { ..weekly(50, 100), echo_of: 14 }.standing() == :echo(14)
+  expect Finding { ..weekly(50, 100), echo_of: :trend }.standing() == :echo(:trend)
 }

@@ -32,3 +32,6 @@ pub fn has_enough_cycles(diary: Diary, period: Period) -> Bool {
 }
 
 pub fn cycles(diary: Diary, period: Period) -> F64 { F64(diary.span()) / days(period) }
+
+// These two are under suspicion before anyone has looked at the diary.
+pub fn is_named(period: Period) -> Bool { period == week or period == lunar_month }

@@ -11,9 +11,11 @@ pub type Wedge = Int where 0 <= it < wedge_count
 // The total is in a Figure's units, which are thousandths.
 pub data Tally { count: Int, total: Int }
 
-pub fn wedge_of(winding: Winding, day: Day) -> Wedge {
+pub fn wedge_of(winding: Winding, day: Day) -> Wedge { slice_of(winding, day, wedge_count) }
+
+pub fn slice_of(winding: Winding, day: Day, slice_count: Int) -> Int {
   cycle = winding.period.units
-  (2 * wedge_count * winding.place(day).phase + cycle) / (2 * cycle) % wedge_count
+  (2 * slice_count * winding.place(day).phase + cycle) / (2 * cycle) % slice_count
 }
 
 pub fn Tally.new(nights: [Night]) -> Tally {

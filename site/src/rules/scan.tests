@@ -1,0 +1,88 @@
+import math { tau }
+import random
+import ./helpers { daily, diary_of }
+
+// The noise has a standard deviation of 10, and each night keeps `streak` of the last one's.
+fn noisy(count: Size, seed: Int, rhythm: fn(Int) -> F64, streak: F64 = 0.0) -> List<(Int, Int)> {
+  var rng = random.new(seed), noise = 0.0, entries = List<(Int, Int)>()
+  for day in 0..count {
+    noise = streak * noise + 10.0 * (1.0 - streak * streak).sqrt() * rng.normal()
+    entries.push((day, (100.0 + rhythm(day) + noise).round().to_int_clamped()))
+  }
+
+  entries
+}
+
+fn wave(day: Int, length: F64) -> F64 { 12.0 * (tau * F64(day) / length).sin() }
+
+fn spike(day: Int, length: Int) -> F64 {
+  if day % length == 0 { 35.0 } else { 0.0 }
+}
+
+fn suggested(entries: [(Int, Int)]) -> List<Text> {
+  Scan(diary_of(entries)).suggestions().map(it => period.days(it.period).to_fixed(0)).sorted()
+}
+
+test "a lunar rhythm is put down to the moon" {
+  scan = Scan(diary_of(noisy(180, each(1..4), day => wave(day, 29.53))))
+  expect scan.suggestions() == [scan.moon()] and scan.week().standing() == :like_chance
+}
+
+test "one bad night a week is put down to the week, and not to its echoes" {
+  scan = Scan(diary_of(noisy(140, each(1..4), day => spike(day, 7))))
+  expect scan.suggestions() == [scan.week()] and scan.moon().standing() == :like_chance
+  expect scan.strongest().count(it => it.standing() == :echo(:rhythm(7))) == 4
+}
+
+test "a rhythm that nobody named is found, be it a wave or a spike" {
+  seed = each(1..4)
+  expect suggested(noisy(150, seed, day => wave(day, 12.0))) == ["12"]
+  expect suggested(noisy(150, seed, day => spike(day, 9))) == ["9"]
+}
+
+test "two rhythms are both found" {
+  expect suggested(noisy(240, each(1..3), day => wave(day, 29.53) + wave(day, 7.0))) == ["30", "7"]
+}
+
+test "the moon isn't blamed for a strong rhythm that's near its own" {
+  scan = Scan(diary_of(noisy(240, 1, day => 3.0 * wave(day, 28.0))))
+  expect scan.moon().standing() is :echo(_)
+  expect scan.suggestions().map(it => period.days(it.period).round()) == [28.0]
+}
+
+test "skipping every weekend, or every full moon, makes no rhythm" {
+  expect suggested(noisy(150, 1, _ => 0.0).filter(((day, _)) => day % 7 < 5)).is_empty()
+  expect suggested(noisy(150, 1, _ => 0.0).filter(((day, _)) => day * 2 % 59 > 10)).is_empty()
+}
+
+test "a perfect lunar rhythm waits for its 89th night" {
+  perfect = List.filled_by(89, day => (day, wave(day, 29.53).to_int_clamped()))
+  expect Scan(diary_of(perfect[..88])).moon().standing() == :too_few_cycles
+  expect Scan(diary_of(perfect)).moon().is_suggested()
+}
+
+test "odd diaries have nothing to suggest" {
+  diary = each(
+    daily(1, _ => 5),
+    daily(120, _ => 5),
+    daily(120, day => day),
+    daily(120, day => if day < 50 { 3 } else { 8 }),
+    daily(120, day => if day == 40 { 1_000_000_000 } else { 7 }),
+    diary_of(List.filled_by(40, i => if i < 20 { (i, 3) } else { (i + 85, 8) })),
+    diary_of([(0, 1), (100, 9), (200, 4)]),
+  )
+  expect Scan(diary).suggestions().is_empty()
+}
+
+test "noise raises a false alarm about once in 20, at most" {
+  set_time_limit(2m)
+  alarms =
+    List.filled_by(200, seed => suggested(noisy(100, seed, _ => 0.0))).count(it => it.size > 0)
+  expect alarms <= 10
+}
+
+test "streaky noise seldom passes for the moon" {
+  set_time_limit(2m)
+  diaries = List.filled_by(100, seed => diary_of(noisy(100, seed, _ => 0.0, streak: 0.5)))
+  expect diaries.count(diary => Scan(diary).moon().is_suggested()) <= 5
+}
