@@ -1,0 +1,48 @@
+// Paints the nights along their spiral, and round them a rim that has each wedge's average.
+import math { tau }
+import /site/src/rules/diary { Diary }
+import /site/src/rules/wedges { wedge_count }
+import ./brush { Brush }
+import ./polar { Polar }
+import ./shades { Shades }
+import ./spiral { Spiral }
+
+const thread_color = "rgb(150 160 210 / 0.45)"
+const rim_radius = 0.658
+
+pub fn paint(brush: Brush, diary: Diary, spiral: Spiral, shades: Shades) {
+  paint_gaps(brush, diary, spiral)
+  for bead in spiral.winding.beads(diary) {
+    color = shades.color(F64(bead.night.figure.units) / 1000.0)
+    paint_night(brush, spiral, spiral.point(bead.place), color)
+  }
+
+  paint_rim(brush, diary, spiral, shades)
+}
+
+fn paint_night(brush: Brush, spiral: Spiral, middle: Polar, color: Str) {
+  seam = min(brush.pixels(1.5) / (middle.radius * tau), spiral.night_angle() / 5.0)
+
+  // Seams between very thin turns would only make moiré patterns.
+  width = if spiral.pitch < brush.pixels(3.0) { spiral.pitch } else { spiral.pitch * 0.86 }
+  brush.arc(middle, spiral.night_angle() - seam, width, color, pitch: spiral.pitch)
+}
+
+// Where a night is missing, there's only bare thread.
+fn paint_gaps(brush: Brush, diary: Diary, spiral: Spiral) {
+  width = min(brush.pixels(1.0), spiral.pitch / 8.0)
+  for i in 1..diary.nights.size {
+    for day in diary.nights[i - 1].day + 1..diary.nights[i].day {
+      middle = spiral.point(spiral.winding.place(day))
+      brush.arc(middle, spiral.night_angle(), width, thread_color, pitch: spiral.pitch)
+    }
+  }
+}
+
+fn paint_rim(brush: Brush, diary: Diary, spiral: Spiral, shades: Shades) {
+  for wedge, tally in wedges.tallies(diary, spiral.winding) {
+    average = tally.average() else continue
+    middle = Polar { angle: F64(wedge) / F64(wedge_count), radius: rim_radius }
+    brush.arc(middle, 0.97 / F64(wedge_count), 0.014, shades.color(average))
+  }
+}
