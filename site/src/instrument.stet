@@ -1,17 +1,28 @@
-// The canvas that has the coil on it.
+// The canvas that has the coil and its dial.
 import browser
+import ./dial
+import ./journal
 import ./picture/brush { Brush }
 import ./picture/coil_picture
+import ./picture/dial_picture
+import ./picture/polar { Polar }
 import ./picture/shades { Shades }
 import ./picture/spiral { Spiral }
 import ./rules/coil { Winding }
-import ./rules/diary { Diary }
 import ./rules/period
+import ./wording
 
-pub view Instrument(diary: Diary) {
+pub view Instrument() {
+  <div class="instrument">
+    <Face/>
+    <p class="hub"><strong>{wording.days(dial.setting)}</strong>" days a turn"</p>
+  </div>
+}
+
+view Face() {
   var size = 0.0
-  live spiral = Spiral(diary, Winding(diary, period.lunar_month))
-  live shades = Shades(diary, :high)
+  live spiral = Spiral(journal.diary, Winding(journal.diary, dial.setting))
+  live shades = Shades(journal.diary, :high)
 
   fn measure(canvas: HTMLCanvasElement) {
     ResizeObserver(_ => @size = canvas.get_bounding_client_rect().width).observe(canvas)
@@ -19,17 +30,51 @@ pub view Instrument(diary: Diary) {
 
   task paint {
     run while @size > 0.0
-    restart on @size, @spiral, @shades
+    restart on @size, @spiral, @shades, journal.diary
 
-    canvas = document.element("canvas#face")
-    brush = Brush.on(canvas, @size) else return
-    coil_picture.paint(brush, diary, @spiral, @shades)
+    brush = Brush.on(document.element("canvas#face"), @size) else return
+    coil_picture.paint(brush, journal.diary, @spiral, @shades)
+    dial_picture.paint_scale(brush)
+    dial_picture.paint_knob(brush, dial.setting)
   }
 
   <canvas
     id="face"
-    role="img"
-    aria-label="The diary, wound into a coil"
+    class.held={dial.held is not none}
+    tabindex="0"
+    role="slider"
+    aria-label="The dial that winds the coil"
+    aria-valuemin={period.days(period.shortest)}
+    aria-valuemax={period.days(period.longest)}
+    aria-valuenow={period.days(dial.setting)}
+    aria-valuetext="{wording.days(dial.setting)} days a turn"
     on.mount={measure(element)}
+    on.pointerdown={
+      if event.button == 0 and point_of(event).radius <= 1.0 {
+        dial.grab(event.id, point_of(event))
+      }
+    }
+    on.pointermove={dial.drag(event.id, point_of(event))}
+    on.pointerup={dial.release(event.id)}
+    on.pointercancel={dial.cancel_drag()}
+    on.keydown={press(event)}
   ></canvas>
+}
+
+fn point_of(event: PointerEvent) -> Polar { Polar.of_pixel(event.x, event.y, event.width) }
+
+fn press(event: KeyEvent) {
+  if event.ctrl or event.alt or event.meta { return }
+  match event.key {
+    "ArrowRight" | "ArrowUp" => dial.loosen()
+    "ArrowLeft" | "ArrowDown" => dial.tighten()
+    "PageUp" => dial.turn_by(1.0)
+    "PageDown" => dial.turn_by(-1.0)
+    "Home" => dial.turn_to(period.shortest)
+    "End" => dial.turn_to(period.longest)
+    "Escape" => dial.cancel_drag()
+    else => return
+  }
+
+  event.prevent_default()
 }

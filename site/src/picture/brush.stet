@@ -40,3 +40,39 @@ pub fn Brush.stroke(self, width: F64, color: Str) {
   @pen.stroke_style = color
   @pen.stroke()
 }
+
+pub fn Brush.fill(self, color: Str) {
+  @pen.fill_style = color
+  @pen.fill()
+}
+
+// Begins a path through the points, for `stroke` or `fill`.
+pub fn Brush.trace(self, points: [Polar]) {
+  @pen.begin_path()
+  for point in points { @pen.line_to(point.x() * @scale, point.y() * @scale) }
+}
+
+pub fn Brush.spoke(self, angle: F64, from: F64, to: F64, width: F64, color: Str) {
+  @trace([Polar { angle, radius: from }, Polar { angle, radius: to }])
+  @stroke(width, color)
+}
+
+pub fn Brush.disc(self, center: Polar, radius: F64, color: Str) {
+  @pen.begin_path()
+  @pen.arc(center.x() * @scale, center.y() * @scale, radius * @scale, 0, tau)
+  @fill(color)
+}
+
+// Writes along the circle that a point is on, and never upside down.
+pub fn Brush.label(self, text: Str, middle: Polar, color: Str, weight: Int = 400) {
+  is_below = middle.y() > 0.0
+  @pen.save()
+  @pen.translate(middle.x() * @scale, middle.y() * @scale)
+  @pen.rotate((if is_below { middle.angle + 0.5 } else { middle.angle }) * tau)
+  @pen.font = "{weight} {max(10.0, @scale * 0.037).round()}px system-ui, sans-serif"
+  @pen.text_align = :center
+  @pen.text_baseline = :middle
+  @pen.fill_style = color
+  @pen.fill_text(text, 0, 0)
+  @pen.restore()
+}

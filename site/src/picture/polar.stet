@@ -13,3 +13,7 @@ pub fn Polar.of_pixel(x: F64, y: F64, size: F64) -> Polar {
   (right, up) = (2.0 * x / size - 1.0, 1.0 - 2.0 * y / size)
   Polar { angle: right.atan2(up) / tau, radius: right.hypot(up) }
 }
+
+// Returns the shorter way round from one angle to another, which is negative if it's
+// counterclockwise.
+pub fn turn_between(from: F64, to: F64) -> F64 { (to - from + 0.5).floor_mod(1.0) - 0.5 }

@@ -38,6 +38,11 @@ pub fn notch_after(diary: Diary, from: Period) -> Period? {
   if from == period.longest { none } else { Period.units((from.units / step + 1) * step) }
 }
 
+pub fn notch_before(diary: Diary, from: Period) -> Period? {
+  step = notch_size(diary, from)
+  if from == period.shortest { none } else { Period.units((from.units - 1) / step * step) }
+}
+
 const round_steps = [1, 2, 5, 10, 20, 50, 100, 200, 500, 1000, 2000, 5000]
 
 // A notch twists the coil by a quarter of a turn at most, so that no spoke slips between two. It's

@@ -1,0 +1,5 @@
+.period-controls { display: flex; flex-wrap: wrap; justify-content: center; gap: 0.5rem min(2vw, 1.25rem) }
+.period-controls [aria-pressed="true"] { border-color: var(--gold); color: var(--gold) }
+
+.stepper { display: flex; gap: 0.25rem }
+.stepper input { width: 5rem; text-align: center; font-variant-numeric: tabular-nums }

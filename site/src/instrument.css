@@ -1,0 +1,28 @@
+.instrument { position: relative; container-type: inline-size }
+
+canvas {
+  display: block;
+  width: 100%;
+  aspect-ratio: 1;
+  border-radius: 50%;
+  cursor: grab;
+  touch-action: none;
+  user-select: none;
+}
+
+canvas.held { cursor: grabbing }
+
+.hub {
+  position: absolute;
+  inset: 0;
+  display: grid;
+  place-content: center;
+  margin: 0;
+  color: var(--muted-foreground);
+  font-size: max(9px, 2cqw);
+  line-height: 1.15;
+  text-align: center;
+  pointer-events: none;
+}
+
+.hub strong { color: var(--gold); font: 4.6cqw var(--font-heading); font-variant-numeric: lining-nums tabular-nums }

@@ -1,0 +1,17 @@
+// How numbers and periods are put into words.
+import ./rules/period { Period }
+
+pub fn days(length: Period) -> Text {
+  if length == period.lunar_month { "29.53" } else { without_zeros("{length}") }
+}
+
+fn without_zeros(decimal: Str) -> Text {
+  var text: Text = decimal
+  while text.has('.') and (text.ends_with("0") or text.ends_with(".")) {
+    text.truncate(text.size - 1)
+  }
+
+  text
+}
+
+expect days(7) == "7" and days(30) == "30" and days(9.05) == "9.05"
