@@ -3,6 +3,7 @@ import browser
 import ./dial
 import ./journal
 import ./picture/brush { Brush }
+import ./picture/calendar_picture
 import ./picture/coil_picture
 import ./picture/dial_picture
 import ./picture/polar { Polar }
@@ -34,6 +35,7 @@ view Face() {
 
     brush = Brush.on(document.element("canvas#face"), @size) else return
     coil_picture.paint(brush, journal.diary, @spiral, @shades)
+    calendar_picture.paint(brush, journal.diary, @spiral)
     dial_picture.paint_scale(brush)
     dial_picture.paint_knob(brush, dial.setting)
   }

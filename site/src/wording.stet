@@ -1,6 +1,11 @@
 // How numbers and periods are put into words.
 import ./rules/period { Period }
 
+// The first day of 1970 was a Thursday.
+const weekdays = ["Thursday", "Friday", "Saturday", "Sunday", "Monday", "Tuesday", "Wednesday"]
+
+pub fn weekday(day: Int) -> Text { weekdays[day.floor_mod(7)] }
+
 pub fn days(length: Period) -> Text {
   if length == period.lunar_month { "29.53" } else { without_zeros("{length}") }
 }
