@@ -54,7 +54,7 @@ pub fn drag(pointer: Int, at: Polar) {
   var hold = @held else return
   if hold.pointer != pointer { return }
   hold.move_to(at)
-  @setting = hold.setting(journal.diary)
+  @setting = hold.setting(journal.diary, journal.marks.map(mark => mark.period))
   @held = hold
 }
 

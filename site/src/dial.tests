@@ -100,3 +100,13 @@ test "there's no glide for someone who has asked for less motion" {
   tab.click("Week")
   expect days_shown(tab) == 7.0
 }
+
+test "the dial snaps to a mark that's close, and to no other" {
+  tab = open_tab("/")
+  wait(1s)
+  point(tab, dial_angle(7.1), 0.78)
+  tab.pointer_down()
+  expect days_shown(tab) == 7.0
+  point(tab, dial_angle(7.3), 0.78)
+  expect days_shown(tab).is_near(7.3, 0.05)
+}

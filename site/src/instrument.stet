@@ -7,6 +7,7 @@ import ./picture/calendar_picture
 import ./picture/coil_picture
 import ./picture/dial_picture
 import ./picture/polar { Polar }
+import ./picture/scan_picture
 import ./picture/shades { Shades }
 import ./picture/spiral { Spiral }
 import ./rules/coil { Winding }
@@ -31,12 +32,13 @@ view Face() {
 
   task paint {
     run while @size > 0.0
-    restart on @size, @spiral, @shades, journal.diary
+    restart on @size, @spiral, @shades, journal.diary, journal.marks
 
     brush = Brush.on(document.element("canvas#face"), @size) else return
     coil_picture.paint(brush, journal.diary, @spiral, @shades)
     calendar_picture.paint(brush, journal.diary, @spiral)
     dial_picture.paint_scale(brush)
+    if journal.scanned is some(scanned) { scan_picture.paint(brush, scanned, journal.marks) }
     dial_picture.paint_knob(brush, dial.setting)
   }
 

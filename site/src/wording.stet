@@ -10,6 +10,16 @@ pub fn days(length: Period) -> Text {
   if length == period.lunar_month { "29.53" } else { without_zeros("{length}") }
 }
 
+pub fn short_name(length: Period) -> Text {
+  if length == period.lunar_month {
+    "Moon"
+  } else if length == period.week {
+    "Week"
+  } else {
+    days(length)
+  }
+}
+
 fn without_zeros(decimal: Str) -> Text {
   var text: Text = decimal
   while text.has('.') and (text.ends_with("0") or text.ends_with(".")) {

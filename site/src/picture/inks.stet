@@ -6,3 +6,5 @@ pub const faint = "#4a5386"
 pub const muted = "#a3abd4"
 pub const moonlight = "#f4f6ff"
 pub const gold = "#ffd48a"
+pub const skyline = "#6f6cc4"
+pub const chance = "#6fd3cf"
