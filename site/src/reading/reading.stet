@@ -1,0 +1,145 @@
+// Turns pasted text into a diary, and accounts for every line that it leaves out.
+import json { Json }
+import time
+import /site/src/rules/diary { Day, Diary, Night }
+import ./cells { Cell }
+import ./dates { Order }
+import ./sheet { Row }
+
+// What was pasted, and the answers to any questions about it. Where one is none, it's guessed.
+pub data Paste {
+  text: Text = "",
+  column: Int? = none,
+  order: Order? = none,
+  first_date: time.Date? = none,
+  zero_is_missing: Bool = false,
+}
+
+pub Paste is Json
+
+pub data Column { key index: Int, name: Text }
+pub type Reason = no_date | unreadable(Text) | repeated(Day)
+pub data LeftOut { key line: Int, reason: Reason }
+pub type Outcome = ready(Diary) | no_figures | needs_first_date | too_long(first: Day, last: Day)
+
+pub data Reading {
+  outcome: Outcome = :no_figures,
+  columns: List<Column> = [],
+  column: Column? = none,
+  has_dates: Bool = true,
+  has_zeros: Bool = false,
+  // This is the order that was used, if the dates could be read in either.
+  unclear_order: Order? = none,
+  left_out: List<LeftOut> = [],
+}
+
+pub fn Reading.new(paste: Paste) -> Reading {
+  (header, rows) = split_header(sheet.rows(paste.text))
+  columns = figure_columns(header, rows)
+  column = columns.first_where(it => it.index == paste.column)
+    else (columns.first() else return Reading {})
+  order = paste.order else likelier_order(rows)
+  var reading = Reading {
+    columns,
+    column,
+    has_dates: rows.any(row => row.has_date()),
+    has_zeros: rows.any(row => row.cell(column.index).figure(false) == 0),
+    unclear_order: if rows.any(row => row.day(:day_first) != row.day(:month_first)) {
+      order
+    } else {
+      none
+    },
+  }
+
+  reading.outcome = if days_of(rows, order, paste.first_date) is some(days) {
+    gather(rows, days, column.index, paste.zero_is_missing, edit reading.left_out)
+  } else {
+    :needs_first_date
+  }
+
+  reading
+}
+
+pub fn Reading.diary(self) -> Diary? {
+  if @outcome is :ready(found) { found } else { none }
+}
+
+// The first row is a header if it has neither a date nor a figure.
+fn split_header(all: [Row]) -> (Row?, List<Row>) {
+  rows = without_blank_start(all)
+  first = rows.first() else return (none, [])
+  if first.has_date() or first.cells.any(cell => Cell(cell).is_figure()) { return (none, rows) }
+  (first, without_blank_start(rows[1..]))
+}
+
+fn without_blank_start(rows: [Row]) -> List<Row> {
+  rows[(rows.find_where(row => not row.is_blank()) else rows.size)..]
+}
+
+fn figure_columns(header: Row?, rows: [Row]) -> List<Column> {
+  var columns = List<Column>()
+  for index in 0..(rows.map(row => row.cells.size).max() else 0) {
+    found = rows.map(row => row.cell(index))
+    figures = found.count(cell => cell.is_figure())
+    if figures == 0 or figures < found.count(cell => cell == :unreadable) { continue }
+    columns.push(Column { index, name: header?.text(index) else "" })
+  }
+
+  columns
+}
+
+// The right order reads more of the dates, or else keeps them closer together.
+fn likelier_order(rows: [Row]) -> Order {
+  if misfit(rows, :month_first) < misfit(rows, :day_first) { :month_first } else { :day_first }
+}
+
+fn misfit(rows: [Row], order: Order) -> (Int, Int) {
+  days = rows.filter_map(row => row.day(order))
+  (rows.size - days.size, (days.max() else 0) - (days.min() else 0))
+}
+
+// If there are no dates, each line is the next night, and so a blank line is a missing one.
+fn days_of(rows: [Row], order: Order, first_date: time.Date?) -> List<Day?>? {
+  if rows.any(row => row.has_date()) { return rows.map(row => row.day(order)) }
+  first_day = (try first_date).day_number()
+  first_figure = try rows.find_where(row => row.cell(0).is_figure())
+  List.filled_by(rows.size, i => Day.of(first_day + i - first_figure))
+}
+
+fn gather(
+  rows: [Row],
+  days: [Day?],
+  column: Int,
+  zero_is_missing: Bool,
+  edit left_out: List<LeftOut>,
+) -> Outcome {
+  is_in_hours = rows.any(row => row.cell(column) is :hours(_))
+  var nights = Map<Day, Night>()
+  for i, row in rows {
+    cell = row.cell(column)
+    if cell == :blank and (days[i] is not none or row.is_blank()) { continue }
+    reason: Reason = match (days[i], cell.figure(is_in_hours)) {
+      (none, _) => :no_date
+      (_, none) => :unreadable(row.text(column))
+      (_, some(figure)) if figure == 0 and zero_is_missing => continue
+      (some(day), _) if nights.has(day) => :repeated(day)
+      (some(day), some(figure)) => {
+        nights[day] = Night { day, figure }
+        continue
+      }
+    }
+
+    left_out.push(LeftOut { line: row.line, reason })
+  }
+
+  bind(nights.values().sorted_by(night => night.day))
+}
+
+fn bind(in_order: [Night]) -> Outcome {
+  first = in_order.first() else return :no_figures
+  last = in_order[in_order.size - 1]
+  if last.day - first.day >= diary.longest_span { return :too_long(first.day, last.day) }
+  var bound = Diary(first)
+  for night in in_order[1..] { _ = bound.record(night) }
+  :ready(bound)
+}

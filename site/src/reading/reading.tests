@@ -1,0 +1,85 @@
+import /site/src/rules/helpers { day_of }
+
+fn nights(paste: Paste) -> List<Text> {
+  found = Reading(paste).diary() else return []
+  found.nights.map(night => "{time.Date.from_day_number(night.day)} {night.figure}")
+}
+
+test "the same diary is read from each kind of text" {
+  text = each(
+    "2026-03-01 7.5\n2026-03-02\n2026-03-03 6",
+    "2026-03-01 7,5\n2026-03-03 6,0",
+    "2026-03-01: 7h 30m\n\n2026-03-03: 360 min",
+    "2026-03-01 - 7:30 woke twice\n2026-03-03 - 6:00",
+    "\u{feff}date,hours\r\n2026-03-03,6\r\n2026-03-02,\r\n2026-03-01,7.5\r\n",
+    "Note\tDate\tHours\nok\t1/3/26\t7.5\n\t2/3/26\tn/a\n\t3/3/26\t6",
+    "2026-03-01\t7.5\n2026-03-03 6:00",
+    "01.03.2026;7,5\r03.03.2026;6",
+    "3/1/2026,7.5,\"late\n3/3/2026,6,fine",
+    "\"Mar 1, 2026\",7.5\n\"Mar 3, 2026\",6",
+    "Sun, Mar 1, 2026, 7.5\nTue, Mar 3, 2026, 6",
+  )
+  expect nights(Paste { text }) == ["2026-03-01 7.500", "2026-03-03 6.000"]
+  expect Reading(Paste { text }).left_out.is_empty()
+}
+
+test "each line that's left out is reported" {
+  paste = Paste {
+    text: "day,x\n2026-03-01,7\n2026-02-30,5\n2026-03-02,awful\n2026-03-01,8\nsee above",
+  }
+
+  expect nights(paste) == ["2026-03-01 7.000"]
+  expect Reading(paste).left_out == [
+    LeftOut { line: 3, reason: :no_date },
+    LeftOut { line: 4, reason: :unreadable("awful") },
+    LeftOut { line: 5, reason: :repeated(day_of("2026-03-01")) },
+    LeftOut { line: 6, reason: :no_date },
+  ]
+}
+
+test "a bare list needs its first date, and a blank line in it is a missing night" {
+  paste = Paste { text: "\nHours\n-\n7\n\n-\n6,5\n" }
+  expect Reading(paste).outcome == :needs_first_date
+  expect nights(Paste { ..paste, first_date: time.Date.of(2026, 3, 1) })
+    == ["2026-03-01 7.000", "2026-03-04 6.500"]
+}
+
+test "any column of figures can be chosen" {
+  paste = Paste { text: "Date,Hours,Note,Wakings\n2026-03-01,7,hot,2" }
+  expect Reading(paste).columns.map(column => column.name) == ["Hours", "Wakings"]
+  expect nights(Paste { ..paste, column: 3 }) == ["2026-03-01 2.000"]
+  expect nights(Paste { ..paste, column: 9 }) == ["2026-03-01 7.000"]
+}
+
+test "the order of a date can be overruled, and is only in question if it matters" {
+  expect nights(Paste { text: "3/1/2026 7", order: :month_first }) == ["2026-03-01 7.000"]
+  expect Reading(Paste { text: "3/1/2026 7\n3/13/2026 7" }).unclear_order == :month_first
+  expect Reading(Paste { text: "2026-03-01 7" }).unclear_order is none
+}
+
+test "a zero is a figure, unless it's said to mean a missing night" {
+  paste = Paste { text: "2026-03-01 7\n2026-03-02 0" }
+  expect nights(paste) == ["2026-03-01 7.000", "2026-03-02 0.000"]
+  expect nights(Paste { ..paste, zero_is_missing: true }) == ["2026-03-01 7.000"]
+}
+
+test "a diary may span ten years, and no more" {
+  expect nights(Paste { text: "2016-01-01 7\n2025-12-31 7" }).size == 2
+  expect Reading(Paste { text: "2016-01-01 7\n2026-01-01 7" }).outcome is :too_long(_, _)
+}
+
+test "every written night is kept or reported, and no blank one is kept" (lines: List<(u8, u16?)>) {
+  separator = each(",", ";", "\t", " ")
+  var text = "", expected = Map<u8, Text>()
+  for (offset, figure) in lines {
+    date = time.Date.from_day_number(20_000 + Int(offset))
+    text.add("{date}{separator}{figure.map(it => "{it}") else ""}\n")
+    if figure is some(it) and not expected.has(offset) { expected[offset] = "{date} {it}.000" }
+  }
+
+  expect nights(Paste { text }) == expected.values().sorted()
+  expect expected.size + Reading(Paste { text }).left_out.size
+    == lines.count(line => line.1 is not none)
+}
+
+test "no text makes it panic" (paste: Paste) { expect nights(paste).size <= paste.text.size }
