@@ -1,5 +1,5 @@
-import test_tabs { open_tab, wait }
-import ./pointing { color, dial_angle }
+import test_tabs { TestColor, open_tab, wait }
+import ./pointing { color, dial_angle, open_with_diary, wind_to, written }
 
 with test_tabs
 
@@ -44,4 +44,41 @@ test "the skyline ends, and the dial is dimmed, past a third of the diary" {
   for step in 0..30 {
     expect color(tab, dial_angle(22.0), 0.81 + 0.004 * F64(step)).a == 0
   }
+}
+
+// The diary has 40 nights, and night 27 is the full moon of 1 February, which goes at the top.
+fn figure_on(night: Int) -> Int? {
+  if night % 6 == 4 { none } else if night * night % 11 < 4 { 9 } else { 0 }
+}
+
+// This is a little to one side of the night's middle, where there may be a moon.
+fn spot(night: Int, days: F64) -> (F64, F64) {
+  along = F64(night) + 0.33
+  ((along - 27.0) / days, 0.19 + 0.45 * ((along + 0.5) / days + 0.5) / (40.0 / days + 1.0))
+}
+
+test "each night is painted in its own place, and a missing one isn't painted as zero" {
+  set_time_limit(2m)
+  tab = open_with_diary(written(40, figure_on))
+  for days in [3.0, 7.0, 11.3, 45.0] {
+    wind_to(tab, days)
+    for night in -1..=40 {
+      (angle, radius) = spot(night, days)
+      painted = color(tab, angle, radius)
+      match if 0 <= night < 40 { figure_on(night) } else { none } {
+        none => expect painted.a < 128
+        some(0) => expect painted == TestColor { r: 40, g: 48, b: 104, a: 255 }
+        some(_) => expect painted == TestColor { r: 255, g: 244, b: 204, a: 255 }
+      }
+    }
+  }
+}
+
+test "little moons sit on the nights of the full and the new moon" {
+  tab = open_with_diary(written(40, figure_on))
+  wind_to(tab, 10.0)
+  expect color(tab, 0.0, 0.19 + 0.09 * 3.25).b == 255
+
+  // The mean moon was new on the morning of 18 January, and the nearest night is number 12.
+  expect color(tab, -1.5, 0.19 + 0.09 * 1.75).b == 31
 }

@@ -1,6 +1,7 @@
 // Helpers for page tests, which find their own way round the canvas without the page's geometry.
 import math { tau }
-import test_tabs { BrowserTab, TestColor, css }
+import test_tabs { BrowserTab, TestColor, css, open_tab, wait }
+import time
 
 pub const face = css("#face")
 
@@ -24,4 +25,30 @@ pub fn dial_angle(days: F64) -> F64 { 0.92 * (days / 2.0).ln() / 45.0.ln() - 0.4
 
 pub fn days_shown(tab: BrowserTab) -> F64 {
   tab.texts(css(".hub strong"))[0].to_float() else panic("the hub shows a number")
+}
+
+// Writes a diary that starts on Monday 5 January 2026. A night whose figure is none is left out.
+pub fn written(span: Int, figure_on: fn(Int) -> Int?) -> Text {
+  var text = "Date,Wakings\n"
+  for night in 0..span {
+    if figure_on(night) is some(figure) {
+      text.add("{time.Date.from_day_number(20_458 + night)},{figure}\n")
+    }
+  }
+
+  text
+}
+
+pub fn open_with_diary(text: Str) -> BrowserTab {
+  tab = open_tab("/")
+  tab.set_reduced_motion(true)
+  tab.paste(css("h1"), text)
+  tab.click("Wind it up")
+  wait(100ms)
+  tab
+}
+
+pub fn wind_to(tab: BrowserTab, days: F64) {
+  tab.type("Days a turn", "{days}")
+  tab.press("enter")
 }

@@ -19,14 +19,14 @@ pub fn paint(brush: Brush, diary: Diary, spiral: Spiral) {
   if spiral.winding.period == period.week { paint_weekdays(brush, spiral) }
 }
 
-// A moon is always narrower than its night, so that it hides none.
+// A moon and its outline are under half as long as their night, so that they never hide it.
 fn paint_moons_on_nights(brush: Brush, diary: Diary, spiral: Spiral) {
   for day in diary.first_day()..=diary.last_day() {
     is_full = moon.nearest_full_night(day) == day
     if not is_full and moon.nearest_new_night(day) != day { continue }
     middle = spiral.point(spiral.winding.place(day))
     night_length = spiral.night_angle() * tau * middle.radius
-    radius = min((spiral.pitch * 0.36).clamp(0.008, 0.018), night_length * 0.25)
+    radius = min((spiral.pitch * 0.36).clamp(0.008, 0.018), night_length * 0.19)
     paint_moon(brush, middle, radius, if is_full { 0.0 } else { 0.5 })
   }
 }

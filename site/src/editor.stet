@@ -1,0 +1,139 @@
+// The dialog in which a diary is pasted, checked and corrected.
+import icons { Icon }
+import uploads
+import widgets/dialog
+import widgets/toasts
+import ./journal
+import ./preview { Preview }
+import ./reading/dates { Order }
+import ./reading/reading { Paste, Reading }
+
+const largest_file = 2_000_000
+const placeholder = "Date, Hours slept\n2026-03-01, 7.5\n2026-03-02, 6:15\n2026-03-04, 5h 40m"
+
+var is_open = false
+var draft = Paste {}
+var untouched_draft = Paste {}
+
+live draft_reading = Reading(@draft)
+
+// A stray click or Escape closes the dialog, so a draft that has changes is kept for next time.
+pub fn open() {
+  if @draft == @untouched_draft {
+    @draft = journal.own_paste
+    @untouched_draft = journal.own_paste
+  }
+
+  @is_open = true
+}
+
+pub fn open_with(text: Str) {
+  if text.is_blank() or @is_open { return }
+  @draft = Paste { text }
+  @is_open = true
+}
+
+fn finish() {
+  @draft = @untouched_draft
+  @is_open = false
+}
+
+fn save() {
+  journal.keep(@draft)
+  finish()
+}
+
+action erase() {
+  overlap if running
+
+  erased = journal.own_paste
+  journal.keep(Paste {})
+  finish()
+  if await toasts.show_with_button("Your diary was erased from this browser.", "Undo") {
+    if journal.has_own { open_with(erased.text) } else { journal.keep(erased) }
+  }
+}
+
+action read_file(files: List<File>) {
+  restart if running
+
+  file = files.first() else return
+  if Files.size(file) <= largest_file and await Files.read_text(file) is some(text) {
+    @draft = Paste { text }
+  } else {
+    toasts.show("That file can't be read. Save it as CSV, in under 2 MB.", kind: :error)
+  }
+}
+
+pub view Editor() {
+  if not @is_open { return }
+
+  <dialog.Dialog class="editor" aria-label="Your diary" on.close={@is_open = false}>
+    <form on.submit={save()}>
+      <h2>"Your diary"</h2>
+      <p class="muted">
+        "Give each night a line, with the date of its evening and any figure. Two columns from a "
+        "spreadsheet will do. Skip the nights you missed, or leave them blank."
+      </p>
+      <textarea
+        autofocus
+        aria-label="Nightly figures"
+        spellcheck="false"
+        placeholder={placeholder}
+        value={edit @draft.text}
+        on.drop={read_file(event.files)}
+      ></textarea>
+      <uploads.DropZone class="row" on.files={read_file(value)}>
+        <uploads.FileButton accept=".csv,.tsv,.txt" multiple={false} on.files={read_file(value)}>
+          <Icon name={icons.folder_open}/>"Open a CSV file"
+        </uploads.FileButton>
+        <small class="muted">"It's kept in this browser, and sent nowhere."</small>
+      </uploads.DropZone>
+      <Questions/>
+      if not @draft.text.is_blank() { <Preview found={@draft_reading}/> }
+      <footer>
+        if journal.has_own {
+          <button type="button" class="ghost erase" on.click={erase()}>"Erase my diary"</button>
+        }
+        <button type="button" on.click={finish()}>"Cancel"</button>
+        <button class="primary" disabled={@draft_reading.diary() is none}>"Wind it up"</button>
+      </footer>
+    </form>
+  </dialog.Dialog>
+}
+
+// Each question is only asked if the text raises it.
+view Questions() {
+  <div class="questions">
+    if @draft_reading.columns.size > 1 and @draft_reading.column is some(chosen) {
+      <label>
+        "Column to test"
+        <select value={chosen.index} on.change={@draft.column = value}>
+          for column in @draft_reading.columns {
+            <option value="{column.index}">
+              {if column.name.is_empty() { "Column {column.index + 1}" } else { column.name }}
+            </option>
+          }
+        </select>
+      </label>
+    }
+    if @draft_reading.unclear_order is some(order) {
+      <label>
+        "3/4 means"
+        <select value={order} on.change={@draft.order = value}>
+          <option value={Order.day_first.name}>"3 April"</option>
+          <option value={Order.month_first.name}>"March 4"</option>
+        </select>
+      </label>
+    }
+    if not @draft_reading.has_dates {
+      <label>"Date of the first figure" <input type="date" value={edit @draft.first_date}/></label>
+    }
+    if @draft_reading.has_zeros {
+      <label>
+        <input type="checkbox" checked={edit @draft.zero_is_missing}/>
+        "A zero means that the night wasn't recorded"
+      </label>
+    }
+  </div>
+}

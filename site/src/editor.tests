@@ -1,0 +1,105 @@
+import test_tabs { BrowserTab, css, open_tab }
+import ./pointing { open_with_diary }
+
+with test_tabs
+
+const two_nights = "2026-03-01 7.5\n2026-03-04 6"
+
+fn start_with(text: Str) -> BrowserTab {
+  tab = open_tab("/")
+  tab.click("Paste my diary")
+  tab.paste("Nightly figures", text)
+  tab
+}
+
+fn preview_of(tab: BrowserTab) -> List<Text> { tab.texts(css(".preview p, .preview li")) }
+
+test "the preview says what was read, and what wasn't" {
+  expect preview_of(start_with("{two_nights}\n2026-03-05 awful\n2026-03-01 3\nlater")) == [
+    "2 nights from 1 Mar 2026 to 4 Mar 2026, with 2 missing.",
+    "The figures begin 7.5, 6.",
+    "3 lines will be left out:",
+    "Line 3: “awful” can't be read as a figure.",
+    "Line 4: 1 Mar 2026 already has a figure.",
+    "Line 5: there's no date that can be read.",
+  ]
+}
+
+test "text that isn't a diary can't be used" {
+  (text, advice) =
+    each(("slept badly", "No figures found"), ("2026-03-01 7\n2062-03-02 6", "mistyped"))
+  tab = start_with(text)
+  expect tab.is_disabled("Wind it up") and tab.has_text(css(".preview"), advice)
+}
+
+test "a bare list asks for its first date" {
+  tab = start_with("7\n\n6")
+  expect tab.is_disabled("Wind it up")
+  tab.type("Date of the first figure", "2026-03-01")
+  expect preview_of(tab)[0] == "2 nights from 1 Mar 2026 to 3 Mar 2026, with 1 missing."
+}
+
+test "the answers about columns, dates and zeros are used, and outlast a reload" {
+  tab = start_with("Date,Hours,Wakings\n1/3/2026,7,2\n2/3/2026,6,4\n3/3/2026,5,0")
+  tab.type("Column to test", "Wakings")
+  tab.type("3/4 means", "March 4")
+  tab.click("A zero means that the night wasn't recorded")
+  tab.click("Wind it up")
+  tab.reload()
+  expect tab.value("Diary") == ""
+  tab.click("Edit my diary")
+  expect preview_of(tab)
+    == ["2 nights from 3 Jan 2026 to 3 Feb 2026, with 30 missing.", "The figures begin 2, 4."]
+}
+
+test "Escape keeps a draft, and Cancel drops it" {
+  tab = open_with_diary(two_nights)
+  tab.click("Edit my diary")
+  tab.type("Nightly figures", "half")
+  tab.press("escape")
+  tab.click("Edit my diary")
+  expect tab.value("Nightly figures") == "half"
+  tab.click("Cancel")
+  tab.click("Edit my diary")
+  expect tab.value("Nightly figures") == two_nights
+}
+
+test "a dropped file is read, and one that isn't text changes nothing" {
+  tab = start_with("")
+  tab.add_file("sleep.csv", "text/csv", two_nights.bytes)
+  tab.add_file("sleep.xlsx", "application/zip", [0x50, 0xff, 0xfe])
+  tab.drop_files("Nightly figures", ["sleep.csv"])
+  tab.drop_files(css(".drop-zone"), ["sleep.xlsx"])
+  expect tab.is_visible("That file can't be read. Save it as CSV, in under 2 MB.")
+  expect tab.value("Nightly figures") == two_nights
+}
+
+test "erasing removes the diary from storage, and can be undone" {
+  tab = open_with_diary(two_nights)
+  tab.click("Edit my diary")
+  tab.click("Erase my diary")
+  expect tab.value("Diary") == "moonstruck"
+  expect tab.stored_keys(:local)
+    .all(key => not (tab.stored(:local, key) else "").contains("2026-03"))
+  tab.click("Undo")
+  expect tab.value("Diary") == "" and (tab.stored(:local, "diary") else "").contains("2026-03")
+}
+
+test "Undo doesn't overwrite a diary that was pasted since" {
+  tab = open_with_diary(two_nights)
+  tab.click("Edit my diary")
+  tab.click("Erase my diary")
+  tab.paste(css("h1"), "2025-01-01 5")
+  tab.click("Wind it up")
+  tab.click("Undo")
+  expect tab.value("Nightly figures") == two_nights
+  expect (tab.stored(:local, "diary") else "").contains("2025-01-01")
+}
+
+test "a diary that's erased in one tab closes in another" {
+  first = open_with_diary(two_nights)
+  second = open_tab("/")
+  second.click("Edit my diary")
+  second.click("Erase my diary")
+  expect first.value("Diary") == "moonstruck" and first.is_visible("Paste my diary")
+}

@@ -1,0 +1,50 @@
+// Says what was made of the pasted text, before it's used.
+import ./reading/reading { Reading, Reason }
+import ./rules/diary { Diary }
+import ./wording
+
+const most_lines_listed = 50
+
+pub view Preview(found: Reading) {
+  <div class="preview" role="status">
+    match found.outcome {
+      :ready(read) => <Summary read={read}/>
+      :no_figures => <p class="warning">
+        "No figures found yet. Try lines such as “2026-03-01 7.5”."
+      </p>
+      :needs_first_date => <p class="warning">
+        "There are no dates here, so say when it starts. Each line is then the next night."
+      </p>
+      :too_long(first, last) => <p class="warning">
+        "This runs from {wording.date(first)} to {wording.date(last)}, and the limit is ten years. "
+        "Is a year mistyped?"
+      </p>
+    }
+    if not found.left_out.is_empty() {
+      <p class="warning">"{found.left_out.size.with_noun("line", "lines")} will be left out:"</p>
+      <ul tabindex="0" aria-label="Lines left out">
+        for skipped in found.left_out[..min(found.left_out.size, most_lines_listed)] {
+          <li>"Line {skipped.line}: {explain(skipped.reason)}"</li>
+        }
+        if found.left_out.size > most_lines_listed {
+          <li>"and {found.left_out.size - most_lines_listed} more."</li>
+        }
+      </ul>
+    }
+  </div>
+}
+
+view Summary(read: Diary) {
+  first_figures = read.nights[..min(read.nights.size, 5)].map(night => wording.figure(night.figure))
+
+  <p>{wording.extent(read)}</p>
+  <p class="muted">"The figures begin {first_figures.join(", ")}."</p>
+}
+
+fn explain(reason: Reason) -> Text {
+  match reason {
+    :no_date => "there's no date that can be read."
+    :unreadable(text) => "“{text.first_bytes(30)}” can't be read as a figure."
+    :repeated(day) => "{wording.date(day)} already has a figure."
+  }
+}
