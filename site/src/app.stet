@@ -3,6 +3,7 @@ import widgets/tooltips
 import ./controls
 import ./editor
 import ./examples { Example }
+import ./findings { Findings }
 import ./instrument { Instrument }
 import ./journal
 
@@ -20,6 +21,7 @@ view Page() {
         <Instrument/>
         <controls.PeriodControls/>
       </section>
+      <Findings/>
     </main>
     <editor.Editor/>
     <toasts.ToastList/>

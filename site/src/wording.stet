@@ -1,10 +1,20 @@
 // How dates, numbers and periods are put into words.
 import time
+import ./rules/coil { Winding }
 import ./rules/diary { Day, Diary, Figure }
+import ./rules/finding { Source }
 import ./rules/period { Period }
+import ./rules/wedges { wedge_count }
 
 // The first day of 1970 was a Thursday.
 const weekdays = ["Thursday", "Friday", "Saturday", "Sunday", "Monday", "Tuesday", "Wednesday"]
+
+// These are the wedges of a coil that's wound to the lunar month.
+const lunar_wedges = [
+  "around the full moon", "a few nights after the full moon", "around the last quarter",
+  "just before the new moon", "just after the new moon", "around the first quarter",
+  "a few nights before the full moon",
+]
 
 pub fn weekday(day: Int) -> Text { weekdays[day.floor_mod(7)] }
 
@@ -22,6 +32,12 @@ pub fn extent(of: Diary) -> Text {
 
 pub fn figure(recorded: Figure) -> Text { without_zeros("{recorded}") }
 
+pub fn average(value: F64) -> Text {
+  if value.abs() >= 1e6 { return "{average(value / 1e6)}M" }
+  if value.abs() >= 1e4 { return "{average(value / 1e3)}k" }
+  value.to_fixed([1.0, 10.0, 100.0].count(limit => value.abs() < limit))
+}
+
 pub fn days(length: Period) -> Text {
   if length == period.lunar_month { "29.53" } else { without_zeros("{length}") }
 }
@@ -36,6 +52,28 @@ pub fn short_name(length: Period) -> Text {
   }
 }
 
+pub fn name(length: Period) -> Text {
+  if period.is_named(length) {
+    "the {short_name(length).lower_ascii()}"
+  } else {
+    "a cycle of {days(length)} days"
+  }
+}
+
+pub fn source(of: Source) -> Text {
+  match of {
+    :rhythm(length) => name(length)
+    :trend => "a slow trend"
+  }
+}
+
+pub fn when(winding: Winding, wedge: Int) -> Text {
+  if winding.period == period.lunar_month { return lunar_wedges[wedge] }
+  if winding.period == period.week { return "on {weekday(winding.pivot + wedge)} nights" }
+  offset = (period.days(winding.period) * F64(wedge) / F64(wedge_count)).round().to_int_clamped()
+  "every {days(winding.period)} days from about {date(winding.pivot + offset)}"
+}
+
 fn without_zeros(decimal: Str) -> Text {
   var text: Text = decimal
   while text.has('.') and (text.ends_with("0") or text.ends_with(".")) {
@@ -46,3 +84,4 @@ fn without_zeros(decimal: Str) -> Text {
 }
 
 expect days(7) == "7" and days(30) == "30" and days(9.05) == "9.05"
+expect [0.5, 7.0, 42.26, 480.4, 12_345.0].map(average) == ["0.500", "7.00", "42.3", "480", "12.3k"]

@@ -1,0 +1,45 @@
+// The column beside the coil, which says what the scan found.
+import icons { Icon }
+import ./dial
+import ./journal
+import ./rules/period { Period }
+import ./rules/rivals { rival_count }
+import ./rules/scan { Scan }
+import ./verdict
+import ./wording
+
+pub view Findings() {
+  <div class="findings">
+    <section class="verdict" aria-label="The verdict" aria-live="polite">
+      <p class="about">
+        <strong>
+          if journal.example is none { "Your diary" } else { "A made-up diary" }
+        </strong>
+        " · {journal.measure}"<br/>{wording.extent(journal.diary)}
+      </p>
+      if journal.scanned is some(scanned) {
+        <Verdict scanned={scanned}/>
+      } else {
+        <h2 class="waiting"><span class="spinner"></span>"Shuffling {rival_count} diaries…"</h2>
+      }
+    </section>
+  </div>
+}
+
+view Verdict(scanned: Scan) {
+  <h2>{verdict.headline(scanned)}</h2>
+  <p class="reasons">{verdict.reasons(scanned).join(" ")}</p>
+  <div class="row">
+    for found in scanned.suggestions() key found.period.units {
+      <button class="small" on.click={show(found.period)}>
+        <Icon name={icons.rotate_cw}/>"Wind to {wording.name(found.period)}"
+      </button>
+    }
+  </div>
+}
+
+// On a phone, the coil may have been scrolled out of sight.
+fn show(length: Period) {
+  Window.scroll_into_view("face")
+  dial.glide_to(length)
+}
