@@ -5,6 +5,7 @@
 /* The page is always a night sky. The canvas has the same colors, in src/picture/inks.stet. */
 :root, .dark {
   --gold: #ffd48a;
+  --chance: #6fd3cf;
   --faint: #4a5386;
   --background: #0a0d1f;
   --foreground: #f4f6ff;

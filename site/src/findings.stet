@@ -1,6 +1,7 @@
 // The column beside the coil, which says what the scan found.
 import icons { Icon }
 import ./dial
+import ./duel { Duel }
 import ./journal
 import ./rules/period { Period }
 import ./rules/rivals { rival_count }
@@ -23,6 +24,7 @@ pub view Findings() {
         <h2 class="waiting"><span class="spinner"></span>"Shuffling {rival_count} diaries…"</h2>
       }
     </section>
+    if journal.scanned is some(scanned) { <Duel scanned={scanned}/> }
   </div>
 }
 

@@ -57,3 +57,37 @@ test "one diary's verdict is never shown over another" {
   wait(100ms)
   expect verdict_of(tab)[0] == "No clear sign of the moon."
 }
+
+const moon_card = ".duel article:first-of-type"
+const week_card = ".duel article:last-of-type"
+
+test "the week's card has each weekday's average, which a missing Sunday doesn't lower" {
+  tab = open_with_diary(written(140, bad_sundays))
+  expect tab.texts(css(".duel header")) == ["The moon Could be chance", "The week Suggested"]
+  expect tab.texts(css("{week_card} li"))
+    == ["3.00 Mo", "1.00 Tu", "3.00 We", "3.00 Th", "3.00 Fr", "3.00 Sa", "9.00 Su"]
+  expect tab.name_of(css("{week_card} li:last-of-type .name")) == "19 recorded on Sunday nights"
+  expect tab.texts(css("{week_card} p")) == ["Scores 100.0%, which beats 200 of 200 shuffles."]
+
+  // The whole diary's average is 491 / 139, so Sunday is 5.47 above it and Tuesday 2.53 below.
+  bars = tab.bounding_boxes(css("{week_card} .bar"))
+  expect (bars[6].height / bars[1].height).is_near(5.47 / 2.53, 0.02)
+  expect (bars[6].y + bars[6].height).is_near(bars[1].y, 0.1)
+}
+
+test "a weekday that's never recorded has no average, and isn't a rhythm" {
+  tab = open_with_diary(written(140, night => if night % 7 == 5 { none } else { 8 }))
+  expect tab.texts(css("{week_card} .value"))
+    == ["8.00", "8.00", "8.00", "8.00", "8.00", "–", "8.00"]
+  expect tab.texts(css("{week_card} p")) == ["Scores 0.0%, which beats 0 of 200 shuffles."]
+}
+
+test "the moon's card has the full moon in the middle, and its pin is clear of the shuffles" {
+  tab = open_with_diary(written(140, bad_full_moons))
+  values = tab.texts(css("{moon_card} .value"))
+  expect [0, 1, 3, 5, 6].map(i => values[i]) == ["2.00", "2.00", "8.00", "2.00", "2.00"]
+  (moon_pin, week_pin) =
+    (tab.bounding_box(css("{moon_card} .pin")), tab.bounding_box(css("{week_card} .pin")))
+  expect tab.bounding_boxes(css("{moon_card} rect")).all(pile => pile.x < moon_pin.x)
+  expect tab.bounding_boxes(css("{week_card} rect")).any(pile => pile.x > week_pin.x)
+}

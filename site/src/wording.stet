@@ -2,8 +2,10 @@
 import time
 import ./rules/coil { Winding }
 import ./rules/diary { Day, Diary, Figure }
-import ./rules/finding { Source }
+import ./rules/finding { Finding, Source, Standing }
 import ./rules/period { Period }
+import ./rules/rivals { rival_count }
+import ./rules/score { Score }
 import ./rules/wedges { wedge_count }
 
 // The first day of 1970 was a Thursday.
@@ -64,6 +66,20 @@ pub fn source(of: Source) -> Text {
   match of {
     :rhythm(length) => name(length)
     :trend => "a slow trend"
+  }
+}
+
+pub fn percent(scored: Score) -> Text { "{(F64(scored.units) / 100.0).to_fixed(1)}%" }
+
+pub fn beaten(found: Finding) -> Text { "{found.rivals_beaten()} of {rival_count}" }
+
+pub fn standing(of: Standing) -> Text {
+  match of {
+    :suggested => "Suggested"
+    :like_chance => "Could be chance"
+    :too_few_cycles => "Under 3 cycles"
+    :echo(:rhythm(length)) if not period.is_named(length) => "Echo of {days(length)} days"
+    :echo(cause) => "Echo of {source(cause)}"
   }
 }
 

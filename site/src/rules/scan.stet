@@ -53,9 +53,9 @@ fn is_peak_of(diary: Diary, peak: Period, named: Finding) -> Bool {
   named.is_suggested() and sweep.drift(diary, peak, named.period) <= 0.3
 }
 
-pub fn Scan.moon(self) -> read Finding { @findings[0] }
+pub fn Scan.moon(self) -> Finding { @findings[0] }
 
-pub fn Scan.week(self) -> read Finding { @findings[1] }
+pub fn Scan.week(self) -> Finding { @findings[1] }
 
 // Returns the periods to suggest, strongest first.
 pub fn Scan.suggestions(self) -> List<Finding> {
