@@ -20,6 +20,8 @@
   --radius: 10px;
 }
 
+h2, h3 { font-family: var(--font-heading) }
+
 .page { max-width: 90rem; margin-inline: auto; padding: 1rem clamp(0.75rem, 3vw, 2.5rem) 3rem }
 
 .masthead { display: flex; flex-wrap: wrap; align-items: center; justify-content: space-between; gap: 0.75rem 2rem }

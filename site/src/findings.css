@@ -10,3 +10,6 @@ p { margin: 0 }
 .about { color: var(--muted-foreground) }
 .about strong { color: var(--foreground) }
 .reasons { font-size: 1rem; line-height: 1.5 }
+.subhead { margin: 0; font-size: 1.3rem; font-weight: 400 }
+.caption { color: var(--muted-foreground); font-size: 0.8rem }
+.caption span { color: var(--chance) }

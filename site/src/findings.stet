@@ -3,6 +3,7 @@ import icons { Icon }
 import ./dial
 import ./duel { Duel }
 import ./journal
+import ./ranking { Ranking }
 import ./rules/period { Period }
 import ./rules/rivals { rival_count }
 import ./rules/scan { Scan }
@@ -24,7 +25,17 @@ pub view Findings() {
         <h2 class="waiting"><span class="spinner"></span>"Shuffling {rival_count} diaries…"</h2>
       }
     </section>
-    if journal.scanned is some(scanned) { <Duel scanned={scanned}/> }
+    if journal.scanned is some(scanned) {
+      <Duel scanned={scanned}/>
+      <section>
+        <h2 class="subhead">"Strongest periods"</h2>
+        <p class="caption">
+          "A pin is this diary's score, and the teal piles are its "
+          <span>"{rival_count} shuffles"</span> "."
+        </p>
+        <Ranking marks={journal.marks} on.choose={show(value)}/>
+      </section>
+    }
   </div>
 }
 

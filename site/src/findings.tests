@@ -91,3 +91,25 @@ test "the moon's card has the full moon in the middle, and its pin is clear of t
   expect tab.bounding_boxes(css("{moon_card} rect")).all(pile => pile.x < moon_pin.x)
   expect tab.bounding_boxes(css("{week_card} rect")).any(pile => pile.x > week_pin.x)
 }
+
+test "the table ranks the week above its echoes, and a row's button winds to it" {
+  tab = open_with_diary(written(140, bad_sundays))
+  rows = tab.texts(css(".ranking tbody tr"))
+  expect rows[..2] == ["Week, 7 100.0% 200 Suggested", "3.5 100.0% 200 Echo of the week"]
+  expect rows.size == 6
+    and rows[5].starts_with("Moon, 29.53")
+    and rows[5].ends_with("Could be chance")
+
+  // The charts and buttons have to stay with their rows in another order.
+  tab.click("Days")
+  expect tab.texts(css(".ranking tbody tr")) != rows
+  expect tab.texts(css(".ranking tr:has(.shuffles.suggested)")) == [rows[0]]
+  tab.click("3.5")
+  expect days_shown(tab) == 3.5
+}
+
+test "a diary of one night has nothing to rank" {
+  tab = open_with_diary("2026-03-01 7")
+  expect tab.is_visible("There are too few nights to rank any period.")
+  expect tab.texts(css("{week_card} p")) == ["Needs 21 nights, and the diary spans 1."]
+}

@@ -20,8 +20,7 @@ pub fn paint(brush: Brush, scanned: Scan, marks: [Finding]) {
   last = scanned.sweep.samples.last() else return paint_unjudged(brush, -scale.reach)
   end = scale.angle_of(last.period)
   to_beat = finding.score_to_beat(scanned.sweep.rival_bests)
-  judged = marks.filter(mark => mark.standing() is not :too_few_cycles)
-  top = max(to_beat, judged.map(mark => mark.score).max() else 0)
+  top = max(to_beat, marks.map(mark => mark.score).max() else 0)
 
   paint_skyline(brush, scanned, end, top)
   brush.pen.set_line_dash([3.0, 4.0])
@@ -29,7 +28,7 @@ pub fn paint(brush: Brush, scanned: Scan, marks: [Finding]) {
   brush.arc(middle, end + scale.reach, brush.pixels(1.0), inks.chance)
   brush.pen.set_line_dash(List<F64>())
   paint_unjudged(brush, end)
-  paint_marks(brush, judged, top)
+  paint_marks(brush, marks, top)
 }
 
 fn radius_of(scored: Score, top: Score) -> F64 {

@@ -70,11 +70,13 @@ pub fn Scan.suggestions(self) -> List<Finding> {
   @findings.filter(it => it.is_suggested()).sorted_by(it => -it.score.units)
 }
 
-// Returns the moon, the week and every suggestion, with enough of the runners-up to compare them
-// to.
+// Returns every suggestion, and the moon and the week if they can be judged, with enough of the
+// runners-up to compare them to.
 pub fn Scan.strongest(self) -> List<Finding> {
+  claim every found in result { is_fair(found, @diary, @sweep) }
+
   var listed = @findings.filter(is_always_listed)
-  for found in @findings {
+  for found in @findings[2..] {
     if listed.size < fewest_listed and not is_always_listed(found) { listed.push(found) }
   }
 
@@ -82,5 +84,6 @@ pub fn Scan.strongest(self) -> List<Finding> {
 }
 
 fn is_always_listed(found: Finding) -> Bool {
-  period.is_named(found.period) or found.is_suggested()
+  found.is_suggested()
+    or (period.is_named(found.period) and found.standing() is not :too_few_cycles)
 }
