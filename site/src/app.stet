@@ -6,6 +6,7 @@ import ./examples { Example }
 import ./findings { Findings }
 import ./instrument { Instrument }
 import ./journal
+import ./readout { Legend, Readout }
 
 view Page() {
   <div class="page dark" on.paste={take_paste(event)}>
@@ -19,7 +20,9 @@ view Page() {
     <main>
       <section class="bench" aria-label="The coil">
         <Instrument/>
+        <Readout/>
         <controls.PeriodControls/>
+        <Legend/>
       </section>
       <Findings/>
     </main>

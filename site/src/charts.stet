@@ -12,7 +12,8 @@ pub fn highest_score(findings: [Finding]) -> Score {
 
 // The shuffles' scores are piled up along a line, and a pin marks the real diary's.
 pub view ShuffleChart(found: Finding, top: Score) {
-  live piles = List.filled_by(bin_count, bin => found.rival_scores.count(it => bin_of(it, top) == bin))
+  live piles =
+    List.filled_by(bin_count, bin => found.rival_scores.count(it => bin_of(it, top) == bin))
   live tallest = F64(@piles.max() else 1)
 
   <div class="shuffles" class.suggested={found.is_suggested()} aria-hidden="true">

@@ -2,6 +2,7 @@
 import icons { Icon }
 import widgets/toasts
 import ./dial
+import ./lens
 import ./rules/period { Period }
 import ./wording
 
@@ -28,6 +29,14 @@ pub view PeriodControls() {
       </button>
     </div>
     <Preset target={period.lunar_month}><Icon name={icons.moon}/>"Moon"</Preset>
+    <button
+      class="shuffle"
+      aria-pressed={lens.rival is not none}
+      data-tip="See what chance alone looks like"
+      on.click={lens.toggle_shuffle()}
+    >
+      <Icon name={icons.shuffle}/>"Shuffle"
+    </button>
   </div>
 }
 

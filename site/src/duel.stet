@@ -29,10 +29,16 @@ view Suspect(diary: Diary, found: Finding, top: Score, swing: F64) {
     </header>
     <Averages diary={diary} winding={Winding(diary, found.period)} swing={swing}/>
     if found.standing() is :too_few_cycles {
-      <p>"Needs {wording.nights(period.span_needed(found.period))}, and the diary spans {diary.span()}."</p>
+      <p>
+        "Needs {wording.nights(period.span_needed(found.period))}, and the diary spans {diary.span()}."
+      </p>
     } else {
       <ShuffleChart found={found} top={top}/>
-      <p>"Scores " <strong>{wording.percent(found.score)}</strong> ", which beats {wording.beaten(found)} shuffles."</p>
+      <p>
+        "Scores "
+        <strong>{wording.percent(found.score)}</strong>
+        ", which beats {wording.beaten(found)} shuffles."
+      </p>
     }
   </article>
 }
@@ -50,7 +56,11 @@ view Averages(diary: Diary, winding: Winding, swing: F64) {
       <li data-tip={about}>
         <span class="value">{average.map(wording.average) else "–"}</span>
         <span class="well">
-          <span class="bar" style.bottom="{50.0 + min(rise, 0.0)}%" style.height="{rise.abs()}%"></span>
+          <span
+            class="bar"
+            style.bottom="{50.0 + min(rise, 0.0)}%"
+            style.height="{rise.abs()}%"
+          ></span>
         </span>
         <span class="name" role="img" aria-label={about}>
           if winding.period == period.week {
@@ -70,10 +80,14 @@ fn reading_order(winding: Winding) -> List<Int> {
   List.filled_by(wedge_count, step => (first + step).floor_mod(wedge_count))
 }
 
-fn overall_average(diary: Diary) -> F64 { Tally(diary.nights).average() else panic("a diary has a night") }
+fn overall_average(diary: Diary) -> F64 {
+  Tally(diary.nights).average() else panic("a diary has a night")
+}
 
 fn widest_swing(diary: Diary) -> F64 {
   usual = overall_average(diary)
-  tallies = [period.lunar_month, period.week].flat_map(it => wedges.tallies(diary, Winding(diary, it)))
-  tallies.filter_map(tally => tally.average()).map(average => (average - usual).abs()).max() else 0.0
+  tallies =
+    [period.lunar_month, period.week].flat_map(it => wedges.tallies(diary, Winding(diary, it)))
+  tallies.filter_map(tally => tally.average()).map(average => (average - usual).abs()).max()
+    else 0.0
 }

@@ -2,15 +2,13 @@
 import browser
 import ./dial
 import ./journal
+import ./lens
 import ./picture/brush { Brush }
 import ./picture/calendar_picture
 import ./picture/coil_picture
 import ./picture/dial_picture
 import ./picture/polar { Polar }
 import ./picture/scan_picture
-import ./picture/shades { Shades }
-import ./picture/spiral { Spiral }
-import ./rules/coil { Winding }
 import ./rules/period
 import ./wording
 
@@ -23,8 +21,6 @@ pub view Instrument() {
 
 view Face() {
   var size = 0.0
-  live spiral = Spiral(journal.diary, Winding(journal.diary, dial.setting))
-  live shades = Shades(journal.diary, :high)
 
   fn measure(canvas: HTMLCanvasElement) {
     ResizeObserver(_ => @size = canvas.get_bounding_client_rect().width).observe(canvas)
@@ -32,11 +28,12 @@ view Face() {
 
   task paint {
     run while @size > 0.0
-    restart on @size, @spiral, @shades, journal.diary, journal.marks
+    restart on @size, lens.spiral, lens.shades, lens.diary, lens.pointed_day, journal.scanned
 
     brush = Brush.on(document.element("canvas#face"), @size) else return
-    coil_picture.paint(brush, journal.diary, @spiral, @shades)
-    calendar_picture.paint(brush, journal.diary, @spiral)
+    coil_picture.paint(brush, lens.diary, lens.spiral, lens.shades)
+    calendar_picture.paint(brush, lens.diary, lens.spiral)
+    if lens.pointed_day is some(day) { coil_picture.paint_pointer(brush, lens.spiral, day) }
     dial_picture.paint_scale(brush)
     if journal.scanned is some(scanned) { scan_picture.paint(brush, scanned, journal.marks) }
     dial_picture.paint_knob(brush, dial.setting)
@@ -53,12 +50,9 @@ view Face() {
     aria-valuenow={period.days(dial.setting)}
     aria-valuetext="{wording.days(dial.setting)} days a turn"
     on.mount={measure(element)}
-    on.pointerdown={
-      if event.button == 0 and point_of(event).radius <= 1.0 {
-        dial.grab(event.id, point_of(event))
-      }
-    }
-    on.pointermove={dial.drag(event.id, point_of(event))}
+    on.pointerdown={touch(event)}
+    on.pointermove={move(event)}
+    on.pointerleave={if not event.touch { lens.stop_pointing() }}
     on.pointerup={dial.release(event.id)}
     on.pointercancel={dial.cancel_drag()}
     on.keydown={press(event)}
@@ -66,6 +60,20 @@ view Face() {
 }
 
 fn point_of(event: PointerEvent) -> Polar { Polar.of_pixel(event.x, event.y, event.width) }
+
+fn touch(event: PointerEvent) {
+  if event.button != 0 { return }
+  lens.point_at(point_of(event))
+  dial.grab(event.id, point_of(event))
+}
+
+fn move(event: PointerEvent) {
+  if dial.held is none {
+    lens.point_at(point_of(event))
+  } else {
+    dial.drag(event.id, point_of(event))
+  }
+}
 
 fn press(event: KeyEvent) {
   if event.ctrl or event.alt or event.meta { return }

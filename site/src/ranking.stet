@@ -34,7 +34,11 @@ pub view Ranking(marks: List<Finding>, on.choose: Period) {
     view cell(row, field) {
       found = marks.get(row.position) else return
       match field {
-        "period" => <button class="small" aria-pressed={dial.setting == row.period} on.click={on.choose(row.period)}>
+        "period" => <button
+          class="small"
+          aria-pressed={dial.setting == row.period}
+          on.click={on.choose(row.period)}
+        >
           if period.is_named(row.period) { "{wording.short_name(row.period)}, " }
           {wording.days(row.period)}
         </button>

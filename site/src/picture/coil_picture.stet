@@ -1,8 +1,9 @@
 // Paints the nights along their spiral, and round them a rim that has each wedge's average.
 import math { tau }
-import /site/src/rules/diary { Diary }
+import /site/src/rules/diary { Day, Diary }
 import /site/src/rules/wedges { wedge_count }
 import ./brush { Brush }
+import ./inks
 import ./polar { Polar }
 import ./shades { Shades }
 import ./spiral { Spiral }
@@ -45,4 +46,20 @@ fn paint_rim(brush: Brush, diary: Diary, spiral: Spiral, shades: Shades) {
     middle = Polar { angle: F64(wedge) / F64(wedge_count), radius: rim_radius }
     brush.arc(middle, 0.97 / F64(wedge_count), 0.014, shades.color(average))
   }
+}
+
+// Draws a frame round one night.
+pub fn paint_pointer(brush: Brush, spiral: Spiral, day: Day) {
+  middle = spiral.point(spiral.winding.place(day))
+  reach = max(spiral.pitch / 2.0, brush.pixels(2.0))
+  var inner = List<Polar>(), outer = List<Polar>()
+  for step in -12..=12 {
+    turned = spiral.night_angle() * F64(step) / 24.0
+    radius = middle.radius + turned * spiral.pitch
+    inner.push(Polar { angle: middle.angle + turned, radius: radius - reach })
+    outer.push(Polar { angle: middle.angle + turned, radius: radius + reach })
+  }
+
+  brush.trace(inner + outer.reversed() + [inner[0]])
+  brush.stroke(brush.pixels(1.5), inks.moonlight)
 }

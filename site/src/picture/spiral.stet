@@ -1,6 +1,6 @@
 // Where the coil lies on the face. The first night is innermost, and time runs clockwise.
 import /site/src/rules/coil { Place, Winding }
-import /site/src/rules/diary { Diary }
+import /site/src/rules/diary { Day, Diary }
 import /site/src/rules/period
 import ./polar { Polar }
 
@@ -24,4 +24,12 @@ pub fn Spiral.night_angle(self) -> F64 { 1.0 / period.days(@winding.period) }
 pub fn Spiral.point(self, place: Place) -> Polar {
   angle = F64(place.turn) + F64(place.phase) / F64(@winding.period.units)
   Polar { angle, radius: inner_radius + @pitch * (angle - @start + 0.5) }
+}
+
+// Returns the night that's under a point, whether or not it was recorded.
+pub fn Spiral.day_at(self, diary: Diary, at: Polar) -> Day? {
+  rough_angle = (at.radius - inner_radius) / @pitch - 0.5 + @start
+  angle = rough_angle + polar.turn_between(rough_angle, at.angle)
+  day = F64(@winding.pivot) + (angle / @night_angle()).round()
+  Day.of(try day.to_int(diary.first_day(), diary.last_day()))
 }

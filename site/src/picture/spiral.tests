@@ -14,3 +14,14 @@ test "every night lies between the hub and the rim, at any winding" (
     expect inner_radius < radius - spiral.pitch / 2.0 and radius + spiral.pitch / 2.0 < outer_radius
   }
 }
+
+test "pointing at a night finds that night and no other" (
+  last: LastDay,
+  day: LastDay,
+  length: Period,
+) {
+  nights = diary_of([(0, 1), (last, 1)])
+  spiral = Spiral(nights, Winding(nights, length))
+  found = spiral.day_at(nights, spiral.point(spiral.winding.place(day)))
+  if day <= last { expect found == day } else { expect found is none }
+}

@@ -1,0 +1,57 @@
+// How the open diary is being looked at. Nothing here changes the verdict.
+import storage
+import ./dial
+import ./journal
+import ./picture/polar { Polar }
+import ./picture/shades { Bright, Shades }
+import ./picture/spiral { Spiral }
+import ./rules/coil { Winding }
+import ./rules/diary { Day }
+import ./rules/rivals { rival_count }
+import ./rules/shuffle
+
+live low_is_bright = storage.slot("low-is-bright", false)
+
+// This is the number of the shuffle that's on the coil, in place of the real diary.
+pub var rival: Int? = none
+pub var pointed_day: Day? = none
+var shuffles_shown = 0
+
+pub live diary = if @rival is some(number) {
+  shuffle.shuffled(journal.diary, number)
+} else {
+  journal.diary
+}
+
+pub live bright: Bright = if @low_is_bright.value { :low } else { :high }
+pub live shades = Shades(journal.diary, @bright)
+pub live spiral = Spiral(journal.diary, Winding(journal.diary, dial.setting))
+
+pub fn flip_shades() { @low_is_bright.set(not @low_is_bright.value) }
+
+pub fn toggle_shuffle() {
+  if @rival is none {
+    @rival = @shuffles_shown % rival_count
+    @shuffles_shown += 1
+  } else {
+    @rival = none
+  }
+}
+
+pub fn point_at(at: Polar) {
+  @pointed_day = if @rival is none { @spiral.day_at(journal.diary, at) } else { none }
+}
+
+pub fn stop_pointing() { @pointed_day = none }
+
+task unshuffle_a_new_diary {
+  restart on journal.diary
+
+  @rival = none
+}
+
+task forget_a_night_that_has_moved {
+  restart on @spiral, @rival
+
+  stop_pointing()
+}

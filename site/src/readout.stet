@@ -1,0 +1,54 @@
+// The lines under the instrument, which say what the coil is showing.
+import icons { Icon }
+import ./dial
+import ./journal
+import ./lens
+import ./rules/diary { Day }
+import ./rules/moon
+import ./rules/period
+import ./rules/rivals { rival_count }
+import ./rules/score
+import ./wording
+
+pub view Readout() {
+  live scored = wording.percent(score.score_at(lens.diary, dial.setting))
+
+  <p class="readout" class.shuffled={lens.rival is not none}>
+    if lens.rival is some(number) {
+      "Shuffle {number + 1} has the same figures on other nights, and scores {@scored} here."
+    } else if lens.pointed_day is some(day) {
+      {about_night(day)}
+    } else if not period.has_enough_cycles(journal.diary, dial.setting) {
+      "The diary makes under three turns here, which is too few to judge."
+    } else if journal.scanned is some(scanned) {
+      "This winding scores {@scored}, which beats {scanned.rivals_beaten_at(dial.setting)} of "
+      "{rival_count} shuffles."
+    }
+  </p>
+}
+
+fn about_night(day: Day) -> Text {
+  figure = journal.diary.figure_on(day).map(wording.figure) else "not recorded"
+  lit = (100.0 * moon.lit_share(moon.phase(day))).to_fixed(0)
+  "{wording.weekday(day)} {wording.date(day)}: {figure} · moon about {lit}% lit"
+}
+
+pub view Legend() {
+  <div class="legend">
+    <button
+      class="ghost small"
+      aria-label="Make {if lens.bright == :high { "low" } else { "high" }} figures bright"
+      data-tip="Swap the bright end. If low figures are the bad nights, let those glow."
+      on.click={lens.flip_shades()}
+    >
+      <span>{wording.average(lens.shades.dimmest)}</span>
+      <span class="ramp"></span>
+      <span>{wording.average(lens.shades.brightest)}</span>
+      <Icon name={icons.arrow_left_right}/>
+    </button>
+    <span><i class="gap"></i>"missing"</span>
+    <span><i class="moon full"></i>"full moon"</span>
+    <span><i class="moon"></i>"new moon"</span>
+    <span><i class="chance"></i>"reach of chance"</span>
+  </div>
+}

@@ -1,0 +1,79 @@
+import test_tabs { BrowserTab, css }
+import ./pointing { color, face, open_with_diary, pixel, point, wind_to, written }
+
+with test_tabs
+
+// Sundays are 9, but for one that's missing. The other nights are 1, 2, 3 and 4 in successive
+// weeks.
+fn four_weeks() -> BrowserTab {
+  tab = open_with_diary(written(28, night => if night == 13 {
+    none
+  } else if night % 7 == 6 {
+    9
+  } else {
+    night / 7 + 1
+  }))
+
+  wind_to(tab, 7.0)
+  tab
+}
+
+// The last night is a full moon, so Sundays are at the top. This is just to the right of it.
+fn sunday(week: Int) -> F64 { 0.19 + 0.09 * (F64(week) + 1.47) }
+
+fn said(tab: BrowserTab) -> Text { tab.texts(css(".readout"))[0] }
+
+test "the readout has the score at the dial's period, if there are three cycles" {
+  tab = four_weeks()
+
+  // The squares about the mean add up to 142.67, of which 30 are within the weekdays.
+  expect said(tab) == "This winding scores 79.0%, which beats 200 of 200 shuffles."
+  wind_to(tab, 9.33)
+  expect said(tab).starts_with("This winding scores") and not said(tab).contains("200 of")
+  wind_to(tab, 9.34)
+  expect said(tab) == "The diary makes under three turns here, which is too few to judge."
+}
+
+test "pointing at a night names it, until the pointer leaves" {
+  tab = four_weeks()
+  point(tab, 0.04, sunday(3))
+  expect said(tab) == "Sunday 1 Feb 2026: 9 · moon about 100% lit"
+  point(tab, 0.04, sunday(1))
+  expect said(tab) == "Sunday 18 Jan 2026: not recorded · moon about 0% lit"
+  tab.hover(css("h1"))
+  expect said(tab).starts_with("This winding")
+}
+
+test "tapping a night names it, until the dial is turned" {
+  tab = four_weeks()
+  (x, y) = pixel(tab, 0.04, sunday(0))
+  tab.finger_down(face, x, y)
+  tab.finger_up()
+  expect said(tab).starts_with("Sunday 11 Jan 2026: 9")
+  tab.tap("Wind looser")
+  expect said(tab).starts_with("This winding")
+}
+
+test "the bright end can be swapped, and stays swapped" {
+  tab = four_weeks()
+  expect color(tab, 0.04, sunday(0)).r == 255
+  tab.click("Make low figures bright")
+  expect color(tab, 0.04, sunday(0)).r == 40
+  tab.reload()
+  expect tab.texts("Make high figures bright") == ["9.00 1.00"]
+}
+
+test "a shuffle breaks up the spoke, and leaves the gap and the verdict as they were" {
+  tab = four_weeks()
+  findings = tab.texts(css(".findings"))
+  tab.click("Shuffle")
+  expect said(tab).starts_with("Shuffle 1 ") and not said(tab).contains("79.0%")
+  expect [0, 2, 3].any(week => color(tab, 0.04, sunday(week)).r != 255)
+  expect color(tab, 0.04, sunday(1)).a < 128 and tab.texts(css(".findings")) == findings
+  tab.click("Shuffle")
+  expect [0, 2, 3].all(week => color(tab, 0.04, sunday(week)).r == 255)
+  tab.click("Shuffle")
+  expect said(tab).starts_with("Shuffle 2 ")
+  tab.type("Diary", "The shift worker")
+  expect tab.attribute("Shuffle", "aria-pressed") == "false"
+}
