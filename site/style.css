@@ -3,21 +3,22 @@
 @palette { color: #f4c37d; gray: cool }
 
 /* The page is always a night sky. The canvas has the same colors, in src/picture/inks.stet. */
-:root, .dark {
+.dark {
   --gold: #ffd48a;
   --chance: #6fd3cf;
   --faint: #4a5386;
   --background: #0a0d1f;
   --foreground: #f4f6ff;
   --card: #121733;
-  --popover: #161c3c;
+  --popover: #121733;
   --muted: #1a2040;
-  --secondary: #1a2040;
-  --accent: #242b55;
+  --secondary: #1f264c;
+  --accent: #2a3262;
   --border: #272e58;
   --muted-foreground: #a3abd4;
   --font-heading: "Iowan Old Style", "Palatino Linotype", Palatino, Georgia, serif;
   --radius: 10px;
+  print-color-adjust: exact;
 }
 
 h2, h3 { font-family: var(--font-heading) }

@@ -6,10 +6,11 @@ import ./examples { Example }
 import ./findings { Findings }
 import ./instrument { Instrument }
 import ./journal
+import ./method { Method }
 import ./readout { Legend, Readout }
 
 view Page() {
-  <div class="page dark" on.paste={take_paste(event)}>
+  <div class="page" on.paste={take_paste(event)}>
     <header class="masthead">
       <hgroup>
         <h1>"Is it the moon?"</h1>
@@ -26,6 +27,7 @@ view Page() {
       </section>
       <Findings/>
     </main>
+    <Method/>
     <editor.Editor/>
     <toasts.ToastList/>
     <tooltips.Tooltips/>

@@ -19,7 +19,7 @@ pub view Ranking(marks: List<Finding>, on.choose: Period) {
   live columns = [
     data_table.column("period", "Days"),
     data_table.column("score", "Score"),
-    data_table.column("beaten", "Shuffles beaten"),
+    data_table.column("beaten", "Beats"),
     data_table.column("standing", "Result"),
   ]
   live table = data_table.table(@entries, it => "{it.period}", @columns, default_sort: "-score")

@@ -58,8 +58,8 @@ pub fn Scan.moon(self) -> Finding { @findings[0] }
 pub fn Scan.week(self) -> Finding { @findings[1] }
 
 pub fn Scan.rivals_beaten_at(self, tried: Period) -> Int {
-  known = @findings.first_where(it => it.period == tried)
-  (known else Finding(@diary, tried, @sweep.rival_bests)).rivals_beaten()
+  if @findings.first_where(it => it.period == tried) is some(known) { return known.rivals_beaten() }
+  Finding(@diary, tried, @sweep.rival_bests).rivals_beaten()
 }
 
 // Returns the periods to suggest, strongest first.

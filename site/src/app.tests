@@ -1,0 +1,27 @@
+import test_tabs { css, open_tab, wait }
+
+with test_tabs
+
+test "the page states its test" {
+  tab = open_tab("/")
+  expect tab.has_text(
+    css(".rule"),
+    "spans three full cycles of it, and its score beats at least 198 of 200",
+  )
+  tab.type("Diary", "The seven-week diary")
+  expect tab.has_text(css(".method"), "runs of up to 6 nights")
+}
+
+test "the page and its table fit a phone" {
+  tab = open_tab("/")
+  tab.resize(360, 740)
+  wait(100ms)
+  expect not tab.overflows_horizontally(css("html, .ranking"))
+}
+
+test "nothing breaks under random use" {
+  set_time_limit(2m)
+  tab = open_tab("/")
+  tab.set_frame_rate(4)
+  tab.run_random_steps(60)
+}

@@ -1,0 +1,54 @@
+// States the test, with the numbers that the rules themselves use.
+import ./journal
+import ./rules/finding { pass_mark }
+import ./rules/period
+import ./rules/rivals { rival_count }
+import ./rules/shuffle
+import ./wording
+
+pub view Method() {
+  <section class="method">
+    <h2>"How the test works"</h2>
+    <p class="rule">
+      "A period is suggested only if the diary spans three full cycles of it, and its score beats "
+      "at least {pass_mark} of {rival_count} shuffled diaries. A tie goes to the shuffle."
+    </p>
+    <dl>
+      <Point title="The coil">
+        "Time runs clockwise from the middle, and each recorded night is one tile. A missing night "
+        "is bare thread, and is left out of every average. Drag the outer ring to wind it, or "
+        "twist the coil itself for fine changes."
+      </Point>
+      <Point title="The score">
+        "The coil is cut into seven wedges, whose averages color its rim. The score is the share "
+        "of the diary's variance that those averages explain. The skyline round the dial is the "
+        "score at each period."
+      </Point>
+      <Point title="The shuffles">
+        "Bad nights come in streaks, which can look like a rhythm. So a shuffle cuts the figures "
+        "into runs of up to {wording.nights(shuffle.longest_run(journal.diary))}, and deals them "
+        "onto the same dates in a random order. Pure noise gets a suggestion about once in 20 "
+        "diaries, and very streaky noise somewhat more often."
+      </Point>
+      <Point title="A fair race">
+        "The moon and the week were suspects from the start, so each meets the shuffles at its own "
+        "period. Any other period was found by searching, so it has to beat each shuffle's best "
+        "score anywhere. That's the dashed line round the dial."
+      </Point>
+      <Point title="Echoes">
+        "A weekly rhythm also shows at 3.5 and 14 days. A period that loses over a third of its "
+        "score once a suggested rhythm or a slow trend is taken out is called an echo, and isn't "
+        "suggested. A thin spoke can be mistaken for its echo, so try twice the period too."
+      </Point>
+      <Point title="The moon">
+        "This moon keeps an even month of {wording.days(period.lunar_month)} days, so it can be a "
+        "night off the real one. The page finds patterns and not their causes, and it's no "
+        "substitute for a doctor if you keep sleeping badly."
+      </Point>
+    </dl>
+  </section>
+}
+
+view Point(title: Str, children: view()) {
+  <div><dt>{title}</dt><dd>children()</dd></div>
+}
