@@ -38,19 +38,21 @@ fn finish() {
   @is_open = false
 }
 
-fn save() {
-  journal.keep(@draft)
-  finish()
+fn save() { replace_diary(@draft, "Your diary was changed.") }
+
+fn erase() {
+  replace_diary(Paste {}, "Your diary was erased from this browser.")
 }
 
-action erase() {
+// If the diary has changed again before Undo is pressed, the old text is only offered as a draft.
+action replace_diary(new_paste: Paste, news: Text) {
   overlap if running
 
-  erased = journal.own_paste
-  journal.keep(Paste {})
+  (old_paste, had_own) = (journal.own_paste, journal.has_own)
+  journal.keep(new_paste)
   finish()
-  if await toasts.show_with_button("Your diary was erased from this browser.", "Undo") {
-    if journal.has_own { open_with(erased.text) } else { journal.keep(erased) }
+  if had_own and old_paste != new_paste and await toasts.show_with_button(news, "Undo") {
+    if journal.own_paste == new_paste { journal.keep(old_paste) } else { open_with(old_paste.text) }
   }
 }
 

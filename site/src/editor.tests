@@ -103,3 +103,19 @@ test "a diary that's erased in one tab closes in another" {
   second.click("Erase my diary")
   expect first.value("Diary") == "moonstruck" and first.is_visible("Paste my diary")
 }
+
+test "pasting over a saved diary can be undone" {
+  tab = open_with_diary(two_nights)
+  tab.paste(css("h1"), "2026-03-05 8")
+  tab.click("Wind it up")
+  expect tab.has_text(css(".about"), "1 night from")
+  tab.click("Undo")
+  expect tab.has_text(css(".about"), "2 nights from")
+}
+
+test "a diary that can't be saved is still shown" {
+  tab = start_with(two_nights)
+  tab.set_storage_full(true)
+  tab.click("Wind it up")
+  expect tab.has_text(css(".about"), "2 nights from")
+}
