@@ -84,10 +84,15 @@ fn overall_average(diary: Diary) -> F64 {
   Tally(diary.nights).average() else panic("a diary has a night")
 }
 
+// The scale is never finer than a typical night's swing, so that mere noise looks flat.
 fn widest_swing(diary: Diary) -> F64 {
   usual = overall_average(diary)
-  tallies =
-    [period.lunar_month, period.week].flat_map(it => wedges.tallies(diary, Winding(diary, it)))
-  tallies.filter_map(tally => tally.average()).map(average => (average - usual).abs()).max()
-    else 0.0
+  var widest = diary.nights.sum(night => (night.amount() - usual).abs()) / F64(diary.nights.size)
+  for suspect in [period.lunar_month, period.week] {
+    for tally in wedges.tallies(diary, Winding(diary, suspect)) {
+      if tally.average() is some(average) { widest = max(widest, (average - usual).abs()) }
+    }
+  }
+
+  widest
 }

@@ -1,7 +1,7 @@
 .findings { display: grid; grid-template-columns: minmax(0, 1fr); gap: 1.25rem; padding-top: 0.75rem }
 
 .verdict { display: grid; gap: 0.6rem }
-.verdict h2 { margin: 0; color: var(--gold); font-size: 2.1rem; font-weight: 400; line-height: 1.12; text-wrap: balance }
+.verdict h2 { margin: 0; color: var(--gold); font-size: 2.1rem; font-weight: 400; line-height: 1.12; white-space: pre-line }
 .verdict h2.waiting { display: flex; align-items: center; gap: 0.75rem; color: var(--muted-foreground) }
 .verdict .row:not(:has(button)) { display: none }
 

@@ -23,6 +23,7 @@ pub view Findings() {
         <Verdict scanned={scanned}/>
       } else {
         <h2 class="waiting"><span class="spinner"></span>"Shuffling {rival_count} diaries…"</h2>
+        <p class="muted">"Years of nights can take a while. The dial works in the meantime."</p>
       }
     </section>
     if journal.scanned is some(scanned) {

@@ -26,3 +26,4 @@ canvas.held { cursor: grabbing }
 }
 
 .hub strong { color: var(--gold); font: 4.6cqw var(--font-heading); font-variant-numeric: lining-nums tabular-nums }
+.hub.shuffled, .hub.shuffled strong { color: var(--chance) }

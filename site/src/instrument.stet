@@ -15,7 +15,10 @@ import ./wording
 pub view Instrument() {
   <div class="instrument">
     <Face/>
-    <p class="hub"><strong>{wording.days(dial.setting)}</strong>" days a turn"</p>
+    <p class="hub" class.shuffled={lens.rival is not none}>
+      <strong>{wording.days(dial.setting)}</strong>
+      if lens.rival is none { " days a turn" } else { " shuffled" }
+    </p>
   </div>
 }
 

@@ -10,7 +10,7 @@ pub view Preview(found: Reading) {
     match found.outcome {
       :ready(read) => <Summary read={read}/>
       :no_figures => <p class="warning">
-        "No figures found yet. Try lines such as “2026-03-01 7.5”."
+        "No figures found yet. Try lines such as “2026-03-01 7.5”, with a year in each date."
       </p>
       :needs_first_date => <p class="warning">
         "There are no dates here, so say when it starts. Each line is then the next night."

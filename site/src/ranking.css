@@ -3,7 +3,7 @@ button { min-width: 4rem; font-variant-numeric: tabular-nums }
 .standing { color: var(--muted-foreground) }
 button[aria-pressed="true"], .standing.suggested { color: var(--gold) }
 
-.beaten { display: grid; grid-template-columns: minmax(min(9rem, 15vw), 1fr) 3ch; align-items: center; gap: 0.5rem; text-align: end }
+.beaten { display: grid; grid-template-columns: minmax(min(7rem, 15vw), 1fr) 3ch; align-items: center; gap: 0.5rem; text-align: end }
 
 @media (max-width: 34rem) {
   .standing { white-space: normal }

@@ -1,9 +1,10 @@
 .readout { min-height: 1lh; margin: -0.6rem 0 0; text-align: center; font-variant-numeric: tabular-nums }
+.readout .suggested { color: var(--gold) }
 .readout.shuffled { color: var(--chance) }
 
 /* The controls stay put, whether the readout takes one line or two. */
-@media (max-width: 68rem), (max-height: 45rem) {
-  .readout { display: grid; align-items: center; min-height: 2lh }
+@media (max-width: 76rem), (max-height: 46rem) {
+  .readout { min-height: 2lh }
 }
 
 .legend { display: flex; flex-wrap: wrap; align-items: center; justify-content: center; gap: 0 1rem; color: var(--muted-foreground); font-size: 0.8rem }

@@ -23,6 +23,12 @@ pub view Readout() {
     } else if journal.scanned is some(scanned) {
       "This winding scores {@scored}, which beats {scanned.rivals_beaten_at(dial.setting)} of "
       "{rival_count} shuffles."
+      if journal.marks.first_where(it => it.period == dial.setting) is some(mark) {
+        " "
+        <strong class.suggested={mark.is_suggested()}>
+          "{wording.standing(mark.standing())}."
+        </strong>
+      }
     }
   </p>
 }

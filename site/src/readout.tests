@@ -27,7 +27,9 @@ test "the readout has the score at the dial's period, if there are three cycles"
   tab = four_weeks()
 
   // The squares about the mean add up to 142.67, of which 30 are within the weekdays.
-  expect said(tab) == "This winding scores 79.0%, which beats 200 of 200 shuffles."
+  expect said(tab) == "This winding scores 79.0%, which beats 200 of 200 shuffles. Suggested."
+  wind_to(tab, 3.5)
+  expect said(tab).starts_with("This winding scores 79.0%") and not said(tab).contains("Suggested")
   wind_to(tab, 9.33)
   expect said(tab).starts_with("This winding scores") and not said(tab).contains("200 of")
   wind_to(tab, 9.34)

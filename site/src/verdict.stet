@@ -13,9 +13,9 @@ pub fn headline(scanned: Scan) -> Text {
   likeness = if names.is_empty() { "" } else { "It looks like {names.join(" and ")}." }
   match scanned.moon().standing() {
     :suggested => likeness
-    :too_few_cycles => "Too soon to judge the moon. {likeness}".trim()
-    :like_chance => "No clear sign of the moon. {likeness}".trim()
-    :echo(_) => "Probably not the moon. {likeness}".trim()
+    :too_few_cycles => "Too soon to judge the moon.\n{likeness}".trim()
+    :like_chance => "No clear sign of the moon.\n{likeness}".trim()
+    :echo(_) => "Probably not the moon.\n{likeness}".trim()
   }
 }
 

@@ -1,4 +1,5 @@
 // Paints the nights along their spiral, and round them a rim that has each wedge's average.
+import browser
 import math { tau }
 import /site/src/rules/diary { Day, Diary }
 import /site/src/rules/wedges { wedge_count }
@@ -13,19 +14,25 @@ const rim_radius = 0.658
 
 pub fn paint(brush: Brush, diary: Diary, spiral: Spiral, shades: Shades) {
   paint_gaps(brush, diary, spiral)
+
+  // Turns that share a pixel have to add their light, or a tight coil looks dim.
+  if is_tight(brush, spiral) { brush.pen.global_composite_operation = :lighter }
   for bead in spiral.winding.beads(diary) {
-    color = shades.color(F64(bead.night.figure.units) / 1000.0)
+    color = shades.color(bead.night.amount())
     paint_night(brush, spiral, spiral.point(bead.place), color)
   }
 
+  brush.pen.global_composite_operation = :source_over
   paint_rim(brush, diary, spiral, shades)
 }
+
+fn is_tight(brush: Brush, spiral: Spiral) -> Bool { spiral.pitch < brush.pixels(3.0) }
 
 fn paint_night(brush: Brush, spiral: Spiral, middle: Polar, color: Str) {
   seam = min(brush.pixels(1.5) / (middle.radius * tau), spiral.night_angle() / 5.0)
 
   // Seams between very thin turns would only make moiré patterns.
-  width = if spiral.pitch < brush.pixels(3.0) { spiral.pitch } else { spiral.pitch * 0.86 }
+  width = if is_tight(brush, spiral) { spiral.pitch } else { spiral.pitch * 0.86 }
   brush.arc(middle, spiral.night_angle() - seam, width, color, pitch: spiral.pitch)
 }
 

@@ -12,7 +12,7 @@ const ramp = [(40, 48, 104), (72, 64, 142), (160, 92, 156), (244, 162, 108), (25
 
 // The scale leaves out the most extreme few nights, so that one of them can't dim all the rest.
 pub fn Shades.new(diary: Diary, bright: Bright) -> Shades {
-  figures = diary.figures().sorted().map(figure => F64(figure.units) / 1000.0)
+  figures = diary.nights.sorted_by(night => night.figure).map(night => night.amount())
   last = figures.size - 1
   extremes = figures.size / 40
   skipped = if figures[extremes] < figures[last - extremes] { extremes } else { 0 }

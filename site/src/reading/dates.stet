@@ -53,8 +53,10 @@ fn read_year(part: Str, whole_text: Str) -> Int? {
     return if year < 70 { 2000 + year } else { 1900 + year }
   }
 
-  if 1900 <= year < 2200 { year } else { none }
+  if is_plausible(year) { year } else { none }
 }
+
+pub fn is_plausible(year: Int) -> Bool { 1900 <= year < 2200 }
 
 fn read_ordinal(part: Str) -> Int? {
   for ending in ["st", "nd", "rd", "th"] {

@@ -101,9 +101,10 @@ fn misfit(rows: [Row], order: Order) -> (Int, Int) {
 // If there are no dates, each line is the next night, and so a blank line is a missing one.
 fn days_of(rows: [Row], order: Order, first_date: time.Date?) -> List<Day?>? {
   if rows.any(row => row.has_date()) { return rows.map(row => row.day(order)) }
-  first_day = (try first_date).day_number()
+  start = try first_date
+  if not dates.is_plausible(start.year) { return none }
   first_figure = try rows.find_where(row => row.cell(0).is_figure())
-  List.filled_by(rows.size, i => Day.of(first_day + i - first_figure))
+  List.filled_by(rows.size, i => Day.of(start.day_number() + i - first_figure))
 }
 
 fn gather(

@@ -40,6 +40,7 @@ test "each line that's left out is reported" {
 test "a bare list needs its first date, and a blank line in it is a missing night" {
   paste = Paste { text: "\nHours\n-\n7\n\n-\n6,5\n" }
   expect Reading(paste).outcome == :needs_first_date
+  expect Reading(Paste { ..paste, first_date: time.Date.of(26, 3, 1) }).outcome == :needs_first_date
   expect nights(Paste { ..paste, first_date: time.Date.of(2026, 3, 1) })
     == ["2026-03-01 7.000", "2026-03-04 6.500"]
 }

@@ -12,6 +12,8 @@ pub type Figure = Decimal(3) where -1_000_000_000 <= it <= 1_000_000_000
 
 pub data Night { day: Day, figure: Figure }
 
+pub fn Night.amount(self) -> F64 { F64(@figure.units) / 1000.0 }
+
 pub type Diary { pub readonly nights: List<Night> }
   claim @nights.size > 0
   claim every later in 0..@nights.size {
