@@ -113,3 +113,16 @@ test "a diary of one night has nothing to rank" {
   expect tab.is_visible("There are too few nights to rank any period.")
   expect tab.texts(css("{week_card} p")) == ["Needs 21 nights, and the diary spans 1."]
 }
+
+test "a diary that never varies is matched by every shuffle" {
+  tab = open_with_diary(written(100, _ => 8))
+  expect verdict_of(tab)[1].starts_with("At the moon's period, 200 of 200 shuffled diaries line up")
+}
+
+test "the card's moons wax on the right, and then wane on the left" {
+  tab = open_tab("/")
+  wait(100ms)
+  (discs, lit) = (tab.bounding_boxes(css(".duel circle")), tab.bounding_boxes(css(".duel path")))
+  expect lit[1].x > discs[1].x + 4.0 and lit[5].x.is_near(discs[5].x, 0.5)
+  expect lit[3].width.is_near(discs[3].width, 0.5)
+}

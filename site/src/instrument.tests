@@ -1,5 +1,7 @@
 import test_tabs { TestColor, open_tab, wait }
+import ./examples { Example }
 import ./pointing { color, dial_angle, open_with_diary, wind_to, written }
+import ./rules/scan { Scan }
 
 with test_tabs
 
@@ -81,4 +83,27 @@ test "little moons sit on the nights of the full and the new moon" {
 
   // The mean moon was new on the morning of 18 January, and the nearest night is number 12.
   expect color(tab, -1.5, 0.19 + 0.09 * 1.75).b == 31
+}
+
+test "the rim has each weekday's average in its place, and nothing for one that's never recorded" {
+  tab = open_with_diary(written(28, night => match night % 7 {
+    1 => 9
+    3 => none
+    else => 2
+  }))
+
+  wind_to(tab, 7.0)
+
+  // Sunday is at the top, so these are Tuesday, Thursday and Friday.
+  expect [2.0, 4.0, 5.0].map(step => color(tab, step / 7.0, 0.658).r) == [255, 0, 40]
+}
+
+test "the dashed line is at the third highest of the shuffles' best scores" {
+  scanned = Scan(Example.moonstruck.diary())
+  bests = scanned.sweep.rival_bests.sorted().reversed()
+  radius = 0.812 + 0.115 * F64(bests[2].units) / F64(scanned.moon().score.units)
+  tab = open_tab("/")
+  wait(100ms)
+  along = List.filled_by(8, step => color(tab, -0.1 + 0.001 * F64(step), radius))
+  expect along.any(pixel => pixel.g > 200 and pixel.a > 100)
 }
