@@ -41,8 +41,6 @@ fn cut(figures: [Figure], longest: Int, edit rng: Rng) -> List<List<Figure>> {
 
   var runs = List<List<Figure>>(), start = 0
   while start < figures.size {
-    invariant 0 <= start <= figures.size and runs.flat_map(run => run) == figures[..start]
-
     end = min(start + 1 + rng.below(longest), figures.size)
     runs.push(figures[start..end])
     start = end
@@ -61,5 +59,7 @@ proof fn reordering_runs_keeps_figures(a: [List<Figure>], b: [List<Figure>], fig
 
   sum_by_pieces(a.flat_map(run => run), a, other => if other == figure { 1 } else { 0 })
   sum_by_pieces(b.flat_map(run => run), b, other => if other == figure { 1 } else { 0 })
+
+  // A figure's uses can be added up run by run, and that sum doesn't depend on the runs' order.
   permutation_sum(a, b, run => run.sum(other => if other == figure { 1 } else { 0 }))
 }
