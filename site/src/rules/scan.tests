@@ -86,3 +86,9 @@ test "streaky noise seldom passes for the moon" {
   diaries = List.filled_by(100, seed => diary_of(noisy(100, seed, _ => 0.0, streak: 0.5)))
   expect diaries.count(diary => Scan(diary).moon().is_suggested()) <= 5
 }
+
+test "a faint lunar rhythm is found among the seasons of the longest diary" {
+  set_time_limit(5m)
+  entries = noisy(diary.longest_span, 1, day => wave(day, 29.53) / 4.0 + wave(day, 365.25))
+  expect suggested(entries) == ["30"]
+}
