@@ -36,12 +36,12 @@ pub fn Rivals.scores_at(self, period: Period) -> List<Score> {
   }
 
   List.filled_by(rival_count, rival => {
-    var explained = 0.0
+    var explained = 0
     for wedge, count in counts {
       explained += @spread.explained_by(count, totals[wedge][rival])
     }
 
-    @spread.score(explained)
+    score.of_billionths(explained)
   })
 }
 

@@ -10,3 +10,13 @@ test "scoring the rivals together agrees with scoring each as a diary" (
     expect scores[rival] == score.score_at(shuffle.shuffled(diary, rival), period)
   }
 }
+
+test "they agree on a score that's exactly between two hundredths" {
+  diary =
+    diary_of([(0, 1), (11, 7), (233, 3), (221, 7), (55, 1), (151, 7), (17, 1), (234, 0), (189, 1)])
+  scores = Rivals(diary).scores_at(44.4706)
+  expect scores.has(4.38)
+  for rival, scored in scores {
+    expect scored == score.score_at(shuffle.shuffled(diary, rival), 44.4706)
+  }
+}

@@ -5,7 +5,7 @@ import ./diary { Day, Diary, Night }
 import ./period { Period }
 import ./wedges { Tally }
 
-// This is a percentage. Rounding it makes a tie a tie, in whatever order its floats were added.
+// This is a percentage. It's rounded, so that a float's last digits don't break a tie.
 pub type Score = Decimal(2) where 0 <= it <= 100
 
 // A diary's mean, and its sum of squares about that mean. Shuffling changes neither.
@@ -17,22 +17,22 @@ pub fn Spread.new(diary: Diary) -> Spread {
   Spread { mean, squares: diary.nights.sum(night => (F64(night.figure.units) - mean).powi(2)) }
 }
 
-// Returns how much of the sum of squares is explained by a wedge with this count and total.
-pub fn Spread.explained_by(self, count: Int, total: F64) -> F64 {
-  if count == 0 { return 0.0 }
+// Returns how many billionths of the variance are explained by a wedge with this count and total.
+// Whole numbers add up the same in any order, so equal diaries get equal scores.
+pub fn Spread.explained_by(self, count: Int, total: F64) -> Int {
+  if count == 0 or @squares == 0.0 { return 0 }
   excess = total - F64(count) * @mean
-  excess * excess / F64(count)
+  (1e9 * excess * excess / F64(count) / @squares).ceil().to_int_clamped(0, 1_000_000_000)
 }
 
-pub fn Spread.score(self, explained: F64) -> Score {
-  if @squares == 0.0 { return 0 }
-  Score.units((10_000.0 * explained / @squares).round().to_int_clamped(0, 10_000))
+pub fn of_billionths(explained: Int) -> Score {
+  Score.units(min((explained + 50_000) / 100_000, 10_000))
 }
 
 pub fn score_at(diary: Diary, period: Period) -> Score {
   spread = Spread(diary)
   tallies = wedges.tallies(diary, Winding(diary, period))
-  spread.score(tallies.sum(tally => spread.explained_by(tally.count, F64(tally.total))))
+  of_billionths(tallies.sum(tally => spread.explained_by(tally.count, F64(tally.total))))
 }
 
 pub fn Spread.excess(self, night: Night) -> F64 { F64(night.figure.units) - @mean }
@@ -51,7 +51,7 @@ pub fn score_without(diary: Diary, period: Period, group_of: fn(Day) -> Int) -> 
     }
   }
 
-  var explained = 0.0
+  var explained = 0
   for wedge, count in counts { explained += spread.explained_by(count, totals[wedge]) }
-  spread.score(explained)
+  of_billionths(explained)
 }

@@ -22,8 +22,5 @@ test "adding the same amount to every figure changes no score" (
 ) {
   plain = [(0, 1)] + entries.map(((day, figure)) => (Int(day), Int(figure)))
   raised = plain.map(((day, figure)) => (day, figure + 1000))
-  difference = score_at(diary_of(plain), period).units - score_at(diary_of(raised), period).units
-
-  // A score that's exactly between two hundredths may be rounded either way.
-  expect difference.abs() <= 1
+  expect score_at(diary_of(plain), period) == score_at(diary_of(raised), period)
 }
