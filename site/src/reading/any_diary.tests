@@ -1,0 +1,89 @@
+// Writes generated diaries in the ways that people do, and expects to read back what was meant.
+import ./typed { figures }
+
+type Hours = Int where 0 <= it <= 14
+type Minutes = Int where 0 <= it < 60
+
+table Units | hour: Str | minute: Str {
+  clock     | ":"       | ""
+  tight     | "h"       | ""
+  short     | "h "      | "m"
+  hour_only | "h "      | ""
+  spaced    | " h "     | " min"
+  full      | " Hours " | " minutes"
+}
+
+type Amount = tenths(i8) | hours(Hours) | minutes(Minutes) | both(Hours, Minutes, Units)
+
+table Remark | words: Str {
+  one_word   | "awful"
+  counting   | "woke 3 times"
+  numbers    | "wine 2 1"
+  length     | "awake 1h 20m"
+  clock      | "Up at 4:30"
+  bracketed  | "(woke 2 times)"
+  weekday    | "sat 2 hours in traffic"
+  month      | "may be wrong"
+  russian    | "проснулась 3 раза"
+}
+
+table Joint | mark: Str {
+  space     | " "
+  dash      | " - "
+}
+
+data Entry { amount: Amount?, remark: (Joint, Remark)? }
+
+fn Amount.written(self) -> Text {
+  match self {
+    :tenths(tenths) => (F64(tenths) / 10.0).to_fixed(1)
+    :hours(hours) => "{hours} hrs"
+    :minutes(minutes) => "{minutes} min"
+    :both(hours, minutes, units) => "{hours}{units.hour}{minutes}{units.minute}"
+  }
+}
+
+fn Amount.meant(self, is_in_hours: Bool) -> F64 {
+  match self {
+    :tenths(tenths) => F64(tenths) / 10.0
+    :hours(hours) => F64(hours)
+    :minutes(minutes) => F64(minutes) / if is_in_hours { 60.0 } else { 1.0 }
+    :both(hours, minutes, _) => F64(hours) + F64(minutes) / 60.0
+  }
+}
+
+fn Entry.written(self, day: Int) -> Text {
+  var line = "2026-03-{day.zero_pad(2)}"
+  if @amount is some(amount) { line.add(" {amount.written()}") }
+  if @remark is some((joint, remark)) { line.add("{joint.mark}{remark.words}") }
+  line
+}
+
+// Words in the place of a figure are reported, unless a dash says that the night is missing.
+fn Entry.is_left_out(self) -> Bool {
+  @amount is none and @remark is some((joint, _)) and joint != :dash
+}
+
+fn meant(entries: [Entry]) -> Text {
+  is_in_hours = entries.any(entry => entry.amount is some(:hours(_) | :both(_, _, _)))
+  var said = entries.map(
+    entry => entry.amount?.meant(is_in_hours).to_fixed(3).without_trailing_zeros() else "_"
+  )
+  for i, entry in entries {
+    if entry.is_left_out() { said.push("(not line {i + 1})") }
+  }
+
+  said.join(" ")
+}
+
+type Month = List<Entry> where it.size < 31
+
+test "each night gets its whole figure, and no remark changes or supplies one" (
+  earlier: Month,
+  last: Entry,
+  amount: Amount,
+) {
+  entries = earlier + [Entry { ..last, amount }]
+  lines = List.filled_by(entries.size, i => entries[i].written(i + 1))
+  expect figures(lines.join("\n")) == meant(entries)
+}
