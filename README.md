@@ -42,6 +42,21 @@ passes, and that echoes are told from rhythms are only tested.
 What the page shows is only tested. Page tests read back its words and figures, and the pixels of the
 nights, the rim, the moons and the dial. The lettering on the canvas was checked only by eye.
 
+## Lines typed by hand
+
+A line has a date, then its figure or figures, and perhaps a remark, which begins at the first word
+that isn't a unit.
+
+- A length of time is read whole. One that may go on in a way that can't be read, such as `7h 75m`,
+  `7h, 20 min` or `7 and a half`, is listed as left out.
+- `45 min` is 0.75 if any figure in its column is written in hours, as `7h` or `7:30`, and else 45.
+- The 5 in `7h 5` is minutes, but not a digit that counts something, as in `7h 2 wakings`, or that
+  another figure follows.
+- A date with only a remark after it is listed as left out, and with a dash between them it's a
+  missing night.
+- If no line has a figure straight after its date, a weekday may come first. So may a label, such as
+  `slept`: the words that most often come before the figure, on two lines at least.
+
 ## The test
 
 The coil is cut into seven wedges, and a period's score is the share of the diary's variance that

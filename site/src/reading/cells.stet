@@ -43,7 +43,8 @@ fn read_time(text: Str) -> Cell? {
     [minutes] => :minutes(try read_number(minutes))
     [hours, ""] => :hours(try read_number(hours))
     [hours, minutes] => read_clock(hours, minutes, "0")
-    [hours, minutes, seconds] => read_clock(hours, minutes, seconds)
+    // "7h 6h 30m" is two figures.
+    [hours, minutes, seconds] if not text.has('h') => read_clock(hours, minutes, seconds)
     else => none
   }
 }

@@ -23,6 +23,10 @@ pub fn read(text: Str, order: Order) -> Day? {
   time.Date.of(try read_year(year, text), month_number, try read_ordinal(day))?.day_number()
 }
 
+pub fn is_date(text: Str) -> Bool { Order.all.any(order => read(text, order) is not none) }
+
+pub fn is_weekday(part: Str) -> Bool { weekdays.any(name => abbreviates(part, name)) }
+
 fn parts_of(text: Str) -> List<Text> {
   var spaced = text.trim().lower_ascii()
   if spaced.size > 10 and spaced[10] == 't' and spaced[4] == '-' { spaced.truncate(10) }
@@ -32,7 +36,7 @@ fn parts_of(text: Str) -> List<Text> {
   for word in spaced.words() {
     part = word.strip_suffix(":") else word
     if part.has(':') { break }
-    if not weekdays.any(name => abbreviates(part, name)) { parts.push(part) }
+    if not is_weekday(part) { parts.push(part) }
   }
 
   parts

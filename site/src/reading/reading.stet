@@ -2,7 +2,6 @@
 import json { Json }
 import time
 import /site/src/rules/diary { Day, Diary, Night }
-import ./cells { Cell }
 import ./dates { Order }
 import ./sheet { Row }
 
@@ -68,7 +67,7 @@ pub fn Reading.diary(self) -> Diary? {
 fn split_header(all: [Row]) -> (Row?, List<Row>) {
   rows = without_blank_start(all)
   first = rows.first() else return (none, [])
-  if first.has_date() or first.cells.any(cell => Cell(cell).is_figure()) { return (none, rows) }
+  if first.has_date() or first.has_figure() { return (none, rows) }
   (first, without_blank_start(rows[1..]))
 }
 
@@ -76,7 +75,9 @@ fn without_blank_start(rows: [Row]) -> List<Row> {
   rows[(rows.find_where(row => not row.is_blank()) else rows.size)..]
 }
 
-fn figure_columns(header: Row?, rows: [Row]) -> List<Column> {
+// A night that has only a remark doesn't count against the column that the remark is in.
+fn figure_columns(header: Row?, all: [Row]) -> List<Column> {
+  rows = all.filter(row => row.has_figure())
   var columns = List<Column>()
   for index in 0..(rows.map(row => row.cells.size).max() else 0) {
     found = rows.map(row => row.cell(index))

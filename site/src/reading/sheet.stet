@@ -2,9 +2,14 @@
 import csv
 import /site/src/rules/diary { Day }
 import ./cells { Cell }
-import ./dates { Order }
+import ./dates { Order, is_date }
+import ./typed
 
-pub data Row { line: Int, cells: List<Text> }
+pub data Row { line: Int, date: Text?, cells: List<Text> }
+
+fn Row.new(line: Int, cells: [Text]) -> Row {
+  Row { line, date: cells.first_where(cell => is_date(cell)), cells }
+}
 
 pub fn Row.text(self, column: Int) -> Text { @cells.get(column)?.trim() else "" }
 
@@ -12,13 +17,11 @@ pub fn Row.cell(self, column: Int) -> Cell { Cell(@text(column)) }
 
 pub fn Row.is_blank(self) -> Bool { @cells.all(cell => cell.is_blank()) }
 
-pub fn Row.has_date(self) -> Bool { @cells.any(cell => is_date(cell)) }
+pub fn Row.has_figure(self) -> Bool { @cells.any(cell => Cell(cell).is_figure()) }
 
-pub fn Row.day(self, order: Order) -> Day? {
-  dates.read(try @cells.first_where(cell => is_date(cell)), order)
-}
+pub fn Row.has_date(self) -> Bool { @date is not none }
 
-fn is_date(text: Str) -> Bool { Order.all.any(order => dates.read(text, order) is not none) }
+pub fn Row.day(self, order: Order) -> Day? { dates.read(try @date, order) }
 
 pub fn rows(pasted: Str) -> List<Row> {
   text =
@@ -28,18 +31,18 @@ pub fn rows(pasted: Str) -> List<Row> {
     if not text.has(separator) { continue }
     split = split_by(text, separator)
     dated = split.count(row => row.cells.size > 1 and row.has_date())
-    if 4 * dated > split.count(row => not row.is_blank()) { return split.map(with_words_split) }
+    if 4 * dated > split.count(row => not row.is_blank()) { return with_typed_lines_split(split) }
   }
 
   lines = text.lines()
-  List.filled_by(lines.size, i => with_words_split(Row { line: i + 1, cells: [lines[i]] }))
+  with_typed_lines_split(List.filled_by(lines.size, i => Row(i + 1, [lines[i]])))
 }
 
 fn split_by(text: Str, separator: csv.Separator) -> List<Row> {
   var found = List<Row>()
   var reader = csv.reader_with_blank_lines(text, separator)
   while (reader.next() catch _ { return split_ignoring_quotes(text, separator) }) {
-    found.push(Row { line: reader.line, cells: reader.row })
+    found.push(Row(reader.line, reader.row))
   }
 
   found
@@ -48,28 +51,24 @@ fn split_by(text: Str, separator: csv.Separator) -> List<Row> {
 // This is for text that isn't valid CSV, as when a note has a stray quote.
 fn split_ignoring_quotes(text: Str, separator: csv.Separator) -> List<Row> {
   lines = text.lines()
-  List.filled_by(lines.size, i => Row {
-    line: i + 1,
-    cells: lines[i].split(separator).list().map(cell => cell.replace("\"", "")),
-  })
+  List.filled_by(lines.size, i => Row(i + 1, lines[i].split(separator).list().map(cell => cell.replace("\"", ""))))
 }
 
 // A line that's still in one piece may be a date and its figures, with spaces between them.
-fn with_words_split(row: Row) -> Row {
-  [only] = row.cells else return row
-  words = only.words().list()
-  for count in 1..=min(4, words.size) {
-    (date, rest) = (words[..count].join(" "), words[count..].join(" "))
-    if not is_date(date) { continue }
-    var split: List<Text> = [date]
-    if Cell(rest).is_figure() {
-      split.push(rest)
+fn with_typed_lines_split(all: [Row]) -> List<Row> {
+  var found = List<Row>(), lines = List<typed.Line>()
+  for row in all {
+    if row.cells is [only] and typed.Line.of(row.line, only) is some(line) {
+      lines.push(line)
     } else {
-      for word in words[count..] { split.push(word) }
+      found.push(row)
     }
-
-    return Row { line: row.line, cells: split }
   }
 
-  row
+  for i, cells in typed.in_columns(lines) {
+    date = lines[i].date
+    found.push(Row { line: lines[i].number, date, cells: [date] + cells })
+  }
+
+  found.sorted_by(row => row.line)
 }

@@ -46,3 +46,32 @@ test "a figure that may go on, in a way that can't be read, is left out" {
   )
   expect figures("2026-03-01 6 / 2026-03-02 {written}") == "6 (not line 2)"
 }
+
+test "a digit after the hours is minutes, unless it counts something" {
+  expect figures("2026-03-01 7h 6 / 2026-03-02 7h 6 restless") == "7.1 7.1"
+  expect figures("2026-03-01 7h 2 wakings / 2026-03-02 6h 1 waking / 2026-03-03 8h 2 85") == "7 6 8"
+}
+
+test "a weekday, a mark or a label may come before every figure" {
+  (first, second) =
+    each(("Sun", "Mon"), ("- (Sunday)", "- (Monday)"), ("|", "|"), ("Slept:", "slept"))
+  expect figures("2026-03-01 {first} 7h 45m hot / 2026-03-02 {second} 6 / 2026-03-03 {first}")
+    == "7.75 6"
+}
+
+test "a remark isn't taken for a label" {
+  expect figures("2026-03-01 slept 7 / 2026-03-02 woke 3 times / 2026-03-03 slept 6")
+    == "7 _ 6 (not line 2)"
+  expect figures("2026-03-01 / 2026-03-02 woke 3 times") == "no diary"
+  expect figures("2026-03-01 - woke 2 times / 2026-03-02 - woke 3 times") == "no diary"
+}
+
+test "a later figure can be chosen, and a remark doesn't stand in for one" {
+  expect figures("2026-03-01 7h 45m 2 / 2026-03-02 woke 3 times / 2026-03-03 6h 0m 1", column: 2)
+    == "2 _ 1"
+  expect figures("2026-03-01 7 2 85 / 2026-03-02 6 woke 3 times / 2026-03-03 6 1 70", column: 3)
+    == "85 _ 70"
+  expect figures("2026-03-01 7 good 2 / 2026-03-02 6 bad 4", column: 3) == "2 4"
+}
+
+expect figures("2026-03-01 7 / 5 / 2026-03-02 6") == "7 6 (not line 2)"

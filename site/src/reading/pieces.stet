@@ -1,0 +1,80 @@
+// Cuts what's written about a night into figures and words. A figure may run over several words, as
+// "6 hours 30 minutes" does, and is then still one piece.
+import ./cells { Cell }
+
+// Something garbled, such as "6-7", isn't a figure, but it doesn't begin a remark as a word does.
+pub type Kind = figure | blank | word | garbled
+pub data Piece { text: Text, kind: Kind }
+
+const most_words_in_a_figure = 4
+const endings = ascii_set(",;:.!")
+const punctuation = ascii_set_where(c => c is not ('0'..='9' | 'a'..='z' | 'A'..='Z'))
+const numerals = ascii_set("0123456789.")
+const fractions = ["1/2", "1/4", "3/4", "½", "¼", "¾"]
+const things_counted = ["time", "waking", "wakeup", "wake-up", "coffee", "cup", "drink", "glass", "beer"]
+
+pub fn split(text: Str) -> List<Piece> {
+  words = text.words().list()
+  var found = List<Piece>(), at = 0
+  while at < words.size {
+    size = figure_size(words[at..])
+    whole = words[at..at + max(size, 1)].join(" ")
+    more = if size > 0 { sequel_size(whole.trim_end_chars(endings), words[at + size..]) } else { 0 }
+    found.push(if more > 0 {
+      Piece { text: words[at..at + size + more].join(" "), kind: :garbled }
+    } else {
+      Piece(whole)
+    })
+    at += max(size, 1) + more
+  }
+
+  found
+}
+
+fn Piece.new(written: Str) -> Piece {
+  text = written.trim_end_chars(endings)
+  if not text.is_empty() and Cell(text) != :unreadable {
+    return Piece { text, kind: if Cell(text) == :blank { :blank } else { :figure } }
+  }
+
+  is_word = plain(written).get(0) is some(first) and not first.is_digit()
+  Piece { text: written, kind: if is_word { :word } else { :garbled } }
+}
+
+// Gives a word in lower case, without the punctuation round it.
+pub fn plain(word: Str) -> Text { word.trim_chars(punctuation).lower_ascii() }
+
+// Counts the words of the longest figure that these begin with.
+fn figure_size(words: [Str]) -> Int {
+  if not words[0].bytes.any(c => c.is_digit()) { return 0 }
+  for size in reverse 1..=min(words.size, most_words_in_a_figure) {
+    if size > 1 and is_count(words[size - 1], plain(words.get(size) else "")) { continue }
+    if Cell(words[..size].join(" ").trim_end_chars(endings)).is_figure() { return size }
+  }
+
+  0
+}
+
+// The 5 in "7h 5" is minutes, but the 2 in "7h 2 wakings" or in "7h 2 85" isn't.
+fn is_count(word: Str, next: Str) -> Bool {
+  if word.size != 1 or not word[0].is_digit() { return false }
+  if Cell(next).is_figure() { return true }
+  if word == "1" { return things_counted.has(next) }
+  next.size > 3 and next.ends_with("s") and not ["ss", "us", "is"].has(next.last_bytes(2))
+}
+
+// Counts the words that may be more of this figure, though they can't be read as a part of it.
+fn sequel_size(figure: Str, after: [Str]) -> Int {
+  if after.first_items(3).map(plain) is ["and", "a", "half" | "quarter"] { return 3 }
+  size = if after is ["and" | "&" | "+", ..] { 2 } else { 1 }
+  word = after.get(size - 1) else return 0
+  if fractions.has(plain(word)) and not figure.has('.') and not figure.has(':') { return size }
+  if not word[0].is_digit() { return 0 }
+
+  attached = plain(word).trim_start_chars(numerals)
+  unit = if attached.is_empty() { plain(after.get(size) else "") } else { attached }
+  lacks_minutes = Cell(figure) is :hours(_) and Cell("{figure} 0m").is_figure()
+  is_minutes = ["m", "mn"].has(unit) or unit.starts_with("min") or word.ends_with("?")
+  if not ((lacks_minutes and is_minutes) or unit == "s" or unit.starts_with("sec")) { return 0 }
+  if attached.is_empty() and not unit.is_empty() { size + 1 } else { size }
+}

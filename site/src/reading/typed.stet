@@ -1,0 +1,77 @@
+// Reads lines that were typed by hand. Each has a date, then its figures, and perhaps a remark.
+import ./dates
+import ./pieces { Piece, plain }
+
+pub data Line { number: Int, date: Text, pieces: List<Piece> }
+
+const most_words_in_a_date = 4
+
+// Gives the date that a line opens with, and the rest of the line.
+pub fn cut_date(line: Str) -> (Text, Text)? {
+  words = line.words().list()
+  for count in 1..=min(most_words_in_a_date, words.size) {
+    date = words[..count].join(" ")
+    if dates.is_date(date) { return (date, words[count..].join(" ")) }
+  }
+
+  none
+}
+
+pub fn Line.of(number: Int, text: Str) -> Line? {
+  (date, rest) = try cut_date(text)
+  Line { number, date, pieces: pieces.split(rest) }
+}
+
+fn Line.remark_start(self) -> Int { @pieces.find_where(it => it.kind == :word) else @pieces.size }
+
+// These are the places for figures, some of which may be blank or garbled.
+fn Line.places(self) -> [Piece] {
+  last = @pieces[..@remark_start()].find_last_where(it => it.kind != :blank) else return []
+  @pieces[..last + 1]
+}
+
+pub fn Line.has_figure(self) -> Bool { @places().any(it => it.kind == :figure) }
+
+// Gives each line's cells. Remarks go to the right of all the lines' figures, so that a number in
+// one never shares a column with them.
+pub fn in_columns(written: [Line]) -> List<List<Text>> {
+  lines = without_label(without_weekdays(written))
+  width = lines.map(line => line.places().size).max() else 0
+  lines.map(line => line.cells(width))
+}
+
+fn Line.cells(self, width: Int) -> List<Text> {
+  remark = @pieces[@remark_start()..].map(it => it.text)
+  if @remark_start() == 0 { return [remark.join(" ")] }
+  var cells = @places().map(it => it.text)
+  if not @has_figure() { return cells }
+  cells.grow_by(width - cells.size, "")
+  cells + remark
+}
+
+// "Sat" could begin a remark, so it's only a weekday if no line has its figure before any word.
+fn without_weekdays(lines: [Line]) -> List<Line> {
+  if lines.any(line => line.has_figure()) { return lines }
+  lines.map(line => {
+    at = line.remark_start()
+    is_weekday = line.pieces.get(at) is some(word) and dates.is_weekday(plain(word.text))
+    Line { ..line, pieces: line.pieces[if is_weekday { at + 1 } else { 0 }..] }
+  })
+}
+
+// Likewise, words that keep coming before the figure, as in "slept 7.5", are then its label.
+fn without_label(lines: [Line]) -> List<Line> {
+  if lines.any(line => line.has_figure()) { return lines }
+  openings = lines.filter_map(line => line.words_before_figure()).group_by(words => words)
+  some([label, _, ..]) = openings.values().max_by(same => same.size) else return lines
+  lines.map(line => {
+    has_label = line.pieces.map(it => plain(it.text)).starts_with(label)
+    Line { ..line, pieces: line.pieces[if has_label { label.size } else { 0 }..] }
+  })
+}
+
+fn Line.words_before_figure(self) -> List<Text>? {
+  before = @pieces[..try @pieces.find_where(it => it.kind == :figure)]
+  last_word = try before.find_last_where(it => it.kind == :word)
+  if before[0].kind == :blank { none } else { before[..last_word + 1].map(it => plain(it.text)) }
+}
