@@ -75,3 +75,37 @@ test "a later figure can be chosen, and a remark doesn't stand in for one" {
 }
 
 expect figures("2026-03-01 7 / 5 / 2026-03-02 6") == "7 6 (not line 2)"
+
+test "a dash between a date and its figure is only punctuation" {
+  expect figures("2026-03-01 - 7.5 / 2026-03-02 - 6 / 2026-03-03 8") == "7.5 6 8"
+  expect figures(
+    "2026-03-01 - 7.5 / 2026-03-02 - 6h 45m / 2026-03-03 8 / 2026-03-04 - / 2026-03-05 – 5"
+  ) == "7.5 6.75 8 _ 5"
+  expect figures("2026-03-01 -1.5 / 2026-03-02 — -2 / 2026-03-03 - 3") == "-1.5 -2 3"
+}
+
+test "a dash alone in a table's cell is a missing night" {
+  text = "Date,Hours,Wakings / 2026-03-01,7,2 / 2026-03-02,-,4 / 2026-03-03,6,1"
+  expect figures(text.replace(",", each(",", ", ", ";", "\t"))) == "7 _ 6"
+}
+
+test "a dash is a missing figure if half the lines have more figures and no dash" {
+  expect figures("2026-03-01 7 2 / 2026-03-02 - 4 / 2026-03-03 6 1") == "7 _ 6"
+  expect figures("2026-03-01 7 2 / 2026-03-02 - 4 / 2026-03-03 6 1", column: 2) == "2 4 1"
+  expect figures("2026-03-01 - 4 / 2026-03-02 - / 2026-03-03 6 1") == "_ _ 6"
+  expect figures("2026-03-01 - 7 2 / 2026-03-02 - - 4 / 2026-03-03 6 1") == "7 _ 6"
+  expect figures("2026-03-01 - 7 2 / 2026-03-02 - 6 / 2026-03-03 - 8 1") == "7 6 8"
+  expect figures("2026-03-01 - 7 / 2026-03-02 - 6 / 2026-03-03 8 2 coffees") == "7 6 8"
+}
+
+test "a figure that's out of line with the others doesn't vanish" {
+  expect figures("2026-03-01 = 7 / 2026-03-02 = 6 / 2026-03-03 8") == "7 6 (not line 3)"
+  expect figures("Date,Note,Hours / 2026-03-01,,7 / 2026-03-02,,6 / 2026-03-03 8") == "7 6 8"
+  expect figures("7\t2026-03-01 / 6\t2026-03-02 / 2026-03-03 8") == "7 6 8"
+}
+
+test "a figure that's run into its date doesn't vanish" {
+  first = each("2026-03-01-7:30", "2026-03-01—7.5", "Night of 1 March 2026: 7.5")
+  expect figures("{first} / 2026-03-02 6") == "_ 6 (not line 1)"
+  expect figures("Sleep in 2026 / 2026-03-01T23:10 / 2026-03-02 6") == "_ 6"
+}
