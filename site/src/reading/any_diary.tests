@@ -32,7 +32,16 @@ table Joint | mark: Str {
   dash      | " - "
 }
 
-data Entry { amount: Amount?, remark: (Joint, Remark)? }
+// This comes between the date and the figure.
+table Lead | mark: Str | is_dash: Bool {
+  space    | " "       | false
+  colon    | ": "      | false
+  hyphen   | " - "     | true
+  en_dash  | " – "     | true
+  em_dash  | " — "     | true
+}
+
+data Entry { lead: Lead, amount: Amount?, remark: (Joint, Remark)? }
 
 fn Amount.written(self) -> Text {
   match self {
@@ -53,15 +62,15 @@ fn Amount.meant(self, is_in_hours: Bool) -> F64 {
 }
 
 fn Entry.written(self, day: Int) -> Text {
-  var line = "2026-03-{day.zero_pad(2)}"
-  if @amount is some(amount) { line.add(" {amount.written()}") }
+  var line = "2026-03-{day.zero_pad(2)}{@lead.mark}"
+  if @amount is some(amount) { line.add(amount.written()) }
   if @remark is some((joint, remark)) { line.add("{joint.mark}{remark.words}") }
   line
 }
 
 // Words in the place of a figure are reported, unless a dash says that the night is missing.
 fn Entry.is_left_out(self) -> Bool {
-  @amount is none and @remark is some((joint, _)) and joint != :dash
+  @amount is none and @remark is some((joint, _)) and joint != :dash and not @lead.is_dash
 }
 
 fn meant(entries: [Entry]) -> Text {
@@ -86,4 +95,32 @@ test "each night gets its whole figure, and no remark changes or supplies one" (
   entries = earlier + [Entry { ..last, amount }]
   lines = List.filled_by(entries.size, i => entries[i].written(i + 1))
   expect figures(lines.join("\n")) == meant(entries)
+}
+
+table Clutter | mark: Str {
+  nothing     | " "
+  dash        | " - "
+  run_in      | "—"
+  equals      | " = "
+  bedtime     | " 23:00-06:30 "
+  weekday     | " Sun "
+  label       | " slept "
+  hedge       | " slept about "
+}
+
+type Cluttered = List<(Clutter, Hours, Minutes, Units)> where it.size <= 31
+
+test "whatever comes before a figure, its night gets it or its line is listed" (nights: Cluttered) {
+  var text = "", expected = List<Text>()
+  for i, (clutter, hours, minutes, units) in nights {
+    amount = Amount.both(hours, minutes, units)
+    text.add("{i + 1} March 2026{clutter.mark}{amount.written()}\n")
+    expected.push(amount.meant(true).to_fixed(3).without_trailing_zeros())
+  }
+
+  said = figures(text)
+  if said == "no diary" { return }
+  for i, figure in expected {
+    expect said.words().list().get(i) == figure[..] or said.contains("(not line {i + 1})")
+  }
 }
