@@ -52,8 +52,13 @@ that isn't a unit.
 - `45 min` is 0.75 if any figure in its column is written in hours, as `7h` or `7:30`, and else 45.
 - The 5 in `7h 5` is minutes, but not a digit that counts something, as in `7h 2 wakings`, or that
   another figure follows.
-- A date with only a remark after it is listed as left out, and with a dash between them it's a
-  missing night.
+- A dash with spaces round it, between the date and a figure, is punctuation. With no figure straight
+  after it, or alone in a table's cell, it's a missing night.
+- **Where lines have several figures,** that dash stands for a missing first figure if at least half
+  of the lines with figures have no such dash, and more figures than its line does. So `- 4` is a
+  missing night between `7 2` and `6 1`, and is 4 between `7` and `6`.
+- A date with a remark straight after it is listed as left out. So is a figure that's to the left of
+  where the others are.
 - If no line has a figure straight after its date, a weekday may come first. So may a label, such as
   `slept`: the words that most often come before the figure, on two lines at least.
 

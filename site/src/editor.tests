@@ -25,6 +25,15 @@ test "the preview says what was read, and what wasn't" {
   ]
 }
 
+test "the preview counts the nights that have a dash, and lists a figure that's out of line" {
+  expect preview_of(start_with("2026-03-01 - 7.5\n2026-03-02 - 6h 45m\n2026-03-03 8")) == [
+    "3 nights from 1 Mar 2026 to 3 Mar 2026, with none missing.",
+    "The figures begin 7.5, 6.75, 8.",
+  ]
+  expect preview_of(start_with("2026-03-01 = 7\n2026-03-02 = 6\n2026-03-03 8"))[2..]
+    == ["1 line will be left out:", "Line 3: “8” isn't in the same place as the other figures."]
+}
+
 test "text that isn't a diary can't be used" {
   (text, advice) =
     each(("slept badly", "No figures found"), ("2026-03-01 7\n2062-03-02 6", "mistyped"))

@@ -45,6 +45,7 @@ fn explain(reason: Reason) -> Text {
   match reason {
     :no_date => "there's no date that can be read."
     :unreadable(text) => "“{text.first_bytes(30)}” can't be read as a figure."
+    :misplaced(text) => "“{text.first_bytes(30)}” isn't in the same place as the other figures."
     :repeated(day) => "{wording.date(day)} already has a figure."
   }
 }

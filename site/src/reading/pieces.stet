@@ -2,14 +2,15 @@
 // "6 hours 30 minutes" does, and is then still one piece.
 import ./cells { Cell }
 
-// Something garbled, such as "6-7", isn't a figure, but it doesn't begin a remark as a word does.
-pub type Kind = figure | blank | word | garbled
+// A word begins a remark. A mark such as "=" doesn't, and nor does something garbled such as "6-7".
+pub type Kind = figure | dash | blank | mark | word | garbled
 pub data Piece { text: Text, kind: Kind }
 
 const most_words_in_a_figure = 4
 const endings = ascii_set(",;:.!")
 const punctuation = ascii_set_where(c => c is not ('0'..='9' | 'a'..='z' | 'A'..='Z'))
 const numerals = ascii_set("0123456789.")
+const dashes = ["-", "--", "–", "—"]
 const fractions = ["1/2", "1/4", "3/4", "½", "¼", "¾"]
 const things_counted = ["time", "waking", "wakeup", "wake-up", "coffee", "cup", "drink", "glass", "beer"]
 
@@ -32,13 +33,14 @@ pub fn split(text: Str) -> List<Piece> {
 }
 
 fn Piece.new(written: Str) -> Piece {
+  if dashes.has(written) { return Piece { text: written, kind: :dash } }
   text = written.trim_end_chars(endings)
   if not text.is_empty() and Cell(text) != :unreadable {
     return Piece { text, kind: if Cell(text) == :blank { :blank } else { :figure } }
   }
 
-  is_word = plain(written).get(0) is some(first) and not first.is_digit()
-  Piece { text: written, kind: if is_word { :word } else { :garbled } }
+  first = plain(written).get(0) else return Piece { text: written, kind: :mark }
+  Piece { text: written, kind: if first.is_digit() { :garbled } else { :word } }
 }
 
 // Gives a word in lower case, without the punctuation round it.

@@ -5,6 +5,8 @@ import /site/src/rules/diary { Day, Diary, Night }
 import ./dates { Order }
 import ./sheet { Row }
 
+const non_digits = ascii_set_where(c => not c.is_digit())
+
 // What was pasted, and the answers to any questions about it. Where one is none, it's guessed.
 pub data Paste {
   text: Text = "",
@@ -17,7 +19,7 @@ pub data Paste {
 pub Paste is Json
 
 pub data Column { key index: Int, name: Text }
-pub type Reason = no_date | unreadable(Text) | repeated(Day)
+pub type Reason = no_date | unreadable(Text) | misplaced(Text) | repeated(Day)
 pub data LeftOut { key line: Int, reason: Reason }
 pub type Outcome = ready(Diary) | no_figures | needs_first_date | too_long(first: Day, last: Day)
 
@@ -51,7 +53,7 @@ pub fn Reading.new(paste: Paste) -> Reading {
   }
 
   reading.outcome = if days_of(rows, order, paste.first_date) is some(days) {
-    gather(rows, days, column.index, paste.zero_is_missing, edit reading.left_out)
+    gather(rows, days, column.index, columns[0].index, paste.zero_is_missing, edit reading.left_out)
   } else {
     :needs_first_date
   }
@@ -67,8 +69,13 @@ pub fn Reading.diary(self) -> Diary? {
 fn split_header(all: [Row]) -> (Row?, List<Row>) {
   rows = without_blank_start(all)
   first = rows.first() else return (none, [])
-  if first.has_date() or first.has_figure() { return (none, rows) }
+  if first.has_date() or first.has_figure() or may_be_a_night(first) { return (none, rows) }
   (first, without_blank_start(rows[1..]))
+}
+
+// It takes three numbers to give a day, a year and a figure.
+fn may_be_a_night(row: Row) -> Bool {
+  row.cells is [only] and only.split_in(non_digits).count(number => not number.is_empty()) >= 3
 }
 
 fn without_blank_start(rows: [Row]) -> List<Row> {
@@ -112,6 +119,7 @@ fn gather(
   rows: [Row],
   days: [Day?],
   column: Int,
+  first_column: Int,
   zero_is_missing: Bool,
   edit left_out: List<LeftOut>,
 ) -> Outcome {
@@ -119,6 +127,14 @@ fn gather(
   var nights = Map<Day, Night>()
   for i, row in rows {
     cell = row.cell(column)
+    if cell == :blank
+        and days[i] is not none
+        and row.first_figure_column() is some(at)
+        and at < first_column {
+      left_out.push(LeftOut { line: row.line, reason: :misplaced(row.text(at)) })
+      continue
+    }
+
     if cell == :blank and (days[i] is not none or row.is_blank()) { continue }
     reason: Reason = match (days[i], cell.figure(is_in_hours)) {
       (none, _) => :no_date

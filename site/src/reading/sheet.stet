@@ -17,7 +17,9 @@ pub fn Row.cell(self, column: Int) -> Cell { Cell(@text(column)) }
 
 pub fn Row.is_blank(self) -> Bool { @cells.all(cell => cell.is_blank()) }
 
-pub fn Row.has_figure(self) -> Bool { @cells.any(cell => Cell(cell).is_figure()) }
+pub fn Row.first_figure_column(self) -> Int? { @cells.find_where(cell => Cell(cell).is_figure()) }
+
+pub fn Row.has_figure(self) -> Bool { @first_figure_column() is not none }
 
 pub fn Row.has_date(self) -> Bool { @date is not none }
 
@@ -65,9 +67,11 @@ fn with_typed_lines_split(all: [Row]) -> List<Row> {
     }
   }
 
+  // Among the rows of a table, their figures go where the table's do.
+  start = found.filter(row => row.has_date()).filter_map(row => row.first_figure_column()).min() else 1
   for i, cells in typed.in_columns(lines) {
     date = lines[i].date
-    found.push(Row { line: lines[i].number, date, cells: [date] + cells })
+    found.push(Row { line: lines[i].number, date, cells: List.filled(start, date) + cells })
   }
 
   found.sorted_by(row => row.line)

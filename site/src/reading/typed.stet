@@ -1,4 +1,5 @@
 // Reads lines that were typed by hand. Each has a date, then its figures, and perhaps a remark.
+import ./cells { Cell }
 import ./dates
 import ./pieces { Piece, plain }
 
@@ -19,34 +20,70 @@ pub fn cut_date(line: Str) -> (Text, Text)? {
 
 pub fn Line.of(number: Int, text: Str) -> Line? {
   (date, rest) = try cut_date(text)
-  Line { number, date, pieces: pieces.split(rest) }
+  var found = pieces.split(rest)
+
+  // In "2026-03-01-7:30", what the date takes for a time of day may be the figure.
+  if date.cut_last('-').1 is some(end)
+      and end.trim_suffix(":").has(':')
+      and Cell(end).is_figure()
+      and found.first()?.kind != :figure {
+    found.insert(0, Piece { text: date, kind: :garbled })
+  }
+
+  Line { number, date, pieces: found }
 }
 
 fn Line.remark_start(self) -> Int { @pieces.find_where(it => it.kind == :word) else @pieces.size }
 
 // These are the places for figures, some of which may be blank or garbled.
 fn Line.places(self) -> [Piece] {
-  last = @pieces[..@remark_start()].find_last_where(it => it.kind != :blank) else return []
+  last =
+    @pieces[..@remark_start()].find_last_where(it => it.kind is :figure | :garbled) else return []
   @pieces[..last + 1]
 }
 
 pub fn Line.has_figure(self) -> Bool { @places().any(it => it.kind == :figure) }
 
+fn Line.has_dash(self) -> Bool { @pieces.first()?.kind == :dash }
+
+fn Line.skipping(self, count: Int) -> Line { Line { ..self, pieces: @pieces[count..] } }
+
 // Gives each line's cells. Remarks go to the right of all the lines' figures, so that a number in
 // one never shares a column with them.
 pub fn in_columns(written: [Line]) -> List<List<Text>> {
-  lines = without_label(without_weekdays(written))
+  lines = without_dashes(without_label(without_weekdays(written)))
   width = lines.map(line => line.places().size).max() else 0
   lines.map(line => line.cells(width))
 }
 
 fn Line.cells(self, width: Int) -> List<Text> {
-  remark = @pieces[@remark_start()..].map(it => it.text)
-  if @remark_start() == 0 { return [remark.join(" ")] }
+  if @is_missing() { return [] }
+
+  // This has the line reported, whichever column is chosen.
+  if not @has_figure() {
+    return List.filled(width, @pieces.map(it => it.text).join(" "))
+  }
+
   var cells = @places().map(it => it.text)
-  if not @has_figure() { return cells }
   cells.grow_by(width - cells.size, "")
-  cells + remark
+  cells + @pieces[@remark_start()..].map(it => it.text)
+}
+
+fn Line.is_missing(self) -> Bool {
+  last = @pieces[..@remark_start()].last_where(it => it.kind != :mark)
+    else return @remark_start() == @pieces.size
+  last.kind is :dash | :blank and not @has_figure()
+}
+
+// A dash after the date is punctuation, unless at least half of the lines that have figures have no
+// such dash, and more figures than this one. Then it stands for the figure that this line lacks.
+fn without_dashes(lines: [Line]) -> List<Line> {
+  recorded = lines.filter(line => line.has_figure())
+  widths = recorded.map(line => if line.has_dash() { 0 } else { line.places().size }).sorted()
+  usual_width = widths.get(widths.size / 2) else 0
+  lines.map(
+    line => line.skipping(if line.has_dash() and line.places().size > usual_width { 1 } else { 0 })
+  )
 }
 
 // "Sat" could begin a remark, so it's only a weekday if no line has its figure before any word.
@@ -55,7 +92,7 @@ fn without_weekdays(lines: [Line]) -> List<Line> {
   lines.map(line => {
     at = line.remark_start()
     is_weekday = line.pieces.get(at) is some(word) and dates.is_weekday(plain(word.text))
-    Line { ..line, pieces: line.pieces[if is_weekday { at + 1 } else { 0 }..] }
+    line.skipping(if is_weekday { at + 1 } else { 0 })
   })
 }
 
@@ -66,12 +103,16 @@ fn without_label(lines: [Line]) -> List<Line> {
   some([label, _, ..]) = openings.values().max_by(same => same.size) else return lines
   lines.map(line => {
     has_label = line.pieces.map(it => plain(it.text)).starts_with(label)
-    Line { ..line, pieces: line.pieces[if has_label { label.size } else { 0 }..] }
+    line.skipping(if has_label { label.size } else { 0 })
   })
 }
 
 fn Line.words_before_figure(self) -> List<Text>? {
   before = @pieces[..try @pieces.find_where(it => it.kind == :figure)]
   last_word = try before.find_last_where(it => it.kind == :word)
-  if before[0].kind == :blank { none } else { before[..last_word + 1].map(it => plain(it.text)) }
+  if before[0].kind is :dash | :blank {
+    none
+  } else {
+    before[..last_word + 1].map(it => plain(it.text))
+  }
 }

@@ -68,7 +68,7 @@ test "a remark isn't taken for a label" {
 
 test "a later figure can be chosen, and a remark doesn't stand in for one" {
   expect figures("2026-03-01 7h 45m 2 / 2026-03-02 woke 3 times / 2026-03-03 6h 0m 1", column: 2)
-    == "2 _ 1"
+    == "2 _ 1 (not line 2)"
   expect figures("2026-03-01 7 2 85 / 2026-03-02 6 woke 3 times / 2026-03-03 6 1 70", column: 3)
     == "85 _ 70"
   expect figures("2026-03-01 7 good 2 / 2026-03-02 6 bad 4", column: 3) == "2 4"
@@ -100,6 +100,8 @@ test "a dash is a missing figure if half the lines have more figures and no dash
 
 test "a figure that's out of line with the others doesn't vanish" {
   expect figures("2026-03-01 = 7 / 2026-03-02 = 6 / 2026-03-03 8") == "7 6 (not line 3)"
+  expect figures("2026-03-01 = 7 / 2026-03-02 {each("about 6", "= about 6", "6h 75m")}")
+    == "7 (not line 2)"
   expect figures("Date,Note,Hours / 2026-03-01,,7 / 2026-03-02,,6 / 2026-03-03 8") == "7 6 8"
   expect figures("7\t2026-03-01 / 6\t2026-03-02 / 2026-03-03 8") == "7 6 8"
 }
