@@ -111,3 +111,47 @@ test "a figure that's run into its date doesn't vanish" {
   expect figures("{first} / 2026-03-02 6") == "_ 6 (not line 1)"
   expect figures("Sleep in 2026 / 2026-03-01T23:10 / 2026-03-02 6") == "_ 6"
 }
+
+test "a comma in a date doesn't make a table" {
+  expect figures("March 1, 2026 7.5 / March 2, 2026 6") == "7.5 6"
+  expect figures("March 1, 2026 7.5 / March 2, 2026: 6 / Tuesday, March 3, 2026 - 5h 15m hot")
+    == "7.5 6 5.25"
+  expect figures("Sunday, 1 March 2026 7:30 / Monday, 2 March 2026 / Tue, 3 March 2026 6:00")
+    == "7.5 _ 6"
+  expect figures("March 1, 2026,7,2 / March 2, 2026, -, 4 / March 3, 2026, , 1 / March 4, 2026, 6")
+    == "7 _ _ 6"
+}
+
+test "a comma before a remark, or in it, doesn't make a table" {
+  expect figures("2026-03-01 7:30, woke twice / 2026-03-02 6:00, wine") == "7.5 6"
+  expect figures("2026-03-01 7:30, woke twice / 2026-03-02 6:00, wine / 2026-03-03 8:00")
+    == "7.5 6 8"
+  expect figures("My sleep, March / 2026-03-01 7:30, 2 coffees / 2026-03-02 6:00,wine") == "7.5 6"
+  expect figures("2026-03-01 7:30 woke at 3, 4 / 2026-03-02 - woke at 2, 5") == "7.5"
+}
+
+test "a table's times of day and its other columns aren't figures" {
+  row = each(
+    "DATE 23:10,FIGURE",
+    "DATE 7:10, FIGURE",
+    "DATE 7:10;FIGURE",
+    "DATE 11:10 PM, FIGURE",
+    "DATE 07:10:00 UTC, FIGURE",
+    "DATE 7:10,good,FIGURE",
+    "DATE 23:10, good, FIGURE",
+    "DATE 0:10, 9 March 2026 7:00, FIGURE",
+    "DATE, 11:10 PM, FIGURE",
+    "DATE, good, FIGURE",
+    "Sun, DATE, FIGURE",
+    "DATE,2 coffees,FIGURE",
+    "FIGURE,2,2000,DATE",
+  )
+  lines = [(1, "7"), (2, ""), (3, "6")].map(
+    ((day, figure)) => row.replace("DATE", "2026-03-0{day}").replace("FIGURE", figure)
+  )
+  expect figures(lines.join("\n")) == "7 _ 6"
+}
+
+test "two figures that a comma joins aren't run together" {
+  expect figures("2026-03-01 7 / 2026-03-02 6.5,2") == "7 (not line 2)"
+}
