@@ -24,12 +24,27 @@ table Remark | words: Str {
   bracketed  | "(woke 2 times)"
   weekday    | "sat 2 hours in traffic"
   month      | "may be wrong"
+  commas     | "woke at 2, 3, 5"
+  semicolon  | "hot; 28"
+  quoted     | "read \"Emma\", 2 hours"
+  dated      | "as before, 2026-02-01, 8"
   russian    | "проснулась 3 раза"
 }
 
 table Joint | mark: Str {
   space     | " "
   dash      | " - "
+  comma     | ", "
+  semicolon | "; "
+  stop      | ". "
+}
+
+table Style   | pattern: Str {
+  iso         | "2026-03-DD"
+  day_first   | "D March 2026"
+  month_first | "March D, 2026"
+  weekday     | "Tue, D Mar 2026"
+  in_full     | "Tuesday, March D, 2026"
 }
 
 // This comes between the date and the figure.
@@ -41,7 +56,7 @@ table Lead | mark: Str | is_dash: Bool {
   em_dash  | " — "     | true
 }
 
-data Entry { lead: Lead, amount: Amount?, remark: (Joint, Remark)? }
+data Entry { style: Style, lead: Lead, amount: Amount?, remark: (Joint, Remark)? }
 
 fn Amount.written(self) -> Text {
   match self {
@@ -62,7 +77,7 @@ fn Amount.meant(self, is_in_hours: Bool) -> F64 {
 }
 
 fn Entry.written(self, day: Int) -> Text {
-  var line = "2026-03-{day.zero_pad(2)}{@lead.mark}"
+  var line = @style.pattern.replace("DD", day.zero_pad(2)).replace("D", "{day}") + @lead.mark
   if @amount is some(amount) { line.add(amount.written()) }
   if @remark is some((joint, remark)) { line.add("{joint.mark}{remark.words}") }
   line
