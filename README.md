@@ -59,6 +59,8 @@ that isn't a unit.
   missing night between `7 2` and `6 1`, and is 4 between `7` and `6`.
 - A date with a remark straight after it is listed as left out. So is a figure that's to the left of
   where the others are.
+- A comma in a date, or before a remark, doesn't make a table. But `2026-03-01 7:30, 2` is a table's
+  row, with a time of day and the figure 2, if over a quarter of the lines are like it.
 - If no line has a figure straight after its date, a weekday may come first. So may a label, such as
   `slept`: the words that most often come before the figure, on two lines at least.
 

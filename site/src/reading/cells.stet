@@ -29,7 +29,9 @@ pub fn Cell.figure(self, is_in_hours: Bool) -> Figure? {
 
 // A comma is a decimal mark, unless it sets off thousands as in 12,345.
 fn read_number(text: Str) -> F64? {
-  groups = text.trim().cut('.').0.split(',').list()
+  (whole, decimals) = text.trim().cut('.')
+  if (decimals else "").trim_suffix(",").has(',') { return none }
+  groups = whole.split(',').list()
   has_thousands = groups[0] != "0" and groups[1..].all(group => group.size == 3)
   text.trim().replace(",", if has_thousands { "" } else { "." }).to_float()
 }

@@ -15,7 +15,8 @@ const fractions = ["1/2", "1/4", "3/4", "½", "¼", "¾"]
 const things_counted = ["time", "waking", "wakeup", "wake-up", "coffee", "cup", "drink", "glass", "beer"]
 
 pub fn split(text: Str) -> List<Piece> {
-  words = text.words().list()
+  spaced = with_spaces(text)
+  words = spaced.words().list()
   var found = List<Piece>(), at = 0
   while at < words.size {
     size = figure_size(words[at..])
@@ -32,8 +33,23 @@ pub fn split(text: Str) -> List<Piece> {
   found
 }
 
+// Parts a figure from a remark that's run into it, as in "7:30,wine", "7—awful" or "7(ill)".
+fn with_spaces(text: Str) -> Text {
+  chars = text.char_list()
+  var spaced = ""
+  for i, char in chars {
+    next = (chars.get(i + 1) else ' ').lower_ascii()
+    if char is '(' | '–' | '—' and next is 'a'..='z' { spaced.push(' ') }
+    spaced.push_char(char)
+    if char == ';' or (char == ',' and not next.is_digit()) { spaced.push(' ') }
+  }
+
+  spaced
+}
+
 fn Piece.new(written: Str) -> Piece {
   if dashes.has(written) { return Piece { text: written, kind: :dash } }
+  if written is "," | ";" { return Piece { text: "", kind: :blank } }
   text = written.trim_end_chars(endings)
   if not text.is_empty() and Cell(text) != :unreadable {
     return Piece { text, kind: if Cell(text) == :blank { :blank } else { :figure } }

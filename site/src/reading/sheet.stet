@@ -3,6 +3,7 @@ import csv
 import /site/src/rules/diary { Day }
 import ./cells { Cell }
 import ./dates { Order, is_date }
+import ./layout
 import ./typed
 
 pub data Row { line: Int, date: Text?, cells: List<Text> }
@@ -28,16 +29,24 @@ pub fn Row.day(self, order: Order) -> Day? { dates.read(try @date, order) }
 pub fn rows(pasted: Str) -> List<Row> {
   text =
     pasted.replace("\u{feff}", "").replace("\u{a0}", " ").replace("\r\n", "\n").replace("\r", "\n")
+  lines = text.lines()
+
+  // The separator that makes the most rows of a table wins, if any does.
+  var best = List<Row>(), most = 0
   separators: [csv.Separator; 3] = ['\t', ';', ',']
   for separator in separators {
     if not text.has(separator) { continue }
-    split = split_by(text, separator)
+    var split = split_by(text, separator)
+    for i, is_typed in layout.typed_rows(split, lines, separator) {
+      if is_typed { split[i].cells = [lines[split[i].line - 1]] }
+    }
+
     dated = split.count(row => row.cells.size > 1 and row.has_date())
-    if 4 * dated > split.count(row => not row.is_blank()) { return with_typed_lines_split(split) }
+    if dated > most { (best, most) = (split, dated) }
   }
 
-  lines = text.lines()
-  with_typed_lines_split(List.filled_by(lines.size, i => Row(i + 1, [lines[i]])))
+  if most == 0 { best = List.filled_by(lines.size, i => Row(i + 1, [lines[i]])) }
+  with_typed_lines_split(best)
 }
 
 fn split_by(text: Str, separator: csv.Separator) -> List<Row> {

@@ -5,22 +5,34 @@ import ./pieces { Piece, plain }
 
 pub data Line { number: Int, date: Text, pieces: List<Piece> }
 
-const most_words_in_a_date = 4
+const most_words_in_a_date = 6
+const breaks = ascii_set(" \t,;")
 
 // Gives the date that a line opens with, and the rest of the line.
-pub fn cut_date(line: Str) -> (Text, Text)? {
-  words = line.words().list()
-  for count in 1..=min(most_words_in_a_date, words.size) {
-    date = words[..count].join(" ")
-    if dates.is_date(date) { return (date, words[count..].join(" ")) }
+pub fn cut_date(line: Str) -> (Str, Str)? {
+  var end = 0
+  for _ in 0..most_words_in_a_date {
+    start = line.bytes.skip(end, breaks)
+    if start == line.size { break }
+    end = start + (line.bytes[start..].find_in(breaks) else (line.size - start))
+    if dates.is_date(line[..end]) { return (line[..end], line[end..]) }
   }
 
   none
 }
 
+pub fn has_figure_after_date(text: Str) -> Bool {
+  line = Line.of(0, text) else return false
+  line.pieces.first_where(it => it.kind != :dash)?.kind == :figure
+}
+
 pub fn Line.of(number: Int, text: Str) -> Line? {
   (date, rest) = try cut_date(text)
-  var found = pieces.split(rest)
+
+  // After a comma with no space, as in "March 1, 2026,7,2", the others aren't decimal marks either.
+  is_tight = rest.starts_with(",") and not rest.starts_with(", ")
+  spaced: Text = if is_tight { rest.replace(",", ", ") } else { rest }
+  var found = pieces.split(spaced.trim().trim_prefix(",").trim_prefix(";"))
 
   // In "2026-03-01-7:30", what the date takes for a time of day may be the figure.
   if date.cut_last('-').1 is some(end)

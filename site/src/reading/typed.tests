@@ -126,6 +126,8 @@ test "a comma before a remark, or in it, doesn't make a table" {
   expect figures("2026-03-01 7:30, woke twice / 2026-03-02 6:00, wine") == "7.5 6"
   expect figures("2026-03-01 7:30, woke twice / 2026-03-02 6:00, wine / 2026-03-03 8:00")
     == "7.5 6 8"
+  expect figures("2026-03-01 7, hot, ill / 2026-03-02, wine, 2") == "7 (not line 2)"
+  expect figures("Date, Note, Hours / 2026-03-01 7:30, wine, 6") == "6"
   expect figures("My sleep, March / 2026-03-01 7:30, 2 coffees / 2026-03-02 6:00,wine") == "7.5 6"
   expect figures("2026-03-01 7:30 woke at 3, 4 / 2026-03-02 - woke at 2, 5") == "7.5"
 }
