@@ -1,10 +1,12 @@
+import time
 import /site/src/rules/helpers { day_of }
 import ./reading { Paste, Reading }
 
 // Gives each night's figure from 1 March 2026 on, with _ for a missing one, and then the lines that
 // were left out. A slash in `lines` stands for a new line.
 pub fn figures(lines: Str, column: Int? = none) -> Text {
-  found = Reading(Paste { text: lines.replace(" / ", "\n"), column })
+  text = lines.replace(" / ", "\n")
+  found = Reading(Paste { text, column, first_date: time.Date.of(2026, 3, 1) })
   diary = found.diary() else return "no diary"
   var said = List<Text>()
   for day in day_of("2026-03-01")..=diary.last_day() {
@@ -156,4 +158,23 @@ test "a table's times of day and its other columns aren't figures" {
 
 test "two figures that a comma joins aren't run together" {
   expect figures("2026-03-01 7 / 2026-03-02 6.5,2") == "7 (not line 2)"
+}
+
+test "a figure in a table's cell may have a dash or a remark too" {
+  text = "2026-03-01,7h 45m woke twice / 2026-03-02,- woke 3 times / 2026-03-03,- 45 min"
+  expect figures(text.replace(",", each(",", ", ", ";", "\t"))) == "7.75 _ 0.75"
+  expect figures("Date,Hours,Wakings / 2026-03-01,7 hot,2 / 2026-03-02,6 ill,4 / 2026-03-03,8,1")
+    == "7 6 8"
+}
+
+test "so may one in a bare list, whose first line is then no heading" {
+  expect figures("7h 45m woke twice / - 6 / - ill / 8") == "7.75 6 _ 8"
+  expect figures("2026 sleep diary / 7 / 6") == "7 6"
+  expect figures("30 nights / 2026-03-01 7") == "7"
+}
+
+test "a date that can't be read isn't a figure with a remark" {
+  expect figures(
+    each("1 March 7.5 / 2 March 6", "1 März 2026 7 / 2 März 2026 6", "1.3. Sun 7 / 2.3. Mon 6")
+  ) == "no diary"
 }
