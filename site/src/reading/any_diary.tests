@@ -112,6 +112,20 @@ test "each night gets its whole figure, and no remark changes or supplies one" (
   expect figures(lines.join("\n")) == meant(entries)
 }
 
+test "a remark changes no figure in a table either" (earlier: Month, last: Entry, amount: Amount) {
+  separator = each(",", ", ", ";", "\t")
+
+  // Were there a remark on every line, its own commas could make a column that's as good as this.
+  entries = earlier + [Entry { ..last, amount, remark: none }]
+  var text = "Date{separator}Sleep\n"
+  for i, entry in entries {
+    remark = entry.remark.map(((joint, remark)) => "{joint.mark}{remark.words}") else ""
+    text.add("{i + 1} March 2026{separator}{entry.amount?.written() else "-"}{remark}\n")
+  }
+
+  expect figures(text) == meant(entries.map(entry => Entry { ..entry, lead: :hyphen }))
+}
+
 table Clutter | mark: Str {
   nothing     | " "
   dash        | " - "
