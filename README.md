@@ -45,7 +45,7 @@ nights, the rim, the moons and the dial. The lettering on the canvas was checked
 ## Lines typed by hand
 
 A line has a date, then its figure or figures, and perhaps a remark, which begins at the first word
-that isn't a unit.
+that isn't a unit. A figure in a table's cell or in a bare list may have a remark too.
 
 - A length of time is read whole. One that may go on in a way that can't be read, such as `7h 75m`,
   `7h, 20 min` or `7 and a half`, is listed as left out.

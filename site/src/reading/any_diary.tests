@@ -115,8 +115,7 @@ test "each night gets its whole figure, and no remark changes or supplies one" (
 test "a remark changes no figure in a table either" (earlier: Month, last: Entry, amount: Amount) {
   separator = each(",", ", ", ";", "\t")
 
-  // Were there a remark on every line, its own commas could make a column that's as good as this.
-  entries = earlier + [Entry { ..last, amount, remark: none }]
+  entries = earlier + [Entry { ..last, amount }]
   var text = "Date{separator}Sleep\n"
   for i, entry in entries {
     remark = entry.remark.map(((joint, remark)) => "{joint.mark}{remark.words}") else ""

@@ -46,7 +46,7 @@ fn abbreviates(part: Str, name: Str) -> Bool {
   part.size >= 3 and name.lower_ascii().starts_with(part)
 }
 
-fn named_month(part: Str) -> Int? {
+pub fn named_month(part: Str) -> Int? {
   time.month_names.find_where(name => abbreviates(part, name)).map(index => index + 1)
 }
 

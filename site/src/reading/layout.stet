@@ -3,7 +3,7 @@
 import csv
 import ./cells { Cell }
 import ./dates { is_date }
-import ./pieces { Piece, plain }
+import ./pieces
 import ./sheet { Row }
 import ./typed
 
@@ -48,6 +48,9 @@ fn look_of(row: Row, line: Str, separator: csv.Separator, headings: Int) -> Look
   [beside_date, next, ..] = rest.split_n(separator, 3) else return :typed
   if not is_date("{in_cell}{beside_date}") { return :typed }
 
+  // Under a header, a remark in the figure's own cell leaves the row as it is.
+  if headings > 1 and beside_date.is_blank() and pieces.read_cell(next) != :unreadable { return :tabular }
+
   // People put a space after a comma, and a heading makes prose a column of its own.
   is_remarked = (has_prose(beside_date) or (next.starts_with(" ") and has_prose(next) and not is_date(next)))
     and not (row.cells.size == headings and headings > 2)
@@ -58,9 +61,4 @@ fn look_of(row: Row, line: Str, separator: csv.Separator, headings: Int) -> Look
   }
 }
 
-fn has_prose(text: Str) -> Bool { pieces.split(text).any(it => it.kind == :word and not goes_with_a_time(it)) }
-
-fn goes_with_a_time(word: Piece) -> Bool {
-  is_zone = word.text.has('/') or (word.text == word.text.upper_ascii() and word.text.has('T'))
-  is_zone or ["am", "pm", "a.m", "p.m"].has(plain(word.text)) or dates.is_weekday(plain(word.text))
-}
+fn has_prose(text: Str) -> Bool { pieces.split(text).any(it => it.is_prose()) }

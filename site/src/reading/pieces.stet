@@ -1,6 +1,7 @@
 // Cuts what's written about a night into figures and words. A figure may run over several words, as
 // "6 hours 30 minutes" does, and is then still one piece.
 import ./cells { Cell }
+import ./dates
 
 // A word begins a remark. A mark such as "=" doesn't, and nor does something garbled such as "6-7".
 pub type Kind = figure | dash | blank | mark | word | garbled
@@ -11,6 +12,7 @@ const endings = ascii_set(",;:.!")
 const punctuation = ascii_set_where(c => c is not ('0'..='9' | 'a'..='z' | 'A'..='Z'))
 const numerals = ascii_set("0123456789.")
 const dashes = ["-", "--", "–", "—"]
+const clock_words = ["am", "pm", "a.m", "p.m", "uhr", "utc", "gmt", "z", "africa", "america", "asia", "australia", "europe"]
 const fractions = ["1/2", "1/4", "3/4", "½", "¼", "¾"]
 const things_counted = ["time", "waking", "wakeup", "wake-up", "coffee", "cup", "drink", "glass", "beer"]
 
@@ -31,6 +33,36 @@ pub fn split(text: Str) -> List<Piece> {
   }
 
   found
+}
+
+// Reads a table's cell, in which a figure may have a dash before it or a remark after it.
+pub fn read_cell(text: Str) -> Cell {
+  bare = Cell(text)
+  if bare != :unreadable { return bare }
+
+  all = split(text)
+  start = all.find_where(it => it.kind == :word) else all.size
+  if start < all.size and not is_remark(all[start..]) { return :unreadable }
+  match all[..start].filter(it => it.kind is not (:dash | :mark)) {
+    [] if all.first()?.kind == :dash => :blank
+    [only] if all[0].kind != :mark => Cell(only.text)
+    else => :unreadable
+  }
+}
+
+// What follows the number in "11:10 PM", "1 March" or "1 März 2026" isn't a remark.
+fn is_remark(words: [Piece]) -> Bool {
+  (first, second) = (plain(words[0].text), words.get(1))
+  is_month = dates.named_month(first) is not none and not (first == "may" and second?.kind == :word)
+  has_year = second?.text.to_int() is some(year) and dates.is_plausible(year)
+  words.any(it => it.is_prose()) and not is_month and not has_year
+}
+
+// This is any word but those that go with a time of day.
+pub fn Piece.is_prose(self) -> Bool {
+  word = plain(@text)
+  is_zone = word.size <= 4 and ["ST", "DT", "ET"].has(@text.last_bytes(2))
+  @kind == :word and not (is_zone or clock_words.has(word.cut('/').0) or dates.is_weekday(word))
 }
 
 // Parts a figure from a remark that's run into it, as in "7:30,wine", "7—awful" or "7(ill)".

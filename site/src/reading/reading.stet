@@ -2,10 +2,9 @@
 import json { Json }
 import time
 import /site/src/rules/diary { Day, Diary, Night }
+import ./cells { Cell }
 import ./dates { Order }
 import ./sheet { Row }
-
-const non_digits = ascii_set_where(c => not c.is_digit())
 
 // What was pasted, and the answers to any questions about it. Where one is none, it's guessed.
 pub data Paste {
@@ -37,8 +36,9 @@ pub data Reading {
 pub fn Reading.new(paste: Paste) -> Reading {
   (header, rows) = split_header(sheet.rows(paste.text))
   columns = figure_columns(header, rows)
-  column = columns.first_where(it => it.index == paste.column)
+  likeliest = columns.first_where(it => is_clearly_figures(it.index, header, rows))
     else (columns.first() else return Reading {})
+  column = columns.first_where(it => it.index == paste.column) else likeliest
   order = paste.order else likelier_order(rows)
   var reading = Reading {
     columns,
@@ -53,7 +53,7 @@ pub fn Reading.new(paste: Paste) -> Reading {
   }
 
   reading.outcome = if days_of(rows, order, paste.first_date) is some(days) {
-    gather(rows, days, column.index, columns[0].index, paste.zero_is_missing, edit reading.left_out)
+    gather(rows, days, column.index, likeliest.index, paste.zero_is_missing, edit reading.left_out)
   } else {
     :needs_first_date
   }
@@ -69,13 +69,19 @@ pub fn Reading.diary(self) -> Diary? {
 fn split_header(all: [Row]) -> (Row?, List<Row>) {
   rows = without_blank_start(all)
   first = rows.first() else return (none, [])
-  if first.has_date() or first.has_figure() or may_be_a_night(first) { return (none, rows) }
+  if may_be_a_night(first, rows.any(row => row.has_date())) { return (none, rows) }
   (first, without_blank_start(rows[1..]))
 }
 
-// It takes three numbers to give a day, a year and a figure.
-fn may_be_a_night(row: Row) -> Bool {
-  row.cells is [only] and only.split_in(non_digits).count(number => not number.is_empty()) >= 3
+fn may_be_a_night(row: Row, has_dates: Bool) -> Bool {
+  if row.has_date() or row.first_bare_figure() is not none { return true }
+  [only] = row.cells else return false
+  numbers = only.bytes.chunks_by(c => c.is_digit()).filter_map(run => run.utf8()?.parse_digits(10))
+
+  // It takes three numbers to give a day, a year and a figure.
+  if has_dates { return numbers.size >= 3 }
+  opens_with_year = numbers is [year, ..] and dates.is_plausible(year)
+  row.has_figure() and not opens_with_year
 }
 
 fn without_blank_start(rows: [Row]) -> List<Row> {
@@ -94,6 +100,15 @@ fn figure_columns(header: Row?, all: [Row]) -> List<Column> {
   }
 
   columns
+}
+
+// Other columns may only hold notes such as "2 coffees", or what follows a comma in a remark.
+fn is_clearly_figures(column: Int, header: Row?, rows: [Row]) -> Bool {
+  filled = rows.filter(row => row.cells.size > column)
+  lacks_heading = header is some(it) and 1 < it.cells.size <= column
+  filled.any(row => Cell(row.text(column)).is_figure())
+    and not lacks_heading
+    and 2 * filled.size > rows.count(row => row.has_figure())
 }
 
 // The right order reads more of the dates, or else keeps them closer together.
@@ -129,7 +144,7 @@ fn gather(
     cell = row.cell(column)
     if cell == :blank
         and days[i] is not none
-        and row.first_figure_column() is some(at)
+        and row.first_bare_figure() is some(at)
         and at < first_column {
       left_out.push(LeftOut { line: row.line, reason: :misplaced(row.text(at)) })
       continue

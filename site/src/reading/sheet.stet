@@ -4,6 +4,7 @@ import /site/src/rules/diary { Day }
 import ./cells { Cell }
 import ./dates { Order, is_date }
 import ./layout
+import ./pieces
 import ./typed
 
 pub data Row { line: Int, date: Text?, cells: List<Text> }
@@ -14,13 +15,14 @@ fn Row.new(line: Int, cells: [Text]) -> Row {
 
 pub fn Row.text(self, column: Int) -> Text { @cells.get(column)?.trim() else "" }
 
-pub fn Row.cell(self, column: Int) -> Cell { Cell(@text(column)) }
+pub fn Row.cell(self, column: Int) -> Cell { pieces.read_cell(@text(column)) }
 
 pub fn Row.is_blank(self) -> Bool { @cells.all(cell => cell.is_blank()) }
 
-pub fn Row.first_figure_column(self) -> Int? { @cells.find_where(cell => Cell(cell).is_figure()) }
+// A bare figure has no remark, so it can't be a note such as "2 coffees".
+pub fn Row.first_bare_figure(self) -> Int? { @cells.find_where(cell => Cell(cell).is_figure()) }
 
-pub fn Row.has_figure(self) -> Bool { @first_figure_column() is not none }
+pub fn Row.has_figure(self) -> Bool { @cells.any(cell => pieces.read_cell(cell).is_figure()) }
 
 pub fn Row.has_date(self) -> Bool { @date is not none }
 
@@ -76,12 +78,21 @@ fn with_typed_lines_split(all: [Row]) -> List<Row> {
     }
   }
 
-  // Among the rows of a table, their figures go where the table's do.
-  start = found.filter(row => row.has_date()).filter_map(row => row.first_figure_column()).min() else 1
+  start = shared_column(found, lines.size)
   for i, cells in typed.in_columns(lines) {
     date = lines[i].date
     found.push(Row { line: lines[i].number, date, cells: List.filled(start, date) + cells })
   }
 
   found.sorted_by(row => row.line)
+}
+
+// Gives the column for a typed line's first figure. It's the table's own, if the table has a header
+// or most of the nights.
+fn shared_column(table_rows: [Row], typed_count: Int) -> Int {
+  dated = table_rows.filter(row => row.has_date())
+  column = dated.filter_map(row => row.first_bare_figure()).min() else return 1
+  has_heading = table_rows.first_where(row => not row.is_blank()) is some(first)
+    and not first.has_date() and first.cells.size > column
+  if has_heading or dated.size > typed_count { column } else { 1 }
 }

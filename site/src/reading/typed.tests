@@ -104,12 +104,13 @@ test "a figure that's out of line with the others doesn't vanish" {
   expect figures("2026-03-01 = 7 / 2026-03-02 = 6 / 2026-03-03 8") == "7 6 (not line 3)"
   expect figures("2026-03-01 = 7 / 2026-03-02 {each("about 6", "= about 6", "6h 75m")}")
     == "7 (not line 2)"
+  expect figures("2026-03-01 7 2 / 2026-03-02,,4 / 2026-03-03,6,1") == "7 _ 6"
   expect figures("Date,Note,Hours / 2026-03-01,,7 / 2026-03-02,,6 / 2026-03-03 8") == "7 6 8"
   expect figures("7\t2026-03-01 / 6\t2026-03-02 / 2026-03-03 8") == "7 6 8"
 }
 
 test "a figure that's run into its date doesn't vanish" {
-  first = each("2026-03-01-7:30", "2026-03-01—7.5", "Night of 1 March 2026: 7.5")
+  first = each("2026-03-01-7:30", "2026-03-01—7.5", "1 March 2026—7", "Night of 1 March 2026: 7.5")
   expect figures("{first} / 2026-03-02 6") == "_ 6 (not line 1)"
   expect figures("Sleep in 2026 / 2026-03-01T23:10 / 2026-03-02 6") == "_ 6"
 }
@@ -163,6 +164,7 @@ test "two figures that a comma joins aren't run together" {
 test "a figure in a table's cell may have a dash or a remark too" {
   text = "2026-03-01,7h 45m woke twice / 2026-03-02,- woke 3 times / 2026-03-03,- 45 min"
   expect figures(text.replace(",", each(",", ", ", ";", "\t"))) == "7.75 _ 0.75"
+  expect figures("Date, Hours / 2026-03-01, -, wine, 2 / 2026-03-02, 6 hot") == "_ 6"
   expect figures("Date,Hours,Wakings / 2026-03-01,7 hot,2 / 2026-03-02,6 ill,4 / 2026-03-03,8,1")
     == "7 6 8"
 }
