@@ -62,7 +62,8 @@ that isn't a unit. A figure in a table's cell or in a bare list may have a remar
 - A comma in a date, or before a remark, doesn't make a table. But `2026-03-01 7:30, 2` is a table's
   row, with a time of day and the figure 2, if over a quarter of the lines are like it.
 - If no line has a figure straight after its date, a weekday may come first. So may a label, such as
-  `slept`: the words that most often come before the figure, on two lines at least.
+  `slept`: the words that most often come before the figure, on two lines at least. The words
+  before a count, as in `woke 3 times`, don't make a label.
 
 ## The test
 

@@ -41,19 +41,27 @@ fn look_of(row: Row, line: Str, separator: csv.Separator, headings: Int) -> Look
   (date, rest) = typed.cut_date(line) else return :tabular
   if not row.has_date() { return :typed }
 
-  // The separator cuts "March 1, 2026" in two. Without letters, "7,2,2000" is three figures.
+  // Several cells may look like a date together, as "7,2,2000" does.
   in_cell = date.cut_last(separator).1 else date
-  if not is_date(in_cell) { return if date.lower_ascii() != date.upper_ascii() { :typed } else { :tabular } }
+  if not is_date(in_cell) { return :tabular }
 
-  [beside_date, next, ..] = rest.split_n(separator, 3) else return :typed
+  parts = rest.split_n(separator, 3)
+  [beside_date, next, ..] = parts else return :typed
   if not is_date("{in_cell}{beside_date}") { return :typed }
 
-  // Under a header, a remark in the figure's own cell leaves the row as it is.
-  if headings > 1 and beside_date.is_blank() and pieces.read_cell(next) != :unreadable { return :tabular }
+  // A header with a heading for every cell shows that they're columns, whatever is in them.
+  has_headings = row.cells.size == headings and headings > 2
+  if not has_headings and separator == ',' and cuts_a_number(parts) { return :typed }
 
-  // People put a space after a comma, and a heading makes prose a column of its own.
-  is_remarked = (has_prose(beside_date) or (next.starts_with(" ") and has_prose(next) and not is_date(next)))
-    and not (row.cells.size == headings and headings > 2)
+  // Without a header to keep to, a lone cell that's more than a figure is read as it was typed.
+  if beside_date.is_blank() {
+    if headings > 1 and pieces.read_cell(next) != :unreadable { return :tabular }
+    if headings <= 2 and row.cells.size == 2 and Cell(next) == :unreadable { return :typed }
+  }
+
+  // People put a space after a comma, and programs seldom do.
+  is_remarked = not has_headings
+    and (has_prose(beside_date) or (next.starts_with(" ") and has_prose(next) and not is_date(next)))
   match pieces.split(beside_date).map(it => Cell(it.text)).first_where(cell => cell.is_figure()) {
     none => if is_remarked { :remarked } else { :tabular }
     some(:hours(hour)) if hour >= afternoon => :timed
@@ -61,4 +69,15 @@ fn look_of(row: Row, line: Str, separator: csv.Separator, headings: Int) -> Look
   }
 }
 
-fn has_prose(text: Str) -> Bool { pieces.split(text).any(it => it.is_prose()) }
+// The last comma in "2026-03-01, 7,5" or in "2026-03-01T23:10 7,5" is a decimal mark.
+fn cuts_a_number(parts: [Str]) -> Bool {
+  at = if parts[0].is_blank() { 1 } else { 0 }
+  parts[at].cut_last(' ').1?.parse_digits(10) is not none and parts.get(at + 1)?.get(0)?.is_digit() == true
+}
+
+// A time may have a zone, such as "CET" or "Europe/Oslo", or run "to" another.
+fn has_prose(text: Str) -> Bool {
+  pieces.split(text).any(it => it.is_prose() and not is_zone(it.text) and it.text != "to")
+}
+
+fn is_zone(word: Str) -> Bool { word.bytes.all(c => c is 'A'..='Z') or word.has('/') }

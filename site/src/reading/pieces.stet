@@ -12,7 +12,7 @@ const endings = ascii_set(",;:.!")
 const punctuation = ascii_set_where(c => c is not ('0'..='9' | 'a'..='z' | 'A'..='Z'))
 const numerals = ascii_set("0123456789.")
 const dashes = ["-", "--", "–", "—"]
-const clock_words = ["am", "pm", "a.m", "p.m", "uhr", "utc", "gmt", "z", "africa", "america", "asia", "australia", "europe"]
+const clock_words = ["am", "pm", "a.m", "p.m"]
 const fractions = ["1/2", "1/4", "3/4", "½", "¼", "¾"]
 const things_counted = ["time", "waking", "wakeup", "wake-up", "coffee", "cup", "drink", "glass", "beer"]
 
@@ -61,8 +61,7 @@ fn is_remark(words: [Piece]) -> Bool {
 // This is any word but those that go with a time of day.
 pub fn Piece.is_prose(self) -> Bool {
   word = plain(@text)
-  is_zone = word.size <= 4 and ["ST", "DT", "ET"].has(@text.last_bytes(2))
-  @kind == :word and not (is_zone or clock_words.has(word.cut('/').0) or dates.is_weekday(word))
+  @kind == :word and not clock_words.has(word) and not dates.is_weekday(word)
 }
 
 // Parts a figure from a remark that's run into it, as in "7:30,wine", "7—awful" or "7(ill)".
@@ -98,19 +97,21 @@ pub fn plain(word: Str) -> Text { word.trim_chars(punctuation).lower_ascii() }
 fn figure_size(words: [Str]) -> Int {
   if not words[0].bytes.any(c => c.is_digit()) { return 0 }
   for size in reverse 1..=min(words.size, most_words_in_a_figure) {
-    if size > 1 and is_count(words[size - 1], plain(words.get(size) else "")) { continue }
+    // The 5 in "7h 5" is minutes, but the 2 in "7h 2 wakings" or in "7h 2 85" isn't.
+    (last, next) = (words[size - 1], words.get(size) else "")
+    is_lone_digit = size > 1 and last.size == 1 and last[0].is_digit()
+    if is_lone_digit and (is_count(last, next) or Cell(plain(next)).is_figure()) { continue }
     if Cell(words[..size].join(" ").trim_end_chars(endings)).is_figure() { return size }
   }
 
   0
 }
 
-// The 5 in "7h 5" is minutes, but the 2 in "7h 2 wakings" or in "7h 2 85" isn't.
-fn is_count(word: Str, next: Str) -> Bool {
-  if word.size != 1 or not word[0].is_digit() { return false }
-  if Cell(next).is_figure() { return true }
-  if word == "1" { return things_counted.has(next) }
-  next.size > 3 and next.ends_with("s") and not ["ss", "us", "is"].has(next.last_bytes(2))
+pub fn is_count(number: Str, word: Str) -> Bool {
+  noun = plain(word)
+  if number == "1" { return things_counted.has(noun) }
+  is_plural = noun.size > 3 and noun.ends_with("s") and not ["ss", "us", "is"].has(noun.last_bytes(2))
+  is_plural and number.parse_digits(10) is not none
 }
 
 // Counts the words that may be more of this figure, though they can't be read as a part of it.
@@ -125,6 +126,7 @@ fn sequel_size(figure: Str, after: [Str]) -> Int {
   unit = if attached.is_empty() { plain(after.get(size) else "") } else { attached }
   lacks_minutes = Cell(figure) is :hours(_) and Cell("{figure} 0m").is_figure()
   is_minutes = ["m", "mn"].has(unit) or unit.starts_with("min") or word.ends_with("?")
-  if not ((lacks_minutes and is_minutes) or unit == "s" or unit.starts_with("sec")) { return 0 }
+  is_seconds = Cell(figure) is not :number(_) and (unit == "s" or unit.starts_with("sec"))
+  if not ((lacks_minutes and is_minutes) or is_seconds) { return 0 }
   if attached.is_empty() and not unit.is_empty() { size + 1 } else { size }
 }

@@ -81,7 +81,8 @@ fn may_be_a_night(row: Row, has_dates: Bool) -> Bool {
   // It takes three numbers to give a day, a year and a figure.
   if has_dates { return numbers.size >= 3 }
   opens_with_year = numbers is [year, ..] and dates.is_plausible(year)
-  row.has_figure() and not opens_with_year
+  opens_with_digit = only.trim().get(0)?.is_digit() == true
+  (opens_with_digit or row.has_figure()) and not opens_with_year
 }
 
 fn without_blank_start(rows: [Row]) -> List<Row> {

@@ -29,8 +29,9 @@ pub fn Row.has_date(self) -> Bool { @date is not none }
 pub fn Row.day(self, order: Order) -> Day? { dates.read(try @date, order) }
 
 pub fn rows(pasted: Str) -> List<Row> {
-  text =
+  cleaned =
     pasted.replace("\u{feff}", "").replace("\u{a0}", " ").replace("\r\n", "\n").replace("\r", "\n")
+  text = cleaned.lines().map(line => "{with_date_whole(line)}\n").join("")
   lines = text.lines()
 
   // The separator that makes the most rows of a table wins, if any does.
@@ -49,6 +50,15 @@ pub fn rows(pasted: Str) -> List<Row> {
 
   if most == 0 { best = List.filled_by(lines.size, i => Row(i + 1, [lines[i]])) }
   with_typed_lines_split(best)
+}
+
+// Takes the commas out of a date that they'd cut in two, such as "March 1, 2026". Without letters,
+// "7,2,2000" is three figures.
+fn with_date_whole(line: Str) -> Text {
+  (date, rest) = typed.cut_date(line) else return line
+  (_, some(end)) = date.cut_last(',') else return line
+  if is_date(end) or date.lower_ascii() == date.upper_ascii() { return line }
+  date.replace(",", " ") + rest
 }
 
 fn split_by(text: Str, separator: csv.Separator) -> List<Row> {
@@ -79,7 +89,8 @@ fn with_typed_lines_split(all: [Row]) -> List<Row> {
   }
 
   start = shared_column(found, lines.size)
-  for i, cells in typed.in_columns(lines) {
+  has_other_figures = found.any(row => row.has_date() and row.has_figure())
+  for i, cells in typed.in_columns(lines, has_other_figures) {
     date = lines[i].date
     found.push(Row { line: lines[i].number, date, cells: List.filled(start, date) + cells })
   }

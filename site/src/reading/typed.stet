@@ -29,16 +29,15 @@ pub fn has_figure_after_date(text: Str) -> Bool {
 pub fn Line.of(number: Int, text: Str) -> Line? {
   (date, rest) = try cut_date(text)
 
-  // After a comma with no space, as in "March 1, 2026,7,2", the others aren't decimal marks either.
+  // After a comma with no space, as in "2026-03-01,7,2", the others aren't decimal marks either.
   is_tight = rest.starts_with(",") and not rest.starts_with(", ")
   spaced: Text = if is_tight { rest.replace(",", ", ") } else { rest }
   var found = pieces.split(spaced.trim().trim_prefix(",").trim_prefix(";"))
 
   // In "2026-03-01-7:30", what the date takes for a time of day may be the figure.
-  if date.cut_last('-').1 is some(end)
-      and end.trim_suffix(":").has(':')
-      and Cell(end).is_figure()
-      and found.first()?.kind != :figure {
+  (day, time) = date.trim_suffix(":").cut_last('-')
+  is_run_in = not day.has(':') and Cell(time else "") is :hours(_)
+  if is_run_in and found.first()?.kind != :figure {
     found.insert(0, Piece { text: date, kind: :garbled })
   }
 
@@ -62,9 +61,11 @@ fn Line.skipping(self, count: Int) -> Line { Line { ..self, pieces: @pieces[coun
 
 // Gives each line's cells. Remarks go to the right of all the lines' figures, so that a number in
 // one never shares a column with them.
-pub fn in_columns(written: [Line]) -> List<List<Text>> {
-  lines = without_dashes(without_label(without_weekdays(written)))
-  width = lines.map(line => line.places().size).max() else 0
+pub fn in_columns(written: [Line], has_other_figures: Bool) -> List<List<Text>> {
+  lines = without_dashes(
+    if has_other_figures { written.list() } else { without_label(without_weekdays(written)) }
+  )
+  width = max(1, lines.map(line => line.places().size).max() else 0)
   lines.map(line => line.cells(width))
 }
 
@@ -119,12 +120,10 @@ fn without_label(lines: [Line]) -> List<Line> {
   })
 }
 
+// There are none if the number only counts something, as in "woke 3 times".
 fn Line.words_before_figure(self) -> List<Text>? {
-  before = @pieces[..try @pieces.find_where(it => it.kind == :figure)]
-  last_word = try before.find_last_where(it => it.kind == :word)
-  if before[0].kind is :dash | :blank {
-    none
-  } else {
-    before[..last_word + 1].map(it => plain(it.text))
-  }
+  at = try @pieces.find_where(it => it.kind == :figure)
+  if pieces.is_count(@pieces[at].text, @pieces.get(at + 1)?.text else "") { return none }
+  last_word = try @pieces[..at].find_last_where(it => it.kind == :word)
+  @pieces[..last_word + 1].map(it => plain(it.text))
 }

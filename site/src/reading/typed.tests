@@ -55,8 +55,13 @@ test "a digit after the hours is minutes, unless it counts something" {
 }
 
 test "a weekday, a mark or a label may come before every figure" {
-  (first, second) =
-    each(("Sun", "Mon"), ("- (Sunday)", "- (Monday)"), ("|", "|"), ("Slept:", "slept"))
+  (first, second) = each(
+    ("Sun", "Mon"),
+    ("- (Sunday)", "- (Monday)"),
+    ("|", "|"),
+    ("Slept:", "slept"),
+    ("- slept", "- slept"),
+  )
   expect figures("2026-03-01 {first} 7h 45m hot / 2026-03-02 {second} 6 / 2026-03-03 {first}")
     == "7.75 6"
 }
@@ -64,6 +69,9 @@ test "a weekday, a mark or a label may come before every figure" {
 test "a remark isn't taken for a label" {
   expect figures("2026-03-01 slept 7 / 2026-03-02 woke 3 times / 2026-03-03 slept 6")
     == "7 _ 6 (not line 2)"
+  expect figures("2026-03-01,7 / 2026-03-02 awake 2h / 2026-03-03 awake 3h")
+    == "7 (not line 2) (not line 3)"
+  expect figures("2026-03-01 woke 2 times / 2026-03-02 woke 3 times") == "no diary"
   expect figures("2026-03-01 / 2026-03-02 woke 3 times") == "no diary"
   expect figures("2026-03-01 - woke 2 times / 2026-03-02 - woke 3 times") == "no diary"
 }
@@ -94,6 +102,7 @@ test "a dash alone in a table's cell is a missing night" {
 test "a dash is a missing figure if half the lines have more figures and no dash" {
   expect figures("2026-03-01 7 2 / 2026-03-02 - 4 / 2026-03-03 6 1") == "7 _ 6"
   expect figures("2026-03-01 7 2 / 2026-03-02 - 4 / 2026-03-03 6 1", column: 2) == "2 4 1"
+  expect figures("March 1, 2026, 7 2 / March 2, 2026, - 4 / March 3, 2026, 6 1") == "7 _ 6"
   expect figures("2026-03-01 - 4 / 2026-03-02 - / 2026-03-03 6 1") == "_ _ 6"
   expect figures("2026-03-01 - 7 2 / 2026-03-02 - - 4 / 2026-03-03 6 1") == "7 _ 6"
   expect figures("2026-03-01 - 7 2 / 2026-03-02 - 6 / 2026-03-03 - 8 1") == "7 6 8"
@@ -117,6 +126,7 @@ test "a figure that's run into its date doesn't vanish" {
 
 test "a comma in a date doesn't make a table" {
   expect figures("March 1, 2026 7.5 / March 2, 2026 6") == "7.5 6"
+  expect figures("March 1, 2026 23:10, 7.5 / March 2, 2026 00:30, 6") == "7.5 6"
   expect figures("March 1, 2026 7.5 / March 2, 2026: 6 / Tuesday, March 3, 2026 - 5h 15m hot")
     == "7.5 6 5.25"
   expect figures("Sunday, 1 March 2026 7:30 / Monday, 2 March 2026 / Tue, 3 March 2026 6:00")
@@ -142,6 +152,9 @@ test "a table's times of day and its other columns aren't figures" {
     "DATE 7:10;FIGURE",
     "DATE 11:10 PM, FIGURE",
     "DATE 07:10:00 UTC, FIGURE",
+    "DATE 07:10 Pacific/Auckland,FIGURE",
+    "DATE 00:10 to 07:00,FIGURE",
+    "DATET23:10:00-05:00 FIGURE",
     "DATE 7:10,good,FIGURE",
     "DATE 23:10, good, FIGURE",
     "DATE 0:10, 9 March 2026 7:00, FIGURE",
@@ -157,7 +170,14 @@ test "a table's times of day and its other columns aren't figures" {
   expect figures(lines.join("\n")) == "7 _ 6"
 }
 
+test "a comma after the date leaves the rest of a typed line as it is" {
+  date = each("March D, 2026,", "2026-03-0D,", "2026-03-0DT23:10")
+  (first, second) = each(("7,5", "6"), ("7.5 2", "6 1"), ("slept 7.5", "slept 6"))
+  expect figures("{date.replace("D", "1")} {first} / {date.replace("D", "2")} {second}") == "7.5 6"
+}
+
 test "two figures that a comma joins aren't run together" {
+  expect figures("2026-03-01\t7 / 2026-03-02,6,2") == "7 6"
   expect figures("2026-03-01 7 / 2026-03-02 6.5,2") == "7 (not line 2)"
 }
 
@@ -171,6 +191,7 @@ test "a figure in a table's cell may have a dash or a remark too" {
 
 test "so may one in a bare list, whose first line is then no heading" {
   expect figures("7h 45m woke twice / - 6 / - ill / 8") == "7.75 6 _ 8"
+  expect figures("7h 75m / 6") == "6 (not line 1)"
   expect figures("2026 sleep diary / 7 / 6") == "7 6"
   expect figures("30 nights / 2026-03-01 7") == "7"
 }
