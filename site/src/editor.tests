@@ -61,6 +61,18 @@ test "the answers about columns, dates and zeros are used, and outlast a reload"
     == ["2 nights from 3 Jan 2026 to 3 Feb 2026, with 30 missing.", "The figures begin 2, 4."]
 }
 
+test "a diary that an earlier version saved opens at its column, until another is chosen" {
+  tab = open_tab("/")
+  tab.store(:local, "diary", `{"text":"2026-03-01 - 7 2 85\n2026-03-02 - 6 4 70","column":3}`)
+  tab.click("Edit my diary")
+  expect preview_of(tab)[1] == "The figures begin 2, 4."
+  tab.type("Column to test", "Column 4")
+  tab.click("Wind it up")
+  tab.reload()
+  tab.click("Edit my diary")
+  expect preview_of(tab)[1] == "The figures begin 85, 70."
+}
+
 test "Escape keeps a draft, and Cancel drops it" {
   tab = open_with_diary(two_nights)
   tab.click("Edit my diary")

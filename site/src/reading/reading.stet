@@ -10,12 +10,37 @@ import ./sheet { Row }
 pub data Paste {
   text: Text = "",
   column: Int? = none,
+  // This is the column that a PasteV1 chose.
+  column_by_words: Int? = none,
   order: Order? = none,
   first_date: time.Date? = none,
   zero_is_missing: Bool = false,
 }
 
-pub Paste is Json
+pub Paste is Json {
+  is_saved = true
+  version = 2
+  fn upgrade(take old: PasteV1) -> Paste {
+    Paste {
+      text: old.text,
+      column_by_words: old.column,
+      order: old.order,
+      first_date: old.first_date,
+      zero_is_missing: old.zero_is_missing,
+    }
+  }
+}
+
+// When this was saved, each word of a typed line was a column.
+data PasteV1 {
+  text: Text = "",
+  column: Int? = none,
+  order: Order? = none,
+  first_date: time.Date? = none,
+  zero_is_missing: Bool = false,
+}
+
+pub PasteV1 is Json
 
 pub data Column { key index: Int, name: Text }
 pub type Reason = no_date | unreadable(Text) | misplaced(Text) | repeated(Day)
@@ -38,7 +63,9 @@ pub fn Reading.new(paste: Paste) -> Reading {
   columns = figure_columns(header, rows)
   likeliest = columns.first_where(it => is_clearly_figures(it.index, header, rows))
     else (columns.first() else return Reading {})
-  column = columns.first_where(it => it.index == paste.column) else likeliest
+  chosen =
+    paste.column else paste.column_by_words.map(place => column_of_word(place, columns, rows))
+  column = columns.first_where(it => it.index == chosen) else likeliest
   order = paste.order else likelier_order(rows)
   var reading = Reading {
     columns,
@@ -110,6 +137,21 @@ fn is_clearly_figures(column: Int, header: Row?, rows: [Row]) -> Bool {
   filled.any(row => Cell(row.text(column)).is_figure())
     and not lacks_heading
     and 2 * filled.size > rows.count(row => row.has_figure())
+}
+
+// Finds the column whose figures begin with the words at that place. A table's haven't moved.
+fn column_of_word(place: Int, columns: [Column], rows: [Row]) -> Int {
+  matches = columns.map(
+    column => rows.count(
+      row => row.words.get(place) is some(word) and row.text(column.index).cut(' ').0 == word
+    )
+  )
+  best = matches.find_max_by(count => count) else return place
+  if matches[best] > rows.count(row => row.words.is_empty() and row.cell(place).is_figure()) {
+    columns[best].index
+  } else {
+    place
+  }
 }
 
 // The right order reads more of the dates, or else keeps them closer together.

@@ -52,6 +52,20 @@ test "any column of figures can be chosen" {
   expect nights(Paste { ..paste, column: 9 }) == ["2026-03-01 7.000"]
 }
 
+test "a column that an earlier version saved is still the one that's read" {
+  (first, second, column) = each(
+    (" - 7 2", " - 6 4", 3),
+    (" 7h 45m 2 85", " 6h 30m 4 70", 3),
+    (" - 2 7", " - 4 6", 2),
+    (" slept 7 mood 2", " slept 6 mood 4", 4),
+    (", 7h 45m, 85, 2", ", 6h 30m, 70, 4", 3),
+  )
+  text = json.encode("2026-03-01{first}\n2026-03-02{second}")
+  saved = json.decode_saved<Paste>("\{\"text\":{text},\"column\":{column}}")
+  expect nights(saved) == ["2026-03-01 2.000", "2026-03-02 4.000"]
+  expect Reading(Paste { ..saved, column: 1 }).column?.index == 1
+}
+
 test "the order of a date can be overruled, and is only in question if it matters" {
   expect nights(Paste { text: "3/1/2026 7", order: :month_first }) == ["2026-03-01 7.000"]
   expect Reading(Paste { text: "3/1/2026 7\n3/13/2026 7" }).unclear_order == :month_first

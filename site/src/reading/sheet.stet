@@ -7,7 +7,8 @@ import ./layout
 import ./pieces
 import ./typed
 
-pub data Row { line: Int, date: Text?, cells: List<Text> }
+// Only a typed line has `words`, of which its date is the first.
+pub data Row { line: Int, date: Text?, cells: List<Text>, words: List<Text> = [] }
 
 fn Row.new(line: Int, cells: [Text]) -> Row {
   Row { line, date: cells.first_where(cell => is_date(cell)), cells }
@@ -92,7 +93,12 @@ fn with_typed_lines_split(all: [Row]) -> List<Row> {
   has_other_figures = found.any(row => row.has_date() and row.has_figure())
   for i, cells in typed.in_columns(lines, has_other_figures) {
     date = lines[i].date
-    found.push(Row { line: lines[i].number, date, cells: List.filled(start, date) + cells })
+    var words: List<Text> = [date]
+    for piece in lines[i].pieces {
+      for word in piece.text.split(' ') { words.push(word) }
+    }
+
+    found.push(Row { line: lines[i].number, date, cells: List.filled(start, date) + cells, words })
   }
 
   found.sorted_by(row => row.line)
