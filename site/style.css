@@ -37,5 +37,5 @@ main { display: grid; grid-template-columns: minmax(0, 1fr); gap: 2rem 3rem; mar
   main { grid-template-columns: minmax(0, 1fr) minmax(0, 33rem); align-items: start }
 
   /* The coil and its controls fit the window, and stay in view beside the findings. */
-  .bench { position: sticky; top: 0.5rem; max-width: max(28rem, 100dvh - 11.5rem) }
+  .bench { position: sticky; top: 0.5rem; max-width: max(28rem, 100dvh - 12.75rem) }
 }

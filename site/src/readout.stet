@@ -55,6 +55,6 @@ pub view Legend() {
     <span><i class="gap"></i>"missing"</span>
     <span><i class="moon full"></i>"full moon"</span>
     <span><i class="moon"></i>"new moon"</span>
-    <span><i class="chance"></i>"reach of chance"</span>
+    <span><i class="chance"></i>"reach of chance for other periods, not the moon or the week"</span>
   </div>
 }

@@ -79,3 +79,12 @@ test "a shuffle breaks up the spoke, and leaves the gap and the verdict as they 
   tab.type("Diary", "The shift worker")
   expect tab.attribute("Shuffle", "aria-pressed") == "false"
 }
+
+test "the key says that the dashed line isn't for the moon or the week" {
+  expect four_weeks().texts(css(".legend > span")) == [
+    "missing",
+    "full moon",
+    "new moon",
+    "reach of chance for other periods, not the moon or the week",
+  ]
+}
