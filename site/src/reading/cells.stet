@@ -8,6 +8,7 @@ const blanks = ["", "-", "--", "–", "—", "?", "na", "n/a", "#n/a", "nan", "n
 pub fn Cell.new(written: Str) -> Cell {
   text = written.trim().lower_ascii()
   if blanks.has(text) { return :blank }
+  if not text.bytes.any(c => c.is_digit()) { return :unreadable }
   if read_number(text.strip_suffix("%") else text) is some(number) { return :number(number) }
   read_time(text) else :unreadable
 }

@@ -43,7 +43,7 @@ fn parts_of(text: Str) -> List<Text> {
 }
 
 fn abbreviates(part: Str, name: Str) -> Bool {
-  part.size >= 3 and name.lower_ascii().starts_with(part)
+  part.size >= 3 and not part[0].is_digit() and name.lower_ascii().starts_with(part)
 }
 
 pub fn named_month(part: Str) -> Int? {

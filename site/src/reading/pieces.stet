@@ -10,6 +10,8 @@ pub data Piece { text: Text, kind: Kind }
 const most_words_in_a_figure = 4
 const endings = ascii_set(",;:.!")
 const punctuation = ascii_set_where(c => c is not ('0'..='9' | 'a'..='z' | 'A'..='Z'))
+// No number or unit begins with one of these letters.
+const never_in_a_figure = ascii_set_where(c => c is 'a'..='z' and c is not ('h' | 'm'))
 const numerals = ascii_set("0123456789.")
 const dashes = ["-", "--", "–", "—"]
 const clock_words = ["am", "pm", "a.m", "p.m"]
@@ -38,7 +40,7 @@ pub fn split(text: Str) -> List<Piece> {
 // Reads a table's cell, in which a figure may have a dash before it or a remark after it.
 pub fn read_cell(text: Str) -> Cell {
   bare = Cell(text)
-  if bare != :unreadable { return bare }
+  if bare != :unreadable or text.trim()[0] is 'a'..='z' | 'A'..='Z' { return bare }
 
   all = split(text)
   start = all.find_where(it => it.kind == :word) else all.size
@@ -96,7 +98,9 @@ pub fn plain(word: Str) -> Text { word.trim_chars(punctuation).lower_ascii() }
 // Counts the words of the longest figure that these begin with.
 fn figure_size(words: [Str]) -> Int {
   if not words[0].bytes.any(c => c.is_digit()) { return 0 }
-  for size in reverse 1..=min(words.size, most_words_in_a_figure) {
+  candidates = words.first_items(most_words_in_a_figure)
+  most = candidates.find_where(word => word.bytes.skip(0, never_in_a_figure) > 0) else candidates.size
+  for size in reverse 1..=most {
     // The 5 in "7h 5" is minutes, but the 2 in "7h 2 wakings" or in "7h 2 85" isn't.
     (last, next) = (words[size - 1], words.get(size) else "")
     is_lone_digit = size > 1 and last.size == 1 and last[0].is_digit()

@@ -56,6 +56,7 @@ pub fn rows(pasted: Str) -> List<Row> {
 // Takes the commas out of a date that they'd cut in two, such as "March 1, 2026". Without letters,
 // "7,2,2000" is three figures.
 fn with_date_whole(line: Str) -> Text {
+  if not line.has(',') { return line }
   (date, rest) = typed.cut_date(line) else return line
   (_, some(end)) = date.cut_last(',') else return line
   if is_date(end) or date.lower_ascii() == date.upper_ascii() { return line }
