@@ -34,7 +34,11 @@ pub fn typed_rows(rows: [Row], lines: [Str], separator: csv.Separator) -> List<B
 
 fn heading_count(rows: [Row], lines: [Str]) -> Int {
   first = rows.first_where(row => not row.is_blank()) else return 0
-  if first.has_date() or typed.cut_date(lines[first.line - 1]) is not none { 0 } else { first.cells.size }
+  if first.has_date() or typed.cut_date(lines[first.line - 1]) is not none {
+    0
+  } else {
+    first.cells.size
+  }
 }
 
 fn look_of(row: Row, line: Str, separator: csv.Separator, headings: Int) -> Look {
@@ -61,7 +65,8 @@ fn look_of(row: Row, line: Str, separator: csv.Separator, headings: Int) -> Look
 
   // People put a space after a comma, and programs seldom do.
   is_remarked = not has_headings
-    and (has_prose(beside_date) or (next.starts_with(" ") and has_prose(next) and not is_date(next)))
+    and (has_prose(beside_date)
+      or (next.starts_with(" ") and has_prose(next) and not is_date(next)))
   match pieces.split(beside_date).map(it => Cell(it.text)).first_where(cell => cell.is_figure()) {
     none => if is_remarked { :remarked } else { :tabular }
     some(:hours(hour)) if hour >= afternoon => :timed
@@ -72,7 +77,8 @@ fn look_of(row: Row, line: Str, separator: csv.Separator, headings: Int) -> Look
 // The last comma in "2026-03-01, 7,5" or in "2026-03-01T23:10 7,5" is a decimal mark.
 fn cuts_a_number(parts: [Str]) -> Bool {
   at = if parts[0].is_blank() { 1 } else { 0 }
-  parts[at].cut_last(' ').1?.parse_digits(10) is not none and parts.get(at + 1)?.get(0)?.is_digit() == true
+  parts[at].cut_last(' ').1?.parse_digits(10) is not none
+    and parts.get(at + 1)?.get(0)?.is_digit() == true
 }
 
 // A time may have a zone, such as "CET" or "Europe/Oslo", or run "to" another.

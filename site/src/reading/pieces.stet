@@ -10,13 +10,18 @@ pub data Piece { text: Text, kind: Kind }
 const most_words_in_a_figure = 4
 const endings = ascii_set(",;:.!")
 const punctuation = ascii_set_where(c => c is not ('0'..='9' | 'a'..='z' | 'A'..='Z'))
+
 // No number or unit begins with one of these letters.
 const never_in_a_figure = ascii_set_where(c => c is 'a'..='z' and c is not ('h' | 'm'))
+const letters = ascii_set_where(c => c is 'a'..='z')
 const numerals = ascii_set("0123456789.")
 const dashes = ["-", "--", "–", "—"]
 const clock_words = ["am", "pm", "a.m", "p.m"]
 const fractions = ["1/2", "1/4", "3/4", "½", "¼", "¾"]
-const things_counted = ["time", "waking", "wakeup", "wake-up", "coffee", "cup", "drink", "glass", "beer"]
+
+const things_counted = [
+  "time", "waking", "wakeup", "wake-up", "coffee", "cup", "drink", "glass", "beer",
+]
 
 pub fn split(text: Str) -> List<Piece> {
   spaced = with_spaces(text)
@@ -25,12 +30,19 @@ pub fn split(text: Str) -> List<Piece> {
   while at < words.size {
     size = figure_size(words[at..])
     whole = words[at..at + max(size, 1)].join(" ")
-    more = if size > 0 { sequel_size(whole.trim_end_chars(endings), words[at + size..]) } else { 0 }
-    found.push(if more > 0 {
-      Piece { text: words[at..at + size + more].join(" "), kind: :garbled }
+    more = if size > 0 {
+      sequel_size(whole.trim_end_chars(endings), words[at + size..])
     } else {
-      Piece(whole)
-    })
+      0
+    }
+
+    found.push(
+      if more > 0 {
+        Piece { text: words[at..at + size + more].join(" "), kind: :garbled }
+      } else {
+        Piece(whole)
+      }
+    )
     at += max(size, 1) + more
   }
 
@@ -99,7 +111,8 @@ pub fn plain(word: Str) -> Text { word.trim_chars(punctuation).lower_ascii() }
 fn figure_size(words: [Str]) -> Int {
   if not words[0].bytes.any(c => c.is_digit()) { return 0 }
   candidates = words.first_items(most_words_in_a_figure)
-  most = candidates.find_where(word => word.bytes.skip(0, never_in_a_figure) > 0) else candidates.size
+  most =
+    candidates.find_where(word => word.bytes.skip(0, never_in_a_figure) > 0) else candidates.size
   for size in reverse 1..=most {
     // The 5 in "7h 5" is minutes, but the 2 in "7h 2 wakings" or in "7h 2 85" isn't.
     (last, next) = (words[size - 1], words.get(size) else "")
@@ -111,10 +124,12 @@ fn figure_size(words: [Str]) -> Int {
   0
 }
 
+// Says whether the word is what the number counts, as in "3 times" or "1 beer".
 pub fn is_count(number: Str, word: Str) -> Bool {
   noun = plain(word)
   if number == "1" { return things_counted.has(noun) }
-  is_plural = noun.size > 3 and noun.ends_with("s") and not ["ss", "us", "is"].has(noun.last_bytes(2))
+  is_plural =
+    noun.size > 3 and noun.ends_with("s") and not ["ss", "us", "is"].has(noun.last_bytes(2))
   is_plural and number.parse_digits(10) is not none
 }
 
@@ -127,9 +142,16 @@ fn sequel_size(figure: Str, after: [Str]) -> Int {
   if not word[0].is_digit() { return 0 }
 
   attached = plain(word).trim_start_chars(numerals)
-  unit = if attached.is_empty() { plain(after.get(size) else "") } else { attached }
+  ending = if attached.is_empty() { plain(after.get(size) else "") } else { attached }
+  unit = ending[..ending.bytes.skip(0, letters)]
   lacks_minutes = Cell(figure) is :hours(_) and Cell("{figure} 0m").is_figure()
-  is_minutes = ["m", "mn"].has(unit) or unit.starts_with("min") or word.ends_with("?")
+
+  // This is like "45?" or "30ish".
+  is_smudged = Piece(word).kind == :garbled
+    and word.first_bytes(2).parse_digits(10) is not none
+    and word.bytes.count(c => c.is_digit()) == 2
+    and not clock_words.has(attached)
+  is_minutes = ["m", "mn"].has(unit) or unit.starts_with("min") or is_smudged
   is_seconds = Cell(figure) is not :number(_) and (unit == "s" or unit.starts_with("sec"))
   if not ((lacks_minutes and is_minutes) or is_seconds) { return 0 }
   if attached.is_empty() and not unit.is_empty() { size + 1 } else { size }

@@ -49,7 +49,10 @@ pub fn rows(pasted: Str) -> List<Row> {
     if dated > most { (best, most) = (split, dated) }
   }
 
-  if most == 0 { best = List.filled_by(lines.size, i => Row(i + 1, [lines[i]])) }
+  if most == 0 {
+    best = List.filled_by(lines.size, i => Row(i + 1, [lines[i]]))
+  }
+
   with_typed_lines_split(best)
 }
 
@@ -76,7 +79,10 @@ fn split_by(text: Str, separator: csv.Separator) -> List<Row> {
 // This is for text that isn't valid CSV, as when a note has a stray quote.
 fn split_ignoring_quotes(text: Str, separator: csv.Separator) -> List<Row> {
   lines = text.lines()
-  List.filled_by(lines.size, i => Row(i + 1, lines[i].split(separator).list().map(cell => cell.replace("\"", ""))))
+  List.filled_by(
+    lines.size,
+    i => Row(i + 1, lines[i].split(separator).list().map(cell => cell.replace("\"", ""))),
+  )
 }
 
 // A line that's still in one piece may be a date and its figures, with spaces between them.
@@ -111,6 +117,7 @@ fn shared_column(table_rows: [Row], typed_count: Int) -> Int {
   dated = table_rows.filter(row => row.has_date())
   column = dated.filter_map(row => row.first_bare_figure()).min() else return 1
   has_heading = table_rows.first_where(row => not row.is_blank()) is some(first)
-    and not first.has_date() and first.cells.size > column
+    and not first.has_date()
+    and first.cells.size > column
   if has_heading or dated.size > typed_count { column } else { 1 }
 }

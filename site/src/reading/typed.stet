@@ -53,14 +53,14 @@ fn Line.places(self) -> [Piece] {
   @pieces[..last + 1]
 }
 
-pub fn Line.has_figure(self) -> Bool { @places().any(it => it.kind == :figure) }
+fn Line.has_figure(self) -> Bool { @places().any(it => it.kind == :figure) }
 
 fn Line.has_dash(self) -> Bool { @pieces.first()?.kind == :dash }
 
 fn Line.skipping(self, count: Int) -> Line { Line { ..self, pieces: @pieces[count..] } }
 
 // Gives each line's cells. Remarks go to the right of all the lines' figures, so that a number in
-// one never shares a column with them.
+// one never shares a column with them. `has_other_figures` says that a table's rows have some too.
 pub fn in_columns(written: [Line], has_other_figures: Bool) -> List<List<Text>> {
   lines = without_dashes(
     if has_other_figures { written.list() } else { without_label(without_weekdays(written)) }
@@ -88,11 +88,13 @@ fn Line.is_missing(self) -> Bool {
   last.kind is :dash | :blank and not @has_figure()
 }
 
-// A dash after the date is punctuation, unless at least half of the lines that have figures have no
-// such dash, and more figures than this one. Then it stands for the figure that this line lacks.
+// A dash after the date is punctuation, unless at least half of the lines that have figures open
+// with a longer run of them than this one has. Then it stands for the figure that this line lacks.
 fn without_dashes(lines: [Line]) -> List<Line> {
   recorded = lines.filter(line => line.has_figure())
-  widths = recorded.map(line => if line.has_dash() { 0 } else { line.places().size }).sorted()
+  widths = recorded
+    .map(line => line.pieces.find_where(it => it.kind != :figure) else line.pieces.size)
+    .sorted()
   usual_width = widths.get(widths.size / 2) else 0
   lines.map(
     line => line.skipping(if line.has_dash() and line.places().size > usual_width { 1 } else { 0 })

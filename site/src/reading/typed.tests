@@ -38,6 +38,8 @@ test "a figure that may go on, in a way that can't be read, is left out" {
     "7h 45mn",
     "7h 45m?",
     "7h 45?",
+    "7h 30ish",
+    "7h 45m…",
     "7h 45m 30s",
     "7 hours, 45 minutes",
     "7h and 45m",
@@ -103,6 +105,7 @@ test "a dash is a missing figure if half the lines have more figures and no dash
   expect figures("2026-03-01 7 2 / 2026-03-02 - 4 / 2026-03-03 6 1") == "7 _ 6"
   expect figures("2026-03-01 7 2 / 2026-03-02 - 4 / 2026-03-03 6 1", column: 2) == "2 4 1"
   expect figures("March 1, 2026, 7 2 / March 2, 2026, - 4 / March 3, 2026, 6 1") == "7 _ 6"
+  expect figures("2026-03-01 - 7 / 2026-03-02 6 {each("- 2 coffees", "(2 coffees)")}") == "7 6"
   expect figures("2026-03-01 - 4 / 2026-03-02 - / 2026-03-03 6 1") == "_ _ 6"
   expect figures("2026-03-01 - 7 2 / 2026-03-02 - - 4 / 2026-03-03 6 1") == "7 _ 6"
   expect figures("2026-03-01 - 7 2 / 2026-03-02 - 6 / 2026-03-03 - 8 1") == "7 6 8"
