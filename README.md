@@ -39,6 +39,11 @@ least 198 of 200 shuffled diaries.** That's proved of every suggestion, given th
 goes to the shuffle. That the scores are right, that planted rhythms are found, that noise seldom
 passes, and that echoes are told from rhythms are only tested.
 
+**A line with a date and a figure gives that night its whole figure, or is listed as left out** before
+the diary is saved. **A remark that begins with an ordinary word never changes a night's figure,** or
+gives one to a missing night. Both are only tested, on examples and on generated diaries. The few
+lines that can be read in two ways are under "Open questions".
+
 What the page shows is only tested. Page tests read back its words and figures, and the pixels of the
 nights, the rim, the moons and the dial. The lettering on the canvas was checked only by eye.
 
@@ -50,28 +55,39 @@ that isn't a unit. A figure in a table's cell or in a bare list may have a remar
 - A length of time is read whole. One that may go on in a way that can't be read, such as `7h 75m`,
   `7h, 20 min` or `7 and a half`, is listed as left out.
 - `45 min` is 0.75 if any figure in its column is written in hours, as `7h` or `7:30`, and else 45.
-- The 5 in `7h 5` is minutes, but not a digit that counts something, as in `7h 2 wakings`, or that
-  another figure follows.
 - A dash with spaces round it, between the date and a figure, is punctuation. With no figure straight
   after it, or alone in a table's cell, it's a missing night.
-- **Where lines have several figures,** that dash stands for a missing first figure if at least half
-  of the lines with figures have no such dash, and more figures than its line does. So `- 4` is a
-  missing night between `7 2` and `6 1`, and is 4 between `7` and `6`.
+- **Where lines have several figures with only spaces between them,** that dash stands for a missing
+  first figure if at least half of the lines with figures have no dash, and more figures than its line
+  does. So `- 4` is a missing night between `7 2` and `6 1`, and is 4 between `7` and `6`.
 - A date with a remark straight after it is listed as left out. So is a figure that's to the left of
   where the others are.
-- A comma in a date, or before a remark, doesn't make a table. But `2026-03-01 7:30, 2` is a table's
-  row, with a time of day and the figure 2, if over a quarter of the lines are like it.
-- If no line has a figure straight after its date, a weekday may come first. So may a label, such as
-  `slept`: the words that most often come before the figure, on two lines at least. The words
-  before a count, as in `woke 3 times`, don't make a label.
+- A comma in a date, or before a remark, doesn't make a table.
+
+### Open questions
+
+The text can't settle these, and this is how they're read for now.
+
+- **Is `slept 7.5` a figure, or a remark on a missing night?** It's a figure if no line has one
+  straight after its date, and `slept` is what most often comes before the figure, on two lines at
+  least. That holds after a dash too, and a weekday is passed over in the same diaries. The words
+  before a count, as in `woke 3 times`, never make such a label.
+- **Is the 2 in `7h 2` minutes?** Yes, unless another figure follows, or what it counts, as in
+  `7h 2 wakings`. Any plural is taken for that.
+- **Is `7:30` a figure, or a time of day?** In `2026-03-01 7:30, 2` it's a time of day, if over a
+  quarter of the lines are like that. With no comma, it's the first of two figures to choose from.
+- **Is `2026-03-01 7:30, wine, 2` a remark, or three columns?** It's a remark, unless a header has three
+  headings, the commas have no spaces, or the time is 16:00 or later. Without such a header,
+  `2026-03-01, 2 coffees, 7` is likewise 2 with a remark, and `2026-03-01, 7,5` is 7.5.
 
 ## The test
 
 The coil is cut into seven wedges, and a period's score is the share of the diary's variance that
 their averages explain. A shuffle reorders short runs of nights, so that streaks of bad nights
 survive it. The moon and the week meet the shuffles at their own periods, and any other period has to
-beat each shuffle's best score anywhere. A period that passes only because of another rhythm, or of
-a slow trend, is an echo and isn't suggested. The seed is fixed, so a diary always gets one verdict.
+beat each shuffle's best score anywhere, which is the dashed line round the dial. A period that passes
+only because of another rhythm, or of a slow trend, is an echo and isn't suggested. The seed is fixed,
+so a diary always gets one verdict.
 
 The test is approximate. In a trial on diaries of 180 nights, 42 of 1,000 that were pure noise got a
 suggestion, as did 38 of 500 that were very streaky. A spoke that's one night wide can be put down to
@@ -79,7 +95,7 @@ its echo, and so one bad night a fortnight is usually reported as the week.
 
 ## Where the brief is silent
 
-- A night goes by the date of its evening, and a time of day is ignored.
+- A night goes by the date of its evening, and a time of day in the date's cell is ignored.
 - A diary's span runs from its first recorded night to its last, gaps included, so the week takes 21
   nights and the moon 89. It may be ten years at most. On a desktop machine a year was scanned in
   0.2 seconds and ten years in 14, in a worker. The turns of so long a diary can be thinner than a pixel.
