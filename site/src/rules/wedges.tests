@@ -23,3 +23,8 @@ test "each night is in just one wedge" (days: List<u8>, length: Period) {
   diary = diary_of([(0, 1)] + days.map(day => (Int(day), 1)))
   expect tallies(diary, Winding(diary, length)).sum(found => found.count) == diary.nights.size
 }
+
+test "a night on the edge between two wedges is in the later one" {
+  fortnightly = Winding { pivot: 0, period: 14 }
+  expect [-2, -1, 0, 1, 12, 13].map(day => wedge_of(fortnightly, day)) == [6, 0, 0, 1, 6, 0]
+}
