@@ -11,10 +11,21 @@ pub type Score = Decimal(2) where 0 <= it <= 100
 // A diary's mean, and its sum of squares about that mean. Shuffling changes neither.
 pub type Spread { mean: F64, squares: F64 }
 
+// The squares are added up in whole numbers, since a sum of floats would depend on the nights'
+// order.
 pub fn Spread.new(diary: Diary) -> Spread {
   all = Tally(diary.nights)
-  mean = F64(all.total) / F64(all.count)
-  Spread { mean, squares: diary.nights.sum(night => (F64(night.figure.units) - mean).powi(2)) }
+  raw_squares = diary.nights.sum(night => i128(night.figure.units) * i128(night.figure.units))
+  scatter = i128(all.count) * raw_squares - i128(all.total) * i128(all.total)
+  Spread { mean: F64(all.total) / F64(all.count), squares: F64(scatter) / F64(all.count) }
+}
+
+pub proof fn reordering_keeps_the_spread(a: Diary, b: Diary) {
+  require is_permutation(a.figures(), b.figures())
+  claim identical(Spread(a), Spread(b))
+
+  permutation_sum(a.figures(), b.figures(), figure => figure.units)
+  permutation_sum(a.figures(), b.figures(), figure => figure.units * figure.units)
 }
 
 // Returns how many billionths of the variance are explained by a wedge with this count and total.

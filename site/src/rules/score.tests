@@ -1,4 +1,5 @@
 import ./helpers { daily, diary_of }
+import ./shuffle
 
 test "a score that's worked out by hand" {
   // The mean is 5, the squares add up to 16 + 4 + 1 + 25, and the wedges explain 18 + 18 of them.
@@ -23,4 +24,39 @@ test "adding the same amount to every figure changes no score" (
   plain = [(0, 1)] + entries.map(((day, figure)) => (Int(day), Int(figure)))
   raised = plain.map(((day, figure)) => (day, figure + 1000))
   expect score_at(diary_of(plain), period) == score_at(diary_of(raised), period)
+}
+
+// The rivals are all scored with the real diary's spread.
+test "a shuffle has the same spread, to the last digit" {
+  diary = daily(each(21, 100), day => day * day % 11)
+  expect Spread(shuffle.shuffled(diary, each(0..10))) == Spread(diary)
+}
+
+fn squares_about_mean(figures: [F64]) -> F64 {
+  mean = figures.sum() / F64(figures.size)
+  figures.sum(figure => (figure - mean).powi(2))
+}
+
+// This goes the other way round: what the wedges explain is what isn't left within them.
+fn plain_percent(diary: Diary, period: Period) -> F64 {
+  pivot = Winding(diary, period).pivot
+  var by_wedge = List.filled(7, List<F64>())
+  for night in diary.nights {
+    sevenths = F64(70_000 * (night.day - pivot)) / F64(period.units)
+    wedge = (sevenths + 0.5).floor().to_int_clamped().floor_mod(7)
+    by_wedge[wedge].push(F64(night.figure.units - diary.nights[0].figure.units))
+  }
+
+  whole = squares_about_mean(by_wedge.flat_map(figures => figures))
+  within = by_wedge.sum(figures => squares_about_mean(figures))
+  if whole == 0.0 { 0.0 } else { 100.0 * (1.0 - within / whole) }
+}
+
+test "a score is the share of the variance that the wedges explain, to the nearest hundredth" (
+  entries: List<(u8, i8)>,
+  period: Period,
+) {
+  (base, step) = each((0, 1), (999_999_000, 1), (0, 7_000_000))
+  diary = diary_of([(0, base)] + entries.map(((day, steps)) => (Int(day), base + step * steps)))
+  expect (F64(score_at(diary, period).units) / 100.0).is_near(plain_percent(diary, period), 0.00501)
 }

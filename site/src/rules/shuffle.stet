@@ -18,6 +18,7 @@ pub fn shuffled(diary: Diary, number: Int) -> Diary {
   // It has the same dates and the same figures, so no gap is filled or moved.
   claim result.nights.size == diary.nights.size
   claim every i, night in result.nights { night.day == diary.nights[i].day }
+  claim is_permutation(result.figures(), diary.figures())
   claim every figure: Figure {
     uses_of(figure, result.figures()) == uses_of(figure, diary.figures())
   }
@@ -31,6 +32,8 @@ pub fn shuffled(diary: Diary, number: Int) -> Diary {
     reordering_runs_keeps_figures(runs, in_order, figure)
   }
 
+  proof same_uses_are_a_reordering(dealt, diary.figures())
+  prove diary.with_figures(dealt).figures() == dealt
   diary.with_figures(dealt)
 }
 
@@ -62,4 +65,18 @@ proof fn reordering_runs_keeps_figures(a: [List<Figure>], b: [List<Figure>], fig
 
   // A figure's uses can be added up run by run, and that sum doesn't depend on the runs' order.
   permutation_sum(a, b, run => run.sum(other => if other == figure { 1 } else { 0 }))
+}
+
+proof fn same_uses_are_a_reordering(a: [Figure], b: [Figure]) {
+  require every figure: Figure { uses_of(figure, a) == uses_of(figure, b) }
+  claim is_permutation(a, b)
+
+  prove every figure: Figure { a.count_of(figure) == b.count_of(figure) } by {
+    uses_are_counts(figure, a)
+    uses_are_counts(figure, b)
+  }
+}
+
+proof fn uses_are_counts(figure: Figure, figures: [Figure]) {
+  claim uses_of(figure, figures) == figures.count_of(figure)
 }
