@@ -2,7 +2,8 @@
 // is no placeholder that a sum could mistake for zero.
 import time
 
-// This is ten years. The scan's work grows with the square of the span.
+// This is ten years. The scan's work grows with the square of the span, and a float can add up this
+// many figures exactly.
 pub const longest_span = 3653
 
 // A night is known by the date of its evening, in days since 1970.
@@ -16,6 +17,7 @@ pub fn Night.amount(self) -> F64 { F64(@figure.units) / 1000.0 }
 
 pub type Diary { pub readonly nights: List<Night> }
   claim @nights.size > 0
+  claim @nights[@nights.size - 1].day - @nights[0].day < longest_span
   claim every later in 0..@nights.size {
     every earlier in 0..later { @nights[earlier].day < @nights[later].day }
   }
@@ -28,6 +30,7 @@ pub fn Diary.new(first: Night) -> Diary {
 
 // Adds a night in its place by date. Returns false if that date already has a figure.
 pub fn Diary.record(edit self, night: Night) -> Bool {
+  require night.day - @first_day() < longest_span, @last_day() - night.day < longest_span
   claim result == (every known in old @nights { known.day != night.day })
   claim if result { is_permutation(@nights, old @nights + [night]) }
   claim if not result { identical(self, old self) }
@@ -80,4 +83,10 @@ pub fn Diary.with_figures(self, figures: [Figure]) -> Diary {
   Diary {
     nights: List.filled_by(figures.size, i => Night { day: @nights[i].day, figure: figures[i] }),
   }
+}
+
+pub proof fn Diary.has_ten_years_at_most(self) {
+  claim @nights.size <= @span() <= 3653
+
+  prove every i in 0..@nights.size { @nights[i].day >= @nights[0].day + i }
 }

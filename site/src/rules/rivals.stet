@@ -7,12 +7,32 @@ import ./score { Score, Spread }
 import ./shuffle
 import ./wedges { wedge_count }
 
+part proofs/rivals
+
 pub const rival_count = 200
 
-// There's a row of figures for each recorded night, with one figure for each rival.
-pub type Rivals { diary: Diary, spread: Spread, rows: List<[F64; rival_count]> }
+type Row = [F64; rival_count]
+type Counts = [Int; wedge_count]
+
+// There's a row of figures for each recorded night, with one figure for each rival, in thousandths.
+pub type Rivals { pub readonly diary: Diary, spread: Spread, rows: List<Row> }
+  claim identical(@spread, Spread(@diary))
+  claim @rows.size == @diary.nights.size
+  claim every rival in 0..rival_count {
+    shuffle.shuffled(@diary, rival) returns _
+      and is_column(@rows, rival, shuffle.shuffled(@diary, rival))
+  }
+
+spec fn is_column(rows: [Row], rival: Int, dealt: Diary) -> Bool {
+  require 0 <= rival < rival_count
+
+  rows.size == dealt.nights.size
+    and every i, night in dealt.nights { identical(rows[i][rival], F64(night.figure.units)) }
+}
 
 pub fn Rivals.new(diary: Diary) -> Rivals {
+  claim result.diary == diary
+
   var rows = List.filled(diary.nights.size, [0.0; rival_count])
   for rival in 0..rival_count {
     for i, night in shuffle.shuffled(diary, rival).nights {
@@ -23,28 +43,68 @@ pub fn Rivals.new(diary: Diary) -> Rivals {
   Rivals { diary, spread: Spread(diary), rows }
 }
 
+// This is what a rival scores as a diary of its own, which is what Shuffle shows on the page.
+pub spec fn score_alone(diary: Diary, rival: Int, period: Period) -> Score {
+  score.score_at(shuffle.shuffled(diary, rival), period)
+}
+
 pub fn Rivals.scores_at(self, period: Period) -> List<Score> {
   claim result.size == rival_count
+  claim every rival, scored in result { scored == score_alone(@diary, rival, period) }
 
   winding = Winding(@diary, period)
+  (counts, totals) = @tallied(winding)
+  scores =
+    List.filled_by(rival_count, rival => score.of_billionths(@explained(rival, counts, totals)))
+  prove every rival in 0..rival_count { scores[rival] == score_alone(@diary, rival, period) } by {
+    prove scores[rival] == score.of_billionths(@explained(rival, counts, totals))
+    scores_as_a_diary(
+      self,
+      rival,
+      shuffle.shuffled(@diary, rival),
+      period,
+      counts,
+      totals,
+      @explained(rival, counts, totals),
+    )
+  }
+
+  scores
+}
+
+// Gives each wedge's count, which is the same for all the rivals, and its total for each of them.
+fn Rivals.tallied(self, winding: Winding) -> (Counts, List<Row>) {
+  claim @are_tallied(@rows.size, winding, result.0, result.1)
+
   var counts = [0; wedge_count]
   var totals = List.filled(wedge_count, [0.0; rival_count])
   for i, night in @diary.nights {
+    invariant @are_tallied(i, winding, counts, totals)
+
     wedge = wedges.wedge_of(winding, night.day)
     counts[wedge] += 1
     add_row(edit totals[wedge], @rows[i])
   }
 
-  List.filled_by(rival_count, rival => {
-    var explained = 0
-    for wedge, count in counts {
-      explained += @spread.explained_by(count, totals[wedge][rival])
-    }
-
-    score.of_billionths(explained)
-  })
+  (counts, totals)
 }
 
-fn add_row(edit totals: [F64; rival_count], row: [F64; rival_count]) {
+fn Rivals.explained(self, rival: Int, counts: Counts, totals: [Row]) -> Int {
+  require 0 <= rival < rival_count, totals.size == wedge_count
+  claim result == @explained_by_wedges(rival, counts, totals).sum()
+
+  var explained = 0
+  for wedge, count in counts {
+    invariant explained == @explained_by_wedges(rival, counts, totals)[..wedge].sum()
+
+    explained += @spread.explained_by(count, totals[wedge][rival])
+  }
+
+  explained
+}
+
+fn add_row(edit totals: Row, row: Row) {
+  claim every rival in 0..rival_count { identical(totals[rival], (old totals)[rival] + row[rival]) }
+
   for rival in 0..rival_count { totals[rival] += row[rival] }
 }

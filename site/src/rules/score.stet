@@ -14,10 +14,36 @@ pub type Spread { mean: F64, squares: F64 }
 // The squares are added up in whole numbers, since a sum of floats would depend on the nights'
 // order.
 pub fn Spread.new(diary: Diary) -> Spread {
-  all = Tally(diary.nights)
-  raw_squares = diary.nights.sum(night => i128(night.figure.units) * i128(night.figure.units))
-  scatter = i128(all.count) * raw_squares - i128(all.total) * i128(all.total)
-  Spread { mean: F64(all.total) / F64(all.count), squares: F64(scatter) / F64(all.count) }
+  claim never panics
+
+  proof diary.has_ten_years_at_most()
+  (total, raw_squares) = sums(diary.nights)
+  count = diary.nights.size
+  Spread {
+    mean: F64(total) / F64(count),
+    squares: F64(i128(count) * raw_squares - i128(total) * i128(total)) / F64(count),
+  }
+}
+
+// Adds up the figures, and their squares.
+fn sums(nights: [Night]) -> (Int, i128) {
+  require nights.size <= diary.longest_span
+  claim never panics
+  claim result.0 == nights.sum(night => night.figure.units)
+  claim result.1 == nights.sum(night => night.figure.units * night.figure.units)
+  claim result.0.abs() <= nights.size * 1_000_000_000_000
+  claim 0 <= result.1 <= nights.size * 1_000_000_000_000 * 1_000_000_000_000
+
+  var total = 0, squares: i128 = 0
+  for i, night in nights {
+    invariant total.abs() <= i * 1_000_000_000_000
+    invariant 0 <= squares <= i * 1_000_000_000_000 * 1_000_000_000_000
+
+    total += night.figure.units
+    squares += i128(night.figure.units) * i128(night.figure.units)
+  }
+
+  (total, squares)
 }
 
 pub proof fn reordering_keeps_the_spread(a: Diary, b: Diary) {
@@ -31,6 +57,8 @@ pub proof fn reordering_keeps_the_spread(a: Diary, b: Diary) {
 // Returns how many billionths of the variance are explained by a wedge with this count and total.
 // Whole numbers add up the same in any order, so equal diaries get equal scores.
 pub fn Spread.explained_by(self, count: Int, total: F64) -> Int {
+  claim 0 <= result <= 1_000_000_000
+
   if count == 0 or @squares == 0.0 { return 0 }
   excess = total - F64(count) * @mean
   (1e9 * excess * excess / F64(count) / @squares).ceil().to_int_clamped(0, 1_000_000_000)
@@ -40,10 +68,12 @@ pub fn of_billionths(explained: Int) -> Score {
   Score.units(min((explained + 50_000) / 100_000, 10_000))
 }
 
-pub fn score_at(diary: Diary, period: Period) -> Score {
-  spread = Spread(diary)
+pub fn score_at(diary: Diary, period: Period) -> Score { Spread(diary).score_at(diary, period) }
+
+// This saves working out a diary's spread again for each period.
+pub fn Spread.score_at(self, diary: Diary, period: Period) -> Score {
   tallies = wedges.tallies(diary, Winding(diary, period))
-  of_billionths(tallies.sum(tally => spread.explained_by(tally.count, F64(tally.total))))
+  of_billionths(tallies.sum(tally => @explained_by(tally.count, F64(tally.total))))
 }
 
 pub fn Spread.excess(self, night: Night) -> F64 { F64(night.figure.units) - @mean }

@@ -11,10 +11,11 @@ pub type Sweep { pub readonly samples: List<Sample>, pub readonly rival_bests: L
   claim @rival_bests.size == rival_count
 
 pub fn Sweep.new(diary: Diary, shuffles: Rivals) -> Sweep {
+  spread = score.Spread(diary)
   var samples = List<Sample>()
   var rival_bests: List<Score> = List.filled(rival_count, 0)
   for tried in periods_for(diary) {
-    samples.push(Sample { period: tried, score: score.score_at(diary, tried) })
+    samples.push(Sample { period: tried, score: spread.score_at(diary, tried) })
     for rival, scored in shuffles.scores_at(tried) {
       rival_bests[rival] = max(rival_bests[rival], scored)
     }
