@@ -45,6 +45,8 @@ pub fn Rivals.new(diary: Diary) -> Rivals {
 
 // This is what a rival scores as a diary of its own, which is what Shuffle shows on the page.
 pub spec fn score_alone(diary: Diary, rival: Int, period: Period) -> Score {
+  opaque
+
   score.score_at(shuffle.shuffled(diary, rival), period)
 }
 

@@ -68,7 +68,11 @@ pub fn of_billionths(explained: Int) -> Score {
   Score.units(min((explained + 50_000) / 100_000, 10_000))
 }
 
-pub fn score_at(diary: Diary, period: Period) -> Score { Spread(diary).score_at(diary, period) }
+pub fn score_at(diary: Diary, period: Period) -> Score {
+  claim never panics
+
+  Spread(diary).score_at(diary, period)
+}
 
 // This saves working out a diary's spread again for each period.
 pub fn Spread.score_at(self, diary: Diary, period: Period) -> Score {

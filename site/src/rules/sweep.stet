@@ -1,7 +1,7 @@
 // Scores the diary and its rivals at every period that the diary is long enough to judge.
 import ./diary { Diary }
 import ./period { Period }
-import ./rivals { Rivals, rival_count }
+import ./rivals { Rivals, rival_count, score_alone }
 import ./score { Score }
 
 pub data Sample { period: Period, score: Score }
@@ -11,22 +11,90 @@ pub type Sweep { pub readonly samples: List<Sample>, pub readonly rival_bests: L
   claim @rival_bests.size == rival_count
 
 pub fn Sweep.new(diary: Diary, shuffles: Rivals) -> Sweep {
+  proved require shuffles.diary == diary
+  claim result.is_about(diary)
+
   spread = score.Spread(diary)
   var samples = List<Sample>()
   var rival_bests: List<Score> = List.filled(rival_count, 0)
-  for tried in periods_for(diary) {
+  periods = periods_for(diary)
+  for done, tried in periods {
+    invariant samples.map(it => it.period) == periods[..done]
+    invariant every sample in samples { sample.score == score.score_at(diary, sample.period) }
+    invariant every rival, best in rival_bests { is_best(best, diary, rival, periods[..done]) }
+
     samples.push(Sample { period: tried, score: spread.score_at(diary, tried) })
-    for rival, scored in shuffles.scores_at(tried) {
-      rival_bests[rival] = max(rival_bests[rival], scored)
+    scores = shuffles.scores_at(tried)
+    prove every rival, scored in scores { scored == score_alone(diary, rival, tried) }
+    prove every rival, best in rival_bests {
+      is_best(max(best, scores[rival]), diary, rival, periods[..done + 1])
+    } by {
+      higher_is_best(best, scores[rival], diary, rival, periods, done)
     }
+
+    keep_higher(edit rival_bests, scores)
   }
 
   Sweep { samples, rival_bests }
 }
 
+fn keep_higher(edit bests: List<Score>, scores: [Score]) {
+  require bests.size == scores.size
+  claim bests.size == scores.size
+  claim every rival, best in bests { best == max((old bests)[rival], scores[rival]) }
+
+  for rival, scored in scores { bests[rival] = max(bests[rival], scored) }
+}
+
+pub spec fn Sweep.is_about(self, diary: Diary) -> Bool {
+  periods = @samples.map(it => it.period)
+  periods == periods_for(diary)
+    and (every sample in @samples { sample.score == score.score_at(diary, sample.period) })
+    and (every rival, best in @rival_bests { is_best(best, diary, rival, periods) })
+}
+
+spec fn is_best(best: Score, diary: Diary, rival: Int, periods: [Period]) -> Bool {
+  opaque
+
+  if periods.size == 0 { return best == 0 }
+  (every tried in periods { score_alone(diary, rival, tried) <= best })
+    and (any tried in periods { score_alone(diary, rival, tried) == best })
+}
+
+proof fn higher_is_best(
+  best: Score,
+  next: Score,
+  diary: Diary,
+  rival: Int,
+  periods: [Period],
+  done: Int,
+) {
+  require 0 <= done < periods.size, is_best(best, diary, rival, periods[..done])
+  require next == score_alone(diary, rival, periods[done])
+  claim is_best(max(best, next), diary, rival, periods[..done + 1])
+}
+
 fn periods_for(diary: Diary) -> List<Period> {
+  claim never panics
+  claim terminates
+  claim every tried in result { 3 * tried.units <= diary.span() * 10_000 }
+
+  // No whole number of days is passed over, if the diary has three cycles of it.
+  claim every days in 2..=90 {
+    if 3 * days <= diary.span() {
+      any tried in result { tried.units == days * 10_000 }
+    }
+  }
+
   var periods = List<Period>(), next: Period? = period.shortest
   while next is some(tried) and period.has_enough_cycles(diary, tried) {
+    decreases if next is some(it) { 900_001 - it.units } else { 0 }
+    invariant every days in 2..=90 {
+      if next is none or days * 10_000 < (next?.units else 0) {
+        any it in periods { it.units == days * 10_000 }
+      }
+    }
+
     periods.push(tried)
     next = notch_after(diary, tried)
   }
@@ -35,6 +103,11 @@ fn periods_for(diary: Diary) -> List<Period> {
 }
 
 pub fn notch_after(diary: Diary, from: Period) -> Period? {
+  claim (result is none) == (from == 90)
+  claim if result is some(next) {
+    from.units < next.units <= (from.units / 10_000 + 1) * 10_000
+  }
+
   step = notch_size(diary, from)
   if from == period.longest { none } else { Period.units((from.units / step + 1) * step) }
 }
@@ -49,6 +122,8 @@ const round_steps = [1, 2, 5, 10, 20, 50, 100, 200, 500, 1000, 2000, 5000]
 // A notch twists the coil by a quarter of a turn at most, so that no spoke slips between two. It's
 // a round number, so that every whole number of days is tried.
 fn notch_size(diary: Diary, near: Period) -> Int {
+  claim round_steps.has(result)
+
   quarter_turn = near.units * near.units / (4 * diary.span() * period.units_per_day)
   round_steps.last_where(step => step <= min(quarter_turn, near.units / 100)) else 1
 }
@@ -60,6 +135,10 @@ pub fn drift(diary: Diary, a: Period, b: Period) -> F64 {
 
 // Returns the highest peaks, best first. What's within a turn of a higher one is just its shoulder.
 pub fn Sweep.peaks(self, diary: Diary, count: Int) -> List<Period> {
+  claim every peak in result {
+    any sample in @samples { sample.period == peak }
+  }
+
   var peaks = List<Period>()
   for sample in @samples.sorted_by(it => (-it.score.units, -it.period.units)) {
     if peaks.size == count or sample.score == 0 { break }

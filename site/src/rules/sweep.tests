@@ -1,4 +1,4 @@
-import ./helpers { daily }
+import ./helpers { daily, diary_of }
 import ./shuffle
 
 test "the sweep stops at a third of the diary, or at the end of the dial" {
@@ -15,10 +15,17 @@ test "every whole number of days is tried, and no step is over a quarter of a tu
 }
 
 test "a rival's best is its highest score anywhere" {
-  diary = daily(30, day => day * day % 11)
-  rival = shuffle.shuffled(diary, 5)
-  best = periods_for(diary).map(tried => score.score_at(rival, tried)).max()
-  expect best == Sweep(diary, Rivals(diary)).rival_bests[5]
+  diary = each(
+    daily(30, day => day * day % 11),
+    daily(6, day => day),
+    daily(5, day => day),
+    daily(21, _ => 4),
+    diary_of([(0, -3), (1, 0), (2, 0), (9, 1_000_000_000), (10, 7), (11, 7), (24, 2)]),
+  )
+  for rival, best in Sweep(diary, Rivals(diary)).rival_bests {
+    dealt = shuffle.shuffled(diary, rival)
+    expect best == (periods_for(diary).map(tried => score.score_at(dealt, tried)).max() else 0)
+  }
 }
 
 test "the highest peak is at a planted rhythm, and its shoulders aren't peaks" {

@@ -43,6 +43,10 @@ pub fn slice_of(winding: Winding, day: Day, slice_count: Int) -> Int {
 }
 
 pub fn Tally.new(nights: [Night]) -> Tally {
+  require nights.size <= diary.longest_span
+  claim never panics
+
+  prove every end in 0..=nights.size { total_of(nights[..end]).abs() <= end * 1_000_000_000_000 }
   Tally { count: nights.size, total: nights.sum(night => night.figure.units) }
 }
 
@@ -54,8 +58,10 @@ pub fn Tally.average(self) -> F64? {
 
 pub fn tally(diary: Diary, winding: Winding, wedge: Int) -> Tally {
   spec inside = diary.nights.filter(night => wedge_of(winding, night.day) == wedge)
+  claim never panics
   claim result.count == inside.size and result.total == inside.sum(night => night.figure.units)
 
+  proof diary.has_ten_years_at_most()
   Tally(diary.nights.filter(night => wedge_of(winding, night.day) == wedge))
 }
 
