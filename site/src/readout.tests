@@ -1,5 +1,7 @@
 import test_tabs { BrowserTab, css }
 import ./pointing { color, face, open_with_diary, pixel, point, wind_to, written }
+import ./rules/helpers { diary_of }
+import ./rules/scan { Scan }
 
 with test_tabs
 
@@ -34,6 +36,23 @@ test "the readout has the score at the dial's period, if there are three cycles"
   expect said(tab).starts_with("This winding scores") and not said(tab).contains("200 of")
   wind_to(tab, 9.34)
   expect said(tab) == "The diary makes under three turns here, which is too few to judge."
+}
+
+fn restless(night: Int) -> Int {
+  night * night % 17 + if night % 7 == 6 { 5 } else { 0 }
+}
+
+test "the readout counts the shuffles beaten at the dial's winding, as the card does" {
+  tab = open_with_diary(written(60, night => restless(night)))
+  scan = Scan(diary_of(List.filled_by(60, night => (20_458 + night, restless(night)))))
+  for days in [8.51, 17.3, 7.0] {
+    wind_to(tab, days)
+    expect said(tab).contains("beats {scan.rivals_beaten_at(period.nearest(days))} of 200 shuffles")
+  }
+
+  beaten = scan.rivals_beaten_at(period.week)
+  expect 0 < beaten < 200
+  expect tab.has_text(css(".duel article:last-of-type"), "beats {beaten} of 200 shuffles")
 }
 
 test "pointing at a night names it, until the pointer leaves" {

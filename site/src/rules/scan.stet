@@ -3,8 +3,11 @@ import ./diary { Diary }
 import ./echoes
 import ./finding { Finding }
 import ./period { Period }
-import ./rivals { Rivals }
+import ./rivals { Rivals, score_alone }
+import ./score
 import ./sweep { Sweep }
+
+part proofs/scan
 
 // A strong rhythm has dozens of echoes, which may all outscore a second, fainter rhythm.
 const peaks_judged = 40
@@ -14,18 +17,25 @@ const fewest_listed = 6
 pub type Scan { pub readonly diary: Diary, pub readonly sweep: Sweep, findings: List<Finding> }
   claim @findings.size >= 2
   claim @findings[0].period == period.lunar_month and @findings[1].period == period.week
+  claim @sweep.is_about(@diary)
   claim every found in @findings { is_fair(found, @diary, @sweep) }
 
 // A named period meets the shuffles at that period. Any other was picked out of hundreds, so each
 // shuffle gets to pick its best too.
 spec fn is_fair(found: Finding, diary: Diary, swept: Sweep) -> Bool {
   found.is_about(diary)
-    and found.rival_scores
-      == if period.is_named(found.period) {
-        Rivals(diary).scores_at(found.period)
-      } else {
-        swept.rival_bests
+    and if period.is_named(found.period) {
+      every rival, scored in found.rival_scores {
+        scored == score_alone(diary, rival, found.period)
       }
+    } else {
+      found.rival_scores == swept.rival_bests and swept.has_tried(found.period)
+    }
+}
+
+// Counts the shuffled diaries that score less than the real one, each wound and scored by itself.
+spec fn outscored(diary: Diary, tried: Period) -> Int {
+  range_list(0, 200).count(rival => score_alone(diary, rival, tried) < score.score_at(diary, tried))
 }
 
 pub fn Scan.new(diary: Diary) -> Scan {
@@ -58,6 +68,23 @@ pub fn Scan.moon(self) -> Finding { @findings[0] }
 pub fn Scan.week(self) -> Finding { @findings[1] }
 
 pub fn Scan.rivals_beaten_at(self, tried: Period) -> Int {
+  spec own = score.score_at(@diary, tried)
+  claim if period.is_named(tried) { result == outscored(@diary, tried) }
+  claim if not period.is_named(tried) { result == @sweep.rival_bests.count(best => best < own) }
+
+  // The readout never contradicts the table, or flatters a period that was scanned.
+  claim every found in @findings {
+    if found.period == tried { result == found.rivals_beaten() }
+  }
+
+  claim if @sweep.has_tried(tried) { result <= outscored(@diary, tried) }
+
+  prove if @sweep.has_tried(tried) {
+    @sweep.rival_bests.count(best => best < own) <= outscored(@diary, tried)
+  } by {
+    bests_are_harder_to_beat(@diary, @sweep, tried)
+  }
+
   if @findings.first_where(it => it.period == tried) is some(known) { return known.rivals_beaten() }
   Finding(@diary, tried, @sweep.rival_bests).rivals_beaten()
 }
@@ -70,7 +97,13 @@ pub fn Scan.suggestions(self) -> List<Finding> {
       and found.rival_scores.count(rival => rival < found.score) >= 198
   }
 
+  // Anyone who looked through all the shuffles at that period would find two as good, at most.
+  claim every found in result { outscored(@diary, found.period) >= 198 }
   claim is_permutation(result, @findings.filter(it => it.is_suggested()))
+
+  prove every found in @findings { found.rivals_beaten() <= outscored(@diary, found.period) } by {
+    fair_is_not_flattering(found, @diary, @sweep)
+  }
 
   @findings.filter(it => it.is_suggested()).sorted_by(it => -it.score.units)
 }

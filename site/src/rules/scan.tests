@@ -1,6 +1,7 @@
 import math { tau }
 import random
 import ./helpers { daily, diary_of }
+import ./shuffle
 
 // The noise has a standard deviation of 10, and each night keeps `streak` of the last one's.
 fn noisy(count: Size, seed: Int, rhythm: fn(Int) -> F64, streak: F64 = 0.0) -> List<(Int, Int)> {
@@ -91,4 +92,23 @@ test "a faint lunar rhythm is found among the seasons of the longest diary" {
   set_time_limit(5m)
   entries = noisy(diary.longest_span, 1, day => wave(day, 29.53) / 4.0 + wave(day, 365.25))
   expect suggested(entries) == ["30"]
+}
+
+test "the moon and the week meet the shuffles there, and any other winding meets their bests" {
+  diary = diary_of(noisy(90, 1, day => wave(day, 11.0) / 2.0).filter(((day, _)) => day % 13 != 4))
+  scan = Scan(diary)
+  dealt = List.filled_by(200, rival => shuffle.shuffled(diary, rival))
+  for tried in [period.week, period.lunar_month] {
+    own = score.score_at(diary, tried)
+    expect scan.rivals_beaten_at(tried) == dealt.count(it => score.score_at(it, tried) < own)
+    expect scan.rivals_beaten_at(tried) > scan.sweep.rival_bests.count(best => best < own)
+  }
+
+  // These are a peak, a notch on its shoulder, and a winding between two notches.
+  others: [Period; 3] = [scan.findings[2].period, 11.3, 11.0123]
+  for tried in others {
+    own = score.score_at(diary, tried)
+    expect scan.rivals_beaten_at(tried) == scan.sweep.rival_bests.count(best => best < own)
+    expect 0 < scan.rivals_beaten_at(tried) < dealt.count(it => score.score_at(it, tried) < own)
+  }
 }

@@ -53,6 +53,10 @@ pub spec fn Sweep.is_about(self, diary: Diary) -> Bool {
     and (every rival, best in @rival_bests { is_best(best, diary, rival, periods) })
 }
 
+pub spec fn Sweep.has_tried(self, tried: Period) -> Bool {
+  any sample in @samples { sample.period == tried }
+}
+
 spec fn is_best(best: Score, diary: Diary, rival: Int, periods: [Period]) -> Bool {
   opaque
 
@@ -135,9 +139,7 @@ pub fn drift(diary: Diary, a: Period, b: Period) -> F64 {
 
 // Returns the highest peaks, best first. What's within a turn of a higher one is just its shoulder.
 pub fn Sweep.peaks(self, diary: Diary, count: Int) -> List<Period> {
-  claim every peak in result {
-    any sample in @samples { sample.period == peak }
-  }
+  claim every peak in result { @has_tried(peak) }
 
   var peaks = List<Period>()
   for sample in @samples.sorted_by(it => (-it.score.units, -it.period.units)) {
