@@ -57,4 +57,32 @@ pub fn Finding.standing(self) -> Standing {
 pub fn Finding.is_suggested(self) -> Bool { @standing() is :suggested }
 
 // Returns the highest score that would fail against these rivals.
-pub fn score_to_beat(rival_scores: [Score]) -> Score { rival_scores.sorted()[pass_mark - 1] }
+pub fn score_to_beat(rival_scores: [Score]) -> Score {
+  require rival_scores.size == rival_count
+  claim every scored: Score {
+    (scored > result) == (rival_scores.count(rival => rival < scored) >= 198)
+  }
+
+  in_order = rival_scores.sorted()
+  prove every scored: Score {
+    (scored > in_order[197]) == (in_order.count(rival => rival < scored) >= 198)
+  } by {
+    lower_scores_come_first(in_order, scored)
+  }
+
+  in_order[pass_mark - 1]
+}
+
+proof fn lower_scores_come_first(in_order: [Score], scored: Score) {
+  require every later in 0..in_order.size {
+    every earlier in 0..later { in_order[earlier] <= in_order[later] }
+  }
+
+  claim every i, rival in in_order {
+    (rival < scored) == (i < in_order.count(other => other < scored))
+  }
+
+  if in_order.size > 0 {
+    lower_scores_come_first(in_order[..in_order.size - 1], scored)
+  }
+}

@@ -112,6 +112,14 @@ pub fn Scan.suggestions(self) -> List<Finding> {
 // runners-up to compare them to.
 pub fn Scan.strongest(self) -> List<Finding> {
   claim every found in result { is_fair(found, @diary, @sweep) }
+  claim every found in @findings {
+    if found.is_suggested() { result.has(found) }
+  }
+
+  claim every i in 1..result.size { result[i - 1].score >= result[i].score }
+
+  // The table and the dial say "Suggested" for themselves, so they have to agree with the verdict.
+  claim every found in result { @findings.has(found) }
 
   var listed = @findings.filter(is_always_listed)
   for found in @findings[2..] {
