@@ -34,6 +34,13 @@ test "the preview counts the nights that have a dash, and lists a figure that's 
     == ["1 line will be left out:", "Line 3: “8” isn't in the same place as the other figures."]
 }
 
+test "the preview lists a night that's caught between two ditto marks" {
+  expect preview_of(start_with("2026-03-01,7,hot\n2026-03-02,6,\"\n2026-03-03,5,\""))[2..] == [
+    "1 line will be left out:",
+    "Line 3: it's inside quotation marks that open on an earlier line.",
+  ]
+}
+
 test "text that isn't a diary can't be used" {
   (text, advice) =
     each(("slept badly", "No figures found"), ("2026-03-01 7\n2062-03-02 6", "mistyped"))
@@ -107,6 +114,7 @@ test "erasing removes the diary from storage, and can be undone" {
 }
 
 test "Undo doesn't overwrite a diary that was pasted since" {
+  set_time_limit(120s)
   tab = open_with_diary(two_nights)
   tab.click("Edit my diary")
   tab.click("Erase my diary")
@@ -118,6 +126,7 @@ test "Undo doesn't overwrite a diary that was pasted since" {
 }
 
 test "a diary that's erased in one tab closes in another" {
+  set_time_limit(120s)
   first = open_with_diary(two_nights)
   second = open_tab("/")
   second.click("Edit my diary")

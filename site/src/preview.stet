@@ -44,6 +44,7 @@ view Summary(read: Diary) {
 fn explain(reason: Reason) -> Text {
   match reason {
     :no_date => "there's no date that can be read."
+    :in_quotes => "it's inside quotation marks that open on an earlier line."
     :unreadable(text) => "“{text.first_bytes(30)}” can't be read as a figure."
     :misplaced(text) => "“{text.first_bytes(30)}” isn't in the same place as the other figures."
     :repeated(day) => "{wording.date(day)} already has a figure."

@@ -152,3 +152,27 @@ test "whatever comes before a figure, its night gets it or its line is listed" (
     expect said.words().list().get(i) == figure[..] or said.contains("(not line {i + 1})")
   }
 }
+
+table Note | text: Str {
+  empty    | ""
+  ditto    | "\""
+  unclosed | "\"late"
+  inches   | "snow 6\""
+  quoted   | "\"hot, 28\""
+}
+
+type Noted = List<(Hours, Note)> where 1 <= it.size <= 31
+
+test "whatever quotes its notes have, a night gets its figure or its line is listed" (
+  nights: Noted,
+) {
+  separator = each(",", ";", "\t")
+  lines = List.filled_by(
+    nights.size,
+    i => "{i + 1} March 2026{separator}{nights[i].0}{separator}{nights[i].1.text}",
+  )
+  said = figures(lines.join("\n"))
+  for i, (hours, _) in nights {
+    expect said.words().list().get(i) == "{hours}"[..] or said.contains("(not line {i + 1})")
+  }
+}

@@ -43,7 +43,7 @@ data PasteV1 {
 pub PasteV1 is Json
 
 pub data Column { key index: Int, name: Text }
-pub type Reason = no_date | unreadable(Text) | misplaced(Text) | repeated(Day)
+pub type Reason = no_date | in_quotes | unreadable(Text) | misplaced(Text) | repeated(Day)
 pub data LeftOut { key line: Int, reason: Reason }
 pub type Outcome = ready(Diary) | no_figures | needs_first_date | too_long(first: Day, last: Day)
 
@@ -195,7 +195,7 @@ fn gather(
 
     if cell == :blank and (days[i] is not none or row.is_blank()) { continue }
     reason: Reason = match (days[i], cell.figure(is_in_hours)) {
-      (none, _) => :no_date
+      (none, _) => if row.is_in_quotes { :in_quotes } else { :no_date }
       (_, none) => :unreadable(row.text(column))
       (_, some(figure)) if figure == 0 and zero_is_missing => continue
       (some(day), _) if nights.has(day) => :repeated(day)

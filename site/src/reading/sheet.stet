@@ -7,8 +7,15 @@ import ./layout
 import ./pieces
 import ./typed
 
-// Only a typed line has `words`, of which its date is the first.
-pub data Row { line: Int, date: Text?, cells: List<Text>, words: List<Text> = [] }
+pub data Row {
+  line: Int,
+  date: Text?,
+  cells: List<Text>,
+  // Only a typed line has these, and its date is the first.
+  words: List<Text> = [],
+  // Such a line is part of an earlier row's cell, so it has no date or cells of its own.
+  is_in_quotes: Bool = false,
+}
 
 fn Row.new(line: Int, cells: [Text]) -> Row {
   Row { line, date: cells.first_where(cell => is_date(cell)), cells }
@@ -18,7 +25,7 @@ pub fn Row.text(self, column: Int) -> Text { @cells.get(column)?.trim() else "" 
 
 pub fn Row.cell(self, column: Int) -> Cell { pieces.read_cell(@text(column)) }
 
-pub fn Row.is_blank(self) -> Bool { @cells.all(cell => cell.is_blank()) }
+pub fn Row.is_blank(self) -> Bool { not @is_in_quotes and @cells.all(cell => cell.is_blank()) }
 
 // A bare figure has no remark, so it can't be a note such as "2 coffees".
 pub fn Row.first_bare_figure(self) -> Int? { @cells.find_where(cell => Cell(cell).is_figure()) }
@@ -53,7 +60,23 @@ pub fn rows(pasted: Str) -> List<Row> {
     best = List.filled_by(lines.size, i => Row(i + 1, [lines[i]]))
   }
 
-  with_typed_lines_split(best)
+  (with_typed_lines_split(best) + dated_lines_in_quotes(best, lines)).sorted_by(row => row.line)
+}
+
+// Two stray quotes, such as ditto marks, make one cell of all the lines between them. That can't be
+// told from a long remark, so a line there that has a date is listed, and not read.
+fn dated_lines_in_quotes(found: [Row], lines: [Str]) -> List<Row> {
+  starts = Set.of(found.map(row => row.line))
+  var quoted = List<Row>()
+  for i, line in lines {
+    if starts.has(i + 1) { continue }
+    plain = line.replace("\"", "").replace("\t", ",").replace(";", ",")
+    if plain.split(',').any(cell => typed.cut_date(cell) is not none) {
+      quoted.push(Row { line: i + 1, date: none, cells: [], is_in_quotes: true })
+    }
+  }
+
+  quoted
 }
 
 // Takes the commas out of a date that they'd cut in two, such as "March 1, 2026". Without letters,
@@ -108,7 +131,7 @@ fn with_typed_lines_split(all: [Row]) -> List<Row> {
     found.push(Row { line: lines[i].number, date, cells: List.filled(start, date) + cells, words })
   }
 
-  found.sorted_by(row => row.line)
+  found
 }
 
 // Gives the column for a typed line's first figure. It's the table's own, if the table has a header

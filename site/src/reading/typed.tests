@@ -204,3 +204,16 @@ test "a date that can't be read isn't a figure with a remark" {
     each("1 March 7.5 / 2 March 6", "1 März 2026 7 / 2 März 2026 6", "1.3. Sun 7 / 2.3. Mon 6")
   ) == "no diary"
 }
+
+test "a night isn't lost without a word between two stray quotes" {
+  expect figures(`2026-03-01,7,hot / 2026-03-02,6," / 2026-03-03,5," / 2026-03-04,8,fine`)
+    == "7 6 _ 8 (not line 3)"
+  expect figures(`7;2026-03-01;"late / 6;2026-03-02;fine / 5;2026-03-03;snow 6" / 8;2026-03-04;`)
+    == "7 _ _ 8 (not line 2) (not line 3)"
+  expect figures(`Date,Hours,"Note / 2026-03-01 7 snow 6" / 2026-03-02,6,`) == "_ 6 (not line 2)"
+}
+
+test "a quoted remark may run over several lines, and gives no night a figure" {
+  expect figures(`2026-03-01,7,"hot /  / 2 coffees" / 2026-03-02,6,`) == "7 6"
+  expect figures(`2026-03-01,7,"as on / 2026-03-02 8" / 2026-03-03,6,`) == "7 _ 6 (not line 2)"
+}
