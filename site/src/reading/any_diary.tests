@@ -176,3 +176,20 @@ test "whatever quotes its notes have, a night gets its figure or its line is lis
     expect said.words().list().get(i) == "{hours}"[..] or said.contains("(not line {i + 1})")
   }
 }
+
+type Indent = Int where 1 <= it <= 3
+type Ragged = List<(Indent, Hours, Remark?)> where 1 <= it.size <= 31
+
+test "however many separators come before a figure, it's kept or listed" (nights: Ragged) {
+  separator = each(",", ";", "\t")
+  var text = ""
+  for i, (indent, hours, remark) in nights {
+    text.add("{i + 1} March 2026{separator.repeat(indent)}{hours} {remark?.words else ""}\n")
+  }
+
+  said = figures(text)
+  if said == "no diary" { return }
+  for i, (_, hours, _) in nights {
+    expect said.words().list().get(i) == "{hours}"[..] or said.contains("(not line {i + 1})")
+  }
+}

@@ -80,7 +80,15 @@ pub fn Reading.new(paste: Paste) -> Reading {
   }
 
   reading.outcome = if days_of(rows, order, paste.first_date) is some(days) {
-    gather(rows, days, column.index, likeliest.index, paste.zero_is_missing, edit reading.left_out)
+    measure = Measure {
+      column: column.index,
+      first_column: likeliest.index,
+      stray_columns: stray_columns(column.index, header, rows),
+      is_in_hours: rows.any(row => row.cell(column.index) is :hours(_)),
+      zero_is_missing: paste.zero_is_missing,
+    }
+
+    gather(rows, days, measure, edit reading.left_out)
   } else {
     :needs_first_date
   }
@@ -134,7 +142,7 @@ fn figure_columns(header: Row?, all: [Row]) -> List<Column> {
 fn is_clearly_figures(column: Int, header: Row?, rows: [Row]) -> Bool {
   filled = rows.filter(row => row.cells.size > column)
   lacks_heading = header is some(it) and 1 < it.cells.size <= column
-  filled.any(row => Cell(row.text(column)).is_figure())
+  filled.any(row => Cell(row.text(column)).is_figure() and not row.is_in_remark(column))
     and not lacks_heading
     and 2 * filled.size > rows.count(row => row.has_figure())
 }
@@ -173,31 +181,70 @@ fn days_of(rows: [Row], order: Order, first_date: time.Date?) -> List<Day?>? {
   List.filled_by(rows.size, i => Day.of(start.day_number() + i - first_figure))
 }
 
-fn gather(
-  rows: [Row],
-  days: [Day?],
+// Finds the columns that figures have slipped into, as when a line has a tab too many. A column is
+// another measure's instead if both have headings, or if some row has a figure in both.
+fn stray_columns(column: Int, header: Row?, rows: [Row]) -> List<Int> {
+  unfilled = rows.filter(row => row.text(column).is_empty())
+  var strays = List<Int>()
+  for other in Set.of(unfilled.filter_map(row => row.first_figure())) {
+    if header is some(it) and not it.text(column).is_empty() and not it.text(other).is_empty() {
+      continue
+    }
+
+    if rows.any(
+      row => row.cell(other).is_figure()
+        and row.cell(column).is_figure()
+        and not row.is_in_remark(max(column, other))
+    ) {
+      continue
+    }
+
+    strays.push(other)
+  }
+
+  strays
+}
+
+// Where a row's figure is to be found, and how it's read.
+data Measure {
   column: Int,
   first_column: Int,
+  stray_columns: List<Int>,
+  is_in_hours: Bool,
   zero_is_missing: Bool,
-  edit left_out: List<LeftOut>,
-) -> Outcome {
-  is_in_hours = rows.any(row => row.cell(column) is :hours(_))
+}
+
+// Gives the column of a figure that's out of line with the other rows'.
+fn Measure.misplaced_figure(self, row: Row) -> Int? {
+  if row.text(@column).is_empty() and row.first_figure() is some(at) and @stray_columns.has(at) {
+    return at
+  }
+
+  earlier = if row.cell(@column) == :blank {
+    try row.first_bare_figure()
+  } else if row.is_in_remark(@column) {
+    try row.first_figure()
+  } else {
+    return none
+  }
+
+  if earlier < @first_column { earlier } else { none }
+}
+
+fn gather(rows: [Row], days: [Day?], measure: Measure, edit left_out: List<LeftOut>) -> Outcome {
   var nights = Map<Day, Night>()
   for i, row in rows {
-    cell = row.cell(column)
-    if cell == :blank
-        and days[i] is not none
-        and row.first_bare_figure() is some(at)
-        and at < first_column {
+    cell = row.cell(measure.column)
+    if days[i] is not none and measure.misplaced_figure(row) is some(at) {
       left_out.push(LeftOut { line: row.line, reason: :misplaced(row.text(at)) })
       continue
     }
 
     if cell == :blank and (days[i] is not none or row.is_blank()) { continue }
-    reason: Reason = match (days[i], cell.figure(is_in_hours)) {
+    reason: Reason = match (days[i], cell.figure(measure.is_in_hours)) {
       (none, _) => if row.is_in_quotes { :in_quotes } else { :no_date }
-      (_, none) => :unreadable(row.text(column))
-      (_, some(figure)) if figure == 0 and zero_is_missing => continue
+      (_, none) => :unreadable(row.text(measure.column))
+      (_, some(figure)) if figure == 0 and measure.zero_is_missing => continue
       (some(day), _) if nights.has(day) => :repeated(day)
       (some(day), some(figure)) => {
         nights[day] = Night { day, figure }

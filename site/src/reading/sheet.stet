@@ -28,9 +28,34 @@ pub fn Row.cell(self, column: Int) -> Cell { pieces.read_cell(@text(column)) }
 pub fn Row.is_blank(self) -> Bool { not @is_in_quotes and @cells.all(cell => cell.is_blank()) }
 
 // A bare figure has no remark, so it can't be a note such as "2 coffees".
-pub fn Row.first_bare_figure(self) -> Int? { @cells.find_where(cell => Cell(cell).is_figure()) }
+pub fn Row.first_bare_figure(self) -> Int? {
+  at = try @cells.find_where(cell => Cell(cell).is_figure())
+  if @is_in_remark(at) { none } else { at }
+}
 
-pub fn Row.has_figure(self) -> Bool { @cells.any(cell => pieces.read_cell(cell).is_figure()) }
+pub fn Row.first_figure(self) -> Int? {
+  @cells.find_where(cell => pieces.read_cell(cell).is_figure())
+}
+
+pub fn Row.has_figure(self) -> Bool { @first_figure() is not none }
+
+// Says whether a cell is only a piece of the remark that follows the row's first figure.
+pub fn Row.is_in_remark(self, column: Int) -> Bool {
+  is_typed = not @words.is_empty()
+
+  // The space shows that the last comma in "2026-03-01,7 woke at 2, 3" isn't one of the table's.
+  if not (2 <= column < @cells.size and (is_typed or @cells[column].starts_with(" "))) {
+    return false
+  }
+
+  at = @first_figure() else return false
+  if not (0 < at < column) { return false }
+  if is_typed {
+    return @cells[at..column].any(cell => pieces.split(cell).first()?.kind == :word)
+  }
+
+  not @cells[at].starts_with(" ") and not Cell(@cells[at]).is_figure()
+}
 
 pub fn Row.has_date(self) -> Bool { @date is not none }
 

@@ -217,3 +217,30 @@ test "a quoted remark may run over several lines, and gives no night a figure" {
   expect figures(`2026-03-01,7,"hot /  / 2 coffees" / 2026-03-02,6,`) == "7 6"
   expect figures(`2026-03-01,7,"as on / 2026-03-02 8" / 2026-03-03,6,`) == "7 _ 6 (not line 2)"
 }
+
+test "a figure that has slipped into another column is listed" {
+  expect figures("2026-03-01\t7 / 2026-03-02\t\t6 / 2026-03-03\t5") == "7 _ 5 (not line 2)"
+  expect figures("Date,Hours / 2026-03-01,7 / 2026-03-02,,6 awful / 2026-03-03,5")
+    == "7 _ 5 (not line 3)"
+  expect figures("2026-03-01,,7 / 2026-03-02,6 awful, / 2026-03-03,,5") == "7 _ 5 (not line 2)"
+  expect figures("Date\t\tHours / 2026-03-01\t\t7 / 2026-03-02\t6") == "_ 6 (not line 2)"
+  expect figures("2026-03-01\t\t7 / 2026-03-02\t6", column: 2) == "7 (not line 2)"
+  expect figures("2026-03-01,7 wine 2 / 2026-03-02,,,6") == "7 (not line 2)"
+  expect figures("2026-03-01,,7 / 2026-03-02,6 up at 2, 3") == "7 (not line 2)"
+  expect figures("2026-03-01;7 hot; 28 / 2026-03-02;;6 / 2026-03-03;5 ill;")
+    == "_ 6 (not line 1) (not line 3)"
+}
+
+test "a night that has only another measure's figure is just missing" {
+  expect figures("Date,Hours,Wakings / 2026-03-01,7, / 2026-03-02,,2 / 2026-03-03,5,") == "7 _ 5"
+  expect figures("2026-03-01,7,1 / 2026-03-02,,2 / 2026-03-03,5") == "7 _ 5"
+  expect figures("2026-03-01 7 1 / 2026-03-02 6 woke 3 times / 2026-03-03 5 2", column: 2)
+    == "1 _ 2"
+}
+
+test "a number after a remark's comma isn't the figure, even if every row has one" {
+  expect figures("1 March 2026,7 woke at 2, 3 / 2 March 2026,6 woke at 1, 4") == "7 6"
+  expect figures("1 March 2026,0 as before, 2026-02-01, 8") == "0"
+  expect figures("1 March 2026,7 up at 2, 3 / 2 March 2026,6 up at 1, 4 / 3 March 2026,5 hot")
+    == "7 6 5"
+}
