@@ -1,5 +1,6 @@
 // Says what was made of the pasted text, before it's used.
-import ./reading/reading { Reading, Reason }
+import ./reading/measure { Reason }
+import ./reading/reading { Reading }
 import ./rules/diary { Diary }
 import ./wording
 

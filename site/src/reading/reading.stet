@@ -1,9 +1,11 @@
 // Turns pasted text into a diary, and accounts for every line that it leaves out.
 import json { Json }
 import time
-import /site/src/rules/diary { Day, Diary, Night }
+import /site/src/rules/diary { Day, Diary }
 import ./cells { Cell }
 import ./dates { Order }
+import ./gathering { LeftOut, Outcome }
+import ./measure { Measure }
 import ./sheet { Row }
 
 // What was pasted, and the answers to any questions about it. Where one is none, it's guessed.
@@ -43,9 +45,6 @@ data PasteV1 {
 pub PasteV1 is Json
 
 pub data Column { key index: Int, name: Text }
-pub type Reason = no_date | in_quotes | unreadable(Text) | misplaced(Text) | repeated(Day)
-pub data LeftOut { key line: Int, reason: Reason }
-pub type Outcome = ready(Diary) | no_figures | needs_first_date | too_long(first: Day, last: Day)
 
 pub data Reading {
   outcome: Outcome = :no_figures,
@@ -59,6 +58,16 @@ pub data Reading {
 }
 
 pub fn Reading.new(paste: Paste) -> Reading {
+  spec read = split_header(sheet.rows(paste.text))
+  claim if result.outcome is :ready(made) {
+    result.column is some(shown)
+      and days_of(read.1, paste.order else likelier_order(read.1), paste.first_date) is some(dated)
+      and any used: Measure {
+        used.is_for(read.0, read.1, shown.index, paste.zero_is_missing)
+          and gathering.accounts_for(read.1, dated, used, made.nights, result.left_out)
+      }
+  }
+
   (header, rows) = split_header(sheet.rows(paste.text))
   columns = figure_columns(header, rows)
   likeliest = columns.first_where(it => is_clearly_figures(it.index, header, rows))
@@ -80,15 +89,8 @@ pub fn Reading.new(paste: Paste) -> Reading {
   }
 
   reading.outcome = if days_of(rows, order, paste.first_date) is some(days) {
-    measure = Measure {
-      column: column.index,
-      first_column: likeliest.index,
-      stray_columns: stray_columns(column.index, header, rows),
-      is_in_hours: rows.any(row => row.cell(column.index) is :hours(_)),
-      zero_is_missing: paste.zero_is_missing,
-    }
-
-    gather(rows, days, measure, edit reading.left_out)
+    measure = Measure(header, rows, column.index, likeliest.index, paste.zero_is_missing)
+    gathering.gather(rows, days, measure, edit reading.left_out)
   } else {
     :needs_first_date
   }
@@ -102,6 +104,10 @@ pub fn Reading.diary(self) -> Diary? {
 
 // The first row is a header if it has neither a date nor a figure.
 fn split_header(all: [Row]) -> (Row?, List<Row>) {
+  claim every row in all {
+    if not row.is_blank() and row.has_date() { result.1.has(row) }
+  }
+
   rows = without_blank_start(all)
   first = rows.first() else return (none, [])
   if may_be_a_night(first, rows.any(row => row.has_date())) { return (none, rows) }
@@ -174,95 +180,14 @@ fn misfit(rows: [Row], order: Order) -> (Int, Int) {
 
 // If there are no dates, each line is the next night, and so a blank line is a missing one.
 fn days_of(rows: [Row], order: Order, first_date: time.Date?) -> List<Day?>? {
+  claim if result is some(days) { days.size == rows.size }
+  claim every i, row in rows {
+    if row.has_date() { result is some(days) and days[i] == row.day(order) }
+  }
+
   if rows.any(row => row.has_date()) { return rows.map(row => row.day(order)) }
   start = try first_date
   if not dates.is_plausible(start.year) { return none }
   first_figure = try rows.find_where(row => row.cell(0).is_figure())
   List.filled_by(rows.size, i => Day.of(start.day_number() + i - first_figure))
-}
-
-// Finds the columns that figures have slipped into, as when a line has a tab too many. A column is
-// another measure's instead if both have headings, or if some row has a figure in both.
-fn stray_columns(column: Int, header: Row?, rows: [Row]) -> List<Int> {
-  unfilled = rows.filter(row => row.text(column).is_empty())
-  var strays = List<Int>()
-  for other in Set.of(unfilled.filter_map(row => row.first_figure())) {
-    if header is some(it) and not it.text(column).is_empty() and not it.text(other).is_empty() {
-      continue
-    }
-
-    if rows.any(
-      row => row.cell(other).is_figure()
-        and row.cell(column).is_figure()
-        and not row.is_in_remark(max(column, other))
-    ) {
-      continue
-    }
-
-    strays.push(other)
-  }
-
-  strays
-}
-
-// Where a row's figure is to be found, and how it's read.
-data Measure {
-  column: Int,
-  first_column: Int,
-  stray_columns: List<Int>,
-  is_in_hours: Bool,
-  zero_is_missing: Bool,
-}
-
-// Gives the column of a figure that's out of line with the other rows'.
-fn Measure.misplaced_figure(self, row: Row) -> Int? {
-  if row.text(@column).is_empty() and row.first_figure() is some(at) and @stray_columns.has(at) {
-    return at
-  }
-
-  earlier = if row.cell(@column) == :blank {
-    try row.first_bare_figure()
-  } else if row.is_in_remark(@column) {
-    try row.first_figure()
-  } else {
-    return none
-  }
-
-  if earlier < @first_column { earlier } else { none }
-}
-
-fn gather(rows: [Row], days: [Day?], measure: Measure, edit left_out: List<LeftOut>) -> Outcome {
-  var nights = Map<Day, Night>()
-  for i, row in rows {
-    cell = row.cell(measure.column)
-    if days[i] is not none and measure.misplaced_figure(row) is some(at) {
-      left_out.push(LeftOut { line: row.line, reason: :misplaced(row.text(at)) })
-      continue
-    }
-
-    if cell == :blank and (days[i] is not none or row.is_blank()) { continue }
-    reason: Reason = match (days[i], cell.figure(measure.is_in_hours)) {
-      (none, _) => if row.is_in_quotes { :in_quotes } else { :no_date }
-      (_, none) => :unreadable(row.text(measure.column))
-      (_, some(figure)) if figure == 0 and measure.zero_is_missing => continue
-      (some(day), _) if nights.has(day) => :repeated(day)
-      (some(day), some(figure)) => {
-        nights[day] = Night { day, figure }
-        continue
-      }
-    }
-
-    left_out.push(LeftOut { line: row.line, reason })
-  }
-
-  bind(nights.values().sorted_by(night => night.day))
-}
-
-fn bind(in_order: [Night]) -> Outcome {
-  first = in_order.first() else return :no_figures
-  last = in_order[in_order.size - 1]
-  if last.day - first.day >= diary.longest_span { return :too_long(first.day, last.day) }
-  var bound = Diary(first)
-  for night in in_order[1..] { _ = bound.record(night) }
-  :ready(bound)
 }
