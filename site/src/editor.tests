@@ -41,6 +41,12 @@ test "the preview lists a night that's caught between two ditto marks" {
   ]
 }
 
+test "the preview lists 50 lines, and counts the rest" {
+  said = preview_of(start_with("2026-03-01 7\n".repeat(54)))
+  expect said[2] == "53 lines will be left out:"
+  expect said[52..] == ["Line 51: 1 Mar 2026 already has a figure.", "and 3 more."]
+}
+
 test "text that isn't a diary can't be used" {
   (text, advice) =
     each(("slept badly", "No figures found"), ("2026-03-01 7\n2062-03-02 6", "mistyped"))
