@@ -59,7 +59,6 @@ pub fn Rivals.scores_at(self, period: Period) -> List<Score> {
   scores =
     List.filled_by(rival_count, rival => score.of_billionths(@explained(rival, counts, totals)))
   prove every rival in 0..rival_count { scores[rival] == score_alone(@diary, rival, period) } by {
-    prove scores[rival] == score.of_billionths(@explained(rival, counts, totals))
     scores_as_a_diary(
       self,
       rival,

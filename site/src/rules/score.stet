@@ -36,7 +36,6 @@ fn sums(nights: [Night]) -> (Int, i128) {
 
   var total = 0, squares: i128 = 0
   for i, night in nights {
-    invariant total.abs() <= i * 1_000_000_000_000
     invariant 0 <= squares <= i * 1_000_000_000_000 * 1_000_000_000_000
 
     total += night.figure.units

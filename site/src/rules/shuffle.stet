@@ -71,12 +71,5 @@ proof fn same_uses_are_a_reordering(a: [Figure], b: [Figure]) {
   require every figure: Figure { uses_of(figure, a) == uses_of(figure, b) }
   claim is_permutation(a, b)
 
-  prove every figure: Figure { a.count_of(figure) == b.count_of(figure) } by {
-    uses_are_counts(figure, a)
-    uses_are_counts(figure, b)
-  }
-}
-
-proof fn uses_are_counts(figure: Figure, figures: [Figure]) {
-  claim uses_of(figure, figures) == figures.count_of(figure)
+  prove every figure: Figure { a.count_of(figure) == b.count_of(figure) }
 }

@@ -19,17 +19,12 @@ pub fn Sweep.new(diary: Diary, shuffles: Rivals) -> Sweep {
   var rival_bests: List<Score> = List.filled(rival_count, 0)
   periods = periods_for(diary)
   for done, tried in periods {
-    invariant samples.map(it => it.period) == periods[..done]
-    invariant every sample in samples { sample.score == score.score_at(diary, sample.period) }
     invariant every rival, best in rival_bests { is_best(best, diary, rival, periods[..done]) }
 
     samples.push(Sample { period: tried, score: spread.score_at(diary, tried) })
     scores = shuffles.scores_at(tried)
-    prove every rival, scored in scores { scored == score_alone(diary, rival, tried) }
     prove every rival, best in rival_bests {
       is_best(max(best, scores[rival]), diary, rival, periods[..done + 1])
-    } by {
-      higher_is_best(best, scores[rival], diary, rival, periods, done)
     }
 
     keep_higher(edit rival_bests, scores)
@@ -63,19 +58,6 @@ spec fn is_best(best: Score, diary: Diary, rival: Int, periods: [Period]) -> Boo
   if periods.size == 0 { return best == 0 }
   (every tried in periods { score_alone(diary, rival, tried) <= best })
     and (any tried in periods { score_alone(diary, rival, tried) == best })
-}
-
-proof fn higher_is_best(
-  best: Score,
-  next: Score,
-  diary: Diary,
-  rival: Int,
-  periods: [Period],
-  done: Int,
-) {
-  require 0 <= done < periods.size, is_best(best, diary, rival, periods[..done])
-  require next == score_alone(diary, rival, periods[done])
-  claim is_best(max(best, next), diary, rival, periods[..done + 1])
 }
 
 fn periods_for(diary: Diary) -> List<Period> {

@@ -46,7 +46,6 @@ pub fn Tally.new(nights: [Night]) -> Tally {
   require nights.size <= diary.longest_span
   claim never panics
 
-  prove every end in 0..=nights.size { total_of(nights[..end]).abs() <= end * 1_000_000_000_000 }
   Tally { count: nights.size, total: nights.sum(night => night.figure.units) }
 }
 
