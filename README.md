@@ -24,25 +24,51 @@ stet release        # writes the site to site/dist
 
 ## The rules that it keeps
 
-**Every recorded night appears once, at any winding.** It's proved that a diary has no date twice,
-and that winding it gives each recorded night just one place, at least a day along the thread from
-any other. Reading the pasted text, and turning those places into pixels, are only tested.
+**Every recorded night appears once, at any winding.** It's proved that a diary has no date twice
+and spans ten years at most, and that winding it gives each recorded night just one place, at least a
+day along the thread from any other. It's proved that a night is in the one wedge that covers its
+place, that nights whole cycles apart share a wedge, and that the seven wedges together count each
+night and its figure once. Which night is at the top, and turning places into pixels, are only tested.
 
-**A missing night never counts as zero.** A diary has no entry for one. It's proved that a wedge's
-count and total are those of the recorded nights in it, so their ratio lies within the recorded
-figures, and that an empty wedge has no average. It's also proved that a shuffle keeps the same dates
-and the same figures. That a blank is read as missing, the choice of a night's wedge, and the
-floating-point arithmetic of averages and scores are only tested.
+**A missing night never counts as zero.** A diary has no entry for one. It's proved that each night
+of a pasted diary has the date and figure of one of its rows, and that a blank cell gives no figure.
+It's proved that a wedge's count and total are those of the recorded nights in it, so their ratio lies
+within the recorded figures, and that an empty wedge has no average. It's also proved that a shuffle
+keeps the same dates and the same figures. Which cells are blank, and the floating-point arithmetic
+of averages, are only tested.
 
 **A period is suggested only if the diary spans three full cycles of it, and its score beats at
-least 198 of 200 shuffled diaries.** That's proved of every suggestion, given the scores, and a tie
-goes to the shuffle. That the scores are right, that planted rhythms are found, that noise seldom
-passes, and that echoes are told from rhythms are only tested.
+least 198 of 200 shuffled diaries.** That's proved of every suggestion, against the shuffled diaries
+themselves, each wound and scored just as the real one is. A tie goes to the shuffle. These are proved too:
+
+- Scoring the 200 shuffles together gives each exactly the score that it has alone.
+- The scan tries only periods with three cycles, and among them every whole number of days up to 90.
+  A shuffle's best is its highest score at those periods. The score that's given for the dashed line
+  is the highest that fails to beat 198 of those bests.
+- The readout's count is the number of shuffles beaten at that period, for the moon and the week, and
+  the number of bests beaten at any other winding. It agrees with the table's count, and at a period
+  that was scanned it's never more than the shuffles beaten there.
+- The list for the table and the dial has every suggestion, strongest first.
+
+Those proofs take the score's formula as given. That it's the share of the variance is only tested,
+against a plain model. It's also only tested that shuffles are well mixed, that the scan's steps are
+fine enough, that planted rhythms are found, that noise seldom passes, and that echoes are told from
+rhythms.
 
 **A line with a date and a figure gives that night its whole figure, or is listed as left out** before
-the diary is saved. **A remark that begins with an ordinary word never changes a night's figure,** or
-gives one to a missing night. Both are only tested, on examples and on generated diaries. The few
-lines that can be read in two ways are under "Open questions".
+the diary is saved. That's proved from the rows that were read, whenever they make a diary. Each row
+after the header is kept or listed, unless its cell in the chosen column is a mark such as `-`, a zero
+that you've said is missing, or empty. An empty one is still listed if the row's first figure is in a
+column that isn't another measure's. A date's first figure is always kept, unless it's part of a
+remark. Cutting text into rows, reading a date or a figure, choosing the column, and telling a remark
+or another measure's column are only tested, on examples and on generated diaries.
+
+**A remark that begins with an ordinary word never changes a night's figure,** or gives one to a
+missing night. That's only tested, in the same ways. The few lines that can be read in two ways are
+under "Open questions".
+
+The proofs are about calls that return. Scoring a diary is proved never to panic, but for reading,
+shuffling and the rest of the scan that's only tested.
 
 What the page shows is only tested. Page tests read back its words and figures, and the pixels of the
 nights, the rim, the moons and the dial. The lettering on the canvas was checked only by eye.
@@ -61,7 +87,11 @@ that isn't a unit. A figure in a table's cell or in a bare list may have a remar
   first figure if at least half of the lines with figures have no dash, and more figures than its line
   does. So `- 4` is a missing night between `7 2` and `6 1`, and is 4 between `7` and `6`.
 - A date with a remark straight after it is listed as left out. So is a figure that's to the left of
-  where the others are.
+  where the others are, or that has slipped into another column, as with a tab too many. That column
+  is another measure's, and the night just missing, if both have headings or some line has a figure in both.
+- A line with a date is listed as left out if it's inside quotation marks that open on an earlier
+  line of a table, as it is between two ditto marks.
+- The preview lists the first 50 lines that are left out, and counts the rest.
 - A comma in a date, or before a remark, doesn't make a table.
 
 ### Open questions
@@ -79,6 +109,7 @@ The text can't settle these, and this is how they're read for now.
 - **Is `2026-03-01 7:30, wine, 2` a remark, or three columns?** It's a remark, unless a header has three
   headings, the commas have no spaces, or the time is 16:00 or later. Without such a header,
   `2026-03-01, 2 coffees, 7` is likewise 2 with a remark, and `2026-03-01, 7,5` is 7.5.
+  In `2026-03-01,7 woke at 2, 3` only the last comma has a space, so it's the remark's own.
 
 ## The test
 
@@ -88,6 +119,10 @@ survive it. The moon and the week meet the shuffles at their own periods, and an
 beat each shuffle's best score anywhere, which is the dashed line round the dial. A period that passes
 only because of another rhythm, or of a slow trend, is an echo and isn't suggested. The seed is fixed,
 so a diary always gets one verdict.
+
+**An open question: should "anywhere" include a winding between two scanned periods?** For now it
+doesn't, and such a winding is never suggested, unless it's the moon's. A shuffle can do better there
+than its best, so the readout may count one as beaten that matches the diary at that very winding.
 
 The test is approximate. In a trial on diaries of 180 nights, 42 of 1,000 that were pure noise got a
 suggestion, as did 38 of 500 that were very streaky. A spoke that's one night wide can be put down to
@@ -108,7 +143,7 @@ its echo, and so one bad night a fortnight is usually reported as the week.
 
 In site/src, `rules/` has the diary, the coil and the test, `reading/` turns text into a diary, and
 `picture/` has the canvas's geometry and painting. The state is in `journal`, `dial` and `lens`, and
-most of the other files are views.
+most of the other files are views. The longer proofs are in `rules/proofs/`.
 
 The page uses Stet's look, data table, dialog, toasts, tooltips, uploads and icons. It leaves out
 zoomable, since a drag here winds the coil, and shortcuts, since the only keys are the dial's own. It
