@@ -244,3 +244,15 @@ test "a number after a remark's comma isn't the figure, even if every row has on
   expect figures("1 March 2026,7 up at 2, 3 / 2 March 2026,6 up at 1, 4 / 3 March 2026,5 hot")
     == "7 6 5"
 }
+
+test "a decimal comma isn't taken for thousands because three digits follow it" {
+  expect figures("1 March 2026;7,5 / 2 March 2026;6,833 / 3 March 2026;8") == "7.5 6.833 8"
+  expect figures("2026-03-01 7,125 h / 2026-03-02 6,5 h") == "7.125 6.5"
+  expect figures("2026-03-01\t{each("-0,125", ",125", "1234,125")}").ends_with(".125")
+}
+
+test "a comma still sets off thousands, whatever another column has" {
+  expect figures("2026-03-01\t8,432\t7,5 / 2026-03-02\t987\t6") == "8432 987"
+  expect figures("2026-03-01\t1,234.5 / 2026-03-02\t7,5 / 2026-03-03\t1,000,000")
+    == "1234.5 7.5 1000000"
+}
