@@ -193,3 +193,26 @@ test "however many separators come before a figure, it's kept or listed" (nights
     expect said.words().list().get(i) == "{hours}"[..] or said.contains("(not line {i + 1})")
   }
 }
+
+type Thousandths = Int where -2_000_000 <= it <= 2_000_000
+type Column = List<Thousandths> where it.size < 31
+
+fn decimal(amount: Int) -> Text { (F64(amount) / 1000.0).to_fixed(3).without_trailing_zeros() }
+
+fn dated(cells: [Text], separator: Str) -> Text {
+  List.filled_by(cells.size, i => "{i + 1} March 2026{separator}{cells[i]}").join("\n")
+}
+
+test "a diary with decimal commas has the figures that it would have with points" (
+  amounts: Column,
+) {
+  with_points = (amounts + [7500]).map(decimal)
+  with_commas = with_points.map(cell => cell.replace(".", ","))
+  expect figures(dated(with_commas, each(";", "\t", " ", ", "))) == with_points.join(" ")
+}
+
+test "commas between thousands change no figure" (amounts: Column) {
+  whole = amounts + [0]
+  expect figures(dated(whole.map(it => it.with_commas()), each(";", "\t", " ")))
+    == whole.map(it => "{it}").join(" ")
+}
