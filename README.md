@@ -81,6 +81,8 @@ that isn't a unit. A figure in a table's cell or in a bare list may have a remar
 - A length of time is read whole. One that may go on in a way that can't be read, such as `7h 75m`,
   `7h, 20 min` or `7 and a half`, is listed as left out.
 - `45 min` is 0.75 if any figure in its column is written in hours, as `7h` or `7:30`, and else 45.
+- `7,125` is 7.125 if its column has a comma that can only be a decimal mark, as in `7,5`, and else
+  7125. A point is always a decimal mark.
 - A dash with spaces round it, between the date and a figure, is punctuation. With no figure straight
   after it, or alone in a table's cell, it's a missing night.
 - **Where lines have several figures with only spaces between them,** that dash stands for a missing

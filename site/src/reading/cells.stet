@@ -1,9 +1,17 @@
 // Reads one night's figure, which may be a number or a length of time.
 import /site/src/rules/diary { Figure }
 
-pub type Cell = blank | number(F64) | hours(F64) | minutes(F64) | unreadable
+pub type Cell = blank | number(Amount) | hours(Amount) | minutes(Amount) | unreadable
+
+// The comma in 7,5 is a decimal mark, but the one in 7,125 is unclear. Its value is then 7125.
+pub data Amount { value: F64, comma: Comma? = none }
+pub type Comma = decimal | unclear
+
+// How a column's figures are written, which settles what one of them can't by itself.
+pub data Notation { is_in_hours: Bool = false, has_decimal_commas: Bool = false }
 
 const blanks = ["", "-", "--", "–", "—", "?", "na", "n/a", "#n/a", "nan", "null", "missing"]
+const signs = ascii_set("+-")
 
 pub fn Cell.new(written: Str) -> Cell {
   text = written.trim().lower_ascii()
@@ -15,26 +23,51 @@ pub fn Cell.new(written: Str) -> Cell {
 
 pub fn Cell.is_figure(self) -> Bool { self is not (:blank | :unreadable) }
 
-// In a column that has hours, "45 min" is three quarters of one.
-pub fn Cell.figure(self, is_in_hours: Bool) -> Figure? {
-  claim if self is :blank | :unreadable { result is none }
-
-  amount = match self {
-    :blank | :unreadable => return none
-    :minutes(minutes) if is_in_hours => minutes / 60.0
-    :number(plain) | :hours(plain) | :minutes(plain) => plain
+fn Cell.amount(self) -> Amount? {
+  match self {
+    :blank | :unreadable => none
+    :number(amount) | :hours(amount) | :minutes(amount) => amount
   }
-
-  Figure.units(try (amount * 1000.0).round().to_int(-1_000_000_000_000, 1_000_000_000_000))
 }
 
-// A comma is a decimal mark, unless it sets off thousands as in 12,345.
-fn read_number(text: Str) -> F64? {
-  (whole, decimals) = text.trim().cut('.')
-  if (decimals else "").trim_suffix(",").has(',') { return none }
-  groups = whole.split(',').list()
-  has_thousands = groups[0] != "0" and groups[1..].all(group => group.size == 3)
-  text.trim().replace(",", if has_thousands { "" } else { "." }).to_float()
+pub fn Notation.of(column: [Cell]) -> Notation {
+  Notation {
+    is_in_hours: column.any(cell => cell is :hours(_)),
+    has_decimal_commas: column.any(cell => cell.amount()?.comma == :decimal),
+  }
+}
+
+// In a column that has hours, "45 min" is three quarters of one.
+pub fn Cell.figure(self, notation: Notation) -> Figure? {
+  claim if self is :blank | :unreadable { result is none }
+
+  amount = try @amount()
+  var value = amount.value
+  if amount.comma == :unclear and notation.has_decimal_commas { value /= 1000.0 }
+  if self is :minutes(_) and notation.is_in_hours { value /= 60.0 }
+  Figure.units(try (value * 1000.0).round().to_int(-1_000_000_000_000, 1_000_000_000_000))
+}
+
+// A comma is a decimal mark, unless it can set off thousands as in 12,345.
+fn read_number(written: Str) -> Amount? {
+  text = written.trim()
+  if not text.has(',') { return Amount { value: try text.to_float() } }
+
+  (whole, decimals) = text.trim_suffix(",").cut('.')
+  if (decimals else "").has(',') { return none }
+  groups = whole.trim_start_chars(signs).split(',').list()
+  may_be_thousands = groups[0].size <= 3
+    and groups[0].get(0) is some('1'..='9')
+    and groups[1..].all(group => group.size == 3)
+  if groups.size > 1 and not may_be_thousands {
+    return Amount { value: try text.replace(",", ".").to_float(), comma: :decimal }
+  }
+
+  is_unclear = groups.size == 2 and decimals is none
+  Amount {
+    value: try text.replace(",", "").to_float(),
+    comma: if is_unclear { :unclear } else { none },
+  }
 }
 
 // Reads 7:30, 7:30:15, 7h 30m, 7.5 hours or 45 min.
@@ -54,7 +87,9 @@ fn read_time(text: Str) -> Cell? {
 
 fn read_clock(hours: Str, minutes: Str, seconds: Str) -> Cell? {
   whole = F64(try hours.trim().parse_digits(10))
-  :hours(whole + (try read_sixtieths(minutes)) + (try read_sixtieths(seconds)) / 60.0)
+  :hours(Amount {
+    value: whole + (try read_sixtieths(minutes)) + (try read_sixtieths(seconds)) / 60.0,
+  })
 }
 
 fn read_sixtieths(text: Str) -> F64? {

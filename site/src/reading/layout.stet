@@ -69,7 +69,7 @@ fn look_of(row: Row, line: Str, separator: csv.Separator, headings: Int) -> Look
       or (next.starts_with(" ") and has_prose(next) and not is_date(next)))
   match pieces.split(beside_date).map(it => Cell(it.text)).first_where(cell => cell.is_figure()) {
     none => if is_remarked { :remarked } else { :tabular }
-    some(:hours(hour)) if hour >= afternoon => :timed
+    some(:hours(hour)) if hour.value >= afternoon => :timed
     some(_) => if is_remarked { :timed_and_remarked } else { :timed }
   }
 }
@@ -77,8 +77,7 @@ fn look_of(row: Row, line: Str, separator: csv.Separator, headings: Int) -> Look
 // The last comma in "2026-03-01, 7,5" or in "2026-03-01T23:10 7,5" is a decimal mark.
 fn cuts_a_number(parts: [Str]) -> Bool {
   at = if parts[0].is_blank() { 1 } else { 0 }
-  parts[at].cut_last(' ').1?.parse_digits(10) is not none
-    and parts.get(at + 1)?.get(0)?.is_digit() == true
+  parts[at].cut_last(' ').1?.to_int() is not none and parts.get(at + 1)?.get(0)?.is_digit() == true
 }
 
 // A time may have a zone, such as "CET" or "Europe/Oslo", or run "to" another.

@@ -1,5 +1,6 @@
 // Takes from each row the figure of the one measure that's being tested, such as hours slept.
 import /site/src/rules/diary { Day, Night }
+import ./cells { Notation }
 import ./sheet { Row }
 
 pub type Reason = no_date | in_quotes | unreadable(Text) | misplaced(Text) | repeated(Day)
@@ -10,7 +11,7 @@ pub data Measure {
   column: Int,
   first_column: Int,
   stray_columns: List<Int>,
-  is_in_hours: Bool,
+  notation: Notation,
   zero_is_missing: Bool,
 }
 
@@ -46,7 +47,7 @@ pub fn Measure.new(
     column,
     first_column,
     stray_columns,
-    is_in_hours: rows.any(row => row.cell(column) is :hours(_)),
+    notation: Notation.of(rows.map(row => row.cell(column))),
     zero_is_missing,
   }
 }
@@ -60,7 +61,7 @@ pub spec fn Measure.is_for(
 ) -> Bool {
   @column == column
     and @zero_is_missing == zero_is_missing
-    and @is_in_hours == rows.any(row => row.cell(column) is :hours(_))
+    and @notation == Notation.of(rows.map(row => row.cell(column)))
     and every row in rows {
       if row.text(column).is_empty() and row.first_figure() is some(at) {
         @stray_columns.has(at) or is_another_measure(at, column, header, rows)
@@ -95,7 +96,7 @@ pub fn Measure.read(self, row: Row, day: Day?) -> Entry {
   }
 
   if cell == :blank and (day is not none or row.is_blank()) { return :missing }
-  match (day, cell.figure(@is_in_hours)) {
+  match (day, cell.figure(@notation)) {
     (none, _) => :left_out(if row.is_in_quotes { :in_quotes } else { :no_date })
     (_, none) => :left_out(:unreadable(row.text(@column)))
     (_, some(figure)) if figure == 0 and @zero_is_missing => :missing
@@ -107,7 +108,7 @@ pub fn Measure.read(self, row: Row, day: Day?) -> Entry {
 pub spec fn Measure.written(self, row: Row, day: Day?) -> Night? {
   opaque
 
-  figure = try row.cell(@column).figure(@is_in_hours)
+  figure = try row.cell(@column).figure(@notation)
   if figure == 0 and @zero_is_missing { none } else { Night { day: try day, figure } }
 }
 
@@ -117,7 +118,7 @@ pub spec fn Measure.may_pass_over(self, row: Row) -> Bool {
   opaque
 
   if row.cell(@column) != :blank {
-    return @zero_is_missing and row.cell(@column).figure(@is_in_hours) == 0
+    return @zero_is_missing and row.cell(@column).figure(@notation) == 0
   }
 
   row.is_blank()

@@ -2,7 +2,7 @@
 import json { Json }
 import time
 import /site/src/rules/diary { Day, Diary }
-import ./cells { Cell }
+import ./cells { Cell, Notation }
 import ./dates { Order }
 import ./gathering { LeftOut, Outcome }
 import ./measure { Measure }
@@ -76,11 +76,13 @@ pub fn Reading.new(paste: Paste) -> Reading {
     paste.column else paste.column_by_words.map(place => column_of_word(place, columns, rows))
   column = columns.first_where(it => it.index == chosen) else likeliest
   order = paste.order else likelier_order(rows)
+  found = rows.map(row => row.cell(column.index))
+  notation = Notation.of(found)
   var reading = Reading {
     columns,
     column,
     has_dates: rows.any(row => row.has_date()),
-    has_zeros: rows.any(row => row.cell(column.index).figure(false) == 0),
+    has_zeros: found.any(cell => cell.figure(notation) == 0),
     unclear_order: if rows.any(row => row.day(:day_first) != row.day(:month_first)) {
       order
     } else {

@@ -249,6 +249,7 @@ test "a decimal comma isn't taken for thousands because three digits follow it" 
   expect figures("1 March 2026;7,5 / 2 March 2026;6,833 / 3 March 2026;8") == "7.5 6.833 8"
   expect figures("2026-03-01 7,125 h / 2026-03-02 6,5 h") == "7.125 6.5"
   expect figures("2026-03-01\t{each("-0,125", ",125", "1234,125")}").ends_with(".125")
+  expect figures("2026-03-01, -1,5 / 2026-03-02, 7,5") == "-1.5 7.5"
 }
 
 test "a comma still sets off thousands, whatever another column has" {
