@@ -257,3 +257,11 @@ test "a comma still sets off thousands, whatever another column has" {
   expect figures("2026-03-01\t1,234.5 / 2026-03-02\t7,5 / 2026-03-03\t1,000,000")
     == "1234.5 7.5 1000000"
 }
+
+test "a stray quote in one note doesn't cut up the quoted cells of other nights" {
+  stray = each(`snow 6"`, `"late`, `"Emma" again`)
+  expect figures(`2026-03-01,"7,5", / 2026-03-02,"6,25",` + stray) == "7.5 6.25"
+  expect figures(`Date,Note,Hours / 2026-03-01,"wine, 2",7 / 2026-03-02,` + stray + ",8") == "7 8"
+}
+
+expect figures(`2026-03-01, "8,432" / 2026-03-02, "987"`) == "8432 987"
