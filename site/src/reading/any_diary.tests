@@ -216,3 +216,23 @@ test "commas between thousands change no figure" (amounts: Column) {
   expect figures(dated(whole.map(it => it.with_commas()), each(";", "\t", " ")))
     == whole.map(it => "{it}").join(" ")
 }
+
+type Quoted = List<(Thousandths, Remark)> where 1 <= it.size <= 31
+
+fn in_quotes(cell: Str) -> Text { "\"{cell.replace("\"", "\"\"")}\"" }
+
+test "a note's quotes change no figure in a table whose cells are quoted" (
+  nights: Quoted,
+  note: Note,
+  noted_night: u8,
+) {
+  separator = each(",", ";", "\t")
+  var text = ["Date", "Remark", "Steps", "Note\n"].join(separator)
+  for i, (amount, remark) in nights {
+    cells = ["March {i + 1}, 2026", remark.words, amount.with_commas()].map(in_quotes)
+    text.add("{cells.join(separator)}{separator}")
+    text.add(if i == Int(noted_night) % nights.size { "{note.text}\n" } else { "\n" })
+  }
+
+  expect figures(text) == nights.map(((amount, _)) => "{amount}").join(" ")
+}
