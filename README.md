@@ -92,7 +92,7 @@ that isn't a unit. A figure in a table's cell or in a bare list may have a remar
   where the others are, or that has slipped into another column, as with a tab too many. That column
   is another measure's, and the night just missing, if both have headings or some line has a figure in both.
 - A line with a date is listed as left out if it's inside quotation marks that open on an earlier
-  line of a table, as it is between two ditto marks.
+  line of a table, as it is between two ditto marks. Any other stray quote is ignored.
 - The preview lists the first 50 lines that are left out, and counts the rest.
 - A comma in a date, or before a remark, doesn't make a table.
 

@@ -117,7 +117,7 @@ fn with_date_whole(line: Str) -> Text {
 fn split_by(text: Str, separator: csv.Separator) -> List<Row> {
   var found = List<Row>()
   var reader = csv.reader_with_blank_lines(text, separator)
-  while (reader.next() catch _ { return split_ignoring_quotes(text, separator) }) {
+  while (reader.next() catch _ { return split_line_by_line(text, separator) }) {
     found.push(Row(reader.line, reader.row))
   }
 
@@ -125,12 +125,35 @@ fn split_by(text: Str, separator: csv.Separator) -> List<Row> {
 }
 
 // This is for text that isn't valid CSV, as when a note has a stray quote.
-fn split_ignoring_quotes(text: Str, separator: csv.Separator) -> List<Row> {
+fn split_line_by_line(text: Str, separator: csv.Separator) -> List<Row> {
   lines = text.lines()
-  List.filled_by(
-    lines.size,
-    i => Row(i + 1, lines[i].split(separator).list().map(cell => cell.replace("\"", ""))),
-  )
+  List.filled_by(lines.size, i => Row(i + 1, cells_of(lines[i], separator)))
+}
+
+fn cells_of(line: Str, separator: csv.Separator) -> List<Text> {
+  parts = line.split(separator).list()
+  var found = List<Text>(), at = 0
+  while at < parts.size {
+    size = quoted_size(parts[at..]) else 1
+    found.push(parts[at..at + size].join("{Char(separator)}").replace("\"", ""))
+    at += size
+  }
+
+  found
+}
+
+// Counts the parts of a cell that has quotes at both ends. There's none if its quote is a stray.
+fn quoted_size(parts: [Str]) -> Int? {
+  if not parts[0].trim().starts_with("\"") { return none }
+  var quotes = 0
+  for i, part in parts {
+    quotes += part.bytes.count(c => c == '"')
+    if quotes % 2 == 0 {
+      return if part.trim().ends_with("\"") { i + 1 } else { none }
+    }
+  }
+
+  none
 }
 
 // A line that's still in one piece may be a date and its figures, with spaces between them.
