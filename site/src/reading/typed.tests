@@ -265,3 +265,9 @@ test "a stray quote in one note doesn't cut up the quoted cells of other nights"
 }
 
 expect figures(`2026-03-01, "8,432" / 2026-03-02, "987"`) == "8432 987"
+
+test "a quoted cell straight after the date is read as any other is" {
+  expect figures(`Date,Hours / 2026-03-01,"7,5" / 2026-03-02,"6,25"`) == "7.5 6.25"
+  expect figures(`Date,Steps / 2026-03-01,"8,432" / 2026-03-02,987`) == "8432 987"
+  expect figures(`2026-03-01,"woke at 2,3",7 / 2026-03-02,,6`) == "7 6"
+}
