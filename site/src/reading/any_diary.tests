@@ -236,3 +236,28 @@ test "a note's quotes change no figure in a table whose cells are quoted" (
 
   expect figures(text) == nights.map(((amount, _)) => "{amount}").join(" ")
 }
+
+type Quoting = List<(Thousandths, Remark, Bool, Bool)> where 1 <= it.size <= 31
+
+test "it makes no difference which of a table's cells are quoted" (
+  nights: Quoting,
+  has_header: Bool,
+  has_remarks: Bool,
+) {
+  separator = each(",", ", ", ";", "\t")
+  var rows = List<List<Text>>()
+  if has_header {
+    rows.push(if has_remarks { ["Date", "Note", "Steps"] } else { ["Date", "Steps"] })
+  }
+
+  for i, (amount, remark, quotes_date, quotes_figure) in nights {
+    (date, figure) = ("{i + 1} March 2026", amount.with_commas())
+    var cells: List<Text> = [if quotes_date { in_quotes(date) } else { date }]
+    if has_remarks { cells.push(in_quotes(remark.words)) }
+    cells.push(if quotes_figure or figure.has(',') { in_quotes(figure) } else { figure })
+    rows.push(cells)
+  }
+
+  expect figures(rows.map(cells => cells.join(separator)).join("\n"))
+    == nights.map(night => "{night.0}").join(" ")
+}
