@@ -53,6 +53,9 @@ fn look_of(row: Row, line: Str, separator: csv.Separator, headings: Int) -> Look
   [beside_date, next, ..] = parts else return :typed
   if not is_date("{in_cell}{beside_date}") { return :typed }
 
+  // The parts may have been cut inside the quotes, and only a table has those here.
+  if beside_date.is_blank() and next.trim().starts_with("\"") { return :tabular }
+
   // A header with a heading for every cell shows that they're columns, whatever is in them.
   has_headings = row.cells.size == headings and headings > 2
   if not has_headings and separator == ',' and cuts_a_number(parts) { return :typed }
