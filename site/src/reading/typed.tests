@@ -271,3 +271,11 @@ test "a quoted cell straight after the date is read as any other is" {
   expect figures(`Date,Steps / 2026-03-01,"8,432" / 2026-03-02,987`) == "8432 987"
   expect figures(`2026-03-01,"woke at 2,3",7 / 2026-03-02,,6`) == "7 6"
 }
+
+test "a length of time is in the same unit as the plain numbers round it" {
+  expect figures("2026-03-01 35 / 2026-03-02 1h 10m / 2026-03-03 20 min / 2026-03-04 40")
+    == "35 70 20 40"
+  expect figures("2026-03-01 7.5 / 2026-03-02 45 min / 2026-03-03 6") == "7.5 0.75 6"
+  expect figures("2026-03-01 7 / 2026-03-02 75 / 2026-03-03 6:30 / 2026-03-04 8") == "7 75 6.5 8"
+  expect figures("2026-03-01 20 / 2026-03-02 45 min / 2026-03-03 10") == "20 45 10"
+}
