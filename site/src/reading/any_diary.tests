@@ -261,3 +261,27 @@ test "it makes no difference which of a table's cells are quoted" (
   expect figures(rows.map(cells => cells.join(separator)).join("\n"))
     == nights.map(night => "{night.0}").join(" ")
 }
+
+type Awake = Int where 25 <= it <= 600
+type Sleep = Int where 0 <= it <= 24 * 4
+type Lengths = List<(Awake, Sleep, Units?)> where it.size < 31
+
+fn length(minutes: Int, units: Units) -> Text {
+  if minutes < 60 {
+    "{minutes} min"
+  } else {
+    "{minutes / 60}{units.hour}{minutes % 60}{units.minute}"
+  }
+}
+
+test "a night has the same figure whether or not its unit is written" (nights: Lengths) {
+  var awake: List<Text> = ["35"], slept: List<Text> = ["7.5"]
+  for (minutes, quarters, units) in nights {
+    awake.push(units.map(it => length(minutes, it)) else "{minutes}")
+    slept.push(units.map(it => length(15 * quarters, it)) else decimal(250 * quarters))
+  }
+
+  expect figures(dated(awake, " ")) == (["35"] + nights.map(night => "{night.0}")).join(" ")
+  expect figures(dated(slept, " "))
+    == (["7.5"] + nights.map(night => decimal(250 * night.1))).join(" ")
+}
