@@ -80,7 +80,9 @@ that isn't a unit. A figure in a table's cell or in a bare list may have a remar
 
 - A length of time is read whole. One that may go on in a way that can't be read, such as `7h 75m`,
   `7h, 20 min` or `7 and a half`, is listed as left out.
-- `45 min` is 0.75 if any figure in its column is written in hours, as `7h` or `7:30`, and else 45.
+- A column is all in hours or all in minutes, and the page asks which if it has both plain numbers and
+  lengths of time. It guesses hours if some figure is like `7h`, `7:30` or `7.5`, unless most of the
+  plain numbers are over 24. So `45 min` is 0.75 beside `7.5`, and `1h 10m` is 70 beside `35`.
 - `7,125` is 7.125 if its column has a comma that can only be a decimal mark, as in `7,5`, and else
   7125. A point is always a decimal mark.
 - A dash with spaces round it, between the date and a figure, is punctuation. With no figure straight

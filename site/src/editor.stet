@@ -5,6 +5,7 @@ import widgets/dialog
 import widgets/toasts
 import ./journal
 import ./preview { Preview }
+import ./reading/cells { Unit }
 import ./reading/dates { Order }
 import ./reading/reading { Paste, Reading }
 
@@ -125,6 +126,14 @@ view Questions() {
         <select value={order} on.change={@draft.order = value}>
           <option value={Order.day_first.name}>"3 April"</option>
           <option value={Order.month_first.name}>"March 4"</option>
+        </select>
+      </label>
+    }
+    if @draft_reading.unclear_unit is some(unit) {
+      <label>
+        "A plain number is in"
+        <select value={unit} on.change={@draft.unit = value}>
+          for choice in Unit.all { <option value={choice.name}>{choice.name}</option> }
         </select>
       </label>
     }

@@ -74,6 +74,19 @@ test "the answers about columns, dates and zeros are used, and outlast a reload"
     == ["2 nights from 3 Jan 2026 to 3 Feb 2026, with 30 missing.", "The figures begin 2, 4."]
 }
 
+test "the unit is asked about if only some figures have one, and the answer outlasts a reload" {
+  tab = start_with("2026-03-01 20\n2026-03-02 15")
+  expect not tab.is_visible("A plain number is in")
+  tab.type("Nightly figures", "2026-03-01 20\n2026-03-02 1h 30m")
+  expect preview_of(tab)[1] == "The figures begin 20, 1.5."
+  tab.type("A plain number is in", "minutes")
+  tab.click("Wind it up")
+  tab.reload()
+  tab.click("Edit my diary")
+  expect tab.is_visible("A plain number is in")
+  expect preview_of(tab)[1] == "The figures begin 20, 90."
+}
+
 test "a diary that an earlier version saved opens at its column, until another is chosen" {
   tab = open_tab("/")
   tab.store(:local, "diary", `{"text":"2026-03-01 - 7 2 85\n2026-03-02 - 6 4 70","column":3}`)

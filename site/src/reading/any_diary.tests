@@ -90,6 +90,7 @@ fn Entry.is_left_out(self) -> Bool {
 
 fn meant(entries: [Entry]) -> Text {
   is_in_hours = entries.any(entry => entry.amount is some(:hours(_) | :both(_, _, _)))
+    or entries.any(entry => entry.amount is some(:tenths(tenths)) and tenths % 10 != 0)
   var said = entries.map(
     entry => entry.amount?.meant(is_in_hours).to_fixed(3).without_trailing_zeros() else "_"
   )

@@ -7,8 +7,11 @@ pub type Cell = blank | number(Amount) | hours(Amount) | minutes(Amount) | unrea
 pub data Amount { value: F64, comma: Comma? = none }
 pub type Comma = decimal | unclear
 
-// How a column's figures are written, which settles what one of them can't by itself.
-pub data Notation { is_in_hours: Bool = false, has_decimal_commas: Bool = false }
+pub type Unit = hours | minutes
+
+// How a column's figures are written, which settles what one of them can't by itself. A length of
+// time is given in `unit`, so that it can be compared with a plain number.
+pub data Notation { unit: Unit, has_decimal_commas: Bool = false }
 
 const blanks = ["", "-", "--", "–", "—", "?", "na", "n/a", "#n/a", "nan", "null", "missing"]
 const signs = ascii_set("+-")
@@ -30,21 +33,42 @@ fn Cell.amount(self) -> Amount? {
   }
 }
 
-pub fn Notation.of(column: [Cell]) -> Notation {
+pub fn Notation.of(column: [Cell], chosen_unit: Unit?) -> Notation {
+  has_decimal_commas = column.any(cell => cell.amount()?.comma == :decimal)
+  if chosen_unit is some(unit) and has_unclear_unit(column) {
+    return Notation { unit, has_decimal_commas }
+  }
+
+  plain =
+    column.filter_map(cell => if cell is :number(it) { it.read(has_decimal_commas) } else { none })
+  are_too_many_hours = 2 * plain.count(number => number > 24.0) > plain.size
+  suggests_hours =
+    column.any(cell => cell is :hours(_)) or plain.any(number => number != number.round())
   Notation {
-    is_in_hours: column.any(cell => cell is :hours(_)),
-    has_decimal_commas: column.any(cell => cell.amount()?.comma == :decimal),
+    unit: if suggests_hours and not are_too_many_hours { :hours } else { :minutes },
+    has_decimal_commas,
   }
 }
 
-// In a column that has hours, "45 min" is three quarters of one.
+// Says whether there are plain numbers beside lengths of time.
+pub fn has_unclear_unit(column: [Cell]) -> Bool {
+  column.any(cell => cell is :number(_)) and column.any(cell => cell is :hours(_) | :minutes(_))
+}
+
+fn Amount.read(self, has_decimal_commas: Bool) -> F64 {
+  if @comma == :unclear and has_decimal_commas { @value / 1000.0 } else { @value }
+}
+
 pub fn Cell.figure(self, notation: Notation) -> Figure? {
   claim if self is :blank | :unreadable { result is none }
 
-  amount = try @amount()
-  var value = amount.value
-  if amount.comma == :unclear and notation.has_decimal_commas { value /= 1000.0 }
-  if self is :minutes(_) and notation.is_in_hours { value /= 60.0 }
+  written = (try @amount()).read(notation.has_decimal_commas)
+  value = match (self, notation.unit) {
+    (:minutes(_), :hours) => written / 60.0
+    (:hours(_), :minutes) => written * 60.0
+    else => written
+  }
+
   Figure.units(try (value * 1000.0).round().to_int(-1_000_000_000_000, 1_000_000_000_000))
 }
 

@@ -1,4 +1,4 @@
-fn figure(text: Str) -> Figure? { Cell(text).figure(Notation { is_in_hours: true }) }
+fn figure(text: Str) -> Figure? { Cell(text).figure(Notation { unit: :hours }) }
 
 test "there are many ways to write seven and a half" {
   expect figure(
@@ -16,6 +16,6 @@ test "what can't be read has no figure" {
 }
 
 expect figure("12,345.5") == 12_345.5 and figure("0,125") == 0.125 and figure("-2") == -2
-expect Cell("45 min").figure(Notation {}) == 45
+expect Cell("45 min").figure(Notation { unit: :minutes }) == 45
 
 test "no text makes it panic" (text: Text) { expect Cell(text).is_figure() or figure(text) is none }

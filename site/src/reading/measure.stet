@@ -20,9 +20,10 @@ pub fn Measure.new(
   rows: [Row],
   column: Int,
   first_column: Int,
+  notation: Notation,
   zero_is_missing: Bool,
 ) -> Measure {
-  claim result.is_for(header, rows, column, zero_is_missing)
+  claim result.is_for(header, rows, column, notation, zero_is_missing)
 
   var stray_columns = List<Int>(), other_measures = List<Int>()
   for i, row in rows {
@@ -43,13 +44,7 @@ pub fn Measure.new(
     }
   }
 
-  Measure {
-    column,
-    first_column,
-    stray_columns,
-    notation: Notation.of(rows.map(row => row.cell(column))),
-    zero_is_missing,
-  }
+  Measure { column, first_column, stray_columns, notation, zero_is_missing }
 }
 
 pub spec fn Measure.is_for(
@@ -57,11 +52,12 @@ pub spec fn Measure.is_for(
   header: Row?,
   rows: [Row],
   column: Int,
+  notation: Notation,
   zero_is_missing: Bool,
 ) -> Bool {
   @column == column
     and @zero_is_missing == zero_is_missing
-    and @notation == Notation.of(rows.map(row => row.cell(column)))
+    and @notation == notation
     and every row in rows {
       if row.text(column).is_empty() and row.first_figure() is some(at) {
         @stray_columns.has(at) or is_another_measure(at, column, header, rows)

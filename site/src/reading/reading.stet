@@ -2,7 +2,7 @@
 import json { Json }
 import time
 import /site/src/rules/diary { Day, Diary }
-import ./cells { Cell, Notation }
+import ./cells { Cell, Notation, Unit }
 import ./dates { Order }
 import ./gathering { LeftOut, Outcome }
 import ./measure { Measure }
@@ -17,6 +17,7 @@ pub data Paste {
   order: Order? = none,
   first_date: time.Date? = none,
   zero_is_missing: Bool = false,
+  unit: Unit? = none,
 }
 
 pub Paste is Json {
@@ -54,6 +55,8 @@ pub data Reading {
   has_zeros: Bool = false,
   // This is the order that was used, if the dates could be read in either.
   unclear_order: Order? = none,
+  // This is the unit that plain numbers were taken to be in, if lengths of time are among them.
+  unclear_unit: Unit? = none,
   left_out: List<LeftOut> = [],
 }
 
@@ -63,8 +66,13 @@ pub fn Reading.new(paste: Paste) -> Reading {
     result.column is some(shown)
       and days_of(read.1, paste.order else likelier_order(read.1), paste.first_date) is some(dated)
       and any used: Measure {
-        used.is_for(read.0, read.1, shown.index, paste.zero_is_missing)
-          and gathering.accounts_for(read.1, dated, used, made.nights, result.left_out)
+        used.is_for(
+          read.0,
+          read.1,
+          shown.index,
+          Notation.of(read.1.map(row => row.cell(shown.index)), paste.unit),
+          paste.zero_is_missing,
+        ) and gathering.accounts_for(read.1, dated, used, made.nights, result.left_out)
       }
   }
 
@@ -77,7 +85,7 @@ pub fn Reading.new(paste: Paste) -> Reading {
   column = columns.first_where(it => it.index == chosen) else likeliest
   order = paste.order else likelier_order(rows)
   found = rows.map(row => row.cell(column.index))
-  notation = Notation.of(found)
+  notation = Notation.of(found, paste.unit)
   var reading = Reading {
     columns,
     column,
@@ -88,10 +96,11 @@ pub fn Reading.new(paste: Paste) -> Reading {
     } else {
       none
     },
+    unclear_unit: if cells.has_unclear_unit(found) { notation.unit } else { none },
   }
 
   reading.outcome = if days_of(rows, order, paste.first_date) is some(days) {
-    measure = Measure(header, rows, column.index, likeliest.index, paste.zero_is_missing)
+    measure = Measure(header, rows, column.index, likeliest.index, notation, paste.zero_is_missing)
     gathering.gather(rows, days, measure, edit reading.left_out)
   } else {
     :needs_first_date

@@ -78,6 +78,12 @@ test "a zero is a figure, unless it's said to mean a missing night" {
   expect nights(Paste { ..paste, zero_is_missing: true }) == ["2026-03-01 7.000"]
 }
 
+test "a chosen unit only applies while there are plain numbers to go with it" {
+  expect nights(Paste { text: "2026-03-01 7:30", unit: :minutes }) == ["2026-03-01 7.500"]
+  expect nights(Paste { text: "2026-03-01 7\n2026-03-02 45 min", unit: :hours })
+    == ["2026-03-01 7.000", "2026-03-02 0.750"]
+}
+
 test "a diary may span ten years, and no more" {
   expect nights(Paste { text: "2016-01-01 7\n2025-12-31 7" }).size == 2
   expect Reading(Paste { text: "2016-01-01 7\n2026-01-01 7" }).outcome is :too_long(_, _)
