@@ -279,3 +279,14 @@ test "a length of time is in the same unit as the plain numbers round it" {
   expect figures("2026-03-01 7 / 2026-03-02 75 / 2026-03-03 6:30 / 2026-03-04 8") == "7 75 6.5 8"
   expect figures("2026-03-01 20 / 2026-03-02 45 min / 2026-03-03 10") == "20 45 10"
 }
+
+test "a time of day isn't taken for the night's figure" {
+  expect figures("2026-03-01 11:10 PM 7.5 / 2026-03-02 10:30 PM 6") == "7.5 6"
+  expect figures("2026-03-01 7 / 2026-03-02 10 pm - 6 am") == "7 (not line 2)"
+  expect figures("2026-03-01 7, am tired / 2026-03-02 6h am tired") == "7 6"
+}
+
+test "a number with a unit of its own isn't the minutes of the hours before it" {
+  expect figures("2026-03-01 7h {each("1 hour awake", "2 h nap", "12 hours in bed", "10 pm bed")}")
+    == "7"
+}
