@@ -286,3 +286,21 @@ test "a night has the same figure whether or not its unit is written" (nights: L
   expect figures(dated(slept, " "))
     == (["7.5"] + nights.map(night => decimal(250 * night.1))).join(" ")
 }
+
+type ClockHour = Int where 1 <= it <= 12
+
+test "a time of day or a second length of time never adds to a figure, or becomes it" (
+  amount: Amount,
+  hour: ClockHour,
+  minutes: Minutes?,
+  remark: Remark?,
+) {
+  clock = "{hour}{minutes.map(it => ":{it.zero_pad(2)}") else ""} {each("am", "PM", "p.m.")}"
+  (figure, words) = (amount.written(), remark?.words else "")
+  alone = figures("2026-03-01 {figure}")
+  for after in [clock, "{hour} h", "{hour} hour", "{hour} hrs"] {
+    expect figures("2026-03-01 {figure} {after} {words}") == alone
+  }
+
+  expect figures("2026-03-01 {figure} / 2026-03-02 {clock} {words}") == "{alone} (not line 2)"
+}
