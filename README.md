@@ -79,7 +79,8 @@ A line has a date, then its figure or figures, and perhaps a remark, which begin
 that isn't a unit. A figure in a table's cell or in a bare list may have a remark too.
 
 - A length of time is read whole. One that may go on in a way that can't be read, such as `7h 75m`,
-  `7h, 20 min` or `7 and a half`, is listed as left out.
+  `7h, 20 min` or `7 and a half`, is listed as left out. A time of day with am or pm is
+  never a figure.
 - A column is all in hours or all in minutes, and the page asks which if it has both plain numbers and
   lengths of time. It guesses hours if some figure is like `7h`, `7:30` or `7.5`, unless most of the
   plain numbers are over 24. So `45 min` is 0.75 beside `7.5`, and `1h 10m` is 70 beside `35`.
@@ -106,8 +107,8 @@ The text can't settle these, and this is how they're read for now.
   straight after its date, and `slept` is what most often comes before the figure, on two lines at
   least. That holds after a dash too, and a weekday is passed over in the same diaries. The words
   before a count, as in `woke 3 times`, never make such a label.
-- **Is the 2 in `7h 2` minutes?** Yes, unless another figure follows, or what it counts, as in
-  `7h 2 wakings`. Any plural is taken for that.
+- **Is the 2 in `7h 2` minutes?** Yes, unless another figure follows, or `hours`, `am` or `pm`, or what
+  it counts, as in `7h 2 wakings`. Any plural is taken for that.
 - **Is `7:30` a figure, or a time of day?** In `2026-03-01 7:30, 2` it's a time of day, if over a
   quarter of the lines are like that. With no comma, it's the first of two figures to choose from.
 - **Is `2026-03-01 7:30, wine, 2` a remark, or three columns?** It's a remark, unless a header has three

@@ -298,8 +298,11 @@ test "a time of day or a second length of time never adds to a figure, or become
   clock = "{hour}{minutes.map(it => ":{it.zero_pad(2)}") else ""} {each("am", "PM", "p.m.")}"
   (figure, words) = (amount.written(), remark?.words else "")
   alone = figures("2026-03-01 {figure}")
+
+  // The 2 in "7h 2" is a figure of its own if a number follows.
+  followed: Text = if amount is :both(hours, 0..=9, :hour_only) { "{hours}" } else { alone }
   for after in [clock, "{hour} h", "{hour} hour", "{hour} hrs"] {
-    expect figures("2026-03-01 {figure} {after} {words}") == alone
+    expect figures("2026-03-01 {figure} {after} {words}") == followed
   }
 
   expect figures("2026-03-01 {figure} / 2026-03-02 {clock} {words}") == "{alone} (not line 2)"

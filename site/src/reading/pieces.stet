@@ -30,11 +30,7 @@ pub fn split(text: Str) -> List<Piece> {
   while at < words.size {
     size = figure_size(words[at..])
     whole = words[at..at + max(size, 1)].join(" ")
-    more = if size > 0 {
-      sequel_size(whole.trim_end_chars(endings), words[at + size..])
-    } else {
-      0
-    }
+    more = if size > 0 { sequel_size(whole, words[at + size..]) } else { 0 }
 
     found.push(
       if more > 0 {
@@ -118,10 +114,22 @@ fn figure_size(words: [Str]) -> Int {
     (last, next) = (words[size - 1], words.get(size) else "")
     is_lone_digit = size > 1 and last.size == 1 and last[0].is_digit()
     if is_lone_digit and (is_count(last, next) or Cell(plain(next)).is_figure()) { continue }
+    if size > 1 and (is_time_of_day(last, next) or is_hours(last, next)) { continue }
     if Cell(words[..size].join(" ").trim_end_chars(endings)).is_figure() { return size }
   }
 
   0
+}
+
+fn is_time_of_day(number: Str, word: Str) -> Bool {
+  number.cut(':').0.to_float() is some(hour)
+    and hour < 13.0
+    and number[number.size - 1].is_digit()
+    and clock_words.has(plain(word))
+}
+
+fn is_hours(number: Str, word: Str) -> Bool {
+  number.parse_digits(10) is some(0..=24) and plain(word) is "h" | "hr" | "hrs" | "hour" | "hours"
 }
 
 // Says whether the word is what the number counts, as in "3 times" or "1 beer".
@@ -134,7 +142,10 @@ pub fn is_count(number: Str, word: Str) -> Bool {
 }
 
 // Counts the words that may be more of this figure, though they can't be read as a part of it.
-fn sequel_size(figure: Str, after: [Str]) -> Int {
+fn sequel_size(written: Str, after: [Str]) -> Int {
+  if is_time_of_day(written, after.first() else "") { return 1 }
+
+  figure = written.trim_end_chars(endings)
   if after.first_items(3).map(plain) is ["and", "a", "half" | "quarter"] { return 3 }
   size = if after is ["and" | "&" | "+", ..] { 2 } else { 1 }
   word = after.get(size - 1) else return 0
