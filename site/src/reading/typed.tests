@@ -290,3 +290,7 @@ test "a number with a unit of its own isn't the minutes of the hours before it" 
   expect figures("2026-03-01 7h {each("1 hour awake", "2 h nap", "12 hours in bed", "10 pm bed")}")
     == "7"
 }
+
+test "a night after a soft line break doesn't vanish into the remark before it" {
+  expect figures("2026-03-01 7 hot\u{2028}2026-03-02 6 / 2026-03-03 8") == "7 6 8"
+}
