@@ -307,3 +307,10 @@ test "a time of day or a second length of time never adds to a figure, or become
 
   expect figures("2026-03-01 {figure} / 2026-03-02 {clock} {words}") == "{alone} (not line 2)"
 }
+
+// These are all of Unicode's ways to end a line.
+test "it makes no difference how the lines end" (entries: Month) {
+  ending = each("\r\n", "\r", "\u{b}", "\u{c}", "\u{85}", "\u{2028}", "\u{2029}")
+  lines = List.filled_by(entries.size, i => entries[i].written(i + 1))
+  expect figures(lines.join(ending)) == figures(lines.join("\n"))
+}
