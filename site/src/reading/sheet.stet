@@ -7,6 +7,8 @@ import ./layout
 import ./pieces
 import ./typed
 
+const line_endings = ["\r\n", "\r", "\u{b}", "\u{c}", "\u{85}", "\u{2028}", "\u{2029}"]
+
 pub data Row {
   line: Int,
   date: Text?,
@@ -62,8 +64,8 @@ pub fn Row.has_date(self) -> Bool { @date is not none }
 pub fn Row.day(self, order: Order) -> Day? { dates.read(try @date, order) }
 
 pub fn rows(pasted: Str) -> List<Row> {
-  cleaned =
-    pasted.replace("\u{feff}", "").replace("\u{a0}", " ").replace("\r\n", "\n").replace("\r", "\n")
+  var cleaned = pasted.replace("\u{feff}", "").replace("\u{a0}", " ")
+  for ending in line_endings { cleaned = cleaned.replace(ending, "\n") }
   text = cleaned.lines().map(line => "{with_date_whole(line)}\n").join("")
   lines = text.lines()
 
