@@ -168,3 +168,44 @@ test "a diary that can't be saved is still shown" {
   tab.click("Wind it up")
   expect tab.has_text(css(".about"), "2 nights from")
 }
+
+test "a stray paste doesn't lose the draft that Escape kept" {
+  tab = start_with(two_nights)
+  tab.press("escape")
+  tab.paste(css("h1"), "a shopping list")
+  tab.click("Undo")
+  expect tab.value("Nightly figures") == two_nights
+}
+
+test "a late Undo offers the old diary with its answers, even if the editor is open" {
+  set_time_limit(120s)
+  tab = start_with("7\n0\n6")
+  tab.type("Date of the first figure", "2026-03-01")
+  tab.click("A zero means that the night wasn't recorded")
+  tab.click("Wind it up")
+  tab.click("Edit my diary")
+  tab.click("Erase my diary")
+  tab.paste(css("h1"), "2025-01-01 5")
+  tab.click("Wind it up")
+  if each(true, false) { tab.click("Edit my diary") }
+  tab.click("Undo")
+  expect preview_of(tab)[0] == "2 nights from 1 Mar 2026 to 3 Mar 2026, with 1 missing."
+}
+
+test "an editor that's left open doesn't take back a night that another tab has added" {
+  set_time_limit(120s)
+  first = open_with_diary(two_nights)
+  first.click("Edit my diary")
+  second = open_tab("/")
+  second.click("Edit my diary")
+  second.type("Nightly figures", "{two_nights}\n2026-03-05 8")
+  second.click("Wind it up")
+  first.click("Wind it up")
+  expect second.has_text(css(".about"), "3 nights from")
+}
+
+test "a reload asks first if there's a draft" {
+  tab = start_with(two_nights)
+  tab.reload()
+  expect tab.browser_messages() == ["Leave site?"]
+}
