@@ -209,3 +209,52 @@ test "a reload asks first if there's a draft" {
   tab.reload()
   expect tab.browser_messages() == ["Leave site?"]
 }
+
+type Upset = paste | file | late_undo | other_tab | leaving
+
+test "whatever happens to a draft, it's kept, offered back or asked about" {
+  set_time_limit(5m)
+  (upset, is_closed) = each(
+    (Upset.paste, true),
+    (Upset.file, false),
+    (Upset.late_undo, true),
+    (Upset.late_undo, false),
+    (Upset.other_tab, true),
+    (Upset.other_tab, false),
+    (Upset.leaving, true),
+  )
+  tab = open_with_diary(two_nights)
+  if upset == :late_undo {
+    tab.paste(css("h1"), "2025-01-01 5")
+    tab.click("Wind it up")
+    tab.store(:local, "diary", `{"text":"2024-01-01 4"}`)
+  }
+
+  tab.click("Edit my diary")
+  tab.type("Nightly figures", "2026-04-01 3\n2026-04-02 0")
+  tab.click("A zero means that the night wasn't recorded")
+  written = preview_of(tab)
+  if is_closed { tab.press("escape") }
+
+  match upset {
+    :paste => tab.paste(css("h1"), "2023-01-01 9")
+    :file => {
+      tab.add_file("sleep.csv", "text/csv", "2023-01-01,9".bytes)
+      tab.drop_files("Nightly figures", ["sleep.csv"])
+    }
+    :late_undo => tab.click("Undo")
+    :other_tab => tab.store(:local, "diary", `{"text":"2023-01-01 9"}`)
+    :leaving => {
+      tab.reload()
+      expect tab.browser_messages() == ["Leave site?"]
+      return
+    }
+  }
+
+  if not tab.is_visible("Nightly figures") { tab.click("Edit my diary") }
+  if preview_of(tab) != written { tab.click("Undo") }
+  expect preview_of(tab) == written
+
+  // Nor is the other tab's diary replaced without a word.
+  expect tab.has_text(css(".editor"), "has changed since") == (upset == :other_tab)
+}
