@@ -10,6 +10,8 @@ has been tried only in Chromium.
 - **Paste my diary** takes a line for each night, with a date and a figure such as `7.5`, `7:30` or
   `7h 30m`. A CSV file, columns from a spreadsheet or a bare list of figures will do too. The diary
   is kept in your browser and sent nowhere. There are five made-up diaries to try first.
+- **Nothing that you write is replaced without an Undo.** A draft outlasts Escape, but only lives in
+  its tab, so the browser asks before you leave. The editor warns you if another tab has saved since.
 - **Drag the outer ring** to wind the coil, and **twist the coil** for fine changes. Both snap to the
   marked periods. The arrow keys, Page Up, Page Down, Home and End work, and Escape cancels a drag.
 - **Point at a night** to read it. **Shuffle** shows what chance looks like, and the color key swaps

@@ -1,5 +1,6 @@
 // The dialog in which a diary is pasted, checked and corrected.
 import icons { Icon }
+import router
 import uploads
 import widgets/dialog
 import widgets/toasts
@@ -13,29 +14,53 @@ const largest_file = 2_000_000
 const placeholder = "Date, Hours slept\n2026-03-01, 7.5\n2026-03-02, 6:15\n2026-03-04, 5h 40m"
 
 var is_open = false
-var draft = Paste {}
-var untouched_draft = Paste {}
-
-live draft_reading = Reading(@draft)
 
 // A stray click or Escape closes the dialog, so a draft that has changes is kept for next time.
-pub fn open() {
-  if @draft == @untouched_draft {
-    @draft = journal.own_paste
-    @untouched_draft = journal.own_paste
-  }
+var draft = journal.own_paste
+var saved_at_start = journal.own_paste
 
-  @is_open = true
+live has_changes = @draft != @saved_at_start and @draft != journal.own_paste
+live draft_reading = Reading(@draft)
+
+// An Undo or another tab can change the saved diary at any time.
+task follow_saved_diary {
+  restart on journal.own_paste
+
+  if not @has_changes { start_draft(journal.own_paste) }
 }
 
+task guard_draft {
+  run while @has_changes
+
+  await router.ask_before_leaving("Leave without saving your diary?")
+}
+
+pub fn open() { @is_open = true }
+
 pub fn open_with(text: Str) {
-  if text.is_blank() or @is_open { return }
-  @draft = Paste { text }
+  if not text.is_blank() and not @is_open { replace_draft(Paste { text }) }
+}
+
+fn start_draft(paste: Paste) {
+  @draft = paste
+  @saved_at_start = journal.own_paste
+}
+
+action replace_draft(new_draft: Paste) {
+  overlap if running
+
+  (old_draft, had_changes) = (@draft, @has_changes and not @draft.text.is_blank())
+  start_draft(new_draft)
   @is_open = true
+  if had_changes
+      and old_draft != new_draft
+      and await toasts.show_with_button("Your unsaved draft was replaced.", "Undo") {
+    replace_draft(old_draft)
+  }
 }
 
 fn finish() {
-  @draft = @untouched_draft
+  start_draft(journal.own_paste)
   @is_open = false
 }
 
@@ -45,15 +70,15 @@ fn erase() {
   replace_diary(Paste {}, "Your diary was erased from this browser.")
 }
 
-// If the diary has changed again before Undo is pressed, the old text is only offered as a draft.
+// If the diary has changed again before Undo is pressed, the old one is only offered as a draft.
 action replace_diary(new_paste: Paste, news: Text) {
   overlap if running
 
-  (old_paste, had_own) = (journal.own_paste, journal.has_own)
+  (old_paste, had_text) = (journal.own_paste, journal.has_saved_text)
   journal.keep(new_paste)
   finish()
-  if had_own and old_paste != new_paste and await toasts.show_with_button(news, "Undo") {
-    if journal.own_paste == new_paste { journal.keep(old_paste) } else { open_with(old_paste.text) }
+  if had_text and old_paste != new_paste and await toasts.show_with_button(news, "Undo") {
+    if journal.own_paste == new_paste { journal.keep(old_paste) } else { replace_draft(old_paste) }
   }
 }
 
@@ -62,7 +87,7 @@ action read_file(files: List<File>) {
 
   file = files.first() else return
   if Files.size(file) <= largest_file and await Files.read_text(file) is some(text) {
-    @draft = Paste { text }
+    replace_draft(Paste { text })
   } else {
     toasts.show("That file can't be read. Save it as CSV, in under 2 MB.", kind: :error)
   }
@@ -94,8 +119,14 @@ pub view Editor() {
       </uploads.DropZone>
       <Questions/>
       if not @draft.text.is_blank() { <Preview found={@draft_reading}/> }
+      if @saved_at_start != journal.own_paste {
+        <p class="warning" role="alert">
+          "Your saved diary has changed since you began this, perhaps in another tab. Winding this "
+          "one up will replace it."
+        </p>
+      }
       <footer>
-        if journal.has_own {
+        if journal.has_saved_text {
           <button type="button" class="ghost erase" on.click={erase()}>"Erase my diary"</button>
         }
         <button type="button" on.click={finish()}>"Cancel"</button>

@@ -258,3 +258,20 @@ test "whatever happens to a draft, it's kept, offered back or asked about" {
   // Nor is the other tab's diary replaced without a word.
   expect tab.has_text(css(".editor"), "has changed since") == (upset == :other_tab)
 }
+
+test "saved text that no longer reads as a diary can be erased, and got back" {
+  tab = open_tab("/")
+  tab.store(:local, "diary", `{"text":"2026-03-01 10 pm"}`)
+  tab.click("Paste my diary")
+  tab.click("Erase my diary")
+  expect not (tab.stored(:local, "diary") else "").contains("10 pm")
+  tab.click("Undo")
+  expect (tab.stored(:local, "diary") else "").contains("10 pm")
+}
+
+test "leaving isn't questioned once a draft is saved or canceled" {
+  tab = start_with(two_nights)
+  tab.click(each("Wind it up", "Cancel"))
+  tab.reload()
+  expect tab.browser_messages().is_empty()
+}

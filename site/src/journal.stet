@@ -14,6 +14,9 @@ pub live own_paste = @saved.value
 live own_reading = Reading(@own_paste)
 pub live has_own = @own_reading.diary() is not none
 
+// An earlier version may have saved text that no longer reads as a diary.
+pub live has_saved_text = not @own_paste.text.is_blank()
+
 // This is none while the person's own diary is open.
 pub live example: Example? = if @has_own {
   @chosen_example
