@@ -1,4 +1,4 @@
-import test_tabs { BrowserTab, css, open_tab, wait }
+import test_tabs { BrowserTab, css, open_tab, role, wait }
 import ./pointing { days_shown, open_with_diary, written }
 
 with test_tabs
@@ -125,4 +125,12 @@ test "the card's moons wax on the right, and then wane on the left" {
   (discs, lit) = (tab.bounding_boxes(css(".duel circle")), tab.bounding_boxes(css(".duel path")))
   expect lit[1].x > discs[1].x + 4.0 and lit[5].x.is_near(discs[5].x, 0.5)
   expect lit[3].width.is_near(discs[3].width, 0.5)
+}
+
+test "the keyboard can find out how many nights are behind an average" {
+  tab = open_with_diary(written(140, bad_sundays))
+  tab.focus(css("{week_card} li:nth-of-type(6)"))
+  tab.press("tab")
+  wait(1s)
+  expect tab.texts(role(:tooltip)) == ["19 recorded on Sunday nights"]
 }

@@ -107,3 +107,15 @@ test "the key says that the dashed line isn't for the moon or the week" {
     "reach of chance for other periods, not the moon or the week",
   ]
 }
+
+test "a night can be read with the keyboard, without turning the dial" {
+  tab = four_weeks()
+  tab.press_in(face, "shift+left")
+  expect said(tab) == "Sunday 1 Feb 2026: 9 · moon about 100% lit"
+  for _ in 0..2 { tab.press("shift+down") }
+  expect said(tab) == "Sunday 18 Jan 2026: not recorded · moon about 0% lit"
+  tab.press("shift+up")
+  expect said(tab).starts_with("Sunday 25 Jan 2026: 9")
+  tab.press(each("escape", "tab"))
+  expect said(tab).starts_with("This winding scores 79.0%")
+}
