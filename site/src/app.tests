@@ -25,3 +25,10 @@ test "nothing breaks under random use" {
   tab.set_frame_rate(4)
   tab.run_random_steps(60)
 }
+
+test "whatever has a tooltip can be reached with Tab" {
+  tab = open_tab("/")
+  wait(100ms)
+  expect tab.count(css(".duel [data-tip]")) > 0
+  expect tab.count(css("[data-tip]:not(button, [tabindex='0'])")) == 0
+}

@@ -119,3 +119,20 @@ test "a night can be read with the keyboard, without turning the dial" {
   tab.press(each("escape", "tab"))
   expect said(tab).starts_with("This winding scores 79.0%")
 }
+
+test "the keys reach each night in turn, and stop at the diary's ends" {
+  tab = open_with_diary("2026-03-01 7\n2026-03-03 5\n2026-03-04 6")
+  var read = List<Text>()
+  for key in ["right", "left", "right", "right", "right", "right", "down", "up"] {
+    tab.press_in(face, "shift+{key}")
+    read.push(said(tab).cut_text(" · ").0)
+  }
+
+  nights: List<Text> = [
+    "Sunday 1 Mar 2026: 7",
+    "Monday 2 Mar 2026: not recorded",
+    "Tuesday 3 Mar 2026: 5",
+    "Wednesday 4 Mar 2026: 6",
+  ]
+  expect read == [0, 0, 1, 2, 3, 3, 0, 3].map(i => nights[i])
+}
