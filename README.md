@@ -14,8 +14,9 @@ has been tried only in Chromium.
   its tab, so the browser asks before you leave. The editor warns you if another tab has saved since.
 - **Drag the outer ring** to wind the coil, and **twist the coil** for fine changes. Both snap to the
   marked periods. The arrow keys, Page Up, Page Down, Home and End work, and Escape cancels a drag.
-- **Point at a night** to read it. **Shuffle** shows what chance looks like, and the color key swaps
-  which end of the scale is bright.
+- **Point at a night** to read it. On the dial, Shift with Left or Right steps by a night, and with Up
+  or Down by a turn. **Shuffle** shows what chance looks like, and the color key swaps which end of
+  the scale is bright.
 
 ```sh
 stet run --watch    # serves it at http://127.0.0.1:8080, and needs Node 22.15 or later

@@ -53,7 +53,7 @@ view Averages(diary: Diary, winding: Winding, swing: F64) {
       average = @tallies[wedge].average()
       rise = if swing == 0.0 { 0.0 } else { 50.0 * ((average else @usual) - @usual) / swing }
       about = "{@tallies[wedge].count} recorded {wording.when(winding, wedge)}"
-      <li data-tip={about}>
+      <li tabindex="0" data-tip={about}>
         <span class="value">{average.map(wording.average) else "–"}</span>
         <span class="well">
           <span

@@ -59,6 +59,7 @@ view Face() {
     on.pointerup={dial.release(event.id)}
     on.pointercancel={dial.cancel_drag()}
     on.keydown={press(event)}
+    on.blur={lens.stop_pointing()}
   ></canvas>
 }
 
@@ -80,14 +81,22 @@ fn move(event: PointerEvent) {
 
 fn press(event: KeyEvent) {
   if event.ctrl or event.alt or event.meta { return }
+  turn = period.days(dial.setting).round().to_int_clamped()
   match event.key {
+    "ArrowRight" if event.shift => lens.point_along(1)
+    "ArrowLeft" if event.shift => lens.point_along(-1)
+    "ArrowUp" if event.shift => lens.point_along(turn)
+    "ArrowDown" if event.shift => lens.point_along(-turn)
     "ArrowRight" | "ArrowUp" => dial.loosen()
     "ArrowLeft" | "ArrowDown" => dial.tighten()
     "PageUp" => dial.turn_by(1.0)
     "PageDown" => dial.turn_by(-1.0)
     "Home" => dial.turn_to(period.shortest)
     "End" => dial.turn_to(period.longest)
-    "Escape" => dial.cancel_drag()
+    "Escape" => {
+      dial.cancel_drag()
+      lens.stop_pointing()
+    }
     else => return
   }
 

@@ -42,6 +42,16 @@ pub fn point_at(at: Polar) {
   @pointed_day = if @rival is none { @spiral.day_at(journal.diary, at) } else { none }
 }
 
+// With no night pointed at, a step forward goes to the first, and a step back to the last.
+pub fn point_along(nights: Int) {
+  if @rival is not none { return }
+  (first, last) = (journal.diary.first_day(), journal.diary.last_day())
+  @pointed_day = match @pointed_day {
+    some(day) => (day + nights).clamp(first, last)
+    none => if nights > 0 { first } else { last }
+  }
+}
+
 pub fn stop_pointing() { @pointed_day = none }
 
 task unshuffle_a_new_diary {

@@ -17,7 +17,8 @@ pub view Method() {
       <Point title="The coil">
         "Time runs clockwise from the middle, and each recorded night is one tile. A missing night "
         "is bare thread, and is left out of every average. Drag the outer ring to wind it, or "
-        "twist the coil itself for fine changes."
+        "twist the coil itself for fine changes. Point at a night to read it, or hold Shift and "
+        "press the arrow keys on the dial."
       </Point>
       <Point title="The score">
         "The coil is cut into seven wedges, whose averages color its rim. The score is the share "
