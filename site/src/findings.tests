@@ -134,3 +134,11 @@ test "the keyboard can find out how many nights are behind an average" {
   wait(1s)
   expect tab.texts(role(:tooltip)) == ["19 recorded on Sunday nights"]
 }
+
+test "averages that are close together are shown with enough digits to differ" {
+  weights = written(140, night => if night % 7 == 6 { 1504 } else { 1501 }).replace(",150", ",150.")
+  tab = open_with_diary(weights)
+  expect verdict_of(tab)[1].starts_with("The average is 150.4 on Sunday nights, and falls to 150.1")
+  expect tab.texts(css("{week_card} .value"))[5..] == ["150.1", "150.4"]
+  expect tab.texts("Make low figures bright") == ["150.1 150.4"]
+}
