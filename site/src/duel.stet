@@ -54,7 +54,7 @@ view Averages(diary: Diary, winding: Winding, swing: F64) {
       rise = if swing == 0.0 { 0.0 } else { 50.0 * ((average else @usual) - @usual) / swing }
       about = "{@tallies[wedge].count} recorded {wording.when(winding, wedge)}"
       <li tabindex="0" data-tip={about}>
-        <span class="value">{average.map(wording.average) else "–"}</span>
+        <span class="value">{average.map(it => wording.average(it, swing)) else "–"}</span>
         <span class="well">
           <span
             class="bar"

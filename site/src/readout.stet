@@ -40,6 +40,8 @@ fn about_night(day: Day) -> Text {
 }
 
 pub view Legend() {
+  live range = lens.shades.brightest - lens.shades.dimmest
+
   <div class="legend">
     <button
       class="ghost small"
@@ -47,9 +49,9 @@ pub view Legend() {
       data-tip="Swap the bright end. If low figures are the bad nights, let those glow."
       on.click={lens.flip_shades()}
     >
-      <span>{wording.average(lens.shades.dimmest)}</span>
+      <span>{wording.average(lens.shades.dimmest, @range)}</span>
       <span class="ramp"></span>
-      <span>{wording.average(lens.shades.brightest)}</span>
+      <span>{wording.average(lens.shades.brightest, @range)}</span>
       <Icon name={icons.arrow_left_right}/>
     </button>
     <span><i class="gap"></i>"missing"</span>

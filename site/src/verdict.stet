@@ -39,8 +39,8 @@ fn contrast(diary: Diary, rhythm: Period) -> Text {
 
   (top, high) = averages.max_by(it => it.1) else panic("a diary has a night")
   (bottom, low) = averages.min_by(it => it.1) else panic("a diary has a night")
-  "The average is {wording.average(high)} {wording.when(winding, top)}, and falls to "
-    + "{wording.average(low)} {wording.when(winding, bottom)}."
+  "The average is {wording.average(high, high - low)} {wording.when(winding, top)}, and falls to "
+    + "{wording.average(low, high - low)} {wording.when(winding, bottom)}."
 }
 
 fn about_the_moon(diary: Diary, moon: Finding) -> Text {

@@ -34,10 +34,13 @@ pub fn extent(of: Diary) -> Text {
 
 pub fn figure(recorded: Figure) -> Text { without_zeros("{recorded}") }
 
-pub fn average(value: F64) -> Text {
-  if value.abs() >= 1e6 { return "{average(value / 1e6)}M" }
-  if value.abs() >= 1e4 { return "{average(value / 1e3)}k" }
-  value.to_fixed([1.0, 10.0, 100.0].count(limit => value.abs() < limit))
+// It has three digits, or more if they're needed to tell it from one that's `gap` away.
+pub fn average(value: F64, gap: F64) -> Text {
+  if value.abs() >= 1e6 { return "{average(value / 1e6, gap / 1e6)}M" }
+  if value.abs() >= 1e4 { return "{average(value / 1e3, gap / 1e3)}k" }
+  usual = [1.0, 10.0, 100.0].count(limit => value.abs() < limit)
+  needed = if gap == 0.0 { 0 } else { (2.0 / gap.abs()).log10().ceil().to_int_clamped(0, 15) }
+  value.to_fixed(max(usual, needed))
 }
 
 pub fn days(length: Period) -> Text {
@@ -100,4 +103,6 @@ fn without_zeros(decimal: Str) -> Text {
 }
 
 expect days(7) == "7" and days(30) == "30" and days(9.05) == "9.05"
-expect [0.5, 7.0, 42.26, 480.4, 12_345.0].map(average) == ["0.500", "7.00", "42.3", "480", "12.3k"]
+
+expect [0.5, 7.0, 42.26, 480.4, 12_345.0].map(it => average(it, 0.0))
+  == ["0.500", "7.00", "42.3", "480", "12.3k"]
