@@ -275,3 +275,10 @@ test "leaving isn't questioned once a draft is saved or canceled" {
   tab.reload()
   expect tab.browser_messages().is_empty()
 }
+
+test "a CSV file in an old encoding is refused with advice that works" {
+  tab = start_with("")
+  tab.add_file("sleep.csv", "text/csv", concat(["2026-03-01,7,caf", [u8(0xe9)]]))
+  tab.drop_files("Nightly figures", ["sleep.csv"])
+  expect tab.has_text(css("body"), "Save it as CSV UTF-8")
+}
