@@ -89,7 +89,7 @@ action read_file(files: List<File>) {
   if Files.size(file) <= largest_file and await Files.read_text(file) is some(text) {
     replace_draft(Paste { text })
   } else {
-    toasts.show("That file can't be read. Save it as CSV, in under 2 MB.", kind: :error)
+    toasts.show("That file can't be read. Save it as CSV UTF-8, in under 2 MB.", kind: :error)
   }
 }
 

@@ -117,7 +117,7 @@ test "a dropped file is read, and one that isn't text changes nothing" {
   tab.add_file("sleep.xlsx", "application/zip", [0x50, 0xff, 0xfe])
   tab.drop_files("Nightly figures", ["sleep.csv"])
   tab.drop_files(css(".drop-zone"), ["sleep.xlsx"])
-  expect tab.is_visible("That file can't be read. Save it as CSV, in under 2 MB.")
+  expect tab.is_visible("That file can't be read. Save it as CSV UTF-8, in under 2 MB.")
   expect tab.value("Nightly figures") == two_nights
 }
 
