@@ -196,6 +196,18 @@ fn days_of(rows: [Row], order: Order, first_date: time.Date?) -> List<Day?>? {
     if row.has_date() { result is some(days) and days[i] == row.day(order) }
   }
 
+  // A row without a date only gets one in a bare list, counting from its first figure's.
+  spec is_bare = every row in rows { not row.has_date() }
+  claim every i, row in rows {
+    if result is some(days) and not row.has_date() and not is_bare { days[i] is none }
+  }
+
+  claim if is_bare and result is some(days) {
+    first_date is some(start)
+      and rows.find_where(row => row.cell(0).is_figure()) is some(first)
+      and every i, day in days { day == Day.of(start.day_number() + i - first) }
+  }
+
   if rows.any(row => row.has_date()) { return rows.map(row => row.day(order)) }
   start = try first_date
   if not dates.is_plausible(start.year) { return none }
