@@ -35,19 +35,17 @@ fn Cell.amount(self) -> Amount? {
 
 pub fn Notation.of(column: [Cell], chosen_unit: Unit?) -> Notation {
   has_decimal_commas = column.any(cell => cell.amount()?.comma == :decimal)
-  if chosen_unit is some(unit) and has_unclear_unit(column) {
-    return Notation { unit, has_decimal_commas }
-  }
+  chosen = if has_unclear_unit(column) { chosen_unit } else { none }
+  Notation { unit: chosen else likelier_unit(column, has_decimal_commas), has_decimal_commas }
+}
 
+// People seldom count minutes in fractions, and a night can't have over 24 hours.
+fn likelier_unit(column: [Cell], has_decimal_commas: Bool) -> Unit {
   plain =
     column.filter_map(cell => if cell is :number(it) { it.read(has_decimal_commas) } else { none })
-  are_too_many_hours = 2 * plain.count(number => number > 24.0) > plain.size
-  suggests_hours =
-    column.any(cell => cell is :hours(_)) or plain.any(number => number != number.round())
-  Notation {
-    unit: if suggests_hours and not are_too_many_hours { :hours } else { :minutes },
-    has_decimal_commas,
-  }
+  if 2 * plain.count(number => number > 24.0) > plain.size { return :minutes }
+  has_fractions = plain.any(number => number != number.round())
+  if has_fractions or column.any(cell => cell is :hours(_)) { :hours } else { :minutes }
 }
 
 // Says whether there are plain numbers beside lengths of time.

@@ -70,7 +70,7 @@ pub fn Reading.new(paste: Paste) -> Reading {
           read.0,
           read.1,
           shown.index,
-          Notation.of(read.1.map(row => row.cell(shown.index)), paste.unit),
+          Notation.of(nightly_cells(read.1, shown.index), paste.unit),
           paste.zero_is_missing,
         ) and gathering.accounts_for(read.1, dated, used, made.nights, result.left_out)
       }
@@ -84,7 +84,7 @@ pub fn Reading.new(paste: Paste) -> Reading {
     paste.column else paste.column_by_words.map(place => column_of_word(place, columns, rows))
   column = columns.first_where(it => it.index == chosen) else likeliest
   order = paste.order else likelier_order(rows)
-  found = rows.map(row => row.cell(column.index))
+  found = nightly_cells(rows, column.index)
   notation = Notation.of(found, paste.unit)
   var reading = Reading {
     columns,
@@ -111,6 +111,12 @@ pub fn Reading.new(paste: Paste) -> Reading {
 
 pub fn Reading.diary(self) -> Diary? {
   if @outcome is :ready(found) { found } else { none }
+}
+
+// A row such as "Average, 32.5" isn't a night, so it says nothing of how the nights are written.
+fn nightly_cells(rows: [Row], column: Int) -> List<Cell> {
+  has_dates = rows.any(row => row.has_date())
+  rows.filter(row => row.has_date() or not has_dates).map(row => row.cell(column))
 }
 
 // The first row is a header if it has neither a date nor a figure.

@@ -294,3 +294,9 @@ test "a number with a unit of its own isn't the minutes of the hours before it" 
 test "a night after a soft line break doesn't vanish into the remark before it" {
   expect figures("2026-03-01 7 hot\u{2028}2026-03-02 6 / 2026-03-03 8") == "7 6 8"
 }
+
+test "a line that has no date doesn't change how the nights are read" {
+  expect figures("2026-03-01;20 / 2026-03-02;45 min / Average;32.5 / Least;1.5")
+    == "20 45 (not line 3) (not line 4)"
+  expect figures("2026-03-01;8,432 / 2026-03-02;987 / Average;4709,5") == "8432 987 (not line 3)"
+}
