@@ -10,8 +10,9 @@ has been tried only in Chromium.
 - **Paste my diary** takes a line for each night, with a date and a figure such as `7.5`, `7:30` or
   `7h 30m`. A CSV file, columns from a spreadsheet or a bare list of figures will do too. The diary
   is kept in your browser and sent nowhere. There are five made-up diaries to try first.
-- **Nothing that you write is replaced without an Undo.** A draft outlasts Escape, but only lives in
-  its tab, so the browser asks before you leave. The editor warns you if another tab has saved since.
+- **Undo** is offered for ten seconds whenever your saved diary or an unsaved draft is replaced. A draft
+  outlasts Escape, but only lives in its tab, so the browser asks before you leave, though a phone may
+  not. The editor warns you if another tab has saved since you began.
 - **Drag the outer ring** to wind the coil, and **twist the coil** for fine changes. Both snap to the
   marked periods. The arrow keys, Page Up, Page Down, Home and End work, and Escape cancels a drag.
 - **Point at a night** to read it. On the dial, Shift with Left or Right steps by a night, and with Up
@@ -34,11 +35,12 @@ place, that nights whole cycles apart share a wedge, and that the seven wedges t
 night and its figure once. Which night is at the top, and turning places into pixels, are only tested.
 
 **A missing night never counts as zero.** A diary has no entry for one. It's proved that each night
-of a pasted diary has the date and figure of one of its rows, and that a blank cell gives no figure.
-It's proved that a wedge's count and total are those of the recorded nights in it, so their ratio lies
-within the recorded figures, and that an empty wedge has no average. It's also proved that a shuffle
-keeps the same dates and the same figures. Which cells are blank, and the floating-point arithmetic
-of averages, are only tested.
+of a pasted diary has the date and figure of one of its rows, that a bare list's rows are nights in a
+row from the date that you give, and that a blank cell gives no figure. It's proved that a wedge's
+count and total are those of the recorded nights in it, so their ratio lies within the recorded
+figures, and that an empty wedge has no average. It's also proved that a shuffle keeps the same dates
+and the same figures. Which cells are blank, and the floating-point arithmetic of averages, are only
+tested.
 
 **A period is suggested only if the diary spans three full cycles of it, and its score beats at
 least 198 of 200 shuffled diaries.** That's proved of every suggestion, against the shuffled diaries
@@ -53,18 +55,19 @@ themselves, each wound and scored just as the real one is. A tie goes to the shu
   that was scanned it's never more than the shuffles beaten there.
 - The list for the table and the dial has every suggestion, strongest first.
 
-Those proofs take the score's formula as given. That it's the share of the variance is only tested,
-against a plain model. It's also only tested that shuffles are well mixed, that the scan's steps are
-fine enough, that planted rhythms are found, that noise seldom passes, and that echoes are told from
-rhythms.
+No proof says that a real rhythm is suggested, or that a suggestion is the right one. It's only tested
+that planted rhythms are found, that echoes are told from them, that noise seldom passes, that shuffles
+are well mixed, and that the scan's steps are fine enough. The proofs also take the score's formula as
+given. That it's the share of the variance is only tested, against a plain model.
 
 **A line with a date and a figure gives that night its whole figure, or is listed as left out** before
 the diary is saved. That's proved from the rows that were read, whenever they make a diary. Each row
 after the header is kept or listed, unless its cell in the chosen column is a mark such as `-`, a zero
 that you've said is missing, or empty. An empty one is still listed if the row's first figure is in a
 column that isn't another measure's. A date's first figure is always kept, unless it's part of a
-remark. Cutting text into rows, reading a date or a figure, choosing the column, and telling a remark
-or another measure's column are only tested, on examples and on generated diaries.
+remark. Cutting text into rows, reading a date or a figure with its unit and decimal mark, choosing the
+column, and telling a header, a remark or another measure's column are only tested, on examples and on
+generated diaries.
 
 **A remark that begins with an ordinary word never changes a night's figure,** or gives one to a
 missing night. That's only tested, in the same ways. The few lines that can be read in two ways are
@@ -82,8 +85,8 @@ A line has a date, then its figure or figures, and perhaps a remark, which begin
 that isn't a unit. A figure in a table's cell or in a bare list may have a remark too.
 
 - A length of time is read whole. One that may go on in a way that can't be read, such as `7h 75m`,
-  `7h, 20 min` or `7 and a half`, is listed as left out. A time of day with am or pm is
-  never a figure.
+  `7h, 20 min` or `7 and a half`, is listed as left out. A time of day such as `11:10 PM` isn't a
+  figure, so a line that has only `10 pm - 6 am` is listed too.
 - A column is all in hours or all in minutes, and the page asks which if it has both plain numbers and
   lengths of time. It guesses hours if some figure is like `7h`, `7:30` or `7.5`, unless most of the
   plain numbers are over 24. So `45 min` is 0.75 beside `7.5`, and `1h 10m` is 70 beside `35`.
@@ -110,8 +113,14 @@ The text can't settle these, and this is how they're read for now.
   straight after its date, and `slept` is what most often comes before the figure, on two lines at
   least. That holds after a dash too, and a weekday is passed over in the same diaries. The words
   before a count, as in `woke 3 times`, never make such a label.
+- **Should `2026-03-01 - about 6` be listed?** It's a missing night, and isn't listed, since no figure
+  comes straight after the dash. So is `- slept 6`, once any line has its figure before any word.
+- **Should a second night on one line be read, or listed?** It's neither, whether two lines have run
+  together or two months stand side by side in a table. Every figure goes with its row's first date.
+- **Is `7 hours and 30`, `7 30 min` or `6 to 7` one figure?** Only the first number is read, and nothing
+  is listed. That goes for `8 432` too, and for `2026-03-01,7,5`, which is a table's row.
 - **Is the 2 in `7h 2` minutes?** Yes, unless another figure follows, or `hours`, `am` or `pm`, or what
-  it counts, as in `7h 2 wakings`. Any plural is taken for that.
+  it counts, as in `7h 2 wakings`. Any plural is taken for that, after a single digit.
 - **Is `7:30` a figure, or a time of day?** In `2026-03-01 7:30, 2` it's a time of day, if over a
   quarter of the lines are like that. With no comma, it's the first of two figures to choose from.
 - **Is `2026-03-01 7:30, wine, 2` a remark, or three columns?** It's a remark, unless a header has three
@@ -128,20 +137,32 @@ beat each shuffle's best score anywhere, which is the dashed line round the dial
 only because of another rhythm, or of a slow trend, is an echo and isn't suggested. The seed is fixed,
 so a diary always gets one verdict.
 
-**An open question: should "anywhere" include a winding between two scanned periods?** For now it
-doesn't, and such a winding is never suggested, unless it's the moon's. A shuffle can do better there
-than its best, so the readout may count one as beaten that matches the diary at that very winding.
-
 The test is approximate. In a trial on diaries of 180 nights, 42 of 1,000 that were pure noise got a
-suggestion, as did 38 of 500 that were very streaky. A spoke that's one night wide can be put down to
-its echo, and so one bad night a fortnight is usually reported as the week.
+suggestion, as did 38 of 500 that were very streaky.
+
+### Open questions about the test
+
+- **Should a long gap count toward the three cycles?** For now it does, so one mistyped year can make a
+  short diary long enough. Of 40 trial diaries that had one monthly swing in 35 nights, and one more
+  night a year earlier, 18 were put down to the moon. The alternative is to count only the cycles that
+  have a recorded night.
+- **Should a spoke that's one night wide be told from its echoes?** For now it often isn't, if its period
+  is two weeks or more. In 20 trial diaries each, one bad night a fortnight was reported as the week 16
+  times, and one every 28 days was named rightly once. That would take finer wedges, and so another score.
+- **Should "anywhere" include a winding between two scanned periods?** For now it doesn't, and such a
+  winding is never suggested, unless it's the moon's. A shuffle can do better there than its best, so
+  the readout may count one as beaten that matches the diary at that very winding.
 
 ## Where the brief is silent
 
-- A night goes by the date of its evening, and a time of day in the date's cell is ignored.
+- A night goes by the date of its evening, and a time of day in the date's cell is ignored. So a
+  tracker's bedtime of 00:30 on Monday counts as Monday night.
 - A diary's span runs from its first recorded night to its last, gaps included, so the week takes 21
   nights and the moon 89. It may be ten years at most. On a desktop machine a year was scanned in
   0.2 seconds and ten years in 14, in a worker. The turns of so long a diary can be thinner than a pixel.
+- The editor reads the whole text again at each key, which takes about a tenth of a second for a year,
+  and up to a second for ten.
+- A first line that has no date and no figure of its own is taken for a header, and isn't listed.
 - If a date comes twice, its first figure is used. Lines that are left out are reported before the
   diary is saved. A zero is a figure, unless you say that it means a missing night.
 - Figures are kept to three decimals, and may be up to a billion either side of zero.
