@@ -1,5 +1,5 @@
 import test_tabs { BrowserTab, css, open_tab, role, wait }
-import ./pointing { days_shown, open_with_diary, written }
+import ./pointing { days_shown, nightly, open_with_diary, written }
 
 with test_tabs
 
@@ -141,4 +141,22 @@ test "averages that are close together are shown with enough digits to differ" {
   expect verdict_of(tab)[1].starts_with("The average is 150.4 on Sunday nights, and falls to 150.1")
   expect tab.texts(css("{week_card} .value"))[5..] == ["150.1", "150.4"]
   expect tab.texts("Make low figures bright") == ["150.1 150.4"]
+}
+
+test "one mistyped year doesn't make a diary long enough to judge the moon" {
+  tab = open_with_diary("2025-03-06 7\n" + nightly("2026-03-01", "2026-04-04"))
+  expect tab.has_text(css(".about"), "36 nights from 6 Mar 2025 to 4 Apr 2026, with 359 missing.")
+  expect verdict_of(tab)[0] == "Too soon to judge the moon."
+  expect verdict_of(tab)[1].contains("this diary needs 53 more.")
+}
+
+test "14 missing nights count toward the moon's three cycles, and 15 don't" {
+  january = nightly("2026-01-01", "2026-01-30")
+  tab = open_with_diary(january + nightly("2026-02-14", "2026-03-30"))
+  expect verdict_of(tab)[0] == "No clear sign of the moon."
+  tab.paste(css("h1"), january + nightly("2026-02-15", "2026-03-30"))
+  tab.click("Wind it up")
+  wait(100ms)
+  expect verdict_of(tab)[0] == "Too soon to judge the moon."
+  expect verdict_of(tab)[1].contains("this diary needs 15 more.")
 }

@@ -2,6 +2,7 @@
 import math { tau }
 import test_tabs { BrowserTab, TestColor, css, open_tab, wait }
 import time
+import ./rules/helpers { day_of }
 
 pub const face = css("#face")
 
@@ -34,6 +35,16 @@ pub fn written(span: Int, figure_on: fn(Int) -> Int?) -> Text {
     if figure_on(night) is some(figure) {
       text.add("{time.Date.from_day_number(20_458 + night)},{figure}\n")
     }
+  }
+
+  text
+}
+
+// Writes a line for each night from one date to another, all with the same figure.
+pub fn nightly(first: Str, last: Str) -> Text {
+  var text = ""
+  for day in day_of(first)..=day_of(last) {
+    text.add("{time.Date.from_day_number(day)} 7\n")
   }
 
   text
