@@ -68,6 +68,14 @@ pub fn Diary.span(self) -> Int {
   @last_day() - @first_day() + 1
 }
 
+// Each night counts, and so do the missing ones just before it, unless there are 15 or more.
+pub spec fn Diary.nights_outside_breaks(self) -> Int {
+  1 + range_list(1, @nights.size).sum(i => {
+    missing = @nights[i].day - @nights[i - 1].day - 1
+    if missing >= 15 { 1 } else { 1 + missing }
+  })
+}
+
 pub fn Diary.missing_count(self) -> Int { @span() - @nights.size }
 
 pub fn Diary.figures(self) -> List<Figure> { @nights.map(night => night.figure) }

@@ -92,7 +92,7 @@ pub fn Scan.rivals_beaten_at(self, tried: Period) -> Int {
 // Returns the periods to suggest, strongest first.
 pub fn Scan.suggestions(self) -> List<Finding> {
   claim every found in result {
-    @diary.span() * 10_000 >= 3 * found.period.units
+    @diary.nights_outside_breaks() * 10_000 >= 3 * found.period.units
       and is_fair(found, @diary, @sweep)
       and found.rival_scores.count(rival => rival < found.score) >= 198
   }

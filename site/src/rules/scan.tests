@@ -112,3 +112,29 @@ test "the moon and the week meet the shuffles there, and any other winding meets
     expect 0 < scan.rivals_beaten_at(tried) < dealt.count(it => score.score_at(it, tried) < own)
   }
 }
+
+type Gaps = List<Gap> where it.size <= 4
+type Gap = Int where 0 <= it <= 400
+
+test "however far off its stray dates are, a short diary is judged as a short one" (gaps: Gaps) {
+  var entries = noisy(24, 1, day => wave(day, 29.53)), day = 23
+  for gap in gaps {
+    day += gap + 1
+    entries.push((day, 100))
+  }
+
+  // A night counts unless it's in some stretch of 15 that has no figure.
+  recorded = Set.of(entries.map(entry => entry.0))
+  var uncounted = Set<Int>()
+  for start in 0..day {
+    stretch = List.filled_by(15, step => start + step)
+    if stretch.any(night => recorded.has(night)) { continue }
+    for night in stretch { uncounted.add(night) }
+  }
+
+  counted = day + 1 - uncounted.size
+  scan = Scan(diary_of(entries))
+  expect scan.moon().standing() == :too_few_cycles
+  expect scan.sweep.samples.all(it => 3 * it.period.units <= counted * 10_000)
+  expect scan.sweep.samples.any(it => it.period.units == counted / 3 * 10_000)
+}
