@@ -42,10 +42,12 @@ figures, and that an empty wedge has no average. It's also proved that a shuffle
 and the same figures. Which cells are blank, and the floating-point arithmetic of averages, are only
 tested.
 
-**A period is suggested only if the diary spans three full cycles of it, and its score beats at
-least 198 of 200 shuffled diaries.** That's proved of every suggestion, against the shuffled diaries
-themselves, each wound and scored just as the real one is. A tie goes to the shuffle. These are proved too:
+**A period is suggested only if the diary spans three full cycles of it, breaks aside, and its score
+beats at least 198 of 200 shuffled diaries.** That's proved of every suggestion, against the shuffled
+diaries themselves, each wound and scored just as the real one is. A tie goes to the shuffle. A break is
+a run of 15 or more missing nights. These are proved too:
 
+- Every recorded night counts toward the cycles, and one stray date adds 15 nights at most.
 - Scoring the 200 shuffles together gives each exactly the score that it has alone.
 - The scan tries only periods with three cycles, and among them every whole number of days up to 90.
   A shuffle's best is its highest score at those periods. The score that's given for the dashed line
@@ -142,10 +144,6 @@ suggestion, as did 38 of 500 that were very streaky.
 
 ### Open questions about the test
 
-- **Should a long gap count toward the three cycles?** For now it does, so one mistyped year can make a
-  short diary long enough. Of 40 trial diaries that had one monthly swing in 35 nights, and one more
-  night a year earlier, 18 were put down to the moon. The alternative is to count only the cycles that
-  have a recorded night.
 - **Should a spoke that's one night wide be told from its echoes?** For now it often isn't, if its period
   is two weeks or more. In 20 trial diaries each, one bad night a fortnight was reported as the week 16
   times, and one every 28 days was named rightly once. That would take finer wedges, and so another score.
@@ -157,8 +155,11 @@ suggestion, as did 38 of 500 that were very streaky.
 
 - A night goes by the date of its evening, and a time of day in the date's cell is ignored. So a
   tracker's bedtime of 00:30 on Monday counts as Monday night.
-- A diary's span runs from its first recorded night to its last, gaps included, so the week takes 21
-  nights and the moon 89. It may be ten years at most. On a desktop machine a year was scanned in
+- The week takes 21 nights and the moon 89, counted from the first recorded night to the last. A gap of
+  up to 14 nights counts toward them, and a break doesn't. The preview counts the breaks, names the
+  longest (the earliest, in a tie) and asks whether a date is mistyped. The diary can still be saved,
+  and its nights keep their true dates on the coil.
+- A diary may span ten years at most, breaks included. On a desktop machine a year was scanned in
   0.2 seconds and ten years in 14, in a worker. The turns of so long a diary can be thinner than a pixel.
 - The editor reads the whole text again at each key, which takes about a tenth of a second for a year,
   and up to a second for ten.

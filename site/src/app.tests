@@ -8,6 +8,7 @@ test "the page states its test" {
     css(".rule"),
     "spans three full cycles of it, and its score beats at least 198 of 200",
   )
+  expect tab.has_text(css(".rule"), "A break of 15 or more missing nights doesn't count")
   tab.type("Diary", "The seven-week diary")
   expect tab.has_text(css(".method"), "runs of up to 6 nights")
 }

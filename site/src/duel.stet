@@ -30,7 +30,8 @@ view Suspect(diary: Diary, found: Finding, top: Score, swing: F64) {
     <Averages diary={diary} winding={Winding(diary, found.period)} swing={swing}/>
     if found.standing() is :too_few_cycles {
       <p>
-        "Needs {wording.nights(period.span_needed(found.period))}, and the diary spans {diary.span()}."
+        "Needs {wording.nights(period.span_needed(found.period))}, and the diary spans "
+        "{diary.counted_span()}{wording.breaks_aside(diary)}."
       </p>
     } else {
       <ShuffleChart found={found} top={top}/>

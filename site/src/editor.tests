@@ -1,5 +1,5 @@
 import test_tabs { BrowserTab, css, open_tab }
-import ./pointing { open_with_diary }
+import ./pointing { nightly, open_with_diary }
 
 with test_tabs
 
@@ -70,8 +70,11 @@ test "the answers about columns, dates and zeros are used, and outlast a reload"
   tab.reload()
   expect tab.value("Diary") == ""
   tab.click("Edit my diary")
-  expect preview_of(tab)
-    == ["2 nights from 3 Jan 2026 to 3 Feb 2026, with 30 missing.", "The figures begin 2, 4."]
+  expect preview_of(tab) == [
+    "2 nights from 3 Jan 2026 to 3 Feb 2026, with 30 missing.",
+    "The figures begin 2, 4.",
+    "There's 1 break of 15 or more missing nights, between 3 Jan 2026 and 3 Feb 2026. Is a date mistyped?",
+  ]
 }
 
 test "the unit is asked about if only some figures have one, and the answer outlasts a reload" {
@@ -281,4 +284,23 @@ test "a CSV file in an old encoding is refused with advice that works" {
   tab.add_file("sleep.csv", "text/csv", concat(["2026-03-01,7,caf", [u8(0xe9)]]))
   tab.drop_files("Nightly figures", ["sleep.csv"])
   expect tab.has_text(css("body"), "Save it as CSV UTF-8")
+}
+
+test "the preview asks about a break, and the diary can still be saved" {
+  tab = start_with(nightly("2026-03-01", "2026-04-04") + "2025-03-06 7")
+  expect preview_of(tab)[2..] == [
+    "There's 1 break of 15 or more missing nights, between 6 Mar 2025 and 1 Mar 2026. Is a date mistyped?",
+  ]
+  expect not tab.is_disabled("Wind it up")
+}
+
+test "the preview counts the breaks, and names the earliest of the longest" {
+  // The gaps are of 14, 15, 20 and 20 nights.
+  tab = start_with("2026-01-01 7\n2026-01-16 7\n2026-02-01 7\n2026-02-22 7\n2026-03-15 7")
+  expect preview_of(tab)[2..] == [
+    "There are 3 breaks of 15 or more missing nights. The longest is between 1 Feb 2026 and "
+      + "22 Feb 2026. Is a date mistyped?",
+  ]
+  tab.type("Nightly figures", "2026-01-01 7\n2026-01-16 7")
+  expect preview_of(tab).size == 2
 }

@@ -1,5 +1,5 @@
 import test_tabs { BrowserTab, css, open_tab, role, wait }
-import ./pointing { days_shown, nightly, open_with_diary, written }
+import ./pointing { color, days_shown, dial_angle, nightly, open_with_diary, wind_to, written }
 
 with test_tabs
 
@@ -38,7 +38,7 @@ test "the same full moons aren't suggested in a diary that's too short" {
   tab = open_with_diary(written(80, bad_full_moons))
   expect verdict_of(tab)[0] == "Too soon to judge the moon."
   expect verdict_of(tab)[1]
-    .starts_with("Three lunar months take 89 nights, so this diary needs 9 more.")
+    .starts_with("Three lunar months take 89 nights, so this diary needs 9 more. No other period")
   expect tab.count(css(".verdict button")) == 0
 }
 
@@ -147,7 +147,16 @@ test "one mistyped year doesn't make a diary long enough to judge the moon" {
   tab = open_with_diary("2025-03-06 7\n" + nightly("2026-03-01", "2026-04-04"))
   expect tab.has_text(css(".about"), "36 nights from 6 Mar 2025 to 4 Apr 2026, with 359 missing.")
   expect verdict_of(tab)[0] == "Too soon to judge the moon."
-  expect verdict_of(tab)[1].contains("this diary needs 53 more.")
+  expect verdict_of(tab)[1]
+    .contains("needs 53 more. Its break of 359 missing nights doesn't count.")
+  expect tab.texts(css("{moon_card} p"))
+    == ["Needs 89 nights, and the diary spans 36, breaks aside."]
+  wind_to(tab, 12.0)
+  expect tab.has_text(css(".readout"), "This winding scores")
+  wind_to(tab, 12.01)
+  expect tab.texts(css(".readout"))
+    == ["The diary makes under three turns here, breaks aside, which is too few to judge."]
+  expect color(tab, dial_angle(11.2), 0.76).b == 64 and color(tab, dial_angle(13.0), 0.76).b < 55
 }
 
 test "14 missing nights count toward the moon's three cycles, and 15 don't" {
@@ -159,4 +168,12 @@ test "14 missing nights count toward the moon's three cycles, and 15 don't" {
   wait(100ms)
   expect verdict_of(tab)[0] == "Too soon to judge the moon."
   expect verdict_of(tab)[1].contains("this diary needs 15 more.")
+}
+
+test "several breaks are added up, and the week waits for its three cycles too" {
+  tab = open_with_diary("2026-01-01 7\n2026-01-17 7\n" + nightly("2026-02-07", "2026-02-24"))
+  expect verdict_of(tab)[1]
+    .contains("needs 69 more. Its 2 breaks, of 35 missing nights in all, don't count.")
+  expect tab.texts(css("{week_card} p"))
+    == ["Needs 21 nights, and the diary spans 20, breaks aside."]
 }

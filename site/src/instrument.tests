@@ -61,13 +61,16 @@ fn spot(night: Int, days: F64) -> (F64, F64) {
 
 test "each night is painted in its own place, and a missing one isn't painted as zero" {
   set_time_limit(2m)
-  tab = open_with_diary(written(40, figure_on))
+  break_length = each(0, 16)
+  recorded =
+    List.filled_by(40, night => if 9 <= night < 9 + break_length { none } else { figure_on(night) })
+  tab = open_with_diary(written(40, night => recorded[night]))
   for days in [3.0, 7.0, 11.3, 45.0] {
     wind_to(tab, days)
     for night in -1..=40 {
       (angle, radius) = spot(night, days)
       painted = color(tab, angle, radius)
-      match if 0 <= night < 40 { figure_on(night) } else { none } {
+      match if 0 <= night < 40 { recorded[night] } else { none } {
         none => expect painted.a < 128
         some(0) => expect painted == TestColor { r: 40, g: 48, b: 104, a: 255 }
         some(_) => expect painted == TestColor { r: 255, g: 244, b: 204, a: 255 }

@@ -1,5 +1,6 @@
 // States the test, with the numbers that the rules themselves use.
 import ./journal
+import ./rules/diary
 import ./rules/finding { pass_mark }
 import ./rules/period
 import ./rules/rivals { rival_count }
@@ -11,7 +12,8 @@ pub view Method() {
     <h2>"How the test works"</h2>
     <p class="rule">
       "A period is suggested only if the diary spans three full cycles of it, and its score beats "
-      "at least {pass_mark} of {rival_count} shuffled diaries. A tie goes to the shuffle."
+      "at least {pass_mark} of {rival_count} shuffled diaries. A tie goes to the shuffle. A break "
+      "of {diary.shortest_break} or more missing nights doesn't count toward the cycles."
     </p>
     <dl>
       <Point title="The coil">

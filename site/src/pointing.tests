@@ -43,9 +43,7 @@ pub fn written(span: Int, figure_on: fn(Int) -> Int?) -> Text {
 // Writes a line for each night from one date to another, all with the same figure.
 pub fn nightly(first: Str, last: Str) -> Text {
   var text = ""
-  for day in day_of(first)..=day_of(last) {
-    text.add("{time.Date.from_day_number(day)} 7\n")
-  }
+  for day in day_of(first)..=day_of(last) { text.add("{time.Date.from_day_number(day)} 7\n") }
 
   text
 }

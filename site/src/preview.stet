@@ -37,9 +37,20 @@ pub view Preview(found: Reading) {
 
 view Summary(read: Diary) {
   first_figures = read.nights[..min(read.nights.size, 5)].map(night => wording.figure(night.figure))
+  breaks = read.breaks()
 
   <p>{wording.extent(read)}</p>
   <p class="muted">"The figures begin {first_figures.join(", ")}."</p>
+  if breaks.max_by(it => it.length()) is some(longest) {
+    <p class="warning">
+      if breaks.size == 1 {
+        "There's 1 break of {diary.shortest_break} or more missing nights, "
+      } else {
+        "There are {breaks.size} breaks of {diary.shortest_break} or more missing nights. The longest is "
+      }
+      "between {wording.date(longest.before)} and {wording.date(longest.after)}. Is a date mistyped?"
+    </p>
+  }
 }
 
 fn explain(reason: Reason) -> Text {

@@ -19,7 +19,8 @@ pub view Readout() {
     } else if lens.pointed_day is some(day) {
       {about_night(day)}
     } else if not period.has_enough_cycles(journal.diary, dial.setting) {
-      "The diary makes under three turns here, which is too few to judge."
+      "The diary makes under three turns here{wording.breaks_aside(journal.diary)}, which is too "
+      "few to judge."
     } else if journal.scanned is some(scanned) {
       "This winding scores {@scored}, which beats {scanned.rivals_beaten_at(dial.setting)} of "
       "{rival_count} shuffles."

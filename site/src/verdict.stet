@@ -49,10 +49,20 @@ fn about_the_moon(diary: Diary, moon: Finding) -> Text {
       + "a menstrual cycle or payday, can look the same."
     :too_few_cycles => {
       needed = period.span_needed(moon.period)
-      "Three lunar months take {needed} nights, so this diary needs {needed - diary.span()} more."
+      more = needed - diary.counted_span()
+      "Three lunar months take {needed} nights, so this diary needs {more} more.{about_breaks(diary)}"
     }
     :like_chance => "At the moon's period, {rival_count - moon.rivals_beaten()} of {rival_count} "
       + "shuffled diaries line up at least as well as this one."
     :echo(source) => "The moon beats the shuffles, but {wording.source(source)} accounts for it."
+  }
+}
+
+fn about_breaks(diary: Diary) -> Text {
+  missing = (diary.span() - diary.counted_span()).with_commas()
+  match diary.breaks().size {
+    0 => ""
+    1 => " Its break of {missing} missing nights doesn't count."
+    count => " Its {count} breaks, of {missing} missing nights in all, don't count."
   }
 }

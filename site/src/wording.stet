@@ -32,6 +32,11 @@ pub fn extent(of: Diary) -> Text {
   "{nights(of.nights.size)} from {date(of.first_day())} to {date(of.last_day())}, with {missing} missing."
 }
 
+// This follows a count of nights or turns, which would otherwise seem too low.
+pub fn breaks_aside(of: Diary) -> Text {
+  if of.breaks().is_empty() { "" } else { ", breaks aside" }
+}
+
 pub fn figure(recorded: Figure) -> Text { without_zeros("{recorded}") }
 
 // It has three digits, or more if they're needed to tell it from one that's `gap` away.

@@ -14,7 +14,7 @@ pub fn Spiral.new(diary: Diary, winding: Winding) -> Spiral {
   Spiral {
     winding,
     start: (F64(diary.first_day() - winding.pivot) - 0.5) / period.days(winding.period),
-    pitch: (outer_radius - inner_radius) / (period.cycles(diary, winding.period) + 1.0),
+    pitch: (outer_radius - inner_radius) / (period.turns(diary, winding.period) + 1.0),
   }
 }
 

@@ -6,6 +6,9 @@ import time
 // many figures exactly.
 pub const longest_span = 3653
 
+// A run of this many missing nights, or more, is a break.
+pub const shortest_break = 15
+
 // A night is known by the date of its evening, in days since 1970.
 pub type Day = time.DayNumber
 
@@ -14,6 +17,11 @@ pub type Figure = Decimal(3) where -1_000_000_000 <= it <= 1_000_000_000
 pub data Night { day: Day, figure: Figure }
 
 pub fn Night.amount(self) -> F64 { F64(@figure.units) / 1000.0 }
+
+// A break is known by the recorded nights on either side of it.
+pub data Break { before: Day, after: Day }
+
+pub fn Break.length(self) -> Int { @after - @before - 1 }
 
 pub type Diary { pub readonly nights: List<Night> }
   claim @nights.size > 0
@@ -68,12 +76,45 @@ pub fn Diary.span(self) -> Int {
   @last_day() - @first_day() + 1
 }
 
+pub fn Diary.breaks(self) -> List<Break> {
+  claim result.sum(it => it.length()) == @span() - @nights_outside_breaks()
+  claim every it in result {
+    it.length() >= 15 and any i in 1..@nights.size {
+      @nights[i - 1].day == it.before and @nights[i].day == it.after
+    }
+  }
+
+  var found = List<Break>()
+  for i in 1..@nights.size {
+    invariant found.sum(it => it.length())
+      == @nights[i - 1].day - @first_day() - range_list(1, i).sum(at => @counted_with(at))
+
+    gap = Break { before: @nights[i - 1].day, after: @nights[i].day }
+    if gap.length() >= shortest_break { found.push(gap) }
+  }
+
+  found
+}
+
+// Counts the nights that go toward a period's cycles, which is the span without its breaks.
+pub fn Diary.counted_span(self) -> Int {
+  claim result == @nights_outside_breaks()
+
+  // No recorded night is lost from the count, and no stray date adds over 15 nights to it.
+  claim @nights.size <= result <= 1 + 15 * (@nights.size - 1)
+
+  @span() - @breaks().sum(it => it.length())
+}
+
 // Each night counts, and so do the missing ones just before it, unless there are 15 or more.
 pub spec fn Diary.nights_outside_breaks(self) -> Int {
-  1 + range_list(1, @nights.size).sum(i => {
-    missing = @nights[i].day - @nights[i - 1].day - 1
-    if missing >= 15 { 1 } else { 1 + missing }
-  })
+  1 + range_list(1, @nights.size).sum(at => @counted_with(at))
+}
+
+spec fn Diary.counted_with(self, at: Int) -> Int {
+  if not (1 <= at < @nights.size) { return 1 }
+  missing = @nights[at].day - @nights[at - 1].day - 1
+  if missing >= 15 { 1 } else { 1 + missing }
 }
 
 pub fn Diary.missing_count(self) -> Int { @span() - @nights.size }

@@ -27,14 +27,14 @@ pub fn Finding.new(diary: Diary, tried: Period, rival_scores: [Score]) -> Findin
 
   Finding {
     period: tried,
-    diary_span: diary.span(),
+    diary_span: diary.counted_span(),
     score: score.score_at(diary, tried),
     rival_scores,
   }
 }
 
 pub spec fn Finding.is_about(self, diary: Diary) -> Bool {
-  @diary_span == diary.span() and @score == score.score_at(diary, @period)
+  @diary_span == diary.nights_outside_breaks() and @score == score.score_at(diary, @period)
 }
 
 // A tie goes to the shuffle.

@@ -18,7 +18,7 @@ pub fn nearest(length: F64) -> Period {
   Period.units((length * F64(units_per_day)).round().to_int_clamped(shortest.units, longest.units))
 }
 
-// Returns the fewest nights that a diary has to span for this period to be judged.
+// Returns the fewest nights that a diary has to span, breaks aside, for this period to be judged.
 pub fn span_needed(period: Period) -> Int {
   claim (result - 1) * 10_000 < 3 * period.units <= result * 10_000
 
@@ -26,12 +26,13 @@ pub fn span_needed(period: Period) -> Int {
 }
 
 pub fn has_enough_cycles(diary: Diary, period: Period) -> Bool {
-  claim result == (diary.span() * 10_000 >= 3 * period.units)
+  claim result == (diary.nights_outside_breaks() * 10_000 >= 3 * period.units)
 
-  diary.span() >= span_needed(period)
+  diary.counted_span() >= span_needed(period)
 }
 
-pub fn cycles(diary: Diary, period: Period) -> F64 { F64(diary.span()) / days(period) }
+// These are the turns of the coil, which runs on through a break.
+pub fn turns(diary: Diary, period: Period) -> F64 { F64(diary.span()) / days(period) }
 
 // These two are under suspicion before anyone has looked at the diary.
 pub fn is_named(period: Period) -> Bool { period == week or period == lunar_month }

@@ -63,17 +63,18 @@ spec fn is_best(best: Score, diary: Diary, rival: Int, periods: [Period]) -> Boo
 fn periods_for(diary: Diary) -> List<Period> {
   claim never panics
   claim terminates
-  claim every tried in result { 3 * tried.units <= diary.span() * 10_000 }
+  claim every tried in result { 3 * tried.units <= diary.nights_outside_breaks() * 10_000 }
 
   // No whole number of days is passed over, if the diary has three cycles of it.
   claim every days in 2..=90 {
-    if 3 * days <= diary.span() {
+    if 3 * days <= diary.nights_outside_breaks() {
       any tried in result { tried.units == days * 10_000 }
     }
   }
 
+  span = diary.counted_span()
   var periods = List<Period>(), next: Period? = period.shortest
-  while next is some(tried) and period.has_enough_cycles(diary, tried) {
+  while next is some(tried) and span >= period.span_needed(tried) {
     decreases if next is some(it) { 900_001 - it.units } else { 0 }
     invariant every days in 2..=90 {
       if next is none or days * 10_000 < (next?.units else 0) {
@@ -116,7 +117,7 @@ fn notch_size(diary: Diary, near: Period) -> Int {
 
 // Returns how many turns one rhythm gains on another, over the whole diary.
 pub fn drift(diary: Diary, a: Period, b: Period) -> F64 {
-  (period.cycles(diary, a) - period.cycles(diary, b)).abs()
+  (period.turns(diary, a) - period.turns(diary, b)).abs()
 }
 
 // Returns the highest peaks, best first. What's within a turn of a higher one is just its shoulder.
