@@ -1,3 +1,4 @@
+import math
 import random
 import ./diary { Figure, Night }
 import ./helpers { day_of }
@@ -5,11 +6,11 @@ import ./moon
 import ./scan { Scan }
 
 // A drawn diary has 7 hours a night, noise of 0.8 hours, and 8% of its nights missing.
-fn drawn(seed: Int, change_on: fn(Int) -> F64, span: Int = 365) -> Diary {
+fn drawn(seed: Int, change_on: fn(Int) -> F64, noise: F64 = 0.8) -> Diary {
   var rng = random.new(seed), nights = List<Night>()
   first = day_of("2025-01-01") + rng.below(365)
-  for day in first..first + span {
-    hours = 7.0 + 0.8 * rng.normal() + change_on(day)
+  for day in first..first + 365 {
+    hours = 7.0 + noise * rng.normal() + change_on(day)
     if rng.chance(0.08) { continue }
     nights.push(Night { day, figure: Figure.units((1000.0 * hours).round().to_int_clamped()) })
   }
@@ -66,4 +67,41 @@ test "long weekends are still named beside bad full moons" {
   set_time_limit(2m)
   expect trial(day => lost(is_full(day)) + weekend(day)).count(named => named.has(period.week))
     >= 17
+}
+
+type Tenths = Int where 60 <= it <= 360
+
+// With no noise there are no false alarms, so this has to hold every time.
+test "a rhythm one night wide is named alone, whatever its length, if its own period passes" (
+  length: Tenths,
+  offset: Tenths,
+  seed: u8,
+) {
+  set_time_limit(2m)
+  scan = Scan(drawn(seed, day => lost((10 * day + offset) % length < 10), noise: 0.0))
+  days = F64(length) / 10.0
+  to_beat = finding.score_to_beat(scan.sweep.rival_bests)
+  if not scan.sweep.samples.any(it => it.score > to_beat and is_about(it.period, days)) { return }
+
+  // The score is level while the spoke stays in one wedge, so the peak may be a notch or two out.
+  named = scan.suggestions().map(it => period.days(it.period))
+  expect named is [only] and only.is_near(days, max(0.3, 0.015 * days))
+}
+
+test "a week that's really there is named beside a thin rhythm of whole weeks, on any weekday" {
+  set_time_limit(2m)
+  (days, weekday) = (each(14, 21), each(0..7))
+  scan = Scan(drawn(weekday, day => lost(day % days == weekday) + weekend(day), noise: 0.4))
+  named = scan.suggestions().map(it => it.period).sorted()
+  expect named is [first, second] and first == period.week and is_about(second, F64(days))
+}
+
+test "a broad rhythm, or the week with a few freak nights, has no thin spoke named beside it" {
+  set_time_limit(2m)
+  expect trial(day => 0.6 * (math.tau * F64(day) / 12.0).sin())
+      .count(named => named is [only] and is_about(only, 12.0))
+    >= 19
+  expect trial(day => weekend(day) + if day * day % 163 == 1 { 30.0 } else { 0.0 })
+      .count(named => named.all(it => it == period.week))
+    >= 19
 }
