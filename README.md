@@ -139,14 +139,26 @@ beat each shuffle's best score anywhere, which is the dashed line round the dial
 only because of another rhythm, or of a slow trend, is an echo and isn't suggested. The seed is fixed,
 so a diary always gets one verdict.
 
+A spoke that's one night wide scores as well at a half or a third of its period as at its own. So each
+period that passes, from 6 days up, is searched for a spoke of one to three nights that stands clear of
+the nights beside it, and of those a half, a third or any such part of a turn away. That period is named,
+and whatever passes only because of the spoke is its echo, even the week. A second rhythm that's really
+there is still named. This has limits:
+
+- **If a rhythm's own period doesn't pass, it can't be suggested,** and a fraction of it that does pass
+  may be named in its place. In trial years that lost 4 hours on single nights, in noise of 0.8 hours, the
+  period passed 199 times in 200 for the full moon, 60 in 60 for every 21st night, and 41 in 60 for every
+  28th. In 180 nights, the full moon passed 36 times in 60.
+- A faint or ragged spoke may not stand clear, and can then still be taken for its echo. An echo is
+  sometimes named as well, if the spoke always falls on a night that the week also marks.
+- The period that's named is the nearest that was scanned and passes. One that keeps within a night or
+  two of the moon from end to end is called the moon.
+
 The test is approximate. In a trial on diaries of 180 nights, 42 of 1,000 that were pure noise got a
 suggestion, as did 38 of 500 that were very streaky.
 
 ### Open questions about the test
 
-- **Should a spoke that's one night wide be told from its echoes?** For now it often isn't, if its period
-  is two weeks or more. In 20 trial diaries each, one bad night a fortnight was reported as the week 16
-  times, and one every 28 days was named rightly once. That would take finer wedges, and so another score.
 - **Should "anywhere" include a winding between two scanned periods?** For now it doesn't, and such a
   winding is never suggested, unless it's the moon's. A shuffle can do better there than its best, so
   the readout may count one as beaten that matches the diary at that very winding.

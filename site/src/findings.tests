@@ -177,3 +177,9 @@ test "several breaks are added up, and the week waits for its three cycles too" 
   expect tab.texts(css("{week_card} p"))
     == ["Needs 21 nights, and the diary spans 20, breaks aside."]
 }
+
+test "one bad night a fortnight is named, and the week is shown as its echo" {
+  tab = open_with_diary(written(140, night => if night % 14 == 3 { 9 } else { 2 }))
+  expect verdict_of(tab)[0] == "No clear sign of the moon. It looks like a cycle of 14 days."
+  expect tab.texts(css("{week_card} header")) == ["The week Echo of 14 days"]
+}

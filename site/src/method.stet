@@ -41,7 +41,9 @@ pub view Method() {
       <Point title="Echoes">
         "A weekly rhythm also shows at 3.5 and 14 days. A period that loses over a third of its "
         "score once a suggested rhythm or a slow trend is taken out is called an echo, and isn't "
-        "suggested. A thin spoke can be mistaken for its echo, so try twice the period too."
+        "suggested. A spoke that's one night wide gets the credit ahead of its echoes, even the "
+        "week. But if its own period fails the test, an echo may be named in its place, so try two "
+        "or three times the period too."
       </Point>
       <Point title="The moon">
         "This moon keeps an even month of {wording.days(period.lunar_month)} days, so it can be a "

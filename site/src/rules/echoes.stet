@@ -5,16 +5,68 @@ import ./coil { Winding }
 import ./diary { Day, Diary }
 import ./finding { Finding, Source }
 import ./period { Period }
-import ./score
+import ./score { Score }
+import ./spokes { Spoke }
 import ./wedges
 
 // Returns, for each of the findings, what it's an echo of.
 pub fn sources(diary: Diary, findings: [Finding]) -> List<Source?> {
   claim result.size == findings.size
 
+  // Thin spokes come first. Only their own nights are leveled, so a week that's really there
+  // outlasts a spoke at 21 days.
   passing = findings.filter(it => it.is_suggested())
+  (thin, rest) = thin_spokes(diary, passing)
+  var echoes = Map<Int, Source>(), standing = List<Finding>()
+  for found in passing {
+    if spoke_behind(diary, thin, found) is some(rhythm) {
+      echoes[found.period.units] = :rhythm(rhythm)
+    } else {
+      standing.push(Finding(rest, found.period, found.rival_scores))
+    }
+  }
+
+  mark_broad_echoes(rest, standing, edit echoes)
+  findings.map(it => if thin.any(spoke => spoke.period == it.period) {
+    none
+  } else {
+    echoes.get(it.period.units)
+  })
+}
+
+// Returns the spokes from the best down, and the diary that's left without them. A spoke's edges
+// are never quite exact, so one that's slight beside the best may be just what that left behind.
+fn thin_spokes(diary: Diary, passing: [Finding]) -> (List<Spoke>, Diary) {
+  var thin = List<Spoke>(), rest = copy diary
+  for _ in passing {
+    spoke = passing.filter_map(it => spokes.own(rest, it.period)).max_by(it => it.merit) else break
+    if thin is [best, ..] and 16.0 * spoke.merit < best.merit { break }
+    rest = spoke.taken_from(rest)
+    thin.push(spoke)
+  }
+
+  (thin, rest)
+}
+
+// Returns the period of the spoke without which a finding both fades and fails the test.
+fn spoke_behind(diary: Diary, thin: [Spoke], found: Finding) -> Period? {
+  for i, spoke in thin {
+    left = score.score_without(
+      diary,
+      found.period,
+      day => thin[..i + 1].find_last_where(it => it.has(day)) else -1,
+    )
+    if has_faded(found, left) and left <= finding.score_to_beat(found.rival_scores) {
+      return spoke.period
+    }
+  }
+
+  none
+}
+
+fn mark_broad_echoes(diary: Diary, passing: [Finding], edit echoes: Map<Int, Source>) {
   in_turn = passing.sorted_by(it => (precedence(diary, it, passing), -pull(diary, it.period)))
-  var rhythms = List<Period>(), echoes = Map<Int, Source>()
+  var rhythms = List<Period>()
   for found in in_turn {
     if rhythms.first_where(rhythm => accounts_for(diary, rhythm, found)) is some(rhythm) {
       echoes[found.period.units] = :rhythm(rhythm)
@@ -24,8 +76,6 @@ pub fn sources(diary: Diary, findings: [Finding]) -> List<Source?> {
       rhythms.push(found.period)
     }
   }
-
-  findings.map(it => echoes.get(it.period.units))
 }
 
 // A spoke that's one night wide may fill only part of its wedge. So the wedges are cut into slivers
@@ -44,10 +94,12 @@ fn is_trend(diary: Diary, found: Finding) -> Bool {
   fades_without(diary, found, day => (day - diary.first_day()) * period.units_per_day / whole_turns)
 }
 
-// A finding fades if it loses over a third of its score.
 fn fades_without(diary: Diary, found: Finding, group_of: fn(Day) -> Int) -> Bool {
-  3 * score.score_without(diary, found.period, group_of).units < 2 * found.score.units
+  has_faded(found, score.score_without(diary, found.period, group_of))
 }
+
+// A finding fades if it loses over a third of its score.
+fn has_faded(found: Finding, left: Score) -> Bool { 3 * left.units < 2 * found.score.units }
 
 // The moon and the week get the credit first, unless a period that fits far better accounts for
 // them.

@@ -83,9 +83,7 @@ test "a rhythm one night wide is named alone, whatever its length, if its own pe
   to_beat = finding.score_to_beat(scan.sweep.rival_bests)
   if not scan.sweep.samples.any(it => it.score > to_beat and is_about(it.period, days)) { return }
 
-  // The score is level while the spoke stays in one wedge, so the peak may be a notch or two out.
-  named = scan.suggestions().map(it => period.days(it.period))
-  expect named is [only] and only.is_near(days, max(0.3, 0.015 * days))
+  expect scan.suggestions() is [only] and is_about(only.period, days)
 }
 
 test "a week that's really there is named beside a thin rhythm of whole weeks, on any weekday" {
@@ -104,4 +102,19 @@ test "a broad rhythm, or the week with a few freak nights, has no thin spoke nam
   expect trial(day => weekend(day) + if day * day % 163 == 1 { 30.0 } else { 0.0 })
       .count(named => named.all(it => it == period.week))
     >= 19
+}
+
+test "one bad night in 30 isn't put down to the moon, or to half of 30" {
+  scan = Scan(drawn(each(0..3), day => lost(day % 30 == 0), noise: 0.2))
+  expect scan.suggestions() is [only] and is_about(only.period, 30.0)
+}
+
+test "a thin spoke is found among the largest figures, even with a night that's at the other limit" {
+  diary = helpers.daily(365, day => if day % 14 == 0 and day != 140 {
+    1_000_000_000
+  } else {
+    -1_000_000_000
+  })
+
+  expect Scan(diary).suggestions() is [only] and is_about(only.period, 14.0)
 }

@@ -5,6 +5,7 @@ import ./finding { Finding }
 import ./period { Period }
 import ./rivals { Rivals, score_alone }
 import ./score
+import ./spokes
 import ./sweep { Sweep }
 
 part proofs/scan
@@ -46,7 +47,8 @@ pub fn Scan.new(diary: Diary) -> Scan {
   moon = Finding(diary, period.lunar_month, shuffles.scores_at(period.lunar_month))
   week = Finding(diary, period.week, shuffles.scores_at(period.week))
   var findings: List<Finding> = [moon, week]
-  for peak in swept.peaks(diary, peaks_judged) {
+  for rough_peak in swept.peaks(diary, peaks_judged) {
+    peak = sharpened(diary, swept, rough_peak)
     if period.is_named(peak) or is_peak_of(diary, peak, moon) or is_peak_of(diary, peak, week) {
       continue
     }
@@ -58,9 +60,24 @@ pub fn Scan.new(diary: Diary) -> Scan {
   Scan { diary, sweep: swept, findings }
 }
 
-// Noise moves a rhythm's peak a little to one side of its true period.
+// The score is level for as long as a thin spoke stays in its wedge, so the peak is anywhere there.
+// This moves it to where the spoke is straightest, among the periods near it that pass.
+fn sharpened(diary: Diary, swept: Sweep, peak: Period) -> Period {
+  claim result == peak or swept.has_tried(result)
+
+  to_beat = finding.score_to_beat(swept.rival_bests)
+  near = swept.samples.filter(it => it.score > to_beat and sweep.drift(diary, it.period, peak) < 0.5)
+  if near.size < 2 { return peak }
+  spacing = spokes.own(diary, peak)?.spacing(diary) else return peak
+  near.min_by(it => (period.days(it.period) - spacing).abs())?.period else peak
+}
+
+// Noise moves a rhythm's peak a little to one side of its true period. But one bad night in 30
+// makes a far sharper spoke there than at the moon's.
 fn is_peak_of(diary: Diary, peak: Period, named: Finding) -> Bool {
-  named.is_suggested() and sweep.drift(diary, peak, named.period) <= 0.3
+  named.is_suggested()
+    and sweep.drift(diary, peak, named.period) <= 0.3
+    and spokes.own(diary, peak) is none
 }
 
 pub fn Scan.moon(self) -> Finding { @findings[0] }
