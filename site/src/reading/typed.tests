@@ -300,3 +300,18 @@ test "a line that has no date doesn't change how the nights are read" {
     == "20 45 (not line 3) (not line 4)"
   expect figures("2026-03-01;8,432 / 2026-03-02;987 / Average;4709,5") == "8432 987 (not line 3)"
 }
+
+test "a bedtime after midnight belongs to the evening before" {
+  expect figures(
+    "Start,End,Hours / 2026-03-01 23:10,2026-03-02 06:40,7.5 / 2026-03-03 00:30,2026-03-03 06:30,6"
+      + " / 2026-03-03 22:45,2026-03-04 06:45,8"
+  ) == "7.5 6 8"
+  expect figures(
+    "Start,Hours / 3/13/2026 11:10 PM,7.5 / 3/15/2026 12:30 AM,6 / 3/15/2026 10:45 PM,8"
+  ) == "_ ".repeat(12) + "7.5 6 8"
+}
+
+test "times of waking move no night" {
+  expect figures("Woke,Hours / 2026-03-01 06:40,7.5 / 2026-03-02 05:30,6 / 2026-03-03 07:00,8")
+    == "7.5 6 8"
+}
