@@ -314,3 +314,63 @@ test "it makes no difference how the lines end" (entries: Month) {
   lines = List.filled_by(entries.size, i => entries[i].written(i + 1))
   expect figures(lines.join(ending)) == figures(lines.join("\n"))
 }
+
+// This is in minutes from the midnight that begins a night's date, so from 18:00 to 05:59.
+type Bedtime = Int where 18 * 60 <= it < 30 * 60
+type Evening = Int where 18 * 60 <= it < 24 * 60
+type Bedtimes = List<(Bedtime, Hours)> where it.size < 28
+
+table Stamp | pattern: Str {
+  plain     | "2026-03-DD HH:MM,#"
+  iso       | "2026-03-DDTHH:MM:00-05:00;#"
+  typed_iso | "2026-03-DDTHH:MM # woke at 3:00"
+  american  | "March DD, 2026 hh:MM AP,#"
+  tight     | "DD March 2026 hh:MM:00ap\t#"
+  narrow    | "\"Mar DD, 2026, hh:MM\u{202f}AP\",#"
+  typed     | "2026-03-DD hh:MM a.p. #"
+  range     | "2026-03-DD HH:MM-07:00 #"
+  with_end  | "2026-03-DD HH:MM,2026-04-01 05:00,#"
+}
+
+fn stamped(pattern: Str, day: Int, minutes: Int, hours: Hours) -> Text {
+  hour = minutes / 60 % 24
+  (half, clock_hour) = (if hour < 12 { "a" } else { "p" }, (hour + 11) % 12 + 1)
+  pattern
+    .replace("DD", (day + minutes / (24 * 60)).zero_pad(2))
+    .replace("HH", hour.zero_pad(2))
+    .replace("hh", "{clock_hour}")
+    .replace("MM", (minutes % 60).zero_pad(2))
+    .replace("AP", "{half.upper_ascii()}M")
+    .replace("ap", "{half}m")
+    .replace("a.p.", "{half}.m.")
+    .replace("#", "{hours}")
+}
+
+test "each night goes by its evening, however late its bedtime" (
+  earlier: Bedtimes,
+  evening: Evening,
+  stamp: Stamp,
+) {
+  nights = earlier + [(evening, 7)]
+  lines = List.filled_by(nights.size, i => stamped(stamp.pattern, i + 1, nights[i].0, nights[i].1))
+  expect figures(lines.join("\n")) == nights.map(night => "{night.1}").join(" ")
+}
+
+type Daytime = Int where 0 <= it < 18 * 60
+type Wakings = List<(Daytime, Hours)> where 1 <= it.size < 28
+
+test "no night is moved unless some date comes with an evening's time" (
+  nights: Wakings,
+  stamp: Stamp,
+) {
+  lines = List.filled_by(nights.size, i => stamped(stamp.pattern, i + 1, nights[i].0, nights[i].1))
+  expect figures(lines.join("\n")) == nights.map(night => "{night.1}").join(" ")
+}
+
+test "a time in another column or in a remark moves no night" (nights: Wakings) {
+  pattern = each("2026-03-DD,#,HH:MM", "2026-03-DD, hh:MM AP, #", "2026-03-DD # bed at HH:MM")
+  lines = List.filled_by(nights.size, i => stamped(pattern, i + 1, nights[i].0, nights[i].1))
+  last = stamped(pattern.replace("DD", each("DD", "DDT23:00")), nights.size + 1, 23 * 60, 7)
+  expect figures((lines + [last]).join("\n"))
+    == (nights.map(night => "{night.1}") + ["7"]).join(" ")
+}
