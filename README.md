@@ -165,8 +165,14 @@ suggestion, as did 38 of 500 that were very streaky.
 
 ## Where the brief is silent
 
-- A night goes by the date of its evening, and a time of day in the date's cell is ignored. So a
-  tracker's bedtime of 00:30 on Monday counts as Monday night.
+- A night goes by the date of its evening. If any night's date comes with a time from 18:00 on, the
+  diary's times are bedtimes, so 00:30 on Monday is Sunday night, as is any time before 06:00. The preview
+  counts the nights that were moved. Otherwise times are ignored, since they may be times of waking.
+  - So no night is moved in a diary whose bedtimes are all after midnight. And in a diary of wakings,
+    one time in the evening moves every waking before 06:00.
+  - The time has to be in the date's cell, or straight after the date on a typed line, and is taken as
+    it's written, whatever its zone. One in another column or in a remark never counts. Nor does the
+    `23:10` in `2026-03-01 23:10 7.5`, which is the first of two figures.
 - The week takes 21 nights and the moon 89, counted from the first recorded night to the last. A gap of
   up to 14 nights counts toward them, and a break doesn't. The preview counts the breaks, names the
   longest (the earliest, in a tie) and asks whether a date is mistyped. The diary can still be saved,

@@ -304,3 +304,31 @@ test "the preview counts the breaks, and names the earliest of the longest" {
   tab.type("Nightly figures", "2026-01-01 7\n2026-01-16 7")
   expect preview_of(tab).size == 2
 }
+
+test "the preview counts the nights that a bedtime moved, and no others" {
+  tab = start_with(
+    "Start,End,Hours\n2026-03-01 23:10,2026-03-02 06:40,7.5\n2026-03-03 00:30,2026-03-03 06:30,6\n"
+      + "2026-03-03 22:45,2026-03-04 06:45,8"
+  )
+  expect preview_of(tab) == [
+    "3 nights from 1 Mar 2026 to 3 Mar 2026, with none missing.",
+    "The figures begin 7.5, 6, 8.",
+    "1 night was moved to the evening before, for a bedtime after midnight.",
+  ]
+
+  // One of these has no figure, and another is the second sleep of its night.
+  tab.type(
+    "Nightly figures",
+    "2026-03-01 01:00,5\n2026-03-01 23:00,3\n2026-03-02 04:00,2\n2026-03-03 01:00,\n2026-03-04 02:00,6",
+  )
+  expect preview_of(tab) == [
+    "3 nights from 28 Feb 2026 to 3 Mar 2026, with 1 missing.",
+    "The figures begin 5, 3, 6.",
+    "2 nights were moved to the evening before, for a bedtime after midnight.",
+    "1 line will be left out:",
+    "Line 3: 1 Mar 2026 already has a figure.",
+  ]
+  tab.type("Nightly figures", "Woke,Hours\n2026-03-01 06:40,7.5\n2026-03-02 05:30,6\n2026-03-03 07:00,8")
+  expect preview_of(tab)
+    == ["3 nights from 1 Mar 2026 to 3 Mar 2026, with none missing.", "The figures begin 7.5, 6, 8."]
+}

@@ -9,7 +9,7 @@ const most_lines_listed = 50
 pub view Preview(found: Reading) {
   <div class="preview" role="status">
     match found.outcome {
-      :ready(read) => <Summary read={read}/>
+      :ready(read) => <Summary read={read} moved_count={found.moved_count}/>
       :no_figures => <p class="warning">
         "No figures found yet. Try lines such as “2026-03-01 7.5”, with a year in each date."
       </p>
@@ -35,12 +35,17 @@ pub view Preview(found: Reading) {
   </div>
 }
 
-view Summary(read: Diary) {
+view Summary(read: Diary, moved_count: Int) {
   first_figures = read.nights[..min(read.nights.size, 5)].map(night => wording.figure(night.figure))
   breaks = read.breaks()
 
   <p>{wording.extent(read)}</p>
   <p class="muted">"The figures begin {first_figures.join(", ")}."</p>
+  if moved_count > 0 {
+    <p>
+      "{moved_count.with_noun("night was", "nights were")} moved to the evening before, for a bedtime after midnight."
+    </p>
+  }
   if breaks.max_by(it => it.length()) is some(longest) {
     <p class="warning">
       if breaks.size == 1 {

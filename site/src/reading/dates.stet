@@ -7,6 +7,10 @@ pub type Order = day_first | month_first
 
 const weekdays = ["monday", "tuesday", "wednesday", "thursday", "friday", "saturday", "sunday"]
 
+const digits = ascii_set("0123456789")
+const clock_marks = ascii_set("0123456789:.")
+const letters = ascii_set_where(c => c is 'a'..='z')
+
 // A weekday before the date, and a time after it, are ignored.
 pub fn read(text: Str, order: Order) -> Day? {
   [first, second, third] = parts_of(text) else return none
@@ -24,6 +28,28 @@ pub fn read(text: Str, order: Order) -> Day? {
 }
 
 pub fn is_date(text: Str) -> Bool { Order.all.any(order => read(text, order) is not none) }
+
+// Gives the hour of the time that follows a date, as in "2026-03-01T23:10" or "3/1/2026 11:10 PM".
+pub fn hour_after_date(text: Str) -> Int? {
+  for at in 1..text.size {
+    if text[at - 1] == ':' and text[at].is_digit() {
+      return opening_hour(text[text[..at - 1].trim_end_chars(digits).size..])
+    }
+  }
+
+  none
+}
+
+// Gives the hour, from 0 to 24, of a time such as "23:10", "11:10 PM" or "11pm" that opens the text.
+pub fn opening_hour(text: Str) -> Int? {
+  hour = try text[..text.bytes.skip(0, digits)].parse_digits(10)
+  after = text.trim_start_chars(clock_marks).replace("\u{202f}", " ").trim().lower_ascii().replace(".", "")
+  match after[..after.bytes.skip(0, letters)] {
+    "am" if hour <= 12 => hour % 12
+    "pm" if hour <= 12 => hour % 12 + 12
+    else => if hour <= 24 and text.trim_start_chars(digits).starts_with(":") { hour } else { none }
+  }
+}
 
 pub fn is_weekday(part: Str) -> Bool { weekdays.any(name => abbreviates(part, name)) }
 
@@ -64,7 +90,7 @@ pub fn is_plausible(year: Int) -> Bool { 1900 <= year < 2200 }
 
 fn read_ordinal(part: Str) -> Int? {
   for ending in ["st", "nd", "rd", "th"] {
-    if part.strip_suffix(ending) is some(digits) { return digits.to_int() }
+    if part.strip_suffix(ending) is some(number) { return number.to_int() }
   }
 
   part.to_int()

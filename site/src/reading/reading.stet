@@ -53,6 +53,8 @@ pub data Reading {
   column: Column? = none,
   has_dates: Bool = true,
   has_zeros: Bool = false,
+  // This counts the diary's nights that a bedtime after midnight put on the evening before.
+  moved_count: Int = 0,
   // This is the order that was used, if the dates could be read in either.
   unclear_order: Order? = none,
   // This is the unit that plain numbers were taken to be in, if lengths of time are among them.
@@ -99,14 +101,27 @@ pub fn Reading.new(paste: Paste) -> Reading {
     unclear_unit: if cells.has_unclear_unit(found) { notation.unit } else { none },
   }
 
-  reading.outcome = if days_of(rows, order, paste.first_date) is some(days) {
-    measure = Measure(header, rows, column.index, likeliest.index, notation, paste.zero_is_missing)
-    gathering.gather(rows, days, measure, edit reading.left_out)
-  } else {
-    :needs_first_date
+  days = days_of(rows, order, paste.first_date)
+    else return Reading { ..reading, outcome: :needs_first_date }
+  measure = Measure(header, rows, column.index, likeliest.index, notation, paste.zero_is_missing)
+  reading.outcome = gathering.gather(rows, days, measure, edit reading.left_out)
+  reading.moved_count = count_moved(rows, days, measure, reading.left_out)
+  reading
+}
+
+fn count_moved(rows: [Row], days: [Day?], measure: Measure, left_out: [LeftOut]) -> Int {
+  if not has_bedtimes(rows) { return 0 }
+  listed = Set.of(left_out.map(it => it.line))
+  var count = 0
+  for i, row in rows {
+    if is_after_midnight(row)
+        and not listed.has(row.line)
+        and measure.read(row, days[i]) is :recorded(_) {
+      count += 1
+    }
   }
 
-  reading
+  count
 }
 
 pub fn Reading.diary(self) -> Diary? {
@@ -195,11 +210,26 @@ fn misfit(rows: [Row], order: Order) -> (Int, Int) {
   (rows.size - days.size, (days.max() else 0) - (days.min() else 0))
 }
 
+// Without a time in the evening, they may all be times of waking.
+fn has_bedtimes(rows: [Row]) -> Bool { rows.any(row => row.hour is some(hour) and hour >= 18) }
+
+fn is_after_midnight(row: Row) -> Bool { row.hour is some(hour) and hour < 6 }
+
 // If there are no dates, each line is the next night, and so a blank line is a missing one.
 fn days_of(rows: [Row], order: Order, first_date: time.Date?) -> List<Day?>? {
   claim if result is some(days) { days.size == rows.size }
+
+  // A night keeps its written date, unless its time is before 06:00 and some time is from 18:00 on.
+  spec has_evening = any row in rows { row.hour is some(hour) and hour >= 18 }
   claim every i, row in rows {
-    if row.has_date() { result is some(days) and days[i] == row.day(order) }
+    if row.has_date() {
+      result is some(days)
+        and if has_evening and row.hour is some(hour) and hour < 6 and row.day(order) is some(day) {
+          days[i] == Day.of(day - 1)
+        } else {
+          days[i] == row.day(order)
+        }
+    }
   }
 
   // A row without a date only gets one in a bare list, counting from its first figure's.
@@ -214,7 +244,14 @@ fn days_of(rows: [Row], order: Order, first_date: time.Date?) -> List<Day?>? {
       and every i, day in days { day == Day.of(start.day_number() + i - first) }
   }
 
-  if rows.any(row => row.has_date()) { return rows.map(row => row.day(order)) }
+  if rows.any(row => row.has_date()) {
+    are_bedtimes = has_bedtimes(rows)
+    return rows.map(row => {
+      day = try row.day(order)
+      if are_bedtimes and is_after_midnight(row) { Day.of(day - 1) } else { day }
+    })
+  }
+
   start = try first_date
   if not dates.is_plausible(start.year) { return none }
   first_figure = try rows.find_where(row => row.cell(0).is_figure())

@@ -12,6 +12,8 @@ const line_endings = ["\r\n", "\r", "\u{b}", "\u{c}", "\u{85}", "\u{2028}", "\u{
 pub data Row {
   line: Int,
   date: Text?,
+  // This is the hour of the time of day that comes with the date.
+  hour: Int? = none,
   cells: List<Text>,
   // Only a typed line has these, and its date is the first.
   words: List<Text> = [],
@@ -20,7 +22,8 @@ pub data Row {
 }
 
 fn Row.new(line: Int, cells: [Text]) -> Row {
-  Row { line, date: cells.first_where(cell => is_date(cell)), cells }
+  date = cells.first_where(cell => is_date(cell))
+  Row { line, date, hour: dates.hour_after_date(date else ""), cells }
 }
 
 pub fn Row.text(self, column: Int) -> Text { @cells.get(column)?.trim() else "" }
@@ -178,10 +181,17 @@ fn with_typed_lines_split(all: [Row]) -> List<Row> {
       for word in piece.text.split(' ') { words.push(word) }
     }
 
-    found.push(Row { line: lines[i].number, date, cells: List.filled(start, date) + cells, words })
+    hour = dates.hour_after_date(date) else hour_before_figures(cells)
+    found.push(Row { line: lines[i].number, date, hour, cells: List.filled(start, date) + cells, words })
   }
 
   found
+}
+
+// In "2026-03-01 11:10 PM 7.5" the time goes with the date, but a bare 23:10 there is a figure.
+fn hour_before_figures(cells: [Text]) -> Int? {
+  first_figure = try cells.find_where(cell => Cell(cell).is_figure())
+  if first_figure == 0 { none } else { dates.opening_hour(cells[0]) }
 }
 
 // Gives the column for a typed line's first figure. It's the table's own, if the table has a header

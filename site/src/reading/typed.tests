@@ -129,7 +129,8 @@ test "a figure that's run into its date doesn't vanish" {
 
 test "a comma in a date doesn't make a table" {
   expect figures("March 1, 2026 7.5 / March 2, 2026 6") == "7.5 6"
-  expect figures("March 1, 2026 23:10, 7.5 / March 2, 2026 00:30, 6") == "7.5 6"
+  expect figures("March 1, 2026 23:10, 7.5 / March 2, 2026 07:30, 6") == "7.5 6"
+  expect figures("March 1, 2026 23:10, 7.5 / March 3, 2026 00:30, 6") == "7.5 6"
   expect figures("March 1, 2026 7.5 / March 2, 2026: 6 / Tuesday, March 3, 2026 - 5h 15m hot")
     == "7.5 6 5.25"
   expect figures("Sunday, 1 March 2026 7:30 / Monday, 2 March 2026 / Tue, 3 March 2026 6:00")
@@ -314,4 +315,17 @@ test "a bedtime after midnight belongs to the evening before" {
 test "times of waking move no night" {
   expect figures("Woke,Hours / 2026-03-01 06:40,7.5 / 2026-03-02 05:30,6 / 2026-03-03 07:00,8")
     == "7.5 6 8"
+}
+
+test "an evening begins at 18:00, and a bedtime at 06:00 stays on its date" {
+  expect figures("2026-03-01 17:59,7 / 2026-03-03 05:59,6") == "7 _ 6"
+  expect figures("2026-03-01 18:00,7 / 2026-03-03 05:59,6 / 2026-03-04 06:00,5") == "7 6 _ 5"
+  expect figures("2026-03-01 12:30 PM,7 / 2026-03-03 12:30 AM,6") == "7 _ 6"
+  expect figures("2026-03-01 6 pm 7 / 2026-03-03 1am 6 / 2026-03-04 11.30pm 5") == "7 6 _ 5"
+}
+
+test "neither a typed figure nor a remark is a bedtime" {
+  expect figures("2026-03-01T23:10 7 / 2026-03-03 5:30") == "7 _ 5.5"
+  expect figures("2026-03-01 23:10 7 / 2026-03-03 00:30 6", column: 2) == "7 _ 6"
+  expect figures("2026-03-01T05:00 7 / 2026-03-02 7 pm nap for 2 hours") == "7 (not line 2)"
 }
