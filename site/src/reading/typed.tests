@@ -329,3 +329,8 @@ test "neither a typed figure nor a remark is a bedtime" {
   expect figures("2026-03-01 23:10 7 / 2026-03-03 00:30 6", column: 2) == "7 _ 6"
   expect figures("2026-03-01T05:00 7 / 2026-03-02 7 pm nap for 2 hours") == "7 (not line 2)"
 }
+
+test "a remark after a dash is listed, and a dash alone isn't" {
+  expect figures("2026-03-01 7 / 2026-03-02 - about 6 / 2026-03-03 - / 2026-03-04 5")
+    == "7 _ _ 5 (not line 2)"
+}
