@@ -328,7 +328,12 @@ test "the preview counts the nights that a bedtime moved, and no others" {
     "1 line will be left out:",
     "Line 3: 1 Mar 2026 already has a figure.",
   ]
-  tab.type("Nightly figures", "Woke,Hours\n2026-03-01 06:40,7.5\n2026-03-02 05:30,6\n2026-03-03 07:00,8")
-  expect preview_of(tab)
-    == ["3 nights from 1 Mar 2026 to 3 Mar 2026, with none missing.", "The figures begin 7.5, 6, 8."]
+  tab.type(
+    "Nightly figures",
+    "Woke,Hours\n2026-03-01 06:40,7.5\n2026-03-02 05:30,6\n2026-03-03 07:00,8",
+  )
+  expect preview_of(tab) == [
+    "3 nights from 1 Mar 2026 to 3 Mar 2026, with none missing.",
+    "The figures begin 7.5, 6, 8.",
+  ]
 }

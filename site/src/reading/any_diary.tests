@@ -48,12 +48,12 @@ table Style   | pattern: Str {
 }
 
 // This comes between the date and the figure.
-table Lead | mark: Str | is_dash: Bool {
-  space    | " "       | false
-  colon    | ": "      | false
-  hyphen   | " - "     | true
-  en_dash  | " – "     | true
-  em_dash  | " — "     | true
+table Lead | mark: Str {
+  space    | " "
+  colon    | ": "
+  hyphen   | " - "
+  en_dash  | " – "
+  em_dash  | " — "
 }
 
 data Entry { style: Style, lead: Lead, amount: Amount?, remark: (Joint, Remark)? }
@@ -83,10 +83,8 @@ fn Entry.written(self, day: Int) -> Text {
   line
 }
 
-// Words in the place of a figure are reported, unless a dash says that the night is missing.
-fn Entry.is_left_out(self) -> Bool {
-  @amount is none and @remark is some((joint, _)) and joint != :dash and not @lead.is_dash
-}
+// Words in the place of a figure are reported, whether or not a dash comes first.
+fn Entry.is_left_out(self) -> Bool { @amount is none and @remark is not none }
 
 fn meant(entries: [Entry]) -> Text {
   is_in_hours = entries.any(entry => entry.amount is some(:hours(_) | :both(_, _, _)))
@@ -123,7 +121,15 @@ test "a remark changes no figure in a table either" (earlier: Month, last: Entry
     text.add("{i + 1} March 2026{separator}{entry.amount?.written() else "-"}{remark}\n")
   }
 
-  expect figures(text) == meant(entries.map(entry => Entry { ..entry, lead: :hyphen }))
+  // A remark that follows the table's separator is in the next column, so its dash stands alone.
+  in_cells = entries.map(
+    entry => if entry.remark is some((joint, _)) and joint.mark[0] == separator[0] {
+      Entry { ..entry, remark: none }
+    } else {
+      entry
+    }
+  )
+  expect figures(text) == meant(in_cells)
 }
 
 table Clutter | mark: Str {

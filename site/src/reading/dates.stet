@@ -40,10 +40,15 @@ pub fn hour_after_date(text: Str) -> Int? {
   none
 }
 
-// Gives the hour, from 0 to 24, of a time such as "23:10", "11:10 PM" or "11pm" that opens the text.
+// Gives the hour, from 0 to 24, of a time such as "23:10", "11:10 PM" or "11pm" that opens the
+// text.
 pub fn opening_hour(text: Str) -> Int? {
   hour = try text[..text.bytes.skip(0, digits)].parse_digits(10)
-  after = text.trim_start_chars(clock_marks).replace("\u{202f}", " ").trim().lower_ascii().replace(".", "")
+  after = text.trim_start_chars(clock_marks)
+    .replace("\u{202f}", " ")
+    .trim()
+    .lower_ascii()
+    .replace(".", "")
   match after[..after.bytes.skip(0, letters)] {
     "am" if hour <= 12 => hour % 12
     "pm" if hour <= 12 => hour % 12 + 12

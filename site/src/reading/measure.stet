@@ -1,6 +1,7 @@
 // Takes from each row the figure of the one measure that's being tested, such as hours slept.
 import /site/src/rules/diary { Day, Night }
 import ./cells { Notation }
+import ./pieces
 import ./sheet { Row }
 
 pub type Reason = no_date | in_quotes | unreadable(Text) | misplaced(Text) | repeated(Day)
@@ -109,7 +110,8 @@ pub spec fn Measure.written(self, row: Row, day: Day?) -> Night? {
 }
 
 // These are the only rows that may go without a word: an empty one, a zero that's said to be
-// missing, a mark such as "-", and an empty cell with no stray figure beside it.
+// missing, a mark such as "-" unless it's a dash with a remark, and an empty cell with no stray
+// figure beside it.
 pub spec fn Measure.may_pass_over(self, row: Row) -> Bool {
   opaque
 
@@ -117,6 +119,7 @@ pub spec fn Measure.may_pass_over(self, row: Row) -> Bool {
     return @zero_is_missing and row.cell(@column).figure(@notation) == 0
   }
 
+  if pieces.remark_after_dash(pieces.split(row.text(@column))) is not none { return false }
   row.is_blank()
     or not row.text(@column).is_empty()
     or not (row.first_figure() is some(at) and @stray_columns.has(at))

@@ -60,6 +60,16 @@ pub fn read_cell(text: Str) -> Cell {
   }
 }
 
+// Gives the remark in "- about 6", or in any text that has a dash before its first word.
+pub fn remark_after_dash(all: [Piece]) -> Text? {
+  start = try all.find_where(it => it.kind == :word)
+  if all[..start].any(it => dashes.has(it.text)) {
+    all[start..].map(it => it.text).join(" ")
+  } else {
+    none
+  }
+}
+
 // What follows the number in "11:10 PM", "1 March" or "1 März 2026" isn't a remark.
 fn is_remark(words: [Piece]) -> Bool {
   (first, second) = (plain(words[0].text), words.get(1))

@@ -182,7 +182,13 @@ fn with_typed_lines_split(all: [Row]) -> List<Row> {
     }
 
     hour = dates.hour_after_date(date) else hour_before_figures(cells)
-    found.push(Row { line: lines[i].number, date, hour, cells: List.filled(start, date) + cells, words })
+    found.push(Row {
+      line: lines[i].number,
+      date,
+      hour,
+      cells: List.filled(start, date) + cells,
+      words,
+    })
   }
 
   found

@@ -66,7 +66,8 @@ fn sharpened(diary: Diary, swept: Sweep, peak: Period) -> Period {
   claim result == peak or swept.has_tried(result)
 
   to_beat = finding.score_to_beat(swept.rival_bests)
-  near = swept.samples.filter(it => it.score > to_beat and sweep.drift(diary, it.period, peak) < 0.5)
+  near =
+    swept.samples.filter(it => it.score > to_beat and sweep.drift(diary, it.period, peak) < 0.5)
   if near.size < 2 { return peak }
   spacing = spokes.own(diary, peak)?.spacing(diary) else return peak
   near.min_by(it => (period.days(it.period) - spacing).abs())?.period else peak
