@@ -65,7 +65,7 @@ given. That it's the share of the variance is only tested, against a plain model
 **A line with a date and a figure gives that night its whole figure, or is listed as left out** before
 the diary is saved. That's proved from the rows that were read, whenever they make a diary. Each row
 after the header is kept or listed, unless its cell in the chosen column is a mark such as `-`, a zero
-that you've said is missing, or empty. An empty one is still listed if the row's first figure is in a
+that you've said is missing, or empty. A dash with a remark is listed. An empty one is still listed if the row's first figure is in a
 column that isn't another measure's. A date's first figure is always kept, unless it's part of a
 remark. Cutting text into rows, reading a date or a figure with its unit and decimal mark, choosing the
 column, and telling a header, a remark or another measure's column are only tested, on examples and on
@@ -95,7 +95,8 @@ that isn't a unit. A figure in a table's cell or in a bare list may have a remar
 - `7,125` is 7.125 if its column has a comma that can only be a decimal mark, as in `7,5`, and else
   7125. A point is always a decimal mark.
 - A dash with spaces round it, between the date and a figure, is punctuation. With no figure straight
-  after it, or alone in a table's cell, it's a missing night.
+  after it, or alone in a table's cell, it's a missing night. That's listed as left out if a remark
+  follows on the line or in the cell, as in `- about 6` or `- woke 3 times`.
 - **Where lines have several figures with only spaces between them,** that dash stands for a missing
   first figure if at least half of the lines with figures have no dash, and more figures than its line
   does. So `- 4` is a missing night between `7 2` and `6 1`, and is 4 between `7` and `6`.
@@ -115,8 +116,6 @@ The text can't settle these, and this is how they're read for now.
   straight after its date, and `slept` is what most often comes before the figure, on two lines at
   least. That holds after a dash too, and a weekday is passed over in the same diaries. The words
   before a count, as in `woke 3 times`, never make such a label.
-- **Should `2026-03-01 - about 6` be listed?** It's a missing night, and isn't listed, since no figure
-  comes straight after the dash. So is `- slept 6`, once any line has its figure before any word.
 - **Should a second night on one line be read, or listed?** It's neither, whether two lines have run
   together or two months stand side by side in a table. Every figure goes with its row's first date.
 - **Is `7 hours and 30`, `7 30 min` or `6 to 7` one figure?** Only the first number is read, and nothing

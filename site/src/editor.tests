@@ -337,3 +337,12 @@ test "the preview counts the nights that a bedtime moved, and no others" {
     "The figures begin 7.5, 6, 8.",
   ]
 }
+
+test "the preview lists a remark after a dash as it does without one" {
+  expect preview_of(start_with("2026-03-01 7\n2026-03-02 {each("- ", "")}about 6\n2026-03-03 -\n2026-03-04 5")) == [
+    "2 nights from 1 Mar 2026 to 4 Mar 2026, with 2 missing.",
+    "The figures begin 7, 5.",
+    "1 line will be left out:",
+    "Line 2: “about 6” can't be read as a figure.",
+  ]
+}

@@ -86,14 +86,14 @@ fn Entry.written(self, day: Int) -> Text {
 // Words in the place of a figure are reported, whether or not a dash comes first.
 fn Entry.is_left_out(self) -> Bool { @amount is none and @remark is not none }
 
-fn meant(entries: [Entry]) -> Text {
+fn meant(entries: [Entry], first_line: Int = 1) -> Text {
   is_in_hours = entries.any(entry => entry.amount is some(:hours(_) | :both(_, _, _)))
     or entries.any(entry => entry.amount is some(:tenths(tenths)) and tenths % 10 != 0)
   var said = entries.map(
     entry => entry.amount?.meant(is_in_hours).to_fixed(3).without_trailing_zeros() else "_"
   )
   for i, entry in entries {
-    if entry.is_left_out() { said.push("(not line {i + 1})") }
+    if entry.is_left_out() { said.push("(not line {first_line + i})") }
   }
 
   said.join(" ")
@@ -129,7 +129,7 @@ test "a remark changes no figure in a table either" (earlier: Month, last: Entry
       entry
     }
   )
-  expect figures(text) == meant(in_cells)
+  expect figures(text) == meant(in_cells, first_line: 2)
 }
 
 table Clutter | mark: Str {

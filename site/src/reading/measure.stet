@@ -92,7 +92,11 @@ pub fn Measure.read(self, row: Row, day: Day?) -> Entry {
     return :left_out(:misplaced(row.text(at)))
   }
 
-  if cell == :blank and (day is not none or row.is_blank()) { return :missing }
+  if cell == :blank and (day is not none or row.is_blank()) {
+    remark = pieces.remark_after_dash(pieces.split(row.text(@column))) else return :missing
+    return :left_out(:unreadable(remark))
+  }
+
   match (day, cell.figure(@notation)) {
     (none, _) => :left_out(if row.is_in_quotes { :in_quotes } else { :no_date })
     (_, none) => :left_out(:unreadable(row.text(@column)))

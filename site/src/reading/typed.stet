@@ -83,6 +83,7 @@ fn Line.cells(self, width: Int) -> List<Text> {
 }
 
 fn Line.is_missing(self) -> Bool {
+  if pieces.remark_after_dash(@pieces) is not none { return false }
   last = @pieces[..@remark_start()].last_where(it => it.kind != :mark)
     else return @remark_start() == @pieces.size
   last.kind is :dash | :blank and not @has_figure()

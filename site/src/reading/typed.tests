@@ -27,7 +27,7 @@ test "a length of time is read whole, whatever stands round it" {
 
 test "a number in a remark isn't the night's figure" {
   expect figures("2026-03-01 7h / 2026-03-02 - woke 3 times / 2026-03-03 6h woke 2 times")
-    == "7 _ 6"
+    == "7 _ 6 (not line 2)"
   expect figures("2026-03-01 7 / 2026-03-02 woke 3 times / 2026-03-03 woke 2 times")
     == "7 (not line 2) (not line 3)"
 }
@@ -146,7 +146,7 @@ test "a comma before a remark, or in it, doesn't make a table" {
   expect figures("2026-03-01 7, hot, ill / 2026-03-02, wine, 2") == "7 (not line 2)"
   expect figures("Date, Note, Hours / 2026-03-01 7:30, wine, 6") == "6"
   expect figures("My sleep, March / 2026-03-01 7:30, 2 coffees / 2026-03-02 6:00,wine") == "7.5 6"
-  expect figures("2026-03-01 7:30 woke at 3, 4 / 2026-03-02 - woke at 2, 5") == "7.5"
+  expect figures("2026-03-01 7:30 woke at 3, 4 / 2026-03-02 - woke at 2, 5") == "7.5 (not line 2)"
 }
 
 test "a table's times of day and its other columns aren't figures" {
@@ -187,14 +187,14 @@ test "two figures that a comma joins aren't run together" {
 
 test "a figure in a table's cell may have a dash or a remark too" {
   text = "2026-03-01,7h 45m woke twice / 2026-03-02,- woke 3 times / 2026-03-03,- 45 min"
-  expect figures(text.replace(",", each(",", ", ", ";", "\t"))) == "7.75 _ 0.75"
+  expect figures(text.replace(",", each(",", ", ", ";", "\t"))) == "7.75 _ 0.75 (not line 2)"
   expect figures("Date, Hours / 2026-03-01, -, wine, 2 / 2026-03-02, 6 hot") == "_ 6"
   expect figures("Date,Hours,Wakings / 2026-03-01,7 hot,2 / 2026-03-02,6 ill,4 / 2026-03-03,8,1")
     == "7 6 8"
 }
 
 test "so may one in a bare list, whose first line is then no heading" {
-  expect figures("7h 45m woke twice / - 6 / - ill / 8") == "7.75 6 _ 8"
+  expect figures("7h 45m woke twice / - 6 / - ill / 8") == "7.75 6 _ 8 (not line 3)"
   expect figures("7h 75m / 6") == "6 (not line 1)"
   expect figures("2026 sleep diary / 7 / 6") == "7 6"
   expect figures("30 nights / 2026-03-01 7") == "7"
@@ -333,4 +333,9 @@ test "neither a typed figure nor a remark is a bedtime" {
 test "a remark after a dash is listed, and a dash alone isn't" {
   expect figures("2026-03-01 7 / 2026-03-02 - about 6 / 2026-03-03 - / 2026-03-04 5")
     == "7 _ _ 5 (not line 2)"
+}
+
+test "however many nights have a dash and a remark, their column is still the one that's read" {
+  expect figures("Date,Hours,Wakings / 2026-03-01,- ill,4 / 2026-03-02,- away,1 / 2026-03-03,7,2")
+    == "_ _ 7 (not line 2) (not line 3)"
 }
