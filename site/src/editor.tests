@@ -339,10 +339,36 @@ test "the preview counts the nights that a bedtime moved, and no others" {
 }
 
 test "the preview lists a remark after a dash as it does without one" {
-  expect preview_of(start_with("2026-03-01 7\n2026-03-02 {each("- ", "")}about 6\n2026-03-03 -\n2026-03-04 5")) == [
-    "2 nights from 1 Mar 2026 to 4 Mar 2026, with 2 missing.",
-    "The figures begin 7, 5.",
-    "1 line will be left out:",
-    "Line 2: “about 6” can't be read as a figure.",
+  expect preview_of(
+    start_with("2026-03-01 7\n2026-03-02 {each("- ", "")}about 6\n2026-03-03 -\n2026-03-04 5")
+  )
+    == [
+      "2 nights from 1 Mar 2026 to 4 Mar 2026, with 2 missing.",
+      "The figures begin 7, 5.",
+      "1 line will be left out:",
+      "Line 2: “about 6” can't be read as a figure.",
+    ]
+}
+
+test "the preview names a line that has a second night" {
+  expect preview_of(start_with("2026-03-01 7\n2026-03-02 6 2026-03-03 5\n2026-03-04 8")) == [
+    "3 nights from 1 Mar 2026 to 4 Mar 2026, with 1 missing.",
+    "The figures begin 7, 6, 8.",
+    "1 line has a second night, and only the first is read:",
+    "Line 2: the rest is left out, from “2026-03-03” on.",
   ]
+}
+
+test "the preview names each line of two months that stand side by side" {
+  tab = start_with("Date,Hours,Date,Hours\n2026-03-01,7,2026-04-01,5\n2026-03-02,6,2026-04-02,8")
+  expect preview_of(tab) == [
+    "2 nights from 1 Mar 2026 to 2 Mar 2026, with none missing.",
+    "The figures begin 7, 6.",
+    "2 lines have a second night, and only the first is read:",
+    "Line 2: the rest is left out, from “2026-04-01” on.",
+    "Line 3: the rest is left out, from “2026-04-02” on.",
+  ]
+
+  // April's figures would land on March's dates.
+  expect not tab.is_visible("Column to test")
 }
