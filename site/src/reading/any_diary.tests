@@ -380,3 +380,68 @@ test "a time in another column or in a remark moves no night" (nights: Wakings) 
   expect figures((lines + [last]).join("\n"))
     == (nights.map(night => "{night.1}") + ["7"]).join(" ")
 }
+
+type Pairs = List<(Amount, Amount?)> where 1 <= it.size <= 15
+
+// Gives what `figures` should say if each line's first night is kept, and the rest is named.
+fn first_nights(pairs: [(Amount, Amount?)], step: Int) -> Text {
+  var entries = List<Entry>(), named = List<Text>()
+  for i, (first, second) in pairs {
+    if i > 0 and step == 2 {
+      entries.push(Entry { style: :iso, lead: :space, amount: none, remark: none })
+    }
+
+    entries.push(Entry { style: :iso, lead: :space, amount: first, remark: none })
+    if second is not none { named.push("(rest of line {i + 1})") }
+  }
+
+  ([meant(entries)] + named).join(" ")
+}
+
+fn Style.on(self, day: Int) -> Text {
+  @pattern.replace("DD", day.zero_pad(2)).replace("D", "{day}")
+}
+
+test "where two lines have run together, the first night is kept whole and the line is named" (
+  pairs: Pairs,
+  style: Style,
+  has_remarks: Bool,
+) {
+  lead = each(" ", ": ", " - ", ",", ", ", ";", "\t")
+  var text = ""
+  for i, (first, second) in pairs {
+    text.add(
+      "{style.on(2 * i + 1)}{lead}{first.written()}{if has_remarks { " awful" } else { "" }}"
+    )
+    if second is some(amount) { text.add(" {style.on(2 * i + 2)}{lead}{amount.written()}") }
+    text.add("\n")
+  }
+
+  expect figures(text) == first_nights(pairs, 2)
+}
+
+test "where two months stand side by side, no column gives a night the other month's figure" (
+  pairs: Pairs,
+  style: Style,
+) {
+  separator = each(",", ", ", ";", "\t", " ")
+  var text = ""
+  for i, (first, second) in pairs {
+    april = style.on(i + 1).replace("-03-", "-04-").replace("March", "April").replace("Mar", "Apr")
+    text.add(
+      [style.on(i + 1), first.written(), april, second?.written() else ""].join(separator) + "\n"
+    )
+  }
+
+  expect figures(text, column: each(1, 3)) == first_nights(pairs, 1)
+}
+
+test "a start and an end date before the figure are one night" (pairs: Pairs, style: Style) {
+  (joint, lead) =
+    each((",", ","), (", ", ", "), ("\t", "\t"), (" ", " "), (" - ", " "), (" to ", ": "))
+  lines = List.filled_by(
+    pairs.size,
+    i => "{style.on(i + 1)}{joint}{style.on(i + 2)}{lead}{pairs[i].0.written()}",
+  )
+  expect figures(lines.join("\n")) == first_nights(pairs.map(pair => (pair.0, none)), 1)
+}
