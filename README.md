@@ -105,7 +105,14 @@ that isn't a unit. A figure in a table's cell or in a bare list may have a remar
   is another measure's, and the night just missing, if both have headings or some line has a figure in both.
 - A line with a date is listed as left out if it's inside quotation marks that open on an earlier
   line of a table, as it is between two ditto marks. Any other stray quote is ignored.
-- The preview lists the first 50 lines that are left out, and counts the rest.
+- **Where a line goes date, figure, date, figure,** as when two lines run together or two months stand
+  side by side, only its first night is read. The preview names the line, and says where the rest begins.
+  - A start and an end date before the figure are one night. If most rows have their own date or the
+    next in one column, a figure after that can be chosen too, and is then taken for the first night's.
+    Other columns after a second date can't be chosen, even if that date only says when a row was logged.
+  - A date in a remark isn't a second night if it has a line of its own, or is over 15 days before the
+    diary's first date.
+- The preview shows the first 50 lines of each list, and counts the rest.
 - A comma in a date, or before a remark, doesn't make a table.
 
 ### Open questions
@@ -116,8 +123,6 @@ The text can't settle these, and this is how they're read for now.
   straight after its date, and `slept` is what most often comes before the figure, on two lines at
   least. That holds after a dash too, and a weekday is passed over in the same diaries. The words
   before a count, as in `woke 3 times`, never make such a label.
-- **Should a second night on one line be read, or listed?** It's neither, whether two lines have run
-  together or two months stand side by side in a table. Every figure goes with its row's first date.
 - **Is `7 hours and 30`, `7 30 min` or `6 to 7` one figure?** Only the first number is read, and nothing
   is listed. That goes for `8 432` too, and for `2026-03-01,7,5`, which is a table's row.
 - **Is the 2 in `7h 2` minutes?** Yes, unless another figure follows, or `hours`, `am` or `pm`, or what

@@ -23,16 +23,30 @@ pub view Preview(found: Reading) {
     }
     if not found.left_out.is_empty() {
       <p class="warning">"{found.left_out.size.with_noun("line", "lines")} will be left out:"</p>
-      <ul tabindex="0" aria-label="Lines left out">
-        for skipped in found.left_out[..min(found.left_out.size, most_lines_listed)] {
-          <li>"Line {skipped.line}: {explain(skipped.reason)}"</li>
-        }
-        if found.left_out.size > most_lines_listed {
-          <li>"and {found.left_out.size - most_lines_listed} more."</li>
-        }
-      </ul>
+      <Lines
+        label="Lines left out"
+        notes={found.left_out.map(it => "Line {it.line}: {explain(it.reason)}")}
+      />
+    }
+    if not found.second_nights.is_empty() {
+      <p class="warning">
+        "{found.second_nights.size.with_noun("line has", "lines have")} a second night, and only the first is read:"
+      </p>
+      <Lines
+        label="Lines with a second night"
+        notes={found.second_nights.map(
+          it => "Line {it.line}: the rest is left out, from “{it.date}” on."
+        )}
+      />
     }
   </div>
+}
+
+view Lines(label: Str, notes: List<Text>) {
+  <ul tabindex="0" aria-label={label}>
+    for i, note in notes.first_items(most_lines_listed) key i { <li>{note}</li> }
+    if notes.size > most_lines_listed { <li>"and {notes.size - most_lines_listed} more."</li> }
+  </ul>
 }
 
 view Summary(read: Diary, moved_count: Int) {

@@ -29,6 +29,11 @@ pub fn read(text: Str, order: Order) -> Day? {
 
 pub fn is_date(text: Str) -> Bool { Order.all.any(order => read(text, order) is not none) }
 
+// A night ends on the date that it began, or on the next.
+pub fn ends_night(start: Str, end: Str, order: Order) -> Bool {
+  read(start, order) is some(first) and read(end, order) is some(last) and 0 <= last - first <= 1
+}
+
 // Gives the hour of the time that follows a date, as in "2026-03-01T23:10" or "3/1/2026 11:10 PM".
 pub fn hour_after_date(text: Str) -> Int? {
   for at in 1..text.size {

@@ -69,7 +69,7 @@ fn look_of(row: Row, line: Str, separator: csv.Separator, headings: Int) -> Look
   // People put a space after a comma, and programs seldom do.
   is_remarked = not has_headings
     and (has_prose(beside_date)
-      or (next.starts_with(" ") and has_prose(next) and not is_date(next)))
+      or (next.starts_with(" ") and has_prose(typed.cut_at_date(next)?.0 else next)))
   match pieces.split(beside_date).map(it => Cell(it.text)).first_where(cell => cell.is_figure()) {
     none => if is_remarked { :remarked } else { :tabular }
     some(:hours(hour)) if hour.value >= afternoon => :timed
@@ -77,10 +77,13 @@ fn look_of(row: Row, line: Str, separator: csv.Separator, headings: Int) -> Look
   }
 }
 
-// The last comma in "2026-03-01, 7,5" or in "2026-03-01T23:10 7,5" is a decimal mark.
+// The last comma in "2026-03-01, 7,5" or in "2026-03-01T23:10 7,5" is a decimal mark, but one after
+// a year isn't.
 fn cuts_a_number(parts: [Str]) -> Bool {
   at = if parts[0].is_blank() { 1 } else { 0 }
-  parts[at].cut_last(' ').1?.to_int() is not none and parts.get(at + 1)?.get(0)?.is_digit() == true
+  parts[at].cut_last(' ').1?.to_int() is not none
+    and parts.get(at + 1)?.get(0)?.is_digit() == true
+    and typed.cut_at_date(parts[at]) is none
 }
 
 // A time may have a zone, such as "CET" or "Europe/Oslo", or run "to" another.

@@ -4,7 +4,8 @@ import ./cells { Cell }
 import ./dates
 
 // A word begins a remark. A mark such as "=" doesn't, and nor does something garbled such as "6-7".
-pub type Kind = figure | dash | blank | mark | word | garbled
+// Only a typed line has a date among its pieces.
+pub type Kind = figure | dash | blank | mark | word | garbled | date
 pub data Piece { text: Text, kind: Kind }
 
 const most_words_in_a_figure = 4

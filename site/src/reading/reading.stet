@@ -6,6 +6,7 @@ import ./cells { Cell, Notation, Unit }
 import ./dates { Order }
 import ./gathering { LeftOut, Outcome }
 import ./measure { Measure }
+import ./second_nights { SecondNight }
 import ./sheet { Row }
 
 // What was pasted, and the answers to any questions about it. Where one is none, it's guessed.
@@ -60,32 +61,44 @@ pub data Reading {
   // This is the unit that plain numbers were taken to be in, if lengths of time are among them.
   unclear_unit: Unit? = none,
   left_out: List<LeftOut> = [],
+  second_nights: List<SecondNight> = [],
 }
 
 pub fn Reading.new(paste: Paste) -> Reading {
-  spec read = split_header(sheet.rows(paste.text))
+  spec heading = split_header(sheet.rows(paste.text)).0
+  spec whole = split_header(sheet.rows(paste.text)).1
+  spec likely_order = paste.order else likelier_order(whole)
+  spec kept = second_nights.cut_off(heading, whole, likely_order).0
   claim if result.outcome is :ready(made) {
     result.column is some(shown)
-      and days_of(read.1, paste.order else likelier_order(read.1), paste.first_date) is some(dated)
+      and days_of(kept, likely_order, paste.first_date) is some(dated)
       and any used: Measure {
         used.is_for(
-          read.0,
-          read.1,
+          heading,
+          kept,
           shown.index,
-          Notation.of(nightly_cells(read.1, shown.index), paste.unit),
+          Notation.of(nightly_cells(kept, shown.index), paste.unit),
           paste.zero_is_missing,
-        ) and gathering.accounts_for(read.1, dated, used, made.nights, result.left_out)
+        ) and gathering.accounts_for(kept, dated, used, made.nights, result.left_out)
       }
   }
 
-  (header, rows) = split_header(sheet.rows(paste.text))
+  // No part of a row is cut off without a word.
+  claim if result.outcome is :ready(_) {
+    every i, row in whole {
+      kept[i] == row or any it in result.second_nights { it.line == row.line }
+    }
+  }
+
+  (header, whole_rows) = split_header(sheet.rows(paste.text))
+  order = paste.order else likelier_order(whole_rows)
+  (rows, later_dates) = second_nights.cut_off(header, whole_rows, order)
   columns = figure_columns(header, rows)
   likeliest = columns.first_where(it => is_clearly_figures(it.index, header, rows))
     else (columns.first() else return Reading {})
   chosen =
     paste.column else paste.column_by_words.map(place => column_of_word(place, columns, rows))
   column = columns.first_where(it => it.index == chosen) else likeliest
-  order = paste.order else likelier_order(rows)
   found = nightly_cells(rows, column.index)
   notation = Notation.of(found, paste.unit)
   var reading = Reading {
@@ -106,6 +119,7 @@ pub fn Reading.new(paste: Paste) -> Reading {
   measure = Measure(header, rows, column.index, likeliest.index, notation, paste.zero_is_missing)
   reading.outcome = gathering.gather(rows, days, measure, edit reading.left_out)
   reading.moved_count = count_moved(rows, days, measure, reading.left_out)
+  reading.second_nights = second_nights.named(later_dates, column.index)
   reading
 }
 

@@ -69,7 +69,7 @@ pub fn Row.day(self, order: Order) -> Day? { dates.read(try @date, order) }
 pub fn rows(pasted: Str) -> List<Row> {
   var cleaned = pasted.replace("\u{feff}", "").replace("\u{a0}", " ")
   for ending in line_endings { cleaned = cleaned.replace(ending, "\n") }
-  text = cleaned.lines().map(line => "{with_date_whole(line)}\n").join("")
+  text = cleaned.lines().map(line => "{with_dates_whole(line)}\n").join("")
   lines = text.lines()
 
   // The separator that makes the most rows of a table wins, if any does.
@@ -109,14 +109,27 @@ fn dated_lines_in_quotes(found: [Row], lines: [Str]) -> List<Row> {
   quoted
 }
 
-// Takes the commas out of a date that they'd cut in two, such as "March 1, 2026". Without letters,
-// "7,2,2000" is three figures.
-fn with_date_whole(line: Str) -> Text {
+// Takes the commas out of each date that they'd cut in two, such as "March 1, 2026". A weekday may
+// have a cell of its own, but mustn't be left in the cell of what comes before it.
+fn with_dates_whole(line: Str) -> Text {
   if not line.has(',') { return line }
-  (date, rest) = typed.cut_date(line) else return line
-  (_, some(end)) = date.cut_last(',') else return line
-  if is_date(end) or date.lower_ascii() == date.upper_ascii() { return line }
-  date.replace(",", " ") + rest
+  (first, rest) = typed.cut_date(line) else return line
+  var whole: Text = if is_cut_in_two(first) { first.replace(",", " ") } else { first }
+  var left = rest
+  while typed.cut_at_date(left) is some((before, date, after)) {
+    is_run_in = not before.trim().ends_with(",")
+    whole.add(before + if is_run_in or is_cut_in_two(date) { date.replace(",", " ") } else { date })
+    left = after
+  }
+
+  whole + left
+}
+
+// Without letters, "7,2,2000" is three figures.
+fn is_cut_in_two(date: Str) -> Bool {
+  date.cut_last(',').1 is some(end)
+    and not is_date(end)
+    and date.lower_ascii() != date.upper_ascii()
 }
 
 fn split_by(text: Str, separator: csv.Separator) -> List<Row> {
@@ -203,7 +216,12 @@ fn hour_before_figures(cells: [Text]) -> Int? {
 // Gives the column for a typed line's first figure. It's the table's own, if the table has a header
 // or most of the nights.
 fn shared_column(table_rows: [Row], typed_count: Int) -> Int {
-  dated = table_rows.filter(row => row.has_date())
+  if typed_count == 0 { return 1 }
+
+  // Where two lines have run together, the second's figure isn't in the table's column.
+  dated = table_rows.filter(
+    row => row.has_date() and row.cells.all(cell => (typed.cut_at_date(cell)?.0 else "").is_blank())
+  )
   column = dated.filter_map(row => row.first_bare_figure()).min() else return 1
   has_heading = table_rows.first_where(row => not row.is_blank()) is some(first)
     and not first.has_date()

@@ -1,11 +1,12 @@
 // Reads lines that were typed by hand. Each has a date, then its figures, and perhaps a remark.
 import ./cells { Cell }
-import ./dates
+import ./dates { Order }
 import ./pieces { Piece, plain }
 
 pub data Line { number: Int, date: Text, pieces: List<Piece> }
 
 const most_words_in_a_date = 6
+const shortest_date = "1/3/26".size
 const breaks = ascii_set(" \t,;")
 
 // Gives the date that a line opens with, and the rest of the line.
@@ -14,11 +15,47 @@ pub fn cut_date(line: Str) -> (Str, Str)? {
   for _ in 0..most_words_in_a_date {
     start = line.bytes.skip(end, breaks)
     if start == line.size { break }
-    end = start + (line.bytes[start..].find_in(breaks) else (line.size - start))
+    end = word_end(line, start)
     if dates.is_date(line[..end]) { return (line[..end], line[end..]) }
   }
 
   none
+}
+
+// Gives what comes before the first date anywhere in the text, that date, and the rest.
+pub fn cut_at_date(text: Str) -> (Str, Str, Str)? {
+  if text.size < shortest_date { return none }
+  var starts = List<Int>(), end = 0
+  loop {
+    start = text.bytes.skip(end, breaks)
+    if start == text.size { return none }
+    end = word_end(text, start)
+    word = text[start..end]
+    if word[0] is '0'..='9' | 'a'..='z' | 'A'..='Z' { starts.push(start) }
+    if not is_sign_of_a_date(word, text[text.bytes.skip(end, breaks)..]) { continue }
+
+    // A weekday and a day may come first. With a line break lost, "62026-03-03" is 6 and a date.
+    opening = word.cut('-').0
+    has_year = opening.size > 4 and opening.bytes[opening.size - 4..].all(c => c.is_digit())
+    run_in: List<Int> = if has_year { [start + opening.size - 4] } else { [] }
+    for from in starts.last_items(3) + run_in {
+      if cut_date(text[from..]) is some((date, rest)) and from + date.size >= end {
+        return (text[..from], date, rest)
+      }
+    }
+  }
+}
+
+// Among figures, "7 2 2000" and "7 5.25" aren't dates. One has two marks alike, or a month's name.
+fn is_sign_of_a_date(word: Str, rest: Str) -> Bool {
+  ["-", "/", "."].any(mark => word.count(mark) >= 2)
+    or (not word[0].is_digit()
+      and rest.get(0)?.is_digit() == true
+      and dates.named_month(plain(word)) is not none)
+}
+
+fn word_end(text: Str, start: Int) -> Int {
+  start + (text.bytes[start..].find_in(breaks) else (text.size - start))
 }
 
 pub fn has_figure_after_date(text: Str) -> Bool {
@@ -32,7 +69,7 @@ pub fn Line.of(number: Int, text: Str) -> Line? {
   // After a comma with no space, as in "2026-03-01,7,2", the others aren't decimal marks either.
   is_tight = rest.starts_with(",") and not rest.starts_with(", ")
   spaced: Text = if is_tight { rest.replace(",", ", ") } else { rest }
-  var found = pieces.split(spaced.trim().trim_prefix(",").trim_prefix(";"))
+  var found = pieces_after_date(spaced)
 
   // In "2026-03-01-7:30", what the date takes for a time of day may be the figure.
   (day, time) = date.trim_suffix(":").cut_last('-')
@@ -44,12 +81,24 @@ pub fn Line.of(number: Int, text: Str) -> Line? {
   Line { number, date, pieces: found }
 }
 
+// A later date is kept in one piece, so that the 3 in "7h 3 March 2026" isn't taken for minutes.
+fn pieces_after_date(text: Str) -> List<Piece> {
+  var found = List<Piece>(), rest = text
+  loop {
+    rest = rest.trim().trim_prefix(",").trim_prefix(";")
+    (before, date, after) = cut_at_date(rest) else return found + pieces.split(rest)
+    found.append(pieces.split(before))
+    found.push(Piece { text: date, kind: :date })
+    rest = after
+  }
+}
+
 fn Line.remark_start(self) -> Int { @pieces.find_where(it => it.kind == :word) else @pieces.size }
 
 // These are the places for figures, some of which may be blank or garbled.
 fn Line.places(self) -> [Piece] {
-  last =
-    @pieces[..@remark_start()].find_last_where(it => it.kind is :figure | :garbled) else return []
+  last = @pieces[..@remark_start()].find_last_where(it => it.kind is :figure | :garbled | :date)
+    else return []
   @pieces[..last + 1]
 }
 
@@ -62,9 +111,9 @@ fn Line.skipping(self, count: Int) -> Line { Line { ..self, pieces: @pieces[coun
 // Gives each line's cells. Remarks go to the right of all the lines' figures, so that a number in
 // one never shares a column with them. `has_other_figures` says that a table's rows have some too.
 pub fn in_columns(written: [Line], has_other_figures: Bool) -> List<List<Text>> {
-  lines = without_dashes(
-    if has_other_figures { written.list() } else { without_label(without_weekdays(written)) }
-  )
+  nights = without_end_dates(written, has_other_figures)
+  lines =
+    without_dashes(if has_other_figures { nights } else { without_label(without_weekdays(nights)) })
   width = max(1, lines.map(line => line.places().size).max() else 0)
   lines.map(line => line.cells(width))
 }
@@ -100,6 +149,25 @@ fn without_dashes(lines: [Line]) -> List<Line> {
   lines.map(
     line => line.skipping(if line.has_dash() and line.places().size > usual_width { 1 } else { 0 })
   )
+}
+
+// "2026-03-01 to 2026-03-02 7.5" is one night. Its end is a column if every night has one.
+fn without_end_dates(lines: [Line], has_other_figures: Bool) -> List<Line> {
+  is_column = not has_other_figures
+    and lines.all(
+      line => line.end_date() is not none or not line.pieces.any(it => it.kind == :figure)
+    )
+  lines.map(line => line.skipping(match line.end_date() {
+    none => 0
+    some(at) => if is_column { at } else { at + 1 }
+  }))
+}
+
+fn Line.end_date(self) -> Int? {
+  at = try @pieces.find_where(it => it.kind != :dash and it.text != "to")
+  is_end = @pieces[at].kind == :date
+    and Order.all.any(order => dates.ends_night(@date, @pieces[at].text, order))
+  if is_end { at } else { none }
 }
 
 // "Sat" could begin a remark, so it's only a weekday if no line has its figure before any word.
