@@ -393,3 +393,7 @@ test "a typed line's own date is never its second night" {
       + " / 3 March 2026,,,5 / 4 March 2026,8 wine 2 1"
   ) == "_ _ 5 8 (not line 1) (not line 2)"
 }
+
+test "a time with no minutes isn't the figure, though a table's comma follows it" {
+  expect figures("Start,Hours / 2026-03-01 11 PM,7.5 / 2026-03-03 1 AM,6") == "7.5 6"
+}
