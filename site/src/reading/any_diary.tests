@@ -331,6 +331,8 @@ table Stamp | pattern: Str {
   iso       | "2026-03-DDTHH:MM:00-05:00;#"
   typed_iso | "2026-03-DDTHH:MM # woke at 3:00"
   american  | "March DD, 2026 hh:MM AP,#"
+  hour_only | "2026-03-DD hh AP,#"
+  hour_run  | "2026-03-DD hha.p.,#"
   tight     | "DD March 2026 hh:MM:00ap\t#"
   narrow    | "\"Mar DD, 2026, hh:MM\u{202f}AP\",#"
   typed     | "2026-03-DD hh:MM a.p. #"
