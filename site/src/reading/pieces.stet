@@ -93,10 +93,21 @@ fn with_spaces(text: Str) -> Text {
     next = (chars.get(i + 1) else ' ').lower_ascii()
     if char is '(' | '–' | '—' and next is 'a'..='z' { spaced.push(' ') }
     spaced.push_char(char)
-    if char == ';' or (char == ',' and not next.is_digit()) { spaced.push(' ') }
+    if char == ';' or (char == ',' and (not next.is_digit() or ends_with_clock_word(spaced))) {
+      spaced.push(' ')
+    }
   }
 
   spaced
+}
+
+// The comma in "11 PM,7.5" can't be a decimal mark.
+fn ends_with_clock_word(text: Str) -> Bool {
+  end = text.last_bytes(8).trim_end_chars(endings).lower_ascii()
+  clock_words.any(
+    word => end.strip_suffix(word) is some(before)
+      and before.trim_end().bytes.last()?.is_digit() == true
+  )
 }
 
 fn Piece.new(written: Str) -> Piece {
