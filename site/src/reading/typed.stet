@@ -151,16 +151,23 @@ fn without_dashes(lines: [Line]) -> List<Line> {
   )
 }
 
-// "2026-03-01 to 2026-03-02 7.5" is one night. Its end is a column if every night has one.
+// "2026-03-01 to 2026-03-02 7.5" is one night. Its end stays as a column if every night has one. So
+// it does if some line has a second night, since "2/3/2026 2/4/2026 8" may then be two months'.
 fn without_end_dates(lines: [Line], has_other_figures: Bool) -> List<Line> {
-  is_column = not has_other_figures
+  all_have_ends = not has_other_figures
     and lines.all(
       line => line.end_date() is not none or not line.pieces.any(it => it.kind == :figure)
     )
+  is_column = all_have_ends or lines.any(line => line.has_date_after_figure())
   lines.map(line => line.skipping(match line.end_date() {
     none => 0
     some(at) => if is_column { at } else { at + 1 }
   }))
+}
+
+fn Line.has_date_after_figure(self) -> Bool {
+  at = @places().find_where(it => it.kind == :figure) else return false
+  @places()[at..].any(it => it.kind == :date)
 }
 
 fn Line.end_date(self) -> Int? {

@@ -397,3 +397,8 @@ test "a typed line's own date is never its second night" {
 test "a time with no minutes isn't the figure, though a table's comma follows it" {
   expect figures("Start,Hours / 2026-03-01 11 PM,7.5 / 2026-03-03 1 AM,6") == "7.5 6"
 }
+
+test "a blank night beside another month isn't taken for a start and an end" {
+  expect figures("1/3/2026 7 1/4/2026 5 / 2/3/2026 - 2/4/2026 8 / 3/3/2026 6 3/4/2026 4")
+    == "7 _ 6 (not line 2) (rest of line 1) (rest of line 3)"
+}
