@@ -372,3 +372,15 @@ test "the preview names each line of two months that stand side by side" {
   // April's figures would land on March's dates.
   expect not tab.is_visible("Column to test")
 }
+
+test "a diary that was saved under the old rules is read by the new ones" {
+  tab = open_tab("/")
+  tab.store(
+    :local,
+    "diary",
+    `{"text":"2026-03-01 23:10,7,2026-04-01,5\n2026-03-03 00:30,6,2026-04-02,8","column":3}`,
+  )
+  expect tab.has_text(css(".about"), "2 nights from 1 Mar 2026 to 2 Mar 2026, with none missing.")
+  tab.click("Edit my diary")
+  expect preview_of(tab)[1] == "The figures begin 7, 6."
+}
