@@ -34,20 +34,20 @@ day along the thread from any other. It's proved that a night is in the one wedg
 place, that nights whole cycles apart share a wedge, and that the seven wedges together count each
 night and its figure once. Which night is at the top, and turning places into pixels, are only tested.
 
-**A missing night never counts as zero.** A diary has no entry for one. It's proved that each night
-of a pasted diary has the date and figure of one of its rows, that a bare list's rows are nights in a
-row from the date that you give, and that a blank cell gives no figure. It's proved that a wedge's
-count and total are those of the recorded nights in it, so their ratio lies within the recorded
-figures, and that an empty wedge has no average. It's also proved that a shuffle keeps the same dates
-and the same figures. Which cells are blank, and the floating-point arithmetic of averages, are only
-tested.
+**A missing night never counts as zero.** A diary has no entry for one. It's proved that each night of a
+pasted diary has the figure of one of its rows, and that row's date, or the day before if the rule for
+bedtimes says so. It's proved that a bare list's rows are nights in a row from the date that you give,
+and that a blank cell gives no figure. It's proved that a wedge's count and total are those of the
+recorded nights in it, so their ratio lies within the recorded figures, and that an empty wedge has no
+average. It's also proved that a shuffle keeps the same dates and the same figures. Which cells are
+blank, and the floating-point arithmetic of averages, are only tested.
 
 **A period is suggested only if the diary spans three full cycles of it, breaks aside, and its score
 beats at least 198 of 200 shuffled diaries.** That's proved of every suggestion, against the shuffled
 diaries themselves, each wound and scored just as the real one is. A tie goes to the shuffle. A break is
 a run of 15 or more missing nights. These are proved too:
 
-- Every recorded night counts toward the cycles, and one stray date adds 15 nights at most.
+- The nights that count are no fewer than those recorded, and each date after the first adds 15 at most.
 - Scoring the 200 shuffles together gives each exactly the score that it has alone.
 - The scan tries only periods with three cycles, and among them every whole number of days up to 90.
   A shuffle's best is its highest score at those periods. The score that's given for the dashed line
@@ -63,17 +63,19 @@ are well mixed, and that the scan's steps are fine enough. The proofs also take 
 given. That it's the share of the variance is only tested, against a plain model.
 
 **A line with a date and a figure gives that night its whole figure, or is listed as left out** before
-the diary is saved. That's proved from the rows that were read, whenever they make a diary. Each row
-after the header is kept or listed, unless its cell in the chosen column is a mark such as `-`, a zero
-that you've said is missing, or empty. A dash with a remark is listed. An empty one is still listed if the row's first figure is in a
-column that isn't another measure's. A date's first figure is always kept, unless it's part of a
-remark. Cutting text into rows, reading a date or a figure with its unit and decimal mark, choosing the
-column, and telling a header, a remark or another measure's column are only tested, on examples and on
-generated diaries.
+the diary is saved. That's proved from the rows that were read, whenever they make a diary. A row ends
+before any second night on its line, and it's proved that each row which was cut short is named. Each
+row after the header is kept or listed, unless its cell in the chosen column is a mark such as `-`, a
+zero that you've said is missing, or empty. A dash with a remark is still listed, and so is an empty
+cell if the row's first figure is in a column that isn't another measure's. A date's first figure is
+always kept, unless it's part of a remark. Cutting text into rows, reading a date, a time or a figure
+with its unit and decimal mark, choosing the column, and telling a header, a remark, a second night or
+another measure's column are only tested, on examples and on generated diaries. So are the preview's
+count of moved nights and its choice of a break.
 
-**A remark that begins with an ordinary word never changes a night's figure,** or gives one to a
-missing night. That's only tested, in the same ways. The few lines that can be read in two ways are
-under "Open questions".
+**A remark that begins with an ordinary word never changes a night's figure,** or gives one to a missing
+night. That's only tested, in the same ways. The exceptions are under "Lines that can be read in two
+ways".
 
 The proofs are about calls that return. Scoring a diary is proved never to panic, but for reading,
 shuffling and the rest of the scan that's only tested.
@@ -115,23 +117,23 @@ that isn't a unit. A figure in a table's cell or in a bare list may have a remar
 - The preview shows the first 50 lines of each list, and counts the rest.
 - A comma in a date, or before a remark, doesn't make a table.
 
-### Open questions
+### Lines that can be read in two ways
 
-The text can't settle these, and this is how they're read for now.
+The text can't settle these, so each has a rule, and a diary that means the other thing is misread.
 
-- **Is `slept 7.5` a figure, or a remark on a missing night?** It's a figure if no line has one
-  straight after its date, and `slept` is what most often comes before the figure, on two lines at
-  least. That holds after a dash too, and a weekday is passed over in the same diaries. The words
-  before a count, as in `woke 3 times`, never make such a label.
-- **Is `7 hours and 30`, `7 30 min` or `6 to 7` one figure?** Only the first number is read, and nothing
-  is listed. That goes for `8 432` too, and for `2026-03-01,7,5`, which is a table's row.
-- **Is the 2 in `7h 2` minutes?** Yes, unless another figure follows, or `hours`, `am` or `pm`, or what
-  it counts, as in `7h 2 wakings`. Any plural is taken for that, after a single digit.
-- **Is `7:30` a figure, or a time of day?** In `2026-03-01 7:30, 2` it's a time of day, if over a
-  quarter of the lines are like that. With no comma, it's the first of two figures to choose from.
-- **Is `2026-03-01 7:30, wine, 2` a remark, or three columns?** It's a remark, unless a header has three
-  headings, the commas have no spaces, or the time is 16:00 or later. Without such a header,
-  `2026-03-01, 2 coffees, 7` is likewise 2 with a remark, and `2026-03-01, 7,5` is 7.5.
+- **`slept 7.5` is a figure** if no line has one straight after its date, and `slept` is what most often
+  comes before the figure, on two lines at least. That holds after a dash too, and a weekday is passed
+  over in the same diaries. Otherwise it's a remark on a missing night, and is listed. The words before a
+  count, as in `woke 3 times`, never make such a label.
+- **Only the first number is read in `7 hours and 30`, `7 30 min` or `6 to 7`.** That goes for `8 432`
+  too, and for `2026-03-01,7,5`, which is a table's row. Nothing is listed, so the rest is lost unseen.
+- **The 2 in `7h 2` is minutes,** unless another figure follows, or `hours`, `am` or `pm`, or what it
+  counts, as in `7h 2 wakings`. Any plural is taken for that, after a single digit, even if it isn't one.
+- **The `7:30` in `2026-03-01 7:30, 2` is a time of day** if over a quarter of the lines are like that,
+  even if it was meant as hours slept. With no comma, it's the first of two figures to choose from.
+- **`2026-03-01 7:30, wine, 2` is a figure and a remark,** unless a header has three headings, the commas
+  have no spaces, or the time is 16:00 or later. Without such a header, `2026-03-01, 2 coffees, 7` is
+  likewise 2 with a remark, and `2026-03-01, 7,5` is 7.5, so a table like that needs its header.
   In `2026-03-01,7 woke at 2, 3` only the last comma has a space, so it's the remark's own.
 
 ## The test
@@ -161,11 +163,9 @@ there is still named. This has limits:
 The test is approximate. In a trial on diaries of 180 nights, 42 of 1,000 that were pure noise got a
 suggestion, as did 38 of 500 that were very streaky.
 
-### Open questions about the test
-
-- **Should "anywhere" include a winding between two scanned periods?** For now it doesn't, and such a
-  winding is never suggested, unless it's the moon's. A shuffle can do better there than its best, so
-  the readout may count one as beaten that matches the diary at that very winding.
+"Anywhere" means at any period that was scanned. A winding between two of those is never suggested,
+unless it's the moon's. A shuffle can do better there than its best, so the readout may count one as
+beaten that matches the diary at that very winding.
 
 ## Where the brief is silent
 
