@@ -167,6 +167,38 @@ suggestion, as did 38 of 500 that were very streaky.
 unless it's the moon's. A shuffle can do better there than its best, so the readout may count one as
 beaten that matches the diary at that very winding.
 
+## Allowances
+
+Lie-ins, new pills, flu and typos can drown the moon, so there are three kinds of allowance.
+
+- **Nights can be set aside,** as a run from one date to another. Such a night keeps its place on the
+  coil, hollow, and still reads its figure. The summary counts it apart, and for everything else it's
+  missing. The other recorded nights are *in play*. Runs may overlap. One is refused if it ends before it
+  begins, holds no recorded night, or would leave none in play.
+- **A change begins a new stretch.** Each figure in play has its stretch's average taken off, and the
+  average of all those in play added. A sixth change is refused, and so is a repeat, or a date that's on
+  or before the first recorded night or after the last.
+- **Allowing for the week** then levels each weekday in the same way, and the week is never suggested.
+  Its card has the averages from just before that step.
+
+The adjusted figures, to three decimals, are what the coil colors, Shuffle deals, and the averages and
+the test use. While any allowance is in force, the verdict lists them all, and says how the moon does
+with none. A recorded figure in play that's over five standard deviations from their average is pointed
+out, and stays in play until you set it aside.
+
+Your own diary's allowances go by date, and are saved with it. Saving an edit drops any that would now be
+refused, taken in the order made. The page names them, and Undo brings them back. A made-up diary's
+allowances last until you leave it.
+
+Where the ticket for these was silent:
+
+- The standard deviation divides by the number of nights in play, and not by one less.
+- A run that's given twice is listed once.
+- A night that's set aside still counts as recorded when a run or a change is accepted or refused.
+- Erasing the diary erases its allowances. Pasting another in its place is an edit, so the week stays
+  allowed for.
+- Undo keeps what you've allowed for or taken back since the edit, as far as it fits the old diary.
+
 ## Where the brief is silent
 
 - A night goes by the date of its evening. If any night's date comes with a time from 18:00 on, the
