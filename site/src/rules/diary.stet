@@ -134,6 +134,15 @@ pub fn Diary.with_figures(self, figures: [Figure]) -> Diary {
   }
 }
 
+// Returns the diary as if some of its nights were missing, or none if that would be all of them.
+pub fn Diary.without(self, is_out: fn(Day) -> Bool) -> Diary? {
+  claim (result is none) == (every night in @nights { is_out(night.day) })
+  claim if result is some(rest) { rest.nights == @nights.filter(night => not is_out(night.day)) }
+
+  nights = @nights.filter(night => not is_out(night.day))
+  if nights.is_empty() { none } else { Diary { nights } }
+}
+
 pub proof fn Diary.has_ten_years_at_most(self) {
   claim @nights.size <= @span() <= 3653
 
