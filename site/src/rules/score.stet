@@ -26,7 +26,7 @@ pub fn Spread.new(diary: Diary) -> Spread {
 }
 
 // Adds up the figures, and their squares.
-fn sums(nights: [Night]) -> (Int, i128) {
+pub fn sums(nights: [Night]) -> (Int, i128) {
   require nights.size <= diary.longest_span
   claim never panics
   claim result.0 == nights.sum(night => night.figure.units)
