@@ -1,5 +1,6 @@
 // What a sleeper asks the test to allow for. The diary itself is never altered.
 import ./diary { Day, Diary, Night }
+import ./leveling
 
 pub const most_changes = 5
 
@@ -97,4 +98,38 @@ pub fn Study.set_aside(self) -> List<Night> {
   claim is_permutation(result + @in_play().nights, @recorded.nights)
 
   @recorded.nights.filter(night => @is_aside(night.day))
+}
+
+// Returns the dates that begin a new stretch.
+pub fn Study.changes(self) -> List<Day> {
+  claim every day: Day { result.has(day) == @allowances.has(:change(on: day)) }
+
+  @allowances.filter_map(it => if it is :change(on) { on } else { none })
+}
+
+pub fn Study.allows_for_week(self) -> Bool { @allowances.has(:week) }
+
+pub fn Study.levels_figures(self) -> Bool { @allows_for_week() or not @changes().is_empty() }
+
+// Returns the nights in play, with the changes leveled but not yet the weekdays.
+pub fn Study.before_week(self) -> Diary {
+  claim leveling.is_leveled(result, @in_play(), day => @changes().count(change => change <= day))
+
+  leveling.by_stretch(@in_play(), @changes())
+}
+
+// Returns the diary that's colored, shuffled, averaged and tested.
+pub fn Study.adjusted(self) -> Diary {
+  claim if @allowances.is_empty() { result == @recorded }
+  claim if @allowances.has(:week) {
+    leveling.is_leveled(result, @before_week(), day => day.floor_mod(7))
+  } else {
+    result == @before_week()
+  }
+
+  // No missing night gains a figure, and nor does one that's set aside.
+  claim result.nights.size == @in_play().nights.size
+  claim every i, night in result.nights { night.day == @in_play().nights[i].day }
+
+  if @allows_for_week() { leveling.by_weekday(@before_week()) } else { @before_week() }
 }

@@ -3,7 +3,7 @@
 import time
 
 // This is ten years. The scan's work grows with the square of the span, and a float can add up this
-// many figures exactly.
+// many figures of a billion exactly.
 pub const longest_span = 3653
 
 // A run of this many missing nights, or more, is a break.
@@ -12,7 +12,9 @@ pub const shortest_break = 15
 // A night is known by the date of its evening, in days since 1970.
 pub type Day = time.DayNumber
 
-pub type Figure = Decimal(3) where -1_000_000_000 <= it <= 1_000_000_000
+// A figure that's read is within a billion of zero. Leveling can take it three times as far out, and
+// may be done twice.
+pub type Figure = Decimal(3) where -9_000_000_000 <= it <= 9_000_000_000
 
 pub data Night { day: Day, figure: Figure }
 

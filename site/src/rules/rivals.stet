@@ -1,7 +1,7 @@
 // The shuffled diaries that a real one has to beat. Nearly all of a scan's time is spent scoring
 // these, so they're laid out to be scored together.
 import ./coil { Winding }
-import ./diary { Diary }
+import ./diary { Diary, Night }
 import ./period { Period }
 import ./score { Score, Spread }
 import ./shuffle
@@ -11,12 +11,17 @@ part proofs/rivals
 
 pub const rival_count = 200
 
+// A float holds every whole number up to this, so no total of the figures is rounded. Ten years of
+// a billion a night come to less than half of it, and leveling doesn't add to their sum of squares.
+const most_bulk = 9_000_000_000_000_000
+
 type Row = [F64; rival_count]
 type Counts = [Int; wedge_count]
 
 // There's a row of figures for each recorded night, with one figure for each rival, in thousandths.
 pub type Rivals { pub readonly diary: Diary, spread: Spread, rows: List<Row> }
   claim identical(@spread, Spread(@diary))
+  claim bulk(@diary.nights) <= most_bulk
   claim @rows.size == @diary.nights.size
   claim every rival in 0..rival_count {
     shuffle.shuffled(@diary, rival) returns _
@@ -30,7 +35,10 @@ spec fn is_column(rows: [Row], rival: Int, dealt: Diary) -> Bool {
     and every i, night in dealt.nights { identical(rows[i][rival], F64(night.figure.units)) }
 }
 
+fn bulk(nights: [Night]) -> Int { nights.sum(night => night.figure.units.abs()) }
+
 pub fn Rivals.new(diary: Diary) -> Rivals {
+  require bulk(diary.nights) <= most_bulk
   claim result.diary == diary
 
   var rows = List.filled(diary.nights.size, [0.0; rival_count])

@@ -31,12 +31,12 @@ pub fn sums(nights: [Night]) -> (Int, i128) {
   claim never panics
   claim result.0 == nights.sum(night => night.figure.units)
   claim result.1 == nights.sum(night => night.figure.units * night.figure.units)
-  claim result.0.abs() <= nights.size * 1_000_000_000_000
-  claim 0 <= result.1 <= nights.size * 1_000_000_000_000 * 1_000_000_000_000
+  claim result.0.abs() <= nights.size * 9_000_000_000_000
+  claim 0 <= result.1 <= nights.size * 9_000_000_000_000 * 9_000_000_000_000
 
   var total = 0, squares: i128 = 0
   for i, night in nights {
-    invariant 0 <= squares <= i * 1_000_000_000_000 * 1_000_000_000_000
+    invariant 0 <= squares <= i * 9_000_000_000_000 * 9_000_000_000_000
 
     total += night.figure.units
     squares += i128(night.figure.units) * i128(night.figure.units)

@@ -49,7 +49,7 @@ pub fn own(diary: Diary, near: Period) -> Spoke? {
 }
 
 // Returns the diary with the spoke's nights brought level with the others, on average. One that
-// this would take past a figure's limits stays as it is.
+// this would take past a billion stays as it is.
 pub fn Spoke.taken_from(self, diary: Diary) -> Diary {
   height = mean_units(diary.nights.filter(night => @has(night.day)))
     - mean_units(diary.nights.filter(night => not @has(night.day)))

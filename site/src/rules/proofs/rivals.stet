@@ -34,9 +34,9 @@ spec fn Rivals.explained_by_wedges(self, rival: Int, counts: Counts, totals: [Ro
   range_list(0, wedge_count).map(wedge => @spread.explained_by(counts[wedge], totals[wedge][rival]))
 }
 
-// Ten years of the largest figure come to less than 2^53, so no total is ever rounded.
+// All the figures together come to less than 2^53, so no total is ever rounded.
 proof fn adding_is_exact(total: Int, units: Int) {
-  require total.abs() <= 3653 * 1_000_000_000_000, units.abs() <= 1_000_000_000_000
+  require total.abs() + units.abs() <= most_bulk
   claim identical(F64(total) + F64(units), F64(total + units))
 }
 
@@ -49,14 +49,14 @@ proof fn column_adds_up(
   end: Int,
 ) {
   require 0 <= rival < rival_count, is_column(all.rows, rival, dealt)
-  require 0 <= end <= all.rows.size <= 3653
+  require 0 <= end <= all.rows.size <= 3653, bulk(dealt.nights[..end]) <= most_bulk
   require every i, night in dealt.nights { night.day == all.diary.nights[i].day }
 
   spec inside = dealt.nights[..end].filter(night => wedges.wedge_of(winding, night.day) == wedge)
   spec total = inside.sum(night => night.figure.units)
   claim inside.size
     == all.diary.nights[..end].count(night => wedges.wedge_of(winding, night.day) == wedge)
-  claim total.abs() <= end * 1_000_000_000_000
+  claim total.abs() <= bulk(dealt.nights[..end])
   claim identical(all.total_before(end, winding, wedge, rival), F64(total))
 
   if end > 0 {
@@ -89,6 +89,7 @@ proof fn scores_as_a_diary(
 
   dealt.has_ten_years_at_most()
   score.reordering_keeps_the_spread(dealt, all.diary)
+  permutation_sum(dealt.figures(), all.diary.figures(), figure => figure.units.abs())
   prove Winding(dealt, period) == winding
   prove every wedge in 0..wedge_count {
     counts[wedge] == wedges.tally(dealt, winding, wedge).count
