@@ -16,6 +16,7 @@ pub fn headline(scanned: Scan) -> Text {
     :too_few_cycles => "Too soon to judge the moon.\n{likeness}".trim()
     :like_chance => "No clear sign of the moon.\n{likeness}".trim()
     :echo(_) => "Probably not the moon.\n{likeness}".trim()
+    :allowed_for => panic("only the week is allowed for")
   }
 }
 
@@ -55,6 +56,7 @@ fn about_the_moon(diary: Diary, moon: Finding) -> Text {
     :like_chance => "At the moon's period, {rival_count - moon.rivals_beaten()} of {rival_count} "
       + "shuffled diaries line up at least as well as this one."
     :echo(source) => "The moon beats the shuffles, but {wording.source(source)} accounts for it."
+    :allowed_for => panic("only the week is allowed for")
   }
 }
 

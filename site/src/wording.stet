@@ -85,6 +85,7 @@ pub fn standing(of: Standing) -> Text {
   match of {
     :suggested => "Suggested"
     :like_chance => "Could be chance"
+    :allowed_for => "Allowed for"
     :too_few_cycles => "Under 3 cycles"
     :echo(:rhythm(length)) if not period.is_named(length) => "Echo of {days(length)} days"
     :echo(cause) => "Echo of {source(cause)}"

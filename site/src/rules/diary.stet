@@ -12,8 +12,8 @@ pub const shortest_break = 15
 // A night is known by the date of its evening, in days since 1970.
 pub type Day = time.DayNumber
 
-// A figure that's read is within a billion of zero. Leveling can take it three times as far out, and
-// may be done twice.
+// A figure that's read is within a billion of zero. Leveling can take it three times as far out,
+// and may be done twice.
 pub type Figure = Decimal(3) where -9_000_000_000 <= it <= 9_000_000_000
 
 pub data Night { day: Day, figure: Figure }
@@ -139,7 +139,9 @@ pub fn Diary.with_figures(self, figures: [Figure]) -> Diary {
 // Returns the diary as if some of its nights were missing, or none if that would be all of them.
 pub fn Diary.without(self, is_out: fn(Day) -> Bool) -> Diary? {
   claim (result is none) == (every night in @nights { is_out(night.day) })
-  claim if result is some(rest) { rest.nights == @nights.filter(night => not is_out(night.day)) }
+  claim if result is some(rest) {
+    rest.nights == @nights.filter(night => not is_out(night.day))
+  }
 
   nights = @nights.filter(night => not is_out(night.day))
   if nights.is_empty() { none } else { Diary { nights } }

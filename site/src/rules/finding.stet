@@ -9,7 +9,7 @@ import ./score { Score }
 pub const pass_mark = 198
 
 // An echo passes the test, but only because of another period's rhythm, or of a slow trend.
-pub type Standing = too_few_cycles | like_chance | echo(of: Source) | suggested
+pub type Standing = too_few_cycles | allowed_for | like_chance | echo(of: Source) | suggested
 pub type Source = rhythm(Period) | trend
 
 pub type Finding {
@@ -18,12 +18,15 @@ pub type Finding {
   pub readonly score: Score,
   pub readonly rival_scores: List<Score>,
   pub echo_of: Source? = none,
+  // Rounding can leave a trace of a rhythm that has been leveled, and a trace can pass the test.
+  pub is_allowed_for: Bool = false,
 }
   claim @rival_scores.size == rival_count
 
 pub fn Finding.new(diary: Diary, tried: Period, rival_scores: [Score]) -> Finding {
   require rival_scores.size == rival_count
   claim result.period == tried and result.rival_scores == rival_scores and result.is_about(diary)
+  claim not result.is_allowed_for
 
   Finding {
     period: tried,
@@ -43,13 +46,15 @@ pub fn Finding.rivals_beaten(self) -> Int { @rival_scores.count(rival => rival <
 pub fn Finding.standing(self) -> Standing {
   spec has_three_cycles = @diary_span * 10_000 >= 3 * @period.units
   spec passes = @rival_scores.count(rival => rival < @score) >= 198
-  claim (result is :suggested) == (has_three_cycles and passes and @echo_of is none)
+  claim (result is :suggested)
+    == (has_three_cycles and passes and @echo_of is none and not @is_allowed_for)
   claim (result is :too_few_cycles) == not has_three_cycles
 
   // Nobody is told of a rhythm that chance has matched more than twice.
   claim if result is :suggested { @rival_scores.count(rival => rival >= @score) <= 2 }
 
   if @diary_span < period.span_needed(@period) { return :too_few_cycles }
+  if @is_allowed_for { return :allowed_for }
   if @rivals_beaten() < pass_mark { return :like_chance }
   if @echo_of is some(source) { :echo(source) } else { :suggested }
 }

@@ -19,8 +19,10 @@ fn leveled(diary: Diary, group_count: Int, group_of: fn(Day) -> Int) -> Diary {
   claim is_leveled(result, diary, group_of)
 
   whole = Tally(diary.nights)
-  groups =
-    List.filled_by(group_count, group => Tally(diary.nights.filter(it => group_of(it.day) == group)))
+  groups = List.filled_by(
+    group_count,
+    group => Tally(diary.nights.filter(it => group_of(it.day) == group)),
+  )
   diary.with_figures(diary.nights.map(night => {
     Figure.units(night.figure.units + lift(groups[group_of(night.day)], whole))
   }))
@@ -37,16 +39,18 @@ fn lift(group: Tally, whole: Tally) -> Int {
 // the whole diary's added, to within half a thousandth. The averages are multiplied out.
 pub spec fn is_leveled(after: Diary, before: Diary, group_of: fn(Day) -> Int) -> Bool {
   after.nights.size == before.nights.size and every i, night in before.nights {
-    after.nights[i].day == night.day and is_lifted(
-      after.nights[i].figure.units - night.figure.units,
-      before.nights.filter(it => group_of(it.day) == group_of(night.day)),
-      before.nights,
-    )
+    after.nights[i].day == night.day
+      and is_lifted(
+        after.nights[i].figure.units - night.figure.units,
+        before.nights.filter(it => group_of(it.day) == group_of(night.day)),
+        before.nights,
+      )
   }
 }
 
 spec fn is_lifted(by_units: Int, group: [Night], whole: [Night]) -> Bool {
   counts = group.size * whole.size
-  gap = whole.sum(it => it.figure.units) * group.size - group.sum(it => it.figure.units) * whole.size
+  gap = whole.sum(it => it.figure.units) * group.size
+    - group.sum(it => it.figure.units) * whole.size
   2 * (by_units * counts - gap).abs() <= counts
 }

@@ -15,11 +15,19 @@ const peaks_judged = 40
 const fewest_listed = 6
 
 // The findings are the moon's, the week's, and then the peaks' from the highest down.
-pub type Scan { pub readonly diary: Diary, pub readonly sweep: Sweep, findings: List<Finding> }
+pub type Scan {
+  pub readonly diary: Diary,
+  pub readonly allows_for_week: Bool,
+  pub readonly sweep: Sweep,
+  findings: List<Finding>,
+}
   claim @findings.size >= 2
   claim @findings[0].period == period.lunar_month and @findings[1].period == period.week
   claim @sweep.is_about(@diary)
   claim every found in @findings { is_fair(found, @diary, @sweep) }
+  claim every found in @findings {
+    found.is_allowed_for == (@allows_for_week and found.period == period.week)
+  }
 
 // A named period meets the shuffles at that period. Any other was picked out of hundreds, so each
 // shuffle gets to pick its best too.
@@ -35,17 +43,18 @@ spec fn is_fair(found: Finding, diary: Diary, swept: Sweep) -> Bool {
 }
 
 // Counts the shuffled diaries that score less than the real one, each wound and scored by itself.
-spec fn outscored(diary: Diary, tried: Period) -> Int {
+pub spec fn outscored(diary: Diary, tried: Period) -> Int {
   range_list(0, 200).count(rival => score_alone(diary, rival, tried) < score.score_at(diary, tried))
 }
 
-pub fn Scan.new(diary: Diary) -> Scan {
-  claim result.diary == diary
+pub fn Scan.new(diary: Diary, allows_for_week: Bool = false) -> Scan {
+  claim result.diary == diary and result.allows_for_week == allows_for_week
 
   shuffles = Rivals(diary)
   swept = Sweep(diary, shuffles)
   moon = Finding(diary, period.lunar_month, shuffles.scores_at(period.lunar_month))
-  week = Finding(diary, period.week, shuffles.scores_at(period.week))
+  var week = Finding(diary, period.week, shuffles.scores_at(period.week))
+  week.is_allowed_for = allows_for_week
   var findings: List<Finding> = [moon, week]
   for rough_peak in swept.peaks(diary, peaks_judged) {
     peak = sharpened(diary, swept, rough_peak)
@@ -57,7 +66,7 @@ pub fn Scan.new(diary: Diary) -> Scan {
   }
 
   for i, source in echoes.sources(diary, findings) { findings[i].echo_of = source }
-  Scan { diary, sweep: swept, findings }
+  Scan { diary, allows_for_week, sweep: swept, findings }
 }
 
 // The score is level for as long as a thin spoke stays in its wedge, so the peak is anywhere there.
@@ -118,6 +127,9 @@ pub fn Scan.suggestions(self) -> List<Finding> {
   // Anyone who looked through all the shuffles at that period would find two as good, at most.
   claim every found in result { outscored(@diary, found.period) >= 198 }
   claim is_permutation(result, @findings.filter(it => it.is_suggested()))
+  claim if @allows_for_week {
+    every found in result { found.period != period.week }
+  }
 
   prove every found in @findings { found.rivals_beaten() <= outscored(@diary, found.period) } by {
     fair_is_not_flattering(found, @diary, @sweep)
