@@ -17,11 +17,11 @@ pub fn turn_to(target: Period) {
 }
 
 pub fn loosen() {
-  turn_to(sweep.notch_after(journal.diary, @setting) else @setting)
+  turn_to(sweep.notch_after(journal.adjusted, @setting) else @setting)
 }
 
 pub fn tighten() {
-  turn_to(sweep.notch_before(journal.diary, @setting) else @setting)
+  turn_to(sweep.notch_before(journal.adjusted, @setting) else @setting)
 }
 
 pub fn turn_by(days: F64) { turn_to(period.nearest(period.days(@setting) + days)) }
@@ -54,7 +54,7 @@ pub fn drag(pointer: Int, at: Polar) {
   var hold = @held else return
   if hold.pointer != pointer { return }
   hold.move_to(at)
-  @setting = hold.setting(journal.diary, journal.marks.map(mark => mark.period))
+  @setting = hold.setting(journal.recorded, journal.marks.map(mark => mark.period))
   @held = hold
 }
 

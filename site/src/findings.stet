@@ -1,5 +1,6 @@
 // The column beside the coil, which says what the scan found.
 import icons { Icon }
+import ./allowing { AllowanceControls, InForce }
 import ./dial
 import ./duel { Duel }
 import ./journal
@@ -12,12 +13,12 @@ import ./wording
 
 pub view Findings() {
   <div class="findings">
-    <section class="verdict" aria-label="The verdict" aria-live="polite">
+    <section class="verdict" aria-label="The verdict" aria-live="polite" tabindex="-1">
       <p class="about">
         <strong>
           if journal.example is none { "Your diary" } else { "A made-up diary" }
         </strong>
-        " · {journal.measure}"<br/>{wording.extent(journal.diary)}
+        " · {journal.measure}"<br/>{wording.extent(journal.recorded, aside_count: journal.set_aside.size)}
       </p>
       if journal.scanned is some(scanned) {
         <Verdict scanned={scanned}/>
@@ -25,7 +26,9 @@ pub view Findings() {
         <h2 class="waiting"><span class="spinner"></span>"Shuffling {rival_count} diaries…"</h2>
         <p class="muted">"Years of nights can take a while. The dial works in the meantime."</p>
       }
+      <InForce/>
     </section>
+    <AllowanceControls key={journal.example}/>
     if journal.scanned is some(scanned) {
       <Duel scanned={scanned}/>
       <section>

@@ -31,11 +31,19 @@ view Face() {
 
   task paint {
     run while @size > 0.0
-    restart on @size, lens.spiral, lens.shades, lens.diary, lens.pointed_day, journal.scanned
+    restart on @size,
+      lens.spiral,
+      lens.shades,
+      lens.diary,
+      lens.pointed_day,
+      journal.study,
+      journal.scanned
 
     brush = Brush.on(document.element("canvas#face"), @size) else return
-    coil_picture.paint(brush, lens.diary, lens.spiral, lens.shades)
-    calendar_picture.paint(brush, lens.diary, lens.spiral)
+    coil_picture.paint_gaps(brush, journal.recorded, lens.spiral)
+    coil_picture.paint_set_aside(brush, journal.set_aside, lens.spiral)
+    coil_picture.paint_in_play(brush, lens.diary, lens.spiral, lens.shades)
+    calendar_picture.paint(brush, journal.recorded, lens.spiral)
     if lens.pointed_day is some(day) { coil_picture.paint_pointer(brush, lens.spiral, day) }
     dial_picture.paint_scale(brush)
     if journal.scanned is some(scanned) { scan_picture.paint(brush, scanned, journal.marks) }

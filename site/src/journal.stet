@@ -1,14 +1,16 @@
-// The diary that's open, and its scan.
+// The diary that's open, its allowances and its scan.
 import storage
 import worker
 import ./examples { Example }
 import ./reading/reading { Paste, Reading }
-import ./rules/scan { Scan }
+import ./rules/allowances { Allowance, Refusal, Study }
+import ./rules/trial { Trial }
 
 // The text is saved as it was pasted, so that it can be corrected and added to.
 live saved = storage.slot("diary", Paste {})
 var chosen_example: Example? = none
-var latest_scan: Scan? = none
+var made: List<Allowance> = []
+var latest_trial: Trial? = none
 
 pub live own_paste = @saved.value
 live own_reading = Reading(@own_paste)
@@ -24,7 +26,12 @@ pub live example: Example? = if @has_own {
   @chosen_example else :moonstruck
 }
 
-pub live diary = @example?.diary() else (@own_reading.diary() else panic("it's open, so it exists"))
+pub live recorded =
+  @example?.diary() else (@own_reading.diary() else panic("it's open, so it exists"))
+
+pub live study = Study(@recorded, @made)
+pub live adjusted = @study.adjusted()
+pub live set_aside = @study.set_aside()
 
 pub live measure: Text = match (@example, @own_reading.column?.name else "") {
   (some(_), _) => examples.measure
@@ -32,16 +39,24 @@ pub live measure: Text = match (@example, @own_reading.column?.name else "") {
   (none, name) => name
 }
 
-// This is none until the open diary has been scanned, so another diary's verdict is never shown.
-pub live scanned: Scan? = if @latest_scan is some(it) and it.diary == @diary { it } else { none }
+// This is none until the open diary has been scanned with just these allowances, so a verdict that
+// was worked out for any others is never shown.
+pub live tried: Trial? = if @latest_trial is some(it) and it.study == @study { it } else { none }
 
+pub live scanned = @tried?.scan
 pub live marks = @scanned?.strongest() else []
 
 task scan_diary {
-  restart on @diary
+  restart on @study
 
-  open = @diary
-  @latest_scan = await worker.run(() => Scan(open)) else Scan(open)
+  open = @study
+  @latest_trial = await worker.run(() => Trial(open)) else Trial(open)
+}
+
+task forget_allowances {
+  restart on @example
+
+  @made = []
 }
 
 pub fn choose(choice: Example?) { @chosen_example = choice }
@@ -49,4 +64,14 @@ pub fn choose(choice: Example?) { @chosen_example = choice }
 pub fn keep(paste: Paste) {
   @saved.set(paste)
   @chosen_example = none
+}
+
+pub fn allow(wanted: Allowance) -> Refusal? {
+  refusal = @study.refusal(wanted)
+  if refusal is none { @made = @study.allowances + [wanted] }
+  refusal
+}
+
+pub fn take_back(unwanted: Allowance) {
+  @made = @study.allowances.filter(it => it != unwanted)
 }

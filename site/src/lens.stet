@@ -18,14 +18,14 @@ pub var pointed_day: Day? = none
 var shuffles_shown = 0
 
 pub live diary = if @rival is some(number) {
-  shuffle.shuffled(journal.diary, number)
+  shuffle.shuffled(journal.adjusted, number)
 } else {
-  journal.diary
+  journal.adjusted
 }
 
 pub live bright: Bright = if @low_is_bright.value { :low } else { :high }
-pub live shades = Shades(journal.diary, @bright)
-pub live spiral = Spiral(journal.diary, Winding(journal.diary, dial.setting))
+pub live shades = Shades(journal.adjusted, @bright)
+pub live spiral = Spiral(journal.recorded, Winding(journal.recorded, dial.setting))
 
 pub fn flip_shades() { @low_is_bright.set(not @low_is_bright.value) }
 
@@ -39,13 +39,13 @@ pub fn toggle_shuffle() {
 }
 
 pub fn point_at(at: Polar) {
-  @pointed_day = if @rival is none { @spiral.day_at(journal.diary, at) } else { none }
+  @pointed_day = if @rival is none { @spiral.day_at(journal.recorded, at) } else { none }
 }
 
 // With no night pointed at, a step forward goes to the first, and a step back to the last.
 pub fn point_along(nights: Int) {
   if @rival is not none { return }
-  (first, last) = (journal.diary.first_day(), journal.diary.last_day())
+  (first, last) = (journal.recorded.first_day(), journal.recorded.last_day())
   @pointed_day = match @pointed_day {
     some(day) => (day + nights).clamp(first, last)
     none => if nights > 0 { first } else { last }
@@ -55,7 +55,7 @@ pub fn point_along(nights: Int) {
 pub fn stop_pointing() { @pointed_day = none }
 
 task unshuffle_a_new_diary {
-  restart on journal.diary
+  restart on journal.adjusted
 
   @rival = none
 }

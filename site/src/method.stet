@@ -29,7 +29,7 @@ pub view Method() {
       </Point>
       <Point title="The shuffles">
         "Bad nights come in streaks, which can look like a rhythm. So a shuffle cuts the figures "
-        "into runs of up to {wording.nights(shuffle.longest_run(journal.diary))}, and deals them "
+        "into runs of up to {wording.nights(shuffle.longest_run(journal.adjusted))}, and deals them "
         "onto the same dates in a random order. Pure noise gets a suggestion about once in 20 "
         "diaries, and very streaky noise somewhat more often."
       </Point>

@@ -61,3 +61,12 @@ pub fn wind_to(tab: BrowserTab, days: F64) {
   tab.type("Days a turn", "{days}")
   tab.press("enter")
 }
+
+pub fn set_aside(tab: BrowserTab, first: Str, last: Str) {
+  tab.type("First night", first)
+  tab.type("Last night", last)
+  tab.click("Set nights aside")
+  wait(100ms)
+}
+
+pub fn in_force(tab: BrowserTab) -> List<Text> { tab.texts(css(".verdict .in-force li")) }

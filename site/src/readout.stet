@@ -18,8 +18,8 @@ pub view Readout() {
       "Shuffle {number + 1} has the same figures on other nights, and scores {@scored} here."
     } else if lens.pointed_day is some(day) {
       {about_night(day)}
-    } else if not period.has_enough_cycles(journal.diary, dial.setting) {
-      "The diary makes under three turns here{wording.breaks_aside(journal.diary)}, which is too "
+    } else if not period.has_enough_cycles(journal.adjusted, dial.setting) {
+      "The diary makes under three turns here{wording.breaks_aside(journal.adjusted)}, which is too "
       "few to judge."
     } else if journal.scanned is some(scanned) {
       "This winding scores {@scored}, which beats {scanned.rivals_beaten_at(dial.setting)} of "
@@ -35,7 +35,12 @@ pub view Readout() {
 }
 
 fn about_night(day: Day) -> Text {
-  figure = journal.diary.figure_on(day).map(wording.figure) else "not recorded"
+  figure = match (journal.recorded.figure_on(day), journal.adjusted.figure_on(day)) {
+    (none, _) => "not recorded"
+    (some(recorded), none) => "{wording.figure(recorded)}, set aside"
+    (some(recorded), some(_)) => wording.figure(recorded)
+  }
+
   lit = (100.0 * moon.lit_share(moon.phase(day))).to_fixed(0)
   "{wording.weekday(day)} {wording.date(day)}: {figure} · moon about {lit}% lit"
 }
@@ -56,6 +61,7 @@ pub view Legend() {
       <Icon name={icons.arrow_left_right}/>
     </button>
     <span><i class="gap"></i>"missing"</span>
+    <span><i class="hollow"></i>"set aside"</span>
     <span><i class="moon full"></i>"full moon"</span>
     <span><i class="moon"></i>"new moon"</span>
     <span><i class="chance"></i>"reach of chance for other periods, not the moon or the week"</span>

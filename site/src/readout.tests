@@ -102,6 +102,7 @@ test "a shuffle breaks up the spoke, and leaves the gap and the verdict as they 
 test "the key says that the dashed line isn't for the moon or the week" {
   expect four_weeks().texts(css(".legend > span")) == [
     "missing",
+    "set aside",
     "full moon",
     "new moon",
     "reach of chance for other periods, not the moon or the week",

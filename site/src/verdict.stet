@@ -5,6 +5,7 @@ import ./rules/finding { Finding }
 import ./rules/period { Period }
 import ./rules/rivals { rival_count }
 import ./rules/scan { Scan }
+import ./rules/trial { Trial }
 import ./rules/wedges
 import ./wording
 
@@ -29,6 +30,14 @@ pub fn reasons(scanned: Scan) -> List<Text> {
   }
 
   said
+}
+
+pub fn without_allowances(tried: Trial) -> Text {
+  if tried.plain_moon.standing() is :too_few_cycles {
+    "With no allowances, it's too soon to judge the moon."
+  } else {
+    "With no allowances, the moon beats {wording.beaten(tried.plain_moon)} shuffles."
+  }
 }
 
 fn contrast(diary: Diary, rhythm: Period) -> Text {

@@ -1,5 +1,6 @@
 // How dates, numbers and periods are put into words.
 import time
+import ./rules/allowances { Allowance, Refusal, most_changes }
 import ./rules/coil { Winding }
 import ./rules/diary { Day, Diary, Figure }
 import ./rules/finding { Finding, Source, Standing }
@@ -27,9 +28,33 @@ pub fn date(day: Day) -> Text {
 
 pub fn nights(count: Int) -> Text { count.with_noun("night", "nights") }
 
-pub fn extent(of: Diary) -> Text {
+pub fn extent(of: Diary, aside_count: Int = 0) -> Text {
   missing = if of.missing_count() == 0 { "none" } else { of.missing_count().with_commas() }
-  "{nights(of.nights.size)} from {date(of.first_day())} to {date(of.last_day())}, with {missing} missing."
+  dates = "from {date(of.first_day())} to {date(of.last_day())}"
+  if aside_count == 0 { return "{nights(of.nights.size)} {dates}, with {missing} missing." }
+  "{nights(of.nights.size - aside_count)} in play {dates}, with {missing} missing and "
+    + "{aside_count.with_commas()} set aside."
+}
+
+pub fn allowance(made: Allowance) -> Text {
+  match made {
+    :aside(first, last) if first == last => "{date(first)} set aside"
+    :aside(first, last) => "{date(first)} to {date(last)} set aside"
+    :change(on) => "Change on {date(on)}"
+    :week => "Week allowed for"
+  }
+}
+
+pub fn refusal(reason: Refusal, recorded: Diary) -> Text {
+  match reason {
+    :backward => "That run ends before it begins."
+    :nothing_recorded => "That run holds no recorded night."
+    :nothing_left => "That would leave no night in play."
+    :too_many => "You can mark {most_changes} changes at most. Take one back first."
+    :repeated => "A change is already marked on that date."
+    :too_early => "A change has to come after the first recorded night, {date(recorded.first_day())}."
+    :too_late => "A change can't come after the last recorded night, {date(recorded.last_day())}."
+  }
 }
 
 // This follows a count of nights or turns, which would otherwise seem too low.

@@ -1,7 +1,8 @@
 // Paints the nights along their spiral, and round them a rim that has each wedge's average.
 import browser
 import math { tau }
-import /site/src/rules/diary { Day, Diary }
+import /site/src/rules/coil { Winding }
+import /site/src/rules/diary { Day, Diary, Night }
 import /site/src/rules/wedges { wedge_count }
 import ./brush { Brush }
 import ./inks
@@ -12,9 +13,7 @@ import ./spiral { Spiral }
 const thread_color = "rgb(150 160 210 / 0.45)"
 const rim_radius = 0.658
 
-pub fn paint(brush: Brush, diary: Diary, spiral: Spiral, shades: Shades) {
-  paint_gaps(brush, diary, spiral)
-
+pub fn paint_in_play(brush: Brush, diary: Diary, spiral: Spiral, shades: Shades) {
   // Turns that share a pixel have to add their light, or a tight coil looks dim.
   if is_tight(brush, spiral) { brush.pen.global_composite_operation = :lighter }
   for bead in spiral.winding.beads(diary) {
@@ -29,15 +28,34 @@ pub fn paint(brush: Brush, diary: Diary, spiral: Spiral, shades: Shades) {
 fn is_tight(brush: Brush, spiral: Spiral) -> Bool { spiral.pitch < brush.pixels(3.0) }
 
 fn paint_night(brush: Brush, spiral: Spiral, middle: Polar, color: Str) {
+  (turns, width) = tile_size(brush, spiral, middle)
+  brush.arc(middle, turns, width, color, pitch: spiral.pitch)
+}
+
+fn tile_size(brush: Brush, spiral: Spiral, middle: Polar) -> (F64, F64) {
   seam = min(brush.pixels(1.5) / (middle.radius * tau), spiral.night_angle() / 5.0)
 
   // Seams between very thin turns would only make moiré patterns.
   width = if is_tight(brush, spiral) { spiral.pitch } else { spiral.pitch * 0.86 }
-  brush.arc(middle, spiral.night_angle() - seam, width, color, pitch: spiral.pitch)
+  (spiral.night_angle() - seam, width)
+}
+
+// A hollow night is a tile with its middle cut out.
+pub fn paint_set_aside(brush: Brush, nights: [Night], spiral: Spiral) {
+  for night in nights {
+    middle = spiral.point(spiral.winding.place(night.day))
+    (turns, width) = tile_size(brush, spiral, middle)
+    round = middle.radius * tau
+    edge = min(brush.pixels(1.25), min(width, turns * round) / 5.0)
+    paint_night(brush, spiral, middle, inks.muted)
+    brush.pen.global_composite_operation = :destination_out
+    brush.arc(middle, turns - 2.0 * edge / round, width - 2.0 * edge, inks.sky, pitch: spiral.pitch)
+    brush.pen.global_composite_operation = :source_over
+  }
 }
 
 // Where a night is missing, there's only bare thread.
-fn paint_gaps(brush: Brush, diary: Diary, spiral: Spiral) {
+pub fn paint_gaps(brush: Brush, diary: Diary, spiral: Spiral) {
   width = min(brush.pixels(1.0), spiral.pitch / 8.0)
   for i in 1..diary.nights.size {
     for day in diary.nights[i - 1].day + 1..diary.nights[i].day {
@@ -47,10 +65,14 @@ fn paint_gaps(brush: Brush, diary: Diary, spiral: Spiral) {
   }
 }
 
+// The wedges are the ones that are scored. Setting nights aside can move their pivot, but never
+// turns the coil.
 fn paint_rim(brush: Brush, diary: Diary, spiral: Spiral, shades: Shades) {
-  for wedge, tally in wedges.tallies(diary, spiral.winding) {
+  scored = Winding(diary, spiral.winding.period)
+  first_angle = spiral.point(spiral.winding.place(scored.pivot)).angle
+  for wedge, tally in wedges.tallies(diary, scored) {
     average = tally.average() else continue
-    middle = Polar { angle: F64(wedge) / F64(wedge_count), radius: rim_radius }
+    middle = Polar { angle: first_angle + F64(wedge) / F64(wedge_count), radius: rim_radius }
     brush.arc(middle, 0.97 / F64(wedge_count), 0.014, shades.color(average))
   }
 }

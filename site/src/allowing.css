@@ -1,0 +1,10 @@
+.in-force { display: grid; gap: 0.4rem }
+.in-force ul { display: flex; flex-wrap: wrap; gap: 0.4rem; margin: 0; padding: 0; list-style: none }
+.in-force li { display: flex; align-items: center; margin: 0; padding-inline-start: 0.6rem; border: 1px solid var(--faint); border-radius: var(--radius) }
+
+p { margin: 0 }
+
+.allowances { display: grid; gap: 0.6rem; padding: 0.8rem 0.9rem; border: 1px solid var(--border); border-radius: 14px }
+
+form { display: flex; flex-flow: row wrap; align-items: end; gap: 0.5rem; max-width: none }
+form label { color: var(--muted-foreground); font-size: 0.8rem }

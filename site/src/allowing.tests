@@ -1,0 +1,118 @@
+import test_tabs { BrowserTab, css, open_tab, wait }
+import ./pointing { color, face, in_force, nightly, open_with_diary, set_aside, wind_to, written }
+
+with test_tabs
+
+const with_a_typo = "2026-03-02 7\n2026-03-03 6\n2026-03-04 75\n2026-03-06 8"
+const week_card = ".duel article:last-of-type"
+
+fn take_back(tab: BrowserTab, allowance: Str) {
+  tab.click("Take back: {allowance}")
+  wait(100ms)
+}
+
+// Reads the night that's this far into the diary, by the keyboard.
+fn read_night(tab: BrowserTab, night: Int) -> Text {
+  tab.press_in(face, "escape")
+  for _ in 0..=night { tab.press("shift+right") }
+  tab.texts(css(".readout"))[0].cut_text(" · ").0
+}
+
+// Returns the opacity of a night's middle, and the most along its outer edge, at 7 days a turn.
+fn opacities(tab: BrowserTab, angle: F64, night: Int, span: Int) -> (Int, Int) {
+  pitch = 0.45 / (F64(span) / 7.0 + 1.0)
+  radius = 0.19 + pitch * ((F64(night) + 0.5) / 7.0 + 0.5)
+  edge =
+    List.filled_by(5, step => Int(color(tab, angle, radius + pitch * 0.43 - 0.002 * F64(step)).a))
+  (Int(color(tab, angle, radius + pitch * 0.2).a), edge.max() else 0)
+}
+
+test "a night that's set aside is counted apart, averaged nowhere, and still read" {
+  tab = open_with_diary(with_a_typo)
+  set_aside(tab, "2026-03-04", "2026-03-04")
+  expect tab.texts(css(".about"))[0]
+    .ends_with("3 nights in play from 2 Mar 2026 to 6 Mar 2026, with 1 missing and 1 set aside.")
+  expect tab.texts(css("{week_card} .value")) == ["7.00", "6.00", "–", "–", "8.00", "–", "–"]
+  expect tab.texts(css(".in-force li, .in-force p"))
+    == ["4 Mar 2026 set aside", "With no allowances, it's too soon to judge the moon."]
+  expect read_night(tab, 2) == "Wednesday 4 Mar 2026: 75, set aside"
+  expect read_night(tab, 3) == "Thursday 5 Mar 2026: not recorded"
+  expect read_night(tab, 4) == "Friday 6 Mar 2026: 8"
+  expect tab.texts(css(".legend button span")).filter(it => it != "") == ["6.00", "8.00"]
+}
+
+// The full moon is on the night of 3 March, which goes at the top.
+test "a night that's set aside is hollow in its own place, even at the diary's end or in a shuffle" {
+  tab = open_with_diary(with_a_typo)
+  hollow = each(2, 0)
+  set_aside(tab, "2026-03-0{hollow + 2}", "2026-03-0{hollow + 2}")
+  wind_to(tab, 7.0)
+  if hollow == 0 { tab.click("Shuffle") }
+  for night in 0..5 {
+    (inside, edge) = opacities(tab, F64(night - 1) / 7.0, night, 5)
+    expect inside == if night == hollow or night == 3 { 0 } else { 255 }
+    expect (edge > 100) == (night != 3)
+  }
+}
+
+test "a run is refused with its reason" {
+  tab = open_with_diary(with_a_typo)
+  set_aside(tab, "2026-03-04", "2026-03-04")
+  set_aside(tab, "2026-03-06", "2026-03-02")
+  expect tab.is_visible("That run ends before it begins.")
+  set_aside(tab, "2026-03-05", "2026-03-05")
+  expect tab.is_visible("That run holds no recorded night.")
+  set_aside(tab, "2026-03-02", "2026-03-06")
+  expect tab.is_visible("That would leave no night in play.")
+  expect in_force(tab) == ["4 Mar 2026 set aside"]
+}
+
+test "nights that are set aside make a break, or shorten the diary, as missing ones do" {
+  set_time_limit(2m)
+  tab = open_with_diary(nightly("2026-01-01", "2026-03-30"))
+  set_aside(tab, "2026-01-31", "2026-02-13")
+  expect tab.texts(css(".verdict h2")) == ["No clear sign of the moon."]
+  set_aside(tab, "2026-02-10", "2026-02-14")
+  expect tab.has_text(css(".about"), "none missing and 15 set aside.")
+  expect tab.has_text(css(".reasons"), "this diary needs 15 more.")
+  expect tab.texts(css(".in-force p")) == ["With no allowances, the moon beats 0 of 200 shuffles."]
+  take_back(tab, "31 Jan 2026 to 13 Feb 2026 set aside")
+  expect tab.has_text(css(".about"), "none missing and 5 set aside.")
+  expect tab.texts(css(".verdict h2")) == ["No clear sign of the moon."]
+  take_back(tab, "10 Feb 2026 to 14 Feb 2026 set aside")
+  set_aside(tab, "2026-01-01", "2026-01-01")
+  expect tab.has_text(css(".reasons"), "this diary needs 1 more.")
+}
+
+fn restless(night: Int) -> Int {
+  night * night % 17 + if night % 7 == 1 { 20 } else { 0 }
+}
+
+// Leaving out the first 40 nights moves the pivot of the wedges from one full moon to the next.
+test "the findings, the readout and the rim are as if the nights were missing" {
+  set_time_limit(2m)
+  tab = open_with_diary(written(140, night => if night < 40 { none } else { restless(night) }))
+  wind_to(tab, 7.0)
+  shown = css(".verdict h2, .reasons, .duel, .ranking, .readout, .legend")
+  (said, tuesday) = (tab.texts(shown), color(tab, -1.0 / 7.0, 0.658))
+  tab.paste(css("h1"), written(140, night => if night < 40 { 500 } else { restless(night) }))
+  tab.click("Wind it up")
+  set_aside(tab, "2026-01-05", "2026-02-13")
+  expect tab.texts(shown) == said
+
+  // Wednesday 1 April was at the top, and now Tuesday 3 March is.
+  expect color(tab, 0.0, 0.658) == tuesday and tuesday.r > 240
+}
+
+test "a verdict is never shown beside other allowances than its own" {
+  tab = open_tab("/")
+  wait(100ms)
+  set_aside(tab, "2026-03-01", "2026-03-10")
+  set_aside(tab, "2026-03-02", "2026-03-09")
+
+  // This one leaves the same nights in play.
+  tab.click("Take back: 2 Mar 2026 to 9 Mar 2026 set aside")
+  expect tab.texts(css(".verdict h2, .in-force li, .in-force p, .duel"))
+    == ["Shuffling 200 diaries…", "1 Mar 2026 to 10 Mar 2026 set aside"]
+  expect tab.is_focused(css(".verdict"))
+}
