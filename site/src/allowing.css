@@ -8,3 +8,8 @@ p { margin: 0 }
 
 form { display: flex; flex-flow: row wrap; align-items: end; gap: 0.5rem; max-width: none }
 form label { color: var(--muted-foreground); font-size: 0.8rem }
+form button { align-self: end }
+form small { flex-basis: 100% }
+
+.outliers { display: flex; flex-wrap: wrap; gap: 0.4rem 1.25rem; max-height: 7rem; margin: -0.25rem; padding: 0.25rem; overflow: auto; list-style: none }
+.outliers li { display: flex; align-items: center; gap: 0.5rem; margin: 0 }

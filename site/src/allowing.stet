@@ -4,6 +4,7 @@ import time
 import widgets/toasts
 import ./journal
 import ./rules/allowances { Allowance }
+import ./rules/outliers
 import ./verdict
 import ./wording
 
@@ -38,9 +39,35 @@ pub view InForce() {
 }
 
 pub view AllowanceControls() {
-  <section class="allowances" aria-label="Make allowances">
+  <section class="allowances" aria-label="Make allowances" tabindex="-1">
+    <Outliers/>
     <RunForm/>
   </section>
+}
+
+view Outliers() {
+  live far_out = outliers.among(journal.study.in_play())
+
+  if @far_out.is_empty() { return }
+
+  <p class="warning">
+    if @far_out.size == 1 { "This figure is " } else { "These figures are " }
+    "over {outliers.deviations_allowed} standard deviations from the average, and still in play."
+  </p>
+  <ul class="outliers" aria-label="Figures that are far from the average">
+    for night in @far_out key night.day {
+      <li>
+        <span>"{wording.date(night.day)}: {wording.figure(night.figure)}"</span>
+        <button
+          class="small"
+          aria-label="Set aside {wording.date(night.day)}"
+          on.click={_ = make(:aside(first: night.day, last: night.day))}
+        >
+          "Set aside"
+        </button>
+      </li>
+    }
+  </ul>
 }
 
 view RunForm() {
@@ -48,7 +75,8 @@ view RunForm() {
   var last: time.Date? = none
 
   fn submit() {
-    (some(from), some(to)) = (@first, @last) else return
+    (some(from), some(to)) =
+      (@first, @last) else return toasts.show("Give a first and a last night.", kind: :warning)
     if make(:aside(first: from.day_number(), last: to.day_number())) {
       @first = none
       @last = none
@@ -56,8 +84,9 @@ view RunForm() {
   }
 
   <form on.submit={submit()}>
-    <label>"First night" <input type="date" required value={edit @first}/></label>
-    <label>"Last night" <input type="date" required value={edit @last}/></label>
+    <label>"First night" <input type="date" value={edit @first}/></label>
+    <label>"Last night" <input type="date" value={edit @last}/></label>
     <button>"Set nights aside"</button>
+    <small class="muted">"Or click or tap a night on the coil, to set just that one aside."</small>
   </form>
 }

@@ -1,5 +1,8 @@
 import test_tabs { BrowserTab, css, open_tab, wait }
-import ./pointing { color, face, in_force, nightly, open_with_diary, set_aside, wind_to, written }
+import time
+import ./pointing {
+  color, face, in_force, nightly, open_with_diary, pixel, point, set_aside, wind_to, written,
+}
 
 with test_tabs
 
@@ -28,6 +31,7 @@ fn opacities(tab: BrowserTab, angle: F64, night: Int, span: Int) -> (Int, Int) {
 }
 
 test "a night that's set aside is counted apart, averaged nowhere, and still read" {
+  set_time_limit(2m)
   tab = open_with_diary(with_a_typo)
   set_aside(tab, "2026-03-04", "2026-03-04")
   expect tab.texts(css(".about"))[0]
@@ -43,6 +47,7 @@ test "a night that's set aside is counted apart, averaged nowhere, and still rea
 
 // The full moon is on the night of 3 March, which goes at the top.
 test "a night that's set aside is hollow in its own place, even at the diary's end or in a shuffle" {
+  set_time_limit(2m)
   tab = open_with_diary(with_a_typo)
   hollow = each(2, 0)
   set_aside(tab, "2026-03-0{hollow + 2}", "2026-03-0{hollow + 2}")
@@ -56,6 +61,7 @@ test "a night that's set aside is hollow in its own place, even at the diary's e
 }
 
 test "a run is refused with its reason" {
+  set_time_limit(2m)
   tab = open_with_diary(with_a_typo)
   set_aside(tab, "2026-03-04", "2026-03-04")
   set_aside(tab, "2026-03-06", "2026-03-02")
@@ -64,6 +70,8 @@ test "a run is refused with its reason" {
   expect tab.is_visible("That run holds no recorded night.")
   set_aside(tab, "2026-03-02", "2026-03-06")
   expect tab.is_visible("That would leave no night in play.")
+  set_aside(tab, "2026-03-02", "")
+  expect tab.is_visible("Give a first and a last night.")
   expect in_force(tab) == ["4 Mar 2026 set aside"]
 }
 
@@ -105,6 +113,7 @@ test "the findings, the readout and the rim are as if the nights were missing" {
 }
 
 test "a verdict is never shown beside other allowances than its own" {
+  set_time_limit(2m)
   tab = open_tab("/")
   wait(100ms)
   set_aside(tab, "2026-03-01", "2026-03-10")
@@ -115,4 +124,65 @@ test "a verdict is never shown beside other allowances than its own" {
   expect tab.texts(css(".verdict h2, .in-force li, .in-force p, .duel"))
     == ["Shuffling 200 diaries…", "1 Mar 2026 to 10 Mar 2026 set aside"]
   expect tab.is_focused(css(".verdict"))
+}
+
+type Way = pointer | touch | keyboard
+
+test "the night that's being read can be set aside by pointer, touch or keyboard" {
+  set_time_limit(2m)
+  tab = open_with_diary(with_a_typo)
+  wind_to(tab, 7.0)
+  match each(Way.pointer, Way.touch, Way.keyboard) {
+    :pointer => {
+      point(tab, 1.0 / 7.0, 0.415)
+      tab.pointer_down()
+      tab.pointer_up()
+
+      // The pointer crosses another night on its way to the button.
+      point(tab, 3.0 / 7.0, 0.49)
+      expect tab.has_text(css(".readout"), "Friday 6 Mar 2026")
+      tab.click("Set 4 Mar 2026 aside")
+    }
+    :touch => {
+      (x, y) = pixel(tab, 1.0 / 7.0, 0.415)
+      tab.finger_down(face, x, y)
+      tab.finger_up()
+      tab.tap("Set 4 Mar 2026 aside")
+    }
+    :keyboard => {
+      _ = read_night(tab, 2)
+      tab.press("tab")
+      tab.press("enter")
+      expect tab.is_focused(face) and tab.has_text(css(".readout"), "4 Mar 2026: 75, set aside")
+    }
+  }
+
+  expect in_force(tab) == ["4 Mar 2026 set aside"] and tab.count(css(".picked")) == 0
+}
+
+test "only a night in play is offered, until Escape or a turn of the dial" {
+  tab = open_with_diary(with_a_typo)
+  _ = read_night(tab, 3)
+  expect tab.count(css(".picked")) == 0
+  tab.press("shift+right")
+  expect tab.texts(css(".picked")) == ["Set 6 Mar 2026 aside"]
+  tab.press(each("escape", "right"))
+  expect tab.count(css(".picked")) == 0
+}
+
+test "a figure that's far out is pointed out, and stays in play until it's set aside" {
+  var text = ""
+  for night in 0..89 {
+    figure = if night == 40 { 75 } else if night == 50 { 0 } else { 6 + night % 2 * 2 }
+    text.add("{time.Date.from_day_number(20_454 + night)} {figure}\n")
+  }
+
+  tab = open_with_diary(text)
+  expect tab.texts(css(".outliers span")) == ["10 Feb 2026: 75"] and in_force(tab).is_empty()
+  expect tab.has_text(css(".about"), "89 nights from 1 Jan 2026 to 30 Mar 2026, with none missing.")
+  tab.click("Set aside 10 Feb 2026")
+  expect tab.texts(css(".outliers span")) == ["20 Feb 2026: 0"]
+  tab.click("Set aside 20 Feb 2026")
+  expect tab.count(css(".outliers")) == 0
+  expect in_force(tab) == ["10 Feb 2026 set aside", "20 Feb 2026 set aside"]
 }

@@ -27,3 +27,6 @@ canvas.held { cursor: grabbing }
 
 .hub strong { color: var(--gold); font: 4.6cqw var(--font-heading); font-variant-numeric: lining-nums tabular-nums }
 .hub.shuffled, .hub.shuffled strong { color: var(--chance) }
+
+/* This sits in the gap at the foot of the dial, so that nothing moves to make room for it. */
+.picked { position: absolute; bottom: 0.75rem; left: 50%; translate: -50%; white-space: nowrap }

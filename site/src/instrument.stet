@@ -1,5 +1,6 @@
 // The canvas that has the coil and its dial.
 import browser
+import ./allowing
 import ./dial
 import ./journal
 import ./lens
@@ -9,6 +10,7 @@ import ./picture/coil_picture
 import ./picture/dial_picture
 import ./picture/polar { Polar }
 import ./picture/scan_picture
+import ./rules/diary { Day }
 import ./rules/period
 import ./wording
 
@@ -19,7 +21,17 @@ pub view Instrument() {
       <strong>{wording.days(dial.setting)}</strong>
       if lens.rival is none { " days a turn" } else { " shuffled" }
     </p>
+    if lens.picked_in_play is some(day) {
+      <button class="small picked" on.click={set_aside(day)}>"Set {wording.date(day)} aside"</button>
+    }
   </div>
+}
+
+// The button goes, so the focus returns to the dial, and the readout says what became of the night.
+fn set_aside(day: Day) {
+  if not allowing.make(:aside(first: day, last: day)) { return }
+  Window.focus("face")
+  lens.point_at_picked()
 }
 
 view Face() {
@@ -36,6 +48,7 @@ view Face() {
       lens.shades,
       lens.diary,
       lens.pointed_day,
+      lens.picked_in_play,
       journal.study,
       journal.scanned
 
@@ -45,6 +58,7 @@ view Face() {
     coil_picture.paint_in_play(brush, lens.diary, lens.spiral, lens.shades)
     calendar_picture.paint(brush, journal.recorded, lens.spiral)
     if lens.pointed_day is some(day) { coil_picture.paint_pointer(brush, lens.spiral, day) }
+    if lens.picked_in_play is some(day) { coil_picture.paint_pointer(brush, lens.spiral, day) }
     dial_picture.paint_scale(brush)
     if journal.scanned is some(scanned) { scan_picture.paint(brush, scanned, journal.marks) }
     dial_picture.paint_knob(brush, dial.setting)
@@ -76,6 +90,7 @@ fn point_of(event: PointerEvent) -> Polar { Polar.of_pixel(event.x, event.y, eve
 fn touch(event: PointerEvent) {
   if event.button != 0 { return }
   lens.point_at(point_of(event))
+  lens.pick()
   dial.grab(event.id, point_of(event))
 }
 
@@ -103,7 +118,7 @@ fn press(event: KeyEvent) {
     "End" => dial.turn_to(period.longest)
     "Escape" => {
       dial.cancel_drag()
-      lens.stop_pointing()
+      lens.let_go()
     }
     else => return
   }

@@ -17,6 +17,13 @@ pub var rival: Int? = none
 pub var pointed_day: Day? = none
 var shuffles_shown = 0
 
+// A night that's been clicked, tapped or reached by key outlasts the pointer and the focus, which
+// have to leave the coil to get to its button.
+var picked_day: Day? = none
+
+pub live picked_in_play: Day? =
+  if @picked_day is some(day) and journal.adjusted.figure_on(day) is not none { day } else { none }
+
 pub live diary = if @rival is some(number) {
   shuffle.shuffled(journal.adjusted, number)
 } else {
@@ -50,9 +57,20 @@ pub fn point_along(nights: Int) {
     some(day) => (day + nights).clamp(first, last)
     none => if nights > 0 { first } else { last }
   }
+
+  pick()
 }
 
 pub fn stop_pointing() { @pointed_day = none }
+
+pub fn pick() { @picked_day = @pointed_day }
+
+pub fn point_at_picked() { @pointed_day = @picked_day }
+
+pub fn let_go() {
+  @pointed_day = none
+  @picked_day = none
+}
 
 task unshuffle_a_new_diary {
   restart on journal.adjusted
@@ -63,5 +81,5 @@ task unshuffle_a_new_diary {
 task forget_a_night_that_has_moved {
   restart on @spiral, @rival
 
-  stop_pointing()
+  let_go()
 }
