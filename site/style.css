@@ -6,6 +6,7 @@
 .dark {
   --gold: #ffd48a;
   --chance: #6fd3cf;
+  --change: #8dff7a;
   --faint: #4a5386;
   --background: #0a0d1f;
   --foreground: #f4f6ff;

@@ -42,6 +42,7 @@ pub view AllowanceControls() {
   <section class="allowances" aria-label="Make allowances" tabindex="-1">
     <Outliers/>
     <RunForm/>
+    <ChangeForm/>
   </section>
 }
 
@@ -88,5 +89,19 @@ view RunForm() {
     <label>"Last night" <input type="date" value={edit @last}/></label>
     <button>"Set nights aside"</button>
     <small class="muted">"Or click or tap a night on the coil, to set just that one aside."</small>
+  </form>
+}
+
+view ChangeForm() {
+  var date: time.Date? = none
+
+  fn submit() {
+    on = @date else return toasts.show("Give the first night of the new habit.", kind: :warning)
+    if make(:change(on: on.day_number())) { @date = none }
+  }
+
+  <form on.submit={submit()}>
+    <label>"A new habit began" <input type="date" value={edit @date}/></label>
+    <button>"Mark a change"</button>
   </form>
 }

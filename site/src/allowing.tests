@@ -1,7 +1,8 @@
-import test_tabs { BrowserTab, css, open_tab, wait }
+import test_tabs { BrowserTab, TestColor, css, open_tab, wait }
 import time
 import ./pointing {
-  color, face, in_force, nightly, open_with_diary, pixel, point, set_aside, wind_to, written,
+  color, face, in_force, mark_change, nightly, open_with_diary, pixel, point, set_aside, wind_to,
+  written,
 }
 
 with test_tabs
@@ -185,4 +186,60 @@ test "a figure that's far out is pointed out, and stays in play until it's set a
   tab.click("Set aside 20 Feb 2026")
   expect tab.count(css(".outliers")) == 0
   expect in_force(tab) == ["10 Feb 2026 set aside", "20 Feb 2026 set aside"]
+}
+
+fn rising() -> BrowserTab {
+  open_with_diary(
+    "2026-03-02 5\n2026-03-03 6\n2026-03-04 7\n2026-03-05 8\n2026-03-06 9\n2026-03-07 10"
+  )
+}
+
+test "a change levels the figures that are averaged, and a night reads both of its own" {
+  set_time_limit(2m)
+  tab = rising()
+  mark_change(tab, "2026-03-05")
+  expect tab.texts(css("{week_card} .value"))
+    == ["6.50", "7.50", "8.50", "6.50", "7.50", "8.50", "–"]
+  set_aside(tab, "2026-03-07", "2026-03-07")
+  expect tab.texts(css("{week_card} .value")) == ["6.00", "7.00", "8.00", "6.50", "7.50", "–", "–"]
+  expect read_night(tab, 3) == "Thursday 5 Mar 2026: 8, adjusted to 6.5"
+  expect in_force(tab) == ["Change on 5 Mar 2026", "7 Mar 2026 set aside"]
+}
+
+test "a change is marked on the coil, which is colored and shuffled by the adjusted figures" {
+  set_time_limit(2m)
+  tab = rising()
+  wind_to(tab, 7.0)
+  (pitch, mark) = (0.45 * 7.0 / 13.0, TestColor { r: 141, g: 255, b: 122, a: 255 })
+  mark_change(tab, "2026-03-05")
+  expect color(tab, 1.5 / 7.0, 0.19 + pitch * (3.0 / 7.0 + 0.5)) == mark
+  if each(false, true) { tab.click("Shuffle") }
+  reds = List.filled_by(
+    6,
+    night => Int(
+      color(tab, (F64(night) - 0.7) / 7.0, 0.19 + pitch * ((F64(night) + 0.8) / 7.0 + 0.5)).r
+    ),
+  )
+  expect reds.sorted() == [40, 40, 160, 160, 255, 255]
+  take_back(tab, "Change on 5 Mar 2026")
+  expect color(tab, 1.5 / 7.0, 0.19 + pitch * (3.0 / 7.0 + 0.5)) != mark
+}
+
+test "a change is refused with its reason" {
+  set_time_limit(2m)
+  tab = open_with_diary("2026-03-02 5\n2026-03-09 7")
+  mark_change(tab, "2026-03-05")
+  for (date, reason) in [
+    ("2026-03-02", "A change has to come after the first recorded night, 2 Mar 2026."),
+    ("2026-03-10", "A change can't come after the last recorded night, 9 Mar 2026."),
+    ("2026-03-05", "A change is already marked on that date."),
+    ("", "Give the first night of the new habit."),
+  ] {
+    mark_change(tab, date)
+    expect tab.is_visible(reason)
+  }
+
+  for date in [9, 3, 4, 6, 7] { mark_change(tab, "2026-03-0{date}") }
+  expect tab.is_visible("You can mark 5 changes at most. Take one back first.")
+  expect in_force(tab) == [5, 9, 3, 4, 6].map(date => "Change on {date} Mar 2026")
 }

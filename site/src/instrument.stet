@@ -57,6 +57,7 @@ view Face() {
     coil_picture.paint_set_aside(brush, journal.set_aside, lens.spiral)
     coil_picture.paint_in_play(brush, lens.diary, lens.spiral, lens.shades)
     calendar_picture.paint(brush, journal.recorded, lens.spiral)
+    for day in journal.study.changes() { coil_picture.paint_change(brush, lens.spiral, day) }
     if lens.pointed_day is some(day) { coil_picture.paint_pointer(brush, lens.spiral, day) }
     if lens.picked_in_play is some(day) { coil_picture.paint_pointer(brush, lens.spiral, day) }
     dial_picture.paint_scale(brush)

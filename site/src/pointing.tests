@@ -70,3 +70,9 @@ pub fn set_aside(tab: BrowserTab, first: Str, last: Str) {
 }
 
 pub fn in_force(tab: BrowserTab) -> List<Text> { tab.texts(css(".verdict .in-force li")) }
+
+pub fn mark_change(tab: BrowserTab, date: Str) {
+  tab.type("A new habit began", date)
+  tab.click("Mark a change")
+  wait(100ms)
+}

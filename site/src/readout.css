@@ -13,6 +13,7 @@
 .ramp { width: 4.5rem; height: 0.55rem; border-radius: 2px; background: linear-gradient(to right, #283068, #48408e, #a05c9c, #f4a26c, #fff4cc) }
 .gap { width: 1rem; border-top: 1px solid var(--muted-foreground) }
 .hollow { width: 1rem; height: 0.55rem; border: 1px solid }
+.change { height: 0.8rem; border-left: 3px solid var(--change) }
 .chance { width: 1rem; border-top: 1px dashed var(--chance) }
 .moon { width: 0.6rem; height: 0.6rem; border: 1px solid; border-radius: 50% }
 .moon.full { border: none; background: var(--foreground) }

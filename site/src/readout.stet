@@ -38,6 +38,8 @@ fn about_night(day: Day) -> Text {
   figure = match (journal.recorded.figure_on(day), journal.adjusted.figure_on(day)) {
     (none, _) => "not recorded"
     (some(recorded), none) => "{wording.figure(recorded)}, set aside"
+    (some(recorded), some(adjusted)) if journal.study.levels_figures() =>
+      "{wording.figure(recorded)}, adjusted to {wording.figure(adjusted)}"
     (some(recorded), some(_)) => wording.figure(recorded)
   }
 
@@ -62,6 +64,7 @@ pub view Legend() {
     </button>
     <span><i class="gap"></i>"missing"</span>
     <span><i class="hollow"></i>"set aside"</span>
+    <span><i class="change"></i>"change"</span>
     <span><i class="moon full"></i>"full moon"</span>
     <span><i class="moon"></i>"new moon"</span>
     <span><i class="chance"></i>"reach of chance for other periods, not the moon or the week"</span>

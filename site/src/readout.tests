@@ -103,6 +103,7 @@ test "the key says that the dashed line isn't for the moon or the week" {
   expect four_weeks().texts(css(".legend > span")) == [
     "missing",
     "set aside",
+    "change",
     "full moon",
     "new moon",
     "reach of chance for other periods, not the moon or the week",

@@ -77,6 +77,18 @@ fn paint_rim(brush: Brush, diary: Diary, spiral: Spiral, shades: Shades) {
   }
 }
 
+// A change is a bar across the thread, just before the night that begins the new stretch.
+pub fn paint_change(brush: Brush, spiral: Spiral, day: Day) {
+  middle = spiral.point(spiral.winding.place(day))
+  back = spiral.night_angle() / 2.0
+  (angle, radius) = (middle.angle - back, middle.radius - back * spiral.pitch)
+  reach = spiral.pitch / 2.0 + brush.pixels(3.0)
+
+  // The dark edge keeps it clear of the brightest nights.
+  brush.spoke(angle, radius - reach, radius + reach, brush.pixels(5.0), inks.sky)
+  brush.spoke(angle, radius - reach, radius + reach, brush.pixels(3.0), inks.change)
+}
+
 // Draws a frame round one night.
 pub fn paint_pointer(brush: Brush, spiral: Spiral, day: Day) {
   middle = spiral.point(spiral.winding.place(day))

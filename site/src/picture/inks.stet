@@ -8,3 +8,4 @@ pub const moonlight = "#f4f6ff"
 pub const gold = "#ffd48a"
 pub const skyline = "#6f6cc4"
 pub const chance = "#6fd3cf"
+pub const change = "#8dff7a"
