@@ -41,6 +41,15 @@ pub view InForce() {
 pub view AllowanceControls() {
   <section class="allowances" aria-label="Make allowances" tabindex="-1">
     <Outliers/>
+    <label>
+      <input
+        type="checkbox"
+        role="switch"
+        checked={journal.study.allows_for_week()}
+        on.change={if checked { _ = make(:week) } else { journal.take_back(:week) }}
+      />
+      "Allow for the week"
+    </label>
     <RunForm/>
     <ChangeForm/>
   </section>

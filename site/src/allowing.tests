@@ -1,4 +1,4 @@
-import test_tabs { BrowserTab, TestColor, css, open_tab, wait }
+import test_tabs { BrowserTab, TestColor, css, open_tab, role, wait }
 import time
 import ./pointing {
   color, face, in_force, mark_change, nightly, open_with_diary, pixel, point, set_aside, wind_to,
@@ -242,4 +242,58 @@ test "a change is refused with its reason" {
   for date in [9, 3, 4, 6, 7] { mark_change(tab, "2026-03-0{date}") }
   expect tab.is_visible("You can mark 5 changes at most. Take one back first.")
   expect in_force(tab) == [5, 9, 3, 4, 6].map(date => "Change on {date} Mar 2026")
+}
+
+const week_switch = role(:switch, "Allow for the week")
+const week_offer = role(:button, "Allow for the week")
+
+test "the week's card has its averages from after the changes, and before it's allowed for" {
+  set_time_limit(2m)
+  tab = open_with_diary("2026-03-02 4\n2026-03-03 8\n2026-03-09 6\n2026-03-10 10\n2026-03-16 8")
+  tab.click(week_switch)
+  wait(100ms)
+  expect tab.texts(css("{week_card} header")) == ["The week Allowed for"]
+  expect tab.texts(css("{week_card} .value"))[..2] == ["6.00", "9.00"]
+  expect read_night(tab, 0) == "Monday 2 Mar 2026: 4, adjusted to 5.2"
+  mark_change(tab, "2026-03-09")
+  expect tab.texts(css("{week_card} .value"))[..2] == ["5.87", "9.20"]
+  expect read_night(tab, 0) == "Monday 2 Mar 2026: 4, adjusted to 6.533"
+  take_back(tab, "Week allowed for")
+  expect not tab.is_checked(week_switch) and in_force(tab) == ["Change on 9 Mar 2026"]
+}
+
+test "the verdict offers to allow for the week, which shows the night owl's moon" {
+  set_time_limit(2m)
+  tab = open_tab("/")
+  tab.type("Diary", "The weekend night owl")
+  wait(100ms)
+  at_first = tab.texts(css(".findings"))
+  expect tab.texts(css(".duel header")) == ["The moon Could be chance", "The week Suggested"]
+  count = tab.texts(css(".duel article:first-of-type p"))[0].cut_text("which ").1 else ""
+  tab.click(week_offer)
+  wait(100ms)
+  expect tab.texts(css(".verdict h2")) == ["It looks like the moon."]
+  expect tab.texts(css(".duel header")) == ["The moon Suggested", "The week Allowed for"]
+  expect tab.texts(css(".in-force li, .in-force p"))
+    == ["Week allowed for", "With no allowances, the moon {count}"]
+  expect tab.texts(css(".ranking tbody tr")).last() == "Week, 7 0.0% 0 Allowed for"
+  expect tab.is_checked(week_switch) and not tab.is_visible(week_offer)
+  tab.press_in(week_switch, "space")
+  wait(100ms)
+  expect tab.texts(css(".findings")) == at_first
+}
+
+test "the offer is made only if the week is suggested and the moon isn't" {
+  set_time_limit(2m)
+  (sunday, full_moon) = each((6, 6), (0, 0), (6, 0))
+  is_full = List.filled_by(140, night => [-2, 27, 57, 87, 116].any(it => (night - it).abs() <= 3))
+  tab = open_with_diary(
+    written(
+      140,
+      night => (if night % 7 == 6 { sunday } else { 0 })
+        + (if is_full[night] { full_moon } else { 0 }),
+    )
+  )
+  expect tab.count(css(".duel article.suggested")) == (sunday + full_moon) / 6
+  expect tab.is_visible(week_offer) == (sunday > full_moon)
 }

@@ -3,20 +3,22 @@ import ./charts { LittleMoon, ShuffleChart }
 import ./rules/coil { Winding }
 import ./rules/diary { Diary }
 import ./rules/finding { Finding }
-import ./rules/period
+import ./rules/period { Period }
 import ./rules/scan { Scan }
 import ./rules/score { Score }
 import ./rules/wedges { Tally, wedge_count }
 import ./wording
 
-pub view Duel(scanned: Scan) {
+// The week's card has the figures from before the weekdays were leveled, or it would just be flat.
+pub view Duel(scanned: Scan, before_week: Diary) {
   live suspects = [scanned.moon(), scanned.week()]
   live top = charts.highest_score(@suspects)
-  live swing = widest_swing(scanned.diary)
+  live swing = max(widest_swing(scanned.diary, period.lunar_month), widest_swing(before_week, period.week))
 
   <div class="duel">
     for i, suspect in @suspects key i {
-      <Suspect diary={scanned.diary} found={suspect} top={@top} swing={@swing}/>
+      shown = if suspect.period == period.week { before_week } else { scanned.diary }
+      <Suspect diary={shown} found={suspect} top={@top} swing={@swing}/>
     }
   </div>
 }
@@ -25,10 +27,14 @@ view Suspect(diary: Diary, found: Finding, top: Score, swing: F64) {
   <article class.suggested={found.is_suggested()}>
     <header>
       <h3>"The {wording.short_name(found.period).lower_ascii()}"</h3>
-      <span class="standing">{wording.standing(found.standing())}</span>
+      <span class="standing">
+        {wording.standing(if found.is_allowed_for { :allowed_for } else { found.standing() })}
+      </span>
     </header>
     <Averages diary={diary} winding={Winding(diary, found.period)} swing={swing}/>
-    if found.standing() is :too_few_cycles {
+    if found.is_allowed_for {
+      <p>"These are the averages from just before each weekday was leveled."</p>
+    } else if found.standing() is :too_few_cycles {
       <p>
         "Needs {wording.nights(period.span_needed(found.period))}, and the diary spans "
         "{diary.counted_span()}{wording.breaks_aside(diary)}."
@@ -86,13 +92,11 @@ fn overall_average(diary: Diary) -> F64 {
 }
 
 // The scale is never finer than a typical night's swing, so that mere noise looks flat.
-fn widest_swing(diary: Diary) -> F64 {
+fn widest_swing(diary: Diary, suspect: Period) -> F64 {
   usual = overall_average(diary)
   var widest = diary.nights.sum(night => (night.amount() - usual).abs()) / F64(diary.nights.size)
-  for suspect in [period.lunar_month, period.week] {
-    for tally in wedges.tallies(diary, Winding(diary, suspect)) {
-      if tally.average() is some(average) { widest = max(widest, (average - usual).abs()) }
-    }
+  for tally in wedges.tallies(diary, Winding(diary, suspect)) {
+    if tally.average() is some(average) { widest = max(widest, (average - usual).abs()) }
   }
 
   widest

@@ -10,6 +10,7 @@ pub table Example | title: Str               | span: Int {
   rota            | "The shift worker"       | 240
   streaks         | "The unlucky sleeper"    | 270
   newcomer        | "The seven-week diary"   | 49
+  weekends        | "The weekend night owl"  | 200
 }
 
 pub const measure = "Minutes awake"
@@ -37,5 +38,9 @@ fn Example.extra_minutes(self, day: Day) -> F64 {
     :sundays => if time.Date.from_day_number(day).weekday() == 7 { 38.0 } else { 0.0 }
     :rota => if day % 9 < 2 { 32.0 } else { 0.0 }
     :streaks => 0.0
+    :weekends => {
+      is_weekend = time.Date.from_day_number(day).weekday() is 5 | 6
+      20.0 * moon.lit_share(moon.phase(day)).powi(7) + if is_weekend { 75.0 } else { 0.0 }
+    }
   }
 }

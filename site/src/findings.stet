@@ -29,8 +29,8 @@ pub view Findings() {
       <InForce/>
     </section>
     <AllowanceControls key={journal.example}/>
-    if journal.scanned is some(scanned) {
-      <Duel scanned={scanned}/>
+    if journal.tried is some(tried) {
+      <Duel scanned={tried.scan} before_week={tried.study.before_week()}/>
       <section>
         <h2 class="subhead">"Strongest periods"</h2>
         <p class="caption">
@@ -50,6 +50,11 @@ view Verdict(scanned: Scan) {
     for found in scanned.suggestions() key found.period.units {
       <button class="small" on.click={show(found.period)}>
         <Icon name={icons.rotate_cw}/>"Wind to {wording.name(found.period)}"
+      </button>
+    }
+    if scanned.week().is_suggested() and not scanned.moon().is_suggested() {
+      <button class="small" on.click={_ = allowing.make(:week)}>
+        <Icon name={icons.calendar_days}/>"Allow for the week"
       </button>
     }
   </div>
