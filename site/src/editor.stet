@@ -9,6 +9,8 @@ import ./preview { Preview }
 import ./reading/cells { Unit }
 import ./reading/dates { Order }
 import ./reading/reading { Paste, Reading }
+import ./rules/sifting { Sifting }
+import ./wording
 
 const largest_file = 2_000_000
 const placeholder = "Date, Hours slept\n2026-03-01, 7.5\n2026-03-02, 6:15\n2026-03-04, 5h 40m"
@@ -18,6 +20,9 @@ var is_open = false
 // A stray click or Escape closes the dialog, so a draft that has changes is kept for next time.
 var draft = journal.own_paste
 var saved_at_start = journal.own_paste
+
+// A draft that a late Undo offered brings back the allowances that its diary lost.
+var undone_by_draft = Sifting {}
 
 live has_changes = @draft != @saved_at_start and @draft != journal.own_paste
 live draft_reading = Reading(@draft)
@@ -41,21 +46,23 @@ pub fn open_with(text: Str) {
   if not text.is_blank() and not @is_open { replace_draft(Paste { text }) }
 }
 
-fn start_draft(paste: Paste) {
+fn start_draft(paste: Paste, undone: Sifting = Sifting {}) {
   @draft = paste
+  @undone_by_draft = undone
   @saved_at_start = journal.own_paste
 }
 
-action replace_draft(new_draft: Paste) {
+action replace_draft(new_draft: Paste, undone: Sifting = Sifting {}) {
   overlap if running
 
   (old_draft, had_changes) = (@draft, @has_changes and not @draft.text.is_blank())
-  start_draft(new_draft)
+  old_undone = @undone_by_draft
+  start_draft(new_draft, undone: undone)
   @is_open = true
   if had_changes
       and old_draft != new_draft
       and await toasts.show_with_button("Your unsaved draft was replaced.", "Undo") {
-    replace_draft(old_draft)
+    replace_draft(old_draft, undone: old_undone)
   }
 }
 
@@ -64,22 +71,26 @@ fn finish() {
   @is_open = false
 }
 
-fn save() { replace_diary(@draft, "Your diary was changed.") }
+fn save() { replace_diary(@draft, @undone_by_draft, "Your diary was changed.") }
 
 fn erase() {
-  replace_diary(Paste {}, "Your diary was erased from this browser.")
+  replace_diary(Paste {}, Sifting {}, "Your diary was erased from this browser.")
 }
 
 // If the diary has changed again before Undo is pressed, the old one is only offered as a draft.
-action replace_diary(new_paste: Paste, news: Text) {
+action replace_diary(new_paste: Paste, undone: Sifting, news: Text) {
   overlap if running
 
   (old_paste, had_text) = (journal.own_paste, journal.has_saved_text)
-  journal.keep(new_paste)
+  sifted = journal.keep(new_paste, undone)
   finish()
-  if had_text and old_paste != new_paste and await toasts.show_with_button(news, "Undo") {
-    if journal.own_paste == new_paste { journal.keep(old_paste) } else { replace_draft(old_paste) }
-  }
+  if (not had_text or old_paste == new_paste) and sifted.dropped().is_empty() { return }
+  if not await toasts.show_with_button("{news} {wording.dropped(sifted.dropped())}".trim(), "Undo") { return }
+  if journal.own_paste != new_paste { return replace_draft(old_paste, undone: sifted) }
+
+  // An allowance that was made since the edit may not fit the old diary.
+  dropped = journal.keep(old_paste, sifted).dropped()
+  if not dropped.is_empty() { toasts.show(wording.dropped(dropped), duration: 10s) }
 }
 
 action read_file(files: List<File>) {

@@ -4,15 +4,17 @@ import worker
 import ./examples { Example }
 import ./reading/reading { Paste, Reading }
 import ./rules/allowances { Allowance, Refusal, Study }
+import ./rules/sifting { Sifting }
 import ./rules/trial { Trial }
 
 // The text is saved as it was pasted, so that it can be corrected and added to.
 live saved = storage.slot("diary", Paste {})
 var chosen_example: Example? = none
-var made: List<Allowance> = []
+var example_allowances: List<Allowance> = []
 var latest_trial: Trial? = none
 
-pub live own_paste = @saved.value
+// An edit is of the text and its answers alone, so making an allowance never disturbs a draft.
+pub live own_paste = Paste { ..@saved.value, allowances: [] }
 live own_reading = Reading(@own_paste)
 pub live has_own = @own_reading.diary() is not none
 
@@ -29,7 +31,9 @@ pub live example: Example? = if @has_own {
 pub live recorded =
   @example?.diary() else (@own_reading.diary() else panic("it's open, so it exists"))
 
-pub live study = Study(@recorded, @made)
+pub live study =
+  Study(@recorded, if @example is none { @saved.value.allowances } else { @example_allowances })
+
 pub live adjusted = @study.adjusted()
 pub live set_aside = @study.set_aside()
 
@@ -53,25 +57,37 @@ task scan_diary {
   @latest_trial = await worker.run(() => Trial(open)) else Trial(open)
 }
 
-task forget_allowances {
+task forget_example_allowances {
   restart on @example
 
-  @made = []
+  @example_allowances = []
 }
 
 pub fn choose(choice: Example?) { @chosen_example = choice }
 
-pub fn keep(paste: Paste) {
-  @saved.set(paste)
+// Saves an edit with the allowances that still fit it. To undo an earlier edit, pass what that one
+// returned.
+pub fn keep(paste: Paste, undone: Sifting) -> Sifting {
+  sifted = Sifting(Reading(paste).diary(), undone.restored(@saved.value.allowances))
+  @saved.set(Paste { ..paste, allowances: sifted.kept })
   @chosen_example = none
+  sifted
 }
 
 pub fn allow(wanted: Allowance) -> Refusal? {
   refusal = @study.refusal(wanted)
-  if refusal is none { @made = @study.allowances + [wanted] }
+  if refusal is none { set_allowances(@study.allowances + [wanted]) }
   refusal
 }
 
 pub fn take_back(unwanted: Allowance) {
-  @made = @study.allowances.filter(it => it != unwanted)
+  set_allowances(@study.allowances.filter(it => it != unwanted))
+}
+
+fn set_allowances(made: List<Allowance>) {
+  if @example is none {
+    @saved.change(it => it.allowances = copy made)
+  } else {
+    @example_allowances = made
+  }
 }

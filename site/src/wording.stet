@@ -19,6 +19,9 @@ const lunar_wedges = [
   "a few nights before the full moon",
 ]
 
+// A longer list wouldn't fit in a toast.
+const most_named = 5
+
 pub fn weekday(day: Int) -> Text { weekdays[day.floor_mod(7)] }
 
 pub fn date(day: Day) -> Text {
@@ -43,6 +46,13 @@ pub fn allowance(made: Allowance) -> Text {
     :change(on) => "Change on {date(on)}"
     :week => "Week allowed for"
   }
+}
+
+pub fn dropped(lost: [Allowance]) -> Text {
+  if lost.is_empty() { return "" }
+  var names = lost.first_items(most_named).map(it => "“{allowance(it)}”")
+  if lost.size > most_named { names.push("and {lost.size - most_named} more") }
+  "{lost.size.with_noun("allowance was", "allowances were")} dropped: {names.join(", ")}."
 }
 
 pub fn refusal(reason: Refusal, recorded: Diary) -> Text {

@@ -1,6 +1,7 @@
 // Turns pasted text into a diary, and accounts for every line that it leaves out.
 import json { Json }
 import time
+import /site/src/rules/allowances { Allowance }
 import /site/src/rules/diary { Day, Diary }
 import ./cells { Cell, Notation, Unit }
 import ./dates { Order }
@@ -19,6 +20,8 @@ pub data Paste {
   first_date: time.Date? = none,
   zero_is_missing: Bool = false,
   unit: Unit? = none,
+  // These play no part in reading the text. They're here so that neither is saved without the other.
+  allowances: List<Allowance> = [],
 }
 
 pub Paste is Json {

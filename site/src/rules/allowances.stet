@@ -1,10 +1,12 @@
 // What a sleeper asks the test to allow for. The diary itself is never altered.
+import json { Json }
 import ./diary { Day, Diary, Night }
 import ./leveling
 
 pub const most_changes = 5
 
 pub type Allowance = aside(first: Day, last: Day) | change(on: Day) | week
+pub Allowance is Json
 
 pub type Refusal =
   | backward
