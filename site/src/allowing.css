@@ -5,6 +5,8 @@
 p { margin: 0 }
 
 .allowances { display: grid; gap: 0.6rem; padding: 0.8rem 0.9rem; border: 1px solid var(--border); border-radius: 14px }
+header { display: flex; flex-wrap: wrap; align-items: center; justify-content: space-between; gap: 0.5rem }
+h2 { margin: 0; font-size: 1.3rem; font-weight: 400 }
 
 form { display: flex; flex-flow: row wrap; align-items: end; gap: 0.5rem; max-width: none }
 form label { color: var(--muted-foreground); font-size: 0.8rem }

@@ -39,17 +39,20 @@ pub view InForce() {
 }
 
 pub view AllowanceControls() {
-  <section class="allowances" aria-label="Make allowances" tabindex="-1">
+  <section class="allowances" tabindex="-1">
+    <header>
+      <h2>"Allowances"</h2>
+      <label>
+        <input
+          type="checkbox"
+          role="switch"
+          checked={journal.study.allows_for_week()}
+          on.change={if checked { _ = make(:week) } else { journal.take_back(:week) }}
+        />
+        "Allow for the week"
+      </label>
+    </header>
     <Outliers/>
-    <label>
-      <input
-        type="checkbox"
-        role="switch"
-        checked={journal.study.allows_for_week()}
-        on.change={if checked { _ = make(:week) } else { journal.take_back(:week) }}
-      />
-      "Allow for the week"
-    </label>
     <RunForm/>
     <ChangeForm/>
   </section>

@@ -13,6 +13,14 @@ test "the page states its test" {
   expect tab.has_text(css(".method"), "runs of up to 6 nights")
 }
 
+test "the page explains the allowances" {
+  tab = open_tab("/")
+  expect tab.texts(css(".method dt"))[6..]
+    == ["Nights set aside", "Changes and the week", "Fooling yourself"]
+  expect tab.has_text(css(".method"), "over 5 standard deviations")
+    and tab.has_text(css(".method"), "up to 5 changes")
+}
+
 test "the page and its table fit a phone" {
   tab = open_tab("/")
   tab.resize(360, 740)

@@ -13,7 +13,8 @@ import ./wording
 pub view Duel(scanned: Scan, before_week: Diary) {
   live suspects = [scanned.moon(), scanned.week()]
   live top = charts.highest_score(@suspects)
-  live swing = max(widest_swing(scanned.diary, period.lunar_month), widest_swing(before_week, period.week))
+  live swing =
+    max(widest_swing(scanned.diary, period.lunar_month), widest_swing(before_week, period.week))
 
   <div class="duel">
     for i, suspect in @suspects key i {

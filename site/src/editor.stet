@@ -71,7 +71,9 @@ fn finish() {
   @is_open = false
 }
 
-fn save() { replace_diary(@draft, @undone_by_draft, "Your diary was changed.") }
+fn save() {
+  replace_diary(@draft, @undone_by_draft, "Your diary was changed.")
+}
 
 fn erase() {
   replace_diary(Paste {}, Sifting {}, "Your diary was erased from this browser.")
@@ -85,7 +87,13 @@ action replace_diary(new_paste: Paste, undone: Sifting, news: Text) {
   sifted = journal.keep(new_paste, undone)
   finish()
   if (not had_text or old_paste == new_paste) and sifted.dropped().is_empty() { return }
-  if not await toasts.show_with_button("{news} {wording.dropped(sifted.dropped())}".trim(), "Undo") { return }
+  if not await toasts.show_with_button(
+    "{news} {wording.dropped(sifted.dropped())}".trim(),
+    "Undo",
+  ) {
+    return
+  }
+
   if journal.own_paste != new_paste { return replace_draft(old_paste, undone: sifted) }
 
   // An allowance that was made since the edit may not fit the old diary.

@@ -18,7 +18,9 @@ pub view Findings() {
         <strong>
           if journal.example is none { "Your diary" } else { "A made-up diary" }
         </strong>
-        " · {journal.measure}"<br/>{wording.extent(journal.recorded, aside_count: journal.set_aside.size)}
+        " · {journal.measure}"
+        <br/>
+        {wording.extent(journal.recorded, aside_count: journal.set_aside.size)}
       </p>
       if journal.scanned is some(scanned) {
         <Verdict scanned={scanned}/>

@@ -140,7 +140,7 @@ test "averages that are close together are shown with enough digits to differ" {
   tab = open_with_diary(weights)
   expect verdict_of(tab)[1].starts_with("The average is 150.4 on Sunday nights, and falls to 150.1")
   expect tab.texts(css("{week_card} .value"))[5..] == ["150.1", "150.4"]
-  expect tab.texts("Make low figures bright") == ["150.1 150.4"]
+  expect tab.texts("Make low figures bright") == ["150.1 150.4 Make low figures bright"]
 }
 
 test "one mistyped year doesn't make a diary long enough to judge the moon" {

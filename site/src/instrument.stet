@@ -22,7 +22,9 @@ pub view Instrument() {
       if lens.rival is none { " days a turn" } else { " shuffled" }
     </p>
     if lens.picked_in_play is some(day) {
-      <button class="small picked" on.click={set_aside(day)}>"Set {wording.date(day)} aside"</button>
+      <button class="small picked" on.click={set_aside(day)}>
+        "Set {wording.date(day)} aside"
+      </button>
     }
   </div>
 }

@@ -21,8 +21,12 @@ var shuffles_shown = 0
 // have to leave the coil to get to its button.
 var picked_day: Day? = none
 
-pub live picked_in_play: Day? =
-  if @picked_day is some(day) and journal.adjusted.figure_on(day) is not none { day } else { none }
+pub live picked_in_play: Day? = if @picked_day is some(day)
+    and journal.adjusted.figure_on(day) is not none {
+  day
+} else {
+  none
+}
 
 pub live diary = if @rival is some(number) {
   shuffle.shuffled(journal.adjusted, number)

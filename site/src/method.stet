@@ -1,7 +1,9 @@
 // States the test, with the numbers that the rules themselves use.
 import ./journal
+import ./rules/allowances { most_changes }
 import ./rules/diary
 import ./rules/finding { pass_mark }
+import ./rules/outliers { deviations_allowed }
 import ./rules/period
 import ./rules/rivals { rival_count }
 import ./rules/shuffle
@@ -49,6 +51,27 @@ pub view Method() {
         "This moon keeps an even month of {wording.days(period.lunar_month)} days, so it can be a "
         "night off the real one. The page finds patterns and not their causes, and it's no "
         "substitute for a doctor if you keep sleeping badly."
+      </Point>
+      <Point title="Nights set aside">
+        "Flu or a typo can drown a rhythm. Set such nights aside by their dates, or pick one on the "
+        "coil by a click, a tap or Shift and the arrows, and press the button that appears. It "
+        "keeps its place, hollow, but is missing for scores, shuffles, averages, colors, breaks and "
+        "cycles. The other recorded nights are in play. A figure in play that's over "
+        "{deviations_allowed} standard deviations from their average is pointed out, but only you "
+        "can set it aside."
+      </Point>
+      <Point title="Changes and the week">
+        "Mark up to {most_changes} changes, such as new pills, and each begins a new stretch. Each "
+        "figure in play has its stretch's average taken off, and the average of them all added. "
+        "Allowing for the week then levels each weekday in the same way, so the week is never "
+        "suggested. The coil, the shuffles, the averages and the test all use these adjusted "
+        "figures, to three decimals. Read a night to see both its figures."
+      </Point>
+      <Point title="Fooling yourself">
+        "Try enough allowances, and the moon may show by luck. So the verdict lists those in force, "
+        "and says how the moon does with none. Each can be taken back alone. Your own diary's are "
+        "saved with it and never alter its text. If an edit means that one no longer fits, it's "
+        "dropped, and Undo brings it back. A made-up diary's aren't kept."
       </Point>
     </dl>
   </section>

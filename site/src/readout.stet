@@ -49,18 +49,19 @@ fn about_night(day: Day) -> Text {
 
 pub view Legend() {
   live range = lens.shades.brightest - lens.shades.dimmest
+  live swap = "Make {if lens.bright == :high { "low" } else { "high" }} figures bright"
 
   <div class="legend">
     <button
       class="ghost small"
-      aria-label="Make {if lens.bright == :high { "low" } else { "high" }} figures bright"
+      aria-label={@swap}
       data-tip="Swap the bright end. If low figures are the bad nights, let those glow."
       on.click={lens.flip_shades()}
     >
       <span>{wording.average(lens.shades.dimmest, @range)}</span>
       <span class="ramp"></span>
       <span>{wording.average(lens.shades.brightest, @range)}</span>
-      <Icon name={icons.arrow_left_right}/>
+      <Icon name={icons.arrow_left_right}/>{@swap}
     </button>
     <span><i class="gap"></i>"missing"</span>
     <span><i class="hollow"></i>"set aside"</span>

@@ -81,7 +81,7 @@ test "the bright end can be swapped, and stays swapped" {
   tab.click("Make low figures bright")
   expect color(tab, 0.04, sunday(0)).r == 40
   tab.reload()
-  expect tab.texts("Make high figures bright") == ["9.00 1.00"]
+  expect tab.texts("Make high figures bright") == ["9.00 1.00 Make high figures bright"]
 }
 
 test "a shuffle breaks up the spoke, and leaves the gap and the verdict as they were" {

@@ -34,7 +34,10 @@ pub fn nights(count: Int) -> Text { count.with_noun("night", "nights") }
 pub fn extent(of: Diary, aside_count: Int = 0) -> Text {
   missing = if of.missing_count() == 0 { "none" } else { of.missing_count().with_commas() }
   dates = "from {date(of.first_day())} to {date(of.last_day())}"
-  if aside_count == 0 { return "{nights(of.nights.size)} {dates}, with {missing} missing." }
+  if aside_count == 0 {
+    return "{nights(of.nights.size)} {dates}, with {missing} missing."
+  }
+
   "{nights(of.nights.size - aside_count)} in play {dates}, with {missing} missing and "
     + "{aside_count.with_commas()} set aside."
 }
@@ -62,7 +65,8 @@ pub fn refusal(reason: Refusal, recorded: Diary) -> Text {
     :nothing_left => "That would leave no night in play."
     :too_many => "You can mark {most_changes} changes at most. Take one back first."
     :repeated => "A change is already marked on that date."
-    :too_early => "A change has to come after the first recorded night, {date(recorded.first_day())}."
+    :too_early =>
+      "A change has to come after the first recorded night, {date(recorded.first_day())}."
     :too_late => "A change can't come after the last recorded night, {date(recorded.last_day())}."
   }
 }

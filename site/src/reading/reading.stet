@@ -20,7 +20,8 @@ pub data Paste {
   first_date: time.Date? = none,
   zero_is_missing: Bool = false,
   unit: Unit? = none,
-  // These play no part in reading the text. They're here so that neither is saved without the other.
+  // These play no part in reading the text. They're here so that neither is saved without the
+  // other.
   allowances: List<Allowance> = [],
 }
 
