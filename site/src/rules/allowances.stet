@@ -47,6 +47,11 @@ pub fn Study.new(recorded: Diary, wanted: [Allowance]) -> Study {
   claim result.recorded == recorded
   claim every it in result.allowances { wanted.has(it) }
 
+  // Nothing is left out that could be made again.
+  claim every it in wanted {
+    result.allowances.has(it) or not (fits(it, recorded) and result.has_room_for(it))
+  }
+
   var study = Study { recorded, allowances: [] }
   for allowance in wanted {
     if study.refusal(allowance) is none and not study.allowances.has(allowance) {
@@ -132,6 +137,15 @@ pub fn Study.adjusted(self) -> Diary {
   // No missing night gains a figure, and nor does one that's set aside.
   claim result.nights.size == @in_play().nights.size
   claim every i, night in result.nights { night.day == @in_play().nights[i].day }
+  claim result.nights_outside_breaks() == @in_play().nights_outside_breaks()
 
   if @allows_for_week() { leveling.by_weekday(@before_week()) } else { @before_week() }
+}
+
+// So a night that's set aside has no say: it might as well have any other figure, or be missing.
+pub proof fn only_nights_in_play_count(a: Study, b: Study) {
+  require a.in_play() == b.in_play()
+  require a.changes() == b.changes(), a.allows_for_week() == b.allows_for_week()
+  claim if a.before_week() returns first and b.before_week() returns second { first == second }
+  claim if a.adjusted() returns first and b.adjusted() returns second { first == second }
 }

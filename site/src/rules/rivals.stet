@@ -35,10 +35,10 @@ spec fn is_column(rows: [Row], rival: Int, dealt: Diary) -> Bool {
     and every i, night in dealt.nights { identical(rows[i][rival], F64(night.figure.units)) }
 }
 
-fn bulk(nights: [Night]) -> Int { nights.sum(night => night.figure.units.abs()) }
+spec fn bulk(nights: [Night]) -> Int { nights.sum(night => night.figure.units.abs()) }
 
 pub fn Rivals.new(diary: Diary) -> Rivals {
-  require bulk(diary.nights) <= most_bulk
+  require diary.nights.sum(night => night.figure.units.abs()) <= most_bulk
   claim result.diary == diary
 
   var rows = List.filled(diary.nights.size, [0.0; rival_count])
