@@ -20,6 +20,7 @@ pub view InForce() {
   if journal.study.allowances.is_empty() { return }
 
   <div class="in-force">
+    if journal.tried is some(tried) { <p>{verdict.without_allowances(tried)}</p> }
     <ul aria-label="Allowances in force">
       for made in journal.study.allowances key wording.allowance(made) {
         <li>
@@ -34,7 +35,6 @@ pub view InForce() {
         </li>
       }
     </ul>
-    if journal.tried is some(tried) { <p>{verdict.without_allowances(tried)}</p> }
   </div>
 }
 

@@ -39,7 +39,7 @@ test "a night that's set aside is counted apart, averaged nowhere, and still rea
     .ends_with("3 nights in play from 2 Mar 2026 to 6 Mar 2026, with 1 missing and 1 set aside.")
   expect tab.texts(css("{week_card} .value")) == ["7.00", "6.00", "–", "–", "8.00", "–", "–"]
   expect tab.texts(css(".in-force li, .in-force p"))
-    == ["4 Mar 2026 set aside", "With no allowances, it's too soon to judge the moon."]
+    == ["With no allowances, it's too soon to judge the moon.", "4 Mar 2026 set aside"]
   expect read_night(tab, 2) == "Wednesday 4 Mar 2026: 75, set aside"
   expect read_night(tab, 3) == "Thursday 5 Mar 2026: not recorded"
   expect read_night(tab, 4) == "Friday 6 Mar 2026: 8"
@@ -275,7 +275,7 @@ test "the verdict offers to allow for the week, which shows the night owl's moon
   expect tab.texts(css(".verdict h2")) == ["It looks like the moon."]
   expect tab.texts(css(".duel header")) == ["The moon Suggested", "The week Allowed for"]
   expect tab.texts(css(".in-force li, .in-force p"))
-    == ["Week allowed for", "With no allowances, the moon {count}"]
+    == ["With no allowances, the moon {count}", "Week allowed for"]
   expect tab.texts(css(".ranking tbody tr")).last() == "Week, 7 0.0% 0 Allowed for"
   expect tab.is_checked(week_switch) and not tab.is_visible(week_offer)
   tab.press_in(week_switch, "space")

@@ -1,4 +1,5 @@
 import test_tabs { css, open_tab, wait }
+import ./pointing { set_aside }
 
 with test_tabs
 
@@ -22,8 +23,10 @@ test "the page explains the allowances" {
 }
 
 test "the page and its table fit a phone" {
+  set_time_limit(2m)
   tab = open_tab("/")
   tab.resize(360, 740)
+  if each(false, true) { set_aside(tab, "2026-09-20", "2026-11-30") }
   wait(100ms)
   expect not tab.overflows_horizontally(css("html, .ranking"))
 }
