@@ -9,7 +9,7 @@ has been tried only in Chromium.
 
 - **Paste my diary** takes a line for each night, with a date and a figure such as `7.5`, `7:30` or
   `7h 30m`. A CSV file, columns from a spreadsheet or a bare list of figures will do too. The diary
-  is kept in your browser and sent nowhere. There are five made-up diaries to try first.
+  is kept in your browser and sent nowhere. There are six made-up diaries to try first.
 - **Undo** is offered for ten seconds whenever your saved diary or an unsaved draft is replaced. A draft
   outlasts Escape, but only lives in its tab, so the browser asks before you leave, though a phone may
   not. The editor warns you if another tab has saved since you began.
@@ -18,6 +18,9 @@ has been tried only in Chromium.
 - **Point at a night** to read it. On the dial, Shift with Left or Right steps by a night, and with Up
   or Down by a turn. **Shuffle** shows what chance looks like, and the color key swaps which end of
   the scale is bright.
+- **Make allowances** under the verdict: set nights aside, mark a change, or allow for the week. To set
+  one night aside, click it, tap it or reach it by those keys, and press the button at the foot of the
+  dial. The verdict lists the allowances, each with a button that takes it back.
 
 ```sh
 stet run --watch    # serves it at http://127.0.0.1:8080, and needs Node 22.15 or later
@@ -32,22 +35,40 @@ stet release        # writes the site to site/dist
 and spans ten years at most, and that winding it gives each recorded night just one place, at least a
 day along the thread from any other. It's proved that a night is in the one wedge that covers its
 place, that nights whole cycles apart share a wedge, and that the seven wedges together count each
-night and its figure once. Which night is at the top, and turning places into pixels, are only tested.
+night and its figure once. It's proved that each recorded night is either in play or set aside, and
+never both. Which night is at the top, and turning places into pixels, are only tested.
 
 **A missing night never counts as zero.** A diary has no entry for one. It's proved that each night of a
 pasted diary has the figure of one of its rows, and that row's date, or the day before if the rule for
 bedtimes says so. It's proved that a bare list's rows are nights in a row from the date that you give,
 and that a blank cell gives no figure. It's proved that a wedge's count and total are those of the
 recorded nights in it, so their ratio lies within the recorded figures, and that an empty wedge has no
-average. It's also proved that a shuffle keeps the same dates and the same figures. Which cells are
-blank, and the floating-point arithmetic of averages, are only tested.
+average. It's also proved that a shuffle keeps the same dates and the same figures, and that only the
+nights in play get an adjusted figure. Which cells are blank, and the floating-point arithmetic of
+averages, are only tested.
 
-**A period is suggested only if the diary spans three full cycles of it, breaks aside, and its score
-beats at least 198 of 200 shuffled diaries.** That's proved of every suggestion, against the shuffled
-diaries themselves, each wound and scored just as the real one is. A tie goes to the shuffle. A break is
-a run of 15 or more missing nights. These are proved too:
+**A night that's set aside has no say,** except in the comparison with no allowances. It's proved that
+the nights in play are just the recorded ones outside every run, that the adjusted diary depends only on
+them, the changes and the week's switch, and that it's the one which is scanned. That the cards, the
+colors and the readout use it too is only tested. These are proved as well:
 
-- The nights that count are no fewer than those recorded, and each date after the first adds 15 at most.
+- An allowance is refused in just the cases under "Allowances", and some night is always in play. An
+  edit drops only allowances that would be refused beside those that it keeps. Which reason is given,
+  and that the earlier of two that clash is kept, are only tested.
+- Each step of leveling is right to half a thousandth, and the changes come before the week. That the
+  two together are within 0.002 is only tested, against a plain model.
+- The week is never suggested while it's allowed for.
+- The count for the moon with no allowances is of the shuffles that the whole recorded diary beats.
+- The rule that points figures out finds just those that are over five standard deviations out.
+
+Saving allowances, Undo, and that a verdict is shown only beside its own allowances, are only tested.
+
+**A period is suggested only if the nights in play span three full cycles of it, breaks aside, and their
+adjusted figures beat at least 198 of 200 shuffled diaries.** That's proved of every suggestion, against
+the shuffled diaries themselves, each wound and scored just as the real one is. A tie goes to the shuffle.
+A break is a run of 15 or more nights that are missing or set aside. These are proved too:
+
+- The nights that count are no fewer than those in play, and each date after the first adds 15 at most.
 - Scoring the 200 shuffles together gives each exactly the score that it has alone.
 - The scan tries only periods with three cycles, and among them every whole number of days up to 90.
   A shuffle's best is its highest score at those periods. The score that's given for the dashed line
@@ -78,7 +99,9 @@ night. That's only tested, in the same ways. The exceptions are under "Lines tha
 ways".
 
 The proofs are about calls that return. Scoring a diary is proved never to panic, but for reading,
-shuffling and the rest of the scan that's only tested.
+leveling, shuffling and the rest of the scan that's only tested. The shuffles' totals are exact so long as
+the figures' sizes add up to 9 trillion at most, which is checked on every scan. Ten years of a billion a
+night come to 3.7 trillion.
 
 What the page shows is only tested. Page tests read back its words and figures, and the pixels of the
 nights, the rim, the moons and the dial. The lettering on the canvas was checked only by eye.
@@ -190,6 +213,9 @@ Your own diary's allowances go by date, and are saved with it. Saving an edit dr
 refused, taken in the order made. The page names them, and Undo brings them back. A made-up diary's
 allowances last until you leave it.
 
+In drawn diaries of 180 nights that had long weekends and a lasting gain halfway, with both allowed for,
+3 of 100 got a false suggestion. A loss of 1.5 hours round each full moon was found in 20 of 20.
+
 Where the ticket for these was silent:
 
 - The standard deviation divides by the number of nights in play, and not by one less.
@@ -197,7 +223,12 @@ Where the ticket for these was silent:
 - A night that's set aside still counts as recorded when a run or a change is accepted or refused.
 - Erasing the diary erases its allowances. Pasting another in its place is an edit, so the week stays
   allowed for.
-- Undo keeps what you've allowed for or taken back since the edit, as far as it fits the old diary.
+- Undo keeps what you've allowed for or taken back since the edit, as far as it fits the old diary. If
+  the diary has changed again, Undo only offers the old one as a draft, and its allowances come back
+  when that's saved.
+- The notice of dropped allowances names the first five, and counts the rest.
+- The summary's dates are those of the first and the last recorded night, in play or not.
+- Setting nights aside never turns the coil. The rim's wedges may shift, since they're the ones scored.
 
 ## Where the brief is silent
 
@@ -209,7 +240,7 @@ Where the ticket for these was silent:
   - The time has to be in the date's cell, or straight after the date on a typed line, and is taken as
     it's written, whatever its zone. One in another column or in a remark never counts. Nor does the
     `23:10` in `2026-03-01 23:10 7.5`, which is the first of two figures.
-- The week takes 21 nights and the moon 89, counted from the first recorded night to the last. A gap of
+- The week takes 21 nights and the moon 89, counted from the first night in play to the last. A gap of
   up to 14 nights counts toward them, and a break doesn't. The preview counts the breaks, names the
   longest (the earliest, in a tie) and asks whether a date is mistyped. The diary can still be saved,
   and its nights keep their true dates on the coil.
@@ -220,16 +251,18 @@ Where the ticket for these was silent:
 - A first line that has no date and no figure of its own is taken for a header, and isn't listed.
 - If a date comes twice, its first figure is used. Lines that are left out are reported before the
   diary is saved. A zero is a figure, unless you say that it means a missing night.
-- Figures are kept to three decimals, and may be up to a billion either side of zero.
+- Figures are kept to three decimals, and may be up to a billion either side of zero. An adjusted one
+  may be further out.
 - The moon keeps its mean month, so it can be a night off. It's drawn as it's seen from the north.
 
 ## The code
 
-In site/src, `rules/` has the diary, the coil and the test, `reading/` turns text into a diary, and
+In site/src, `rules/` has the diary, its allowances, the coil and the test, `reading/` turns text into a diary, and
 `picture/` has the canvas's geometry and painting. The state is in `journal`, `dial` and `lens`, and
 most of the other files are views. The longer proofs are in `rules/proofs/`.
 
 The page uses Stet's look, data table, dialog, toasts, tooltips, uploads and icons. It leaves out
 zoomable, since a drag here winds the coil, and shortcuts, since the only keys are the dial's own. It
-leaves out menus and tabs too, since a plain select is enough to choose a diary. Dates are read by
+leaves out menus and tabs too, since a plain select is enough to choose a diary, and combobox's chips,
+since an allowance isn't picked from a list of choices. Dates are read by
 hand because this copy of Stet has no extra/typed_date.
