@@ -230,6 +230,27 @@ Where the ticket for these was silent:
 - The summary's dates are those of the first and the last recorded night, in play or not.
 - Setting nights aside never turns the coil. The rim's wedges may shift, since they're the ones scored.
 
+## Smoothing
+
+Smooth is only for the eye. It changes no score, card, table or verdict, starts no scan, and never alters
+the diary. It isn't an allowance. It's off at first, and outlasts a reload and a change of diary.
+
+- While it's on, each night in play is colored by the average of its own figure, the night before's and
+  the night after's, to three decimals, with a half going up. Those are the adjusted figures, if a change
+  or the week is leveled. Reading a night gives the smoothed figure last.
+- The key says that the colors are smoothed, and takes its ends from the smoothed figures. The rim keeps
+  the averages that are scored, colored on that scale.
+- Shuffle deals the unsmoothed figures. The dealt diary is then smoothed, and colored on the real one's scale.
+
+The ticket doesn't mention gaps, and the rules above about missing and set-aside nights come first:
+
+- **A neighbor that's missing or set aside is left out of the average,** as one beyond the diary's ends is.
+  So a night beside a gap averages two figures, and one between two gaps keeps its own. Smoothing never
+  reaches across a gap for the next recorded night.
+- **A night that's set aside stays hollow,** and has no smoothed figure. Nor has a missing one.
+- Up is toward the higher figure, so -7.0005 becomes -7.
+- Smoothing runs across a change, since the stretches have been leveled by then.
+
 ## Where the brief is silent
 
 - A night goes by the date of its evening. If any night's date comes with a time from 18:00 on, the
