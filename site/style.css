@@ -37,6 +37,8 @@ main { display: grid; grid-template-columns: minmax(0, 1fr); gap: 2rem 3rem; mar
 @media (min-width: 62rem) {
   main { grid-template-columns: minmax(0, 1fr) minmax(0, 33rem); align-items: start }
 
-  /* The coil and its controls fit the window, and stay in view beside the findings. */
-  .bench { position: sticky; top: 0.5rem; max-width: max(28rem, 100dvh - 12.75rem) }
+  /* The coil and its controls fit the window, and stay in view beside the findings. The controls and
+     the key may be wider than the coil, so that they take fewer lines. */
+  .bench { position: sticky; top: 0.5rem; max-width: none }
+  .bench .instrument { width: 100%; max-width: max(28rem, 100dvh - 12.75rem); margin-inline: auto }
 }

@@ -2,5 +2,5 @@
 .period-controls [aria-pressed="true"] { box-shadow: inset 0 0 0 1px; color: var(--gold) }
 .period-controls .shuffle[aria-pressed="true"] { color: var(--chance) }
 
-.stepper { display: flex; gap: 0.25rem }
+.stepper, .looks { display: flex; gap: 0.25rem }
 .stepper input { width: 5rem; text-align: center; font-variant-numeric: tabular-nums }

@@ -29,14 +29,23 @@ pub view PeriodControls() {
       </button>
     </div>
     <Preset target={period.lunar_month}><Icon name={icons.moon}/>"Moon"</Preset>
-    <button
-      class="shuffle"
-      aria-pressed={lens.rival is not none}
-      data-tip="See what chance alone looks like"
-      on.click={lens.toggle_shuffle()}
-    >
-      <Icon name={icons.shuffle}/>"Shuffle"
-    </button>
+    <div class="looks">
+      <button
+        class="shuffle"
+        aria-pressed={lens.rival is not none}
+        data-tip="See what chance alone looks like"
+        on.click={lens.toggle_shuffle()}
+      >
+        <Icon name={icons.shuffle}/>"Shuffle"
+      </button>
+      <button
+        aria-pressed={lens.is_smooth}
+        data-tip="Blend each night's color with its neighbors', so that a faint spoke shows"
+        on.click={lens.toggle_smooth()}
+      >
+        <Icon name={icons.blend}/>"Smooth"
+      </button>
+    </div>
   </div>
 }
 

@@ -49,6 +49,7 @@ view Face() {
       lens.spiral,
       lens.shades,
       lens.diary,
+      lens.colored,
       lens.pointed_day,
       lens.picked_in_play,
       journal.study,
@@ -57,7 +58,8 @@ view Face() {
     brush = Brush.on(document.element("canvas#face"), @size) else return
     coil_picture.paint_gaps(brush, journal.recorded, lens.spiral)
     coil_picture.paint_set_aside(brush, journal.set_aside, lens.spiral)
-    coil_picture.paint_in_play(brush, lens.diary, lens.spiral, lens.shades)
+    coil_picture.paint_in_play(brush, lens.colored, lens.spiral, lens.shades)
+    coil_picture.paint_rim(brush, lens.diary, lens.spiral, lens.shades)
     calendar_picture.paint(brush, journal.recorded, lens.spiral)
     for day in journal.study.changes() { coil_picture.paint_change(brush, lens.spiral, day) }
     if lens.pointed_day is some(day) { coil_picture.paint_pointer(brush, lens.spiral, day) }

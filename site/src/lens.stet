@@ -6,11 +6,13 @@ import ./picture/polar { Polar }
 import ./picture/shades { Bright, Shades }
 import ./picture/spiral { Spiral }
 import ./rules/coil { Winding }
-import ./rules/diary { Day }
+import ./rules/diary { Day, Diary }
 import ./rules/rivals { rival_count }
 import ./rules/shuffle
+import ./rules/smoothing
 
 live low_is_bright = storage.slot("low-is-bright", false)
+live smooth = storage.slot("smooth", false)
 
 // This is the number of the shuffle that's on the coil, in place of the real diary.
 pub var rival: Int? = none
@@ -34,11 +36,21 @@ pub live diary = if @rival is some(number) {
   journal.adjusted
 }
 
+pub live is_smooth = @smooth.value
+
+// This is the real diary smoothed, even during a shuffle, so that both are colored on one scale.
+pub live smoothed: Diary? = if @is_smooth { smoothing.smoothed(journal.adjusted) } else { none }
+
+// The tiles take their colors from this. The rim and the score take their figures from `diary`.
+pub live colored = if @is_smooth { smoothing.smoothed(@diary) } else { @diary }
+
 pub live bright: Bright = if @low_is_bright.value { :low } else { :high }
-pub live shades = Shades(journal.adjusted, @bright)
+pub live shades = Shades(@smoothed else journal.adjusted, @bright)
 pub live spiral = Spiral(journal.recorded, Winding(journal.recorded, dial.setting))
 
 pub fn flip_shades() { @low_is_bright.set(not @low_is_bright.value) }
+
+pub fn toggle_smooth() { @smooth.set(not @is_smooth) }
 
 pub fn toggle_shuffle() {
   if @rival is none {

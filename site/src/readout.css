@@ -9,6 +9,7 @@
 
 .legend { display: flex; flex-wrap: wrap; align-items: center; justify-content: center; gap: 0 1rem; color: var(--muted-foreground); font-size: 0.8rem }
 .legend > span { display: flex; align-items: center; gap: 0.35rem }
+.legend .smoothed { color: var(--gold) }
 
 .ramp { width: 4.5rem; height: 0.55rem; border-radius: 2px; background: linear-gradient(to right, #283068, #48408e, #a05c9c, #f4a26c, #fff4cc) }
 .gap { width: 1rem; border-top: 1px solid var(--muted-foreground) }

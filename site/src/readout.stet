@@ -63,6 +63,7 @@ pub view Legend() {
       <span>{wording.average(lens.shades.brightest, @range)}</span>
       <Icon name={icons.arrow_left_right}/>{@swap}
     </button>
+    if lens.is_smooth { <span class="smoothed">"colors are smoothed"</span> }
     <span><i class="gap"></i>"missing"</span>
     <span><i class="hollow"></i>"set aside"</span>
     <span><i class="change"></i>"change"</span>

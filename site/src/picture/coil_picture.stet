@@ -22,7 +22,6 @@ pub fn paint_in_play(brush: Brush, diary: Diary, spiral: Spiral, shades: Shades)
   }
 
   brush.pen.global_composite_operation = :source_over
-  paint_rim(brush, diary, spiral, shades)
 }
 
 fn is_tight(brush: Brush, spiral: Spiral) -> Bool { spiral.pitch < brush.pixels(3.0) }
@@ -67,7 +66,7 @@ pub fn paint_gaps(brush: Brush, diary: Diary, spiral: Spiral) {
 
 // The wedges are the ones that are scored. Setting nights aside can move their pivot, but never
 // turns the coil.
-fn paint_rim(brush: Brush, diary: Diary, spiral: Spiral, shades: Shades) {
+pub fn paint_rim(brush: Brush, diary: Diary, spiral: Spiral, shades: Shades) {
   scored = Winding(diary, spiral.winding.period)
   first_angle = spiral.point(spiral.winding.place(scored.pivot)).angle
   for wedge, tally in wedges.tallies(diary, scored) {
