@@ -1,8 +1,8 @@
 import test_tabs { BrowserTab, TestColor, css, open_tab, role, wait }
 import time
 import ./pointing {
-  color, face, in_force, mark_change, nightly, open_with_diary, pixel, point, set_aside, wind_to,
-  written,
+  color, face, in_force, mark_change, nightly, open_with_diary, pixel, point, read_night, set_aside,
+  wind_to, written,
 }
 
 with test_tabs
@@ -13,13 +13,6 @@ const week_card = ".duel article:last-of-type"
 fn take_back(tab: BrowserTab, allowance: Str) {
   tab.click("Take back: {allowance}")
   wait(100ms)
-}
-
-// Reads the night that's this far into the diary, by the keyboard.
-fn read_night(tab: BrowserTab, night: Int) -> Text {
-  tab.press_in(face, "escape")
-  for _ in 0..=night { tab.press("shift+right") }
-  tab.texts(css(".readout"))[0].cut_text(" · ").0
 }
 
 // Returns the opacity of a night's middle, and the most along its outer edge, at 7 days a turn.

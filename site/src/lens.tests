@@ -1,6 +1,8 @@
-import test_tabs { BrowserTab, TestColor, css, open_tab, wait }
+import test_tabs { BrowserTab, TestColor, css, open_tab, role, wait }
 import time
-import ./pointing { color, days_shown, in_force, open_with_diary, set_aside, wind_to }
+import ./pointing {
+  color, days_shown, face, in_force, mark_change, open_with_diary, read_night, set_aside, wind_to,
+}
 import ./rules/helpers { day_of }
 
 with test_tabs
@@ -118,6 +120,65 @@ test "a night that's set aside stays hollow, and has no say in its neighbors' co
   expect reds(tiles(tab, 5)) == [40, 0, 40, 255, 116] and tiles(tab, 5)[1].a == 0
 }
 
+// Reads these many nights from the diary's first, and keeps what's said of their figures.
+fn figures_read(tab: BrowserTab, count: Size) -> List<Text> {
+  tab.press_in(face, "escape")
+  List.filled_by(count, _ => {
+    tab.press("shift+right")
+    tab.texts(css(".readout"))[0].cut_text(" · ").0.cut_text(": ").1 else ""
+  })
+}
+
+fn smoothed_figures(tab: BrowserTab, count: Size) -> List<Text> {
+  figures_read(tab, count).map(it => it.cut_text(", smoothed to ").1 else "none")
+}
+
+test "a night reads its smoothed figure last, and only while Smooth is on" {
+  set_time_limit(2m)
+  tab = smoothed_week(five_nights)
+  expect smoothed_figures(tab, 5) == ["7", "7", "6", "5.333", "4.5"]
+  expect read_night(tab, 3) == "Thursday 5 Mar 2026: 1, smoothed to 5.333"
+  tab.click("Smooth")
+  expect read_night(tab, 3) == "Thursday 5 Mar 2026: 1"
+}
+
+test "it's the adjusted figures that are smoothed, while a change is marked" {
+  set_time_limit(2m)
+  tab = smoothed_week(
+    "2026-03-02 5\n2026-03-03 6\n2026-03-04 7\n2026-03-05 8\n2026-03-06 9\n2026-03-07 10"
+  )
+  mark_change(tab, "2026-03-05")
+  expect smoothed_figures(tab, 6) == ["7", "7.5", "7.5", "7.5", "7.5", "8"]
+  expect reds(tiles(tab, 6)) == [40, 160, 160, 160, 160, 255]
+  expect read_night(tab, 3) == "Thursday 5 Mar 2026: 8, adjusted to 6.5, smoothed to 7.5"
+  tab.click("Take back: Change on 5 Mar 2026")
+  expect smoothed_figures(tab, 6) == ["5.5", "6", "7", "8", "9", "9.5"]
+}
+
+test "a diary of one night keeps its figure, and two nights share their average" {
+  set_time_limit(2m)
+  tab = smoothed_week("2026-03-02 7")
+  expect figures_read(tab, 1) == ["7, smoothed to 7"]
+  tab.paste(css("h1"), "2026-03-02 7\n2026-03-03 7.001")
+  tab.click("Wind it up")
+  expect figures_read(tab, 2) == ["7, smoothed to 7.001", "7.001, smoothed to 7.001"]
+}
+
+test "a night that's missing or set aside has no smoothed figure, and is in no other's" {
+  set_time_limit(2m)
+  tab = smoothed_week("{five_nights}\n2026-03-08 2")
+  set_aside(tab, "2026-03-03", "2026-03-03")
+  expect figures_read(tab, 7) == [
+    "4, smoothed to 4",
+    "10, set aside",
+    "7, smoothed to 4",
+    "1, smoothed to 5.333",
+    "8, smoothed to 4.5",
+    "not recorded",
+    "2, smoothed to 2",
+  ]
+}
+
 fn long_sundays() -> Text {
   var text = ""
   for day in day_of("2026-01-01")..=day_of("2026-03-30") {
@@ -148,6 +209,23 @@ test "Smooth changes no finding or score, starts no scan and doesn't turn the di
   expect key_ends(tab) == ["6.00", "7.00"]
   expect days_shown(tab) == 14.0 and in_force(tab).is_empty()
   expect tab.stored(:local, "diary") == saved
+}
+
+test "a long Sunday spreads to the nights beside it, until the week is allowed for" {
+  set_time_limit(3m)
+  tab = smoothed_week(long_sundays())
+
+  // The diary begins on a Thursday.
+  expect smoothed_figures(tab, 89) == List<Text>.filled_by(89, night => if night == 88 {
+    "7.5"
+  } else if night % 7 is 2..=4 {
+    "7"
+  } else {
+    "6"
+  })
+
+  tab.click(role(:switch, "Allow for the week"))
+  expect read_night(tab, 3) == "Sunday 4 Jan 2026: 9, adjusted to 6.438, smoothed to 6.438"
 }
 
 type Way = pointer | touch | enter | space
@@ -186,4 +264,5 @@ test "Smooth is off at first, and outlasts a reload and a change of diary" {
   tab.type("Nightly figures", "{five_nights}\n2026-03-07 3")
   tab.click("Wind it up")
   expect is_on(tab) and key_ends(tab) == ["4.00", "7.00"]
+  expect smoothed_figures(tab, 6)[4..] == ["4", "5.5"]
 }

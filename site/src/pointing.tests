@@ -62,6 +62,13 @@ pub fn wind_to(tab: BrowserTab, days: F64) {
   tab.press("enter")
 }
 
+// Reads the night that's this far into the diary, by the keyboard.
+pub fn read_night(tab: BrowserTab, night: Int) -> Text {
+  tab.press_in(face, "escape")
+  for _ in 0..=night { tab.press("shift+right") }
+  tab.texts(css(".readout"))[0].cut_text(" · ").0
+}
+
 pub fn set_aside(tab: BrowserTab, first: Str, last: Str) {
   tab.type("First night", first)
   tab.type("Last night", last)

@@ -43,8 +43,9 @@ fn about_night(day: Day) -> Text {
     (some(recorded), some(_)) => wording.figure(recorded)
   }
 
+  smoothed = lens.smoothed?.figure_on(day).map(it => ", smoothed to {wording.figure(it)}") else ""
   lit = (100.0 * moon.lit_share(moon.phase(day))).to_fixed(0)
-  "{wording.weekday(day)} {wording.date(day)}: {figure} · moon about {lit}% lit"
+  "{wording.weekday(day)} {wording.date(day)}: {figure}{smoothed} · moon about {lit}% lit"
 }
 
 pub view Legend() {
