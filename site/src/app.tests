@@ -14,12 +14,14 @@ test "the page states its test" {
   expect tab.has_text(css(".method"), "runs of up to 6 nights")
 }
 
-test "the page explains the allowances" {
+test "the page explains the allowances and smoothing" {
   tab = open_tab("/")
   expect tab.texts(css(".method dt"))[6..]
-    == ["Nights set aside", "Changes and the week", "Fooling yourself"]
+    == ["Nights set aside", "Changes and the week", "Fooling yourself", "Smoothing"]
   expect tab.has_text(css(".method"), "over 5 standard deviations")
     and tab.has_text(css(".method"), "up to 5 changes")
+  expect tab.has_text(css(".method"), "It's only for the eye")
+    and tab.has_text(css(".method"), "It blurs short rhythms and makes chance look streaky")
 }
 
 test "the page and its table fit a phone" {

@@ -73,6 +73,12 @@ pub view Method() {
         "saved with it and never alter its text. If an edit means that one no longer fits, it's "
         "dropped, and Undo brings it back. A made-up diary's aren't kept."
       </Point>
+      <Point title="Smoothing">
+        "Smooth colors each night by the average of its own figure, the night before's and the night "
+        "after's, leaving out any that's missing or set aside. It's only for the eye, and changes no "
+        "score or verdict. It blurs short rhythms and makes chance look streaky, so compare what you "
+        "see with a shuffle, which is smoothed too."
+      </Point>
     </dl>
   </section>
 }
