@@ -59,6 +59,7 @@ fn Amount.read(self, has_decimal_commas: Bool) -> F64 {
 
 pub fn Cell.figure(self, notation: Notation) -> Figure? {
   claim if self is :blank | :unreadable { result is none }
+  claim if result is some(figure) { -1_000_000_000 <= figure <= 1_000_000_000 }
 
   written = (try @amount()).read(notation.has_decimal_commas)
   value = match (self, notation.unit) {

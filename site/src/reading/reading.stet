@@ -1,8 +1,9 @@
 // Turns pasted text into a diary, and accounts for every line that it leaves out.
 import json { Json }
 import time
-import /site/src/rules/allowances { Allowance }
+import /site/src/rules/allowances { Allowance, Study }
 import /site/src/rules/diary { Day, Diary }
+import /site/src/rules/rivals
 import ./cells { Cell, Notation, Unit }
 import ./dates { Order }
 import ./gathering { LeftOut, Outcome }
@@ -87,6 +88,8 @@ pub fn Reading.new(paste: Paste) -> Reading {
       }
   }
 
+  claim if result.outcome is :ready(made) { made.is_within_a_billion() }
+
   // No part of a row is cut off without a word.
   claim if result.outcome is :ready(_) {
     every i, row in whole {
@@ -144,6 +147,15 @@ fn count_moved(rows: [Row], days: [Day?], measure: Measure, left_out: [LeftOut])
 
 pub fn Reading.diary(self) -> Diary? {
   if @outcome is :ready(found) { found } else { none }
+}
+
+// The shuffles' totals are exact for any pasted diary, whichever nights are set aside, unless it's
+// leveled. Even then, they are for the moon's count with no allowances.
+pub proof fn pasted_figures_add_up_exactly(paste: Paste, study: Study) {
+  claim if Reading(paste) returns reading and reading.diary() == study.recorded {
+    rivals.adds_up_exactly(study.recorded)
+      and (study.levels_figures() or rivals.adds_up_exactly(study.adjusted()))
+  }
 }
 
 // A row such as "Average, 32.5" isn't a night, so it says nothing of how the nights are written.

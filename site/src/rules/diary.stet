@@ -123,6 +123,10 @@ pub fn Diary.missing_count(self) -> Int { @span() - @nights.size }
 
 pub fn Diary.figures(self) -> List<Figure> { @nights.map(night => night.figure) }
 
+pub spec fn Diary.is_within_a_billion(self) -> Bool {
+  every night in @nights { -1_000_000_000 <= night.figure <= 1_000_000_000 }
+}
+
 // Returns a diary of the same dates, and so of the same gaps, with other figures on them.
 pub fn Diary.with_figures(self, figures: [Figure]) -> Diary {
   require figures.size == @nights.size

@@ -37,8 +37,17 @@ spec fn is_column(rows: [Row], rival: Int, dealt: Diary) -> Bool {
 
 spec fn bulk(nights: [Night]) -> Int { nights.sum(night => night.figure.units.abs()) }
 
+// This is checked at each scan, since leveling can take figures past a billion.
+pub fn adds_up_exactly(diary: Diary) -> Bool {
+  claim never panics
+  claim if diary.is_within_a_billion() { result }
+
+  proof diary.has_ten_years_at_most()
+  diary.nights.sum(night => night.figure.units.abs()) <= most_bulk
+}
+
 pub fn Rivals.new(diary: Diary) -> Rivals {
-  require diary.nights.sum(night => night.figure.units.abs()) <= most_bulk
+  require adds_up_exactly(diary)
   claim result.diary == diary
 
   var rows = List.filled(diary.nights.size, [0.0; rival_count])

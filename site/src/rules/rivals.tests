@@ -1,4 +1,4 @@
-import ./helpers { diary_of }
+import ./helpers { daily, diary_of }
 
 test "scoring the rivals together agrees with scoring each as a diary" (
   entries: List<(u8, i16)>,
@@ -19,4 +19,10 @@ test "they agree on a score that's exactly between two hundredths" {
   for rival, scored in scores {
     expect scored == score.score_at(shuffle.shuffled(diary, rival), 44.4706)
   }
+}
+
+test "ten years of a billion a night pass the check on the totals, and of three billion don't" {
+  sign = each(1, -1)
+  expect adds_up_exactly(daily(diary.longest_span, _ => sign * 1_000_000_000))
+  expect not adds_up_exactly(daily(diary.longest_span, _ => sign * 3_000_000_000))
 }
