@@ -16,8 +16,8 @@ has been tried only in Chromium.
 - **Drag the outer ring** to wind the coil, and **twist the coil** for fine changes. Both snap to the
   marked periods. The arrow keys, Page Up, Page Down, Home and End work, and Escape cancels a drag.
 - **Point at a night** to read it. On the dial, Shift with Left or Right steps by a night, and with Up
-  or Down by a turn. **Shuffle** shows what chance looks like, and the color key swaps which end of
-  the scale is bright.
+  or Down by a turn. **Shuffle** shows what chance looks like, **Smooth** blends each night's color with
+  its neighbors' so that a faint spoke shows, and the color key swaps which end of the scale is bright.
 - **Make allowances** under the verdict: set nights aside, mark a change, or allow for the week. To set
   one night aside, click it, tap it or reach it by those keys, and press the button at the foot of the
   dial. The verdict lists the allowances, each with a button that takes it back.
@@ -98,10 +98,19 @@ count of moved nights and its choice of a break.
 night. That's only tested, in the same ways. The exceptions are under "Lines that can be read in two
 ways".
 
-The proofs are about calls that return. Scoring a diary is proved never to panic, but for reading,
-leveling, shuffling and the rest of the scan that's only tested. The shuffles' totals are exact so long as
-the figures' sizes add up to 9 trillion at most, which is checked on every scan. Ten years of a billion a
-night come to 3.7 trillion.
+**Smoothing is only for the eye.** It's proved that a smoothed diary has the same dates, and that each
+figure is the average of those within a day of it, to three decimals with a half going up. It's proved to
+lie between the least and the greatest of them, so no gap drags it toward zero. That the page smooths the
+adjusted or the dealt figures, uses them for the tiles, the key and a night's reading alone, and leaves
+every score and the saved diary as they were, is only tested.
+
+**Every figure that's read from a paste is within a billion of zero.** That's proved. So is that the
+shuffles' totals are exact if the figures' sizes add up to 9 trillion at most, which is checked on every
+scan. It's proved that any diary of figures within a billion passes that check, and so that a pasted one
+does, whichever nights are set aside. That a leveled diary or a made-up one passes is only tested.
+
+The proofs are about calls that return. Scoring and smoothing a diary are proved never to panic, but for
+reading, leveling, shuffling and the rest of the scan that's only tested.
 
 What the page shows is only tested. Page tests read back its words and figures, and the pixels of the
 nights, the rim, the moons and the dial. The lettering on the canvas was checked only by eye.
@@ -204,7 +213,7 @@ Lie-ins, new pills, flu and typos can drown the moon, so there are three kinds o
 - **Allowing for the week** then levels each weekday in the same way, and the week is never suggested.
   Its card has the averages from just before that step.
 
-The adjusted figures, to three decimals, are what the coil colors, Shuffle deals, and the averages and
+The adjusted figures, to three decimals, are what the coil colors or smooths, Shuffle deals, and the averages and
 the test use. While any allowance is in force, the verdict lists them all, and says how the moon does
 with none. A recorded figure in play that's over five standard deviations from their average is pointed
 out, and stays in play until you set it aside.
@@ -250,6 +259,8 @@ The ticket doesn't mention gaps, and the rules above about missing and set-aside
 - **A night that's set aside stays hollow,** and has no smoothed figure. Nor has a missing one.
 - Up is toward the higher figure, so -7.0005 becomes -7.
 - Smoothing runs across a change, since the stretches have been leveled by then.
+- The smoothed scale is narrower, so a wedge of the rim or a shuffled night may be past its end, and takes
+  the end's color. If all the smoothed figures are equal, everything has the middle color.
 
 ## Where the brief is silent
 
@@ -278,8 +289,8 @@ The ticket doesn't mention gaps, and the rules above about missing and set-aside
 
 ## The code
 
-In site/src, `rules/` has the diary, its allowances, the coil and the test, `reading/` turns text into a diary, and
-`picture/` has the canvas's geometry and painting. The state is in `journal`, `dial` and `lens`, and
+In site/src, `rules/` has the diary, its allowances, smoothing, the coil and the test, `reading/` turns text
+into a diary, and `picture/` has the canvas's geometry and painting. The state is in `journal`, `dial` and `lens`, and
 most of the other files are views. The longer proofs are in `rules/proofs/`.
 
 The page uses Stet's look, data table, dialog, toasts, tooltips, uploads and icons. It leaves out
