@@ -259,7 +259,7 @@ The ticket doesn't mention gaps, and the rules above about missing and set-aside
 - **A night that's set aside stays hollow,** and has no smoothed figure. Nor has a missing one.
 - Up is toward the higher figure, so -7.0005 becomes -7.
 - Smoothing runs across a change, since the stretches have been leveled by then.
-- The smoothed scale is narrower, so a wedge of the rim or a shuffled night may be past its end, and takes
+- The smoothed scale is usually narrower. A wedge of the rim or a shuffled night that's past its end takes
   the end's color. If all the smoothed figures are equal, everything has the middle color.
 
 ## Where the brief is silent
