@@ -31,89 +31,102 @@ stet release        # writes the site to site/dist
 
 ## The rules that it keeps
 
-**Every recorded night appears once, at any winding.** It's proved that a diary has no date twice
-and spans ten years at most, and that winding it gives each recorded night just one place, at least a
-day along the thread from any other. It's proved that a night is in the one wedge that covers its
-place, that nights whole cycles apart share a wedge, and that the seven wedges together count each
-night and its figure once. It's proved that each recorded night is either in play or set aside, and
-never both. Which night is at the top, and turning places into pixels, are only tested.
+Each rule says which part of it is proved. They all share three gaps:
 
-**A missing night never counts as zero.** A diary has no entry for one. It's proved that each night of a
-pasted diary has the figure of one of its rows, and that row's date, or the day before if the rule for
-bedtimes says so. It's proved that a bare list's rows are nights in a row from the date that you give,
-and that a blank cell gives no figure. It's proved that a wedge's count and total are those of the
-recorded nights in it, so their ratio lies within the recorded figures, and that an empty wedge has no
-average. It's also proved that a shuffle keeps the same dates and the same figures, and that only the
-nights in play get an adjusted figure. Which cells are blank, and the floating-point arithmetic of
-averages, are only tested.
+- **Making sense of your text is only tested.** The proofs begin once it has been cut into rows and cells.
+  They don't say that a date, a time or a figure is read correctly, or that a blank, a header, a remark
+  or a second night is recognized. Nor do they say that the column which is chosen is the one you meant.
+  So check the first figures in the preview. REVIEWS.md has pastes that are misread with no warning.
+- **What the page shows and saves is only tested,** and so is Undo. Page tests read back its words and
+  figures, and the pixels of the nights, the rim, the moons and the dial. The lettering on the canvas was
+  checked only by eye.
+- **The proofs don't rule out a crash or a hang.** Scoring one diary and smoothing it are proved never to
+  crash. For reading, leveling, shuffling and the rest of the scan, that's only tested.
 
-**A night that's set aside has no say,** except in the comparison with no allowances. It's proved that
-the nights in play are just the recorded ones outside every run, that the adjusted diary depends only on
-them, the changes and the week's switch, and that it's the one which is scanned. That the cards, the
-colors and the readout use it too is only tested. These are proved as well:
+**Every recorded night appears once, at any winding.** These are proved:
 
-- An allowance is refused in just the cases under "Allowances", and some night is always in play. An
-  edit drops only allowances that would be refused beside those that it keeps. Which reason is given,
-  and that the earlier of two that clash is kept, are only tested.
-- Each step of leveling is right to half a thousandth, and the changes come before the week. That the
-  two together are within 0.002 is only tested, against a plain model.
-- The week is never suggested while it's allowed for.
-- The count for the moon with no allowances is of the shuffles that the whole recorded diary beats.
-- The rule that points figures out finds just those that are over five standard deviations out.
+- A diary has no date twice, and spans ten years at most.
+- Winding gives each recorded night just one place, at least a day along the thread from any other.
+- Each night is in the one wedge that covers its place, and nights whole cycles apart share a wedge.
+  Together the seven wedges count each night and its figure once.
+- Each recorded night is either in play or set aside, and never both.
 
-Saving allowances, Undo, and that a verdict is shown only beside its own allowances, are only tested.
+Which night is at the top, and turning places into pixels, are only tested.
+
+**A missing night never counts as zero.** A diary has no entry for one. These are proved:
+
+- Each night of a pasted diary takes its figure from one of the rows, and a blank cell gives none.
+- The night has that row's date, or the day before if the rule for bedtimes says so. In a bare list, each
+  row is the next night, counting from the date that you give.
+- A wedge counts and adds up only the recorded nights in it, so no gap drags its average down. An empty
+  wedge has no average. The division that gives the average is only tested.
+- A shuffle keeps the same dates and the same figures.
+- Only the nights in play get an adjusted figure.
+
+**A night that's set aside has no say,** except in the comparison with no allowances. These are proved:
+
+- The nights in play are just the recorded ones that aren't set aside, and there's always at least one.
+- The diary that's scanned depends only on those nights, the changes, and whether the week is allowed for.
+- An allowance is refused in just the cases under "Allowances". An edit drops one only if it would be
+  refused beside those that are kept. Which reason is given, and that the earlier of two that clash is
+  kept, are only tested.
+- The changes are leveled before the week, and each of those steps is right to half a thousandth. That the
+  two together are within 0.002 is only tested.
+- The week, at exactly 7 days, is never suggested while it's allowed for. A period such as 6.9 still can be.
+- The count for the moon with no allowances is the number of shuffles that the whole recorded diary beats.
+- The figures that are pointed out are just those over five standard deviations from the average.
+
+That the cards, the colors and the readout leave such a night out too, and that a verdict is shown only
+beside its own allowances, are only tested.
 
 **A period is suggested only if the nights in play span three full cycles of it, breaks aside, and their
-adjusted figures beat at least 198 of 200 shuffled diaries.** That's proved of every suggestion, against
-the shuffled diaries themselves, each wound and scored just as the real one is. A tie goes to the shuffle.
-A break is a run of 15 or more nights that are missing or set aside. These are proved too:
+adjusted figures beat at least 198 of 200 shuffled diaries.** A break is a run of 15 or more nights that
+are missing or set aside, and a tie goes to the shuffle. That's proved of every suggestion, with each
+shuffle wound and scored just as the real diary is. These are proved too:
 
-- The nights that count are no fewer than those in play, and each date after the first adds 15 at most.
-- Scoring the 200 shuffles together gives each exactly the score that it has alone.
-- The scan tries only periods with three cycles, and among them every whole number of days up to 90.
-  A shuffle's best is its highest score at those periods. The score that's given for the dashed line
-  is the highest that fails to beat 198 of those bests.
-- The readout's count is the number of shuffles beaten at that period, for the moon and the week, and
-  the number of bests beaten at any other winding. It agrees with the table's count, and at a period
-  that was scanned it's never more than the shuffles beaten there.
-- The list for the table and the dial has every suggestion, strongest first.
+- Every night in play counts toward the cycles, and one stray date adds 15 nights at most.
+- The scan tries only periods that have three cycles, and skips no such whole number of days up to 90.
+- A shuffle's best is its highest score at the periods that were scanned. The dashed line stands for the
+  highest score that fails to beat 198 of those bests.
+- At the moon and the week, the readout counts the shuffles beaten at that period. At any other winding
+  it counts the bests beaten. It agrees with the table, and never flatters a period that was scanned.
+- Every suggestion is in the list for the table and the dial, which has the highest score first.
 
-No proof says that a real rhythm is suggested, or that a suggestion is the right one. It's only tested
-that planted rhythms are found, that echoes are told from them, that noise seldom passes, that shuffles
-are well mixed, and that the scan's steps are fine enough. The proofs also take the score's formula as
-given. That it's the share of the variance is only tested, against a plain model.
+No proof says that a real rhythm is suggested, that a suggestion is the right one, or that the period
+which scores highest is in the list. It's only tested that planted rhythms are found, that echoes are told
+from them, that noise seldom passes, that shuffles are well mixed, and that the scan's steps are fine
+enough. That the score's formula gives the share of the variance is only tested too.
 
 **A line with a date and a figure gives that night its whole figure, or is listed as left out** before
-the diary is saved. That's proved from the rows that were read, whenever they make a diary. A row ends
-before any second night on its line, and it's proved that each row which was cut short is named. Each
-row after the header is kept or listed, unless its cell in the chosen column is a mark such as `-`, a
-zero that you've said is missing, or empty. A dash with a remark is still listed, and so is an empty
-cell if the row's first figure is in a column that isn't another measure's. A date's first figure is
-always kept, unless it's part of a remark. Cutting text into rows, reading a date, a time or a figure
-with its unit and decimal mark, choosing the column, and telling a header, a remark, a second night or
-another measure's column are only tested, on examples and on generated diaries. So are the preview's
-count of moved nights and its choice of a break.
+the diary is saved. Only part of that is proved, and only of the chosen column, in a paste that makes a
+diary. A figure in another column can go unused without a word. These are proved:
+
+- Each row after the header is kept or listed, unless its cell is empty, a mark such as `-`, or a zero that
+  you've said is missing.
+- A dash with a remark is still listed. So is an empty cell, if the row's first figure has slipped into a
+  column that isn't another measure's.
+- The first row that has a figure for a date is kept, unless that figure is part of a remark.
+- Each row that's cut short at a second night is named.
+
+That the figure is read whole is only tested. So are the preview's count of moved nights, and which break
+it names.
 
 **A remark that begins with an ordinary word never changes a night's figure,** or gives one to a missing
-night. That's only tested, in the same ways. The exceptions are under "Lines that can be read in two
-ways".
+night. That's only tested. The exceptions are under "Lines that can be read in two ways".
 
 **Smoothing is only for the eye.** It's proved that a smoothed diary has the same dates, and that each
 figure is the average of those within a day of it, to three decimals with a half going up. It's proved to
-lie between the least and the greatest of them, so no gap drags it toward zero. That the page smooths the
-adjusted or the dealt figures, uses them for the tiles, the key and a night's reading alone, and leaves
-every score and the saved diary as they were, is only tested.
+lie between the least and the greatest of them, so no gap drags it toward zero. It's only tested that the
+page smooths the right figures, and that smoothing changes no score, verdict or saved diary.
 
-**Every figure that's read from a paste is within a billion of zero.** That's proved. So is that the
-shuffles' totals are exact if the figures' sizes add up to 9 trillion at most, which is checked on every
-scan. It's proved that any diary of figures within a billion passes that check, and so that a pasted one
-does, whichever nights are set aside. That a leveled diary or a made-up one passes is only tested.
+**The shuffles' totals are never rounded.** These are proved:
 
-The proofs are about calls that return. Scoring and smoothing a diary are proved never to panic, but for
-reading, leveling, shuffling and the rest of the scan that's only tested.
+- Each of the 200 shuffles gets exactly the score that it would have alone, so long as the diary's figures
+  add up to 9 trillion at most, ignoring their signs. Every scan checks that limit first.
+- Every figure that's read from a paste is within a billion of zero, and any diary of such figures passes
+  the check. So a pasted diary does, whichever nights are set aside.
 
-What the page shows is only tested. Page tests read back its words and figures, and the pixels of the
-nights, the rim, the moons and the dial. The lettering on the canvas was checked only by eye.
+That a leveled diary or a made-up one passes is only tested.
 
 ## Lines typed by hand
 
