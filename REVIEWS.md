@@ -98,7 +98,7 @@ were read. Nothing panicked. These showed no bug:
 - It needs no allowance or gap: the same figures from 30 January to 3 May get that verdict too.
 - It's common. Diaries of 90 to 140 recorded nights were drawn with a loss of 2 hours at the full moon, noise
   of 0.5 and no trend, and one or two breaks of 15 to 60 nights. It was said of 24 in 300 with one break,
-  and of 64 in 300 with two. With no break, it was 4 in 900.
+  and of 64 in 300 with two. With no break, and 89 to 153 nights, it was 1 in 300.
 - Other periods suffer too. Take the first six of every 28 nights from 1 January 2026 as 5 and the rest as 7,
   recorded only from January to March of 2026 and of 2027. The 28 days (79.3%) are an "Echo of a slow trend",
   and the verdict is "a cycle of 30.2 days and the week".
