@@ -1,7 +1,7 @@
 import math
 import random
 import ./diary { Figure, Night }
-import ./helpers { day_of }
+import ./helpers { day_of, drawn_days, is_cycle, moonstruck, named_in, rota, run_of, slept }
 import ./moon
 import ./scan { Scan }
 
@@ -117,4 +117,47 @@ test "a thin spoke is found among the largest figures, even with a night that's 
   })
 
   expect Scan(diary).suggestions() is [only] and is_about(only.period, 14.0)
+}
+
+test "a 15-day rota is named, and the moon is its echo" {
+  scan = Scan(slept(run_of(150), day => rota(day - 5, 8, 15)))
+  expect scan.suggestions().map(it => it.period) == [15]
+  expect scan.moon().standing() == :echo(:rhythm(15))
+}
+
+test "five bad nights in 28 aren't put down to the moon, or to the week" {
+  expect named_in(slept(run_of(150), day => rota(day, 5, 28))) is [only]
+    and is_cycle(only, 28.0, 0.3)
+}
+
+test "a 10-day rota is named beside the moon" {
+  diary = slept(run_of(365), day => {
+    from_full = 29.5306 * min(moon.phase(day), 1.0 - moon.phase(day))
+    0.75 * rota(day, 5, 10) + if from_full <= 3.5 { 2.0 } else { 0.0 }
+  })
+
+  expect named_in(diary) is [first, second]
+    and is_cycle(first, 10.0, 0.1)
+    and second == period.lunar_month
+}
+
+// Gives the periods that are suggested for each of 20 drawn diaries.
+fn short_trial(nights: Size, lost_on: fn(Int) -> F64) -> List<List<Period>> {
+  List.filled_by(20, seed => named_in(slept(drawn_days(seed, nights), lost_on, seed: seed)))
+}
+
+test "through noise, a 15-day or a 28-day rhythm is named, and the moon isn't" {
+  set_time_limit(2m)
+  (bad, length, within) = each((8, 15, 0.3), (5, 28, 0.6))
+  expect short_trial(150, day => rota(day, bad, length)).count(
+    named => named.any(it => is_cycle(it, F64(length), within))
+      and not named.has(period.lunar_month)
+  ) >= 16
+}
+
+test "through noise, five bad nights round each full moon are the moon alone" {
+  set_time_limit(2m)
+  expect short_trial(each(100, 150), day => moonstruck(day))
+      .count(named => named == [period.lunar_month])
+    >= 19
 }
