@@ -1,7 +1,9 @@
 import math
 import random
 import ./diary { Figure, Night }
-import ./helpers { day_of, drawn_days, is_cycle, moonstruck, named_in, rota, run_of, slept }
+import ./helpers {
+  day_of, drawn_days, is_cycle, moonstruck, named_in, new_year, passes_at, rota, run_of, slept,
+}
 import ./moon
 import ./scan { Scan }
 
@@ -160,4 +162,39 @@ test "through noise, five bad nights round each full moon are the moon alone" {
   expect short_trial(each(100, 150), day => moonstruck(day))
       .count(named => named == [period.lunar_month])
     >= 19
+}
+
+type Length = Int where 8 <= it <= 45
+type Nights = Int where 100 <= it <= 200
+
+test "no rota that passes is called the moon, unless it keeps within a week of it" (
+  length: Length,
+  bad: u8,
+  start: u8,
+  nights: Nights,
+) {
+  set_time_limit(2m)
+  scan = Scan(
+    slept(run_of(nights, first: new_year + start), day => rota(day, 1 + bad % (length - 1), length))
+  )
+  nights_gained = F64(nights) * (1.0 - 29.5306 / F64(length))
+  if nights_gained.abs() < 7.0 or not passes_at(scan, length) { return }
+
+  expect scan.suggestions() is [only] and is_cycle(only.period, F64(length), 0.3)
+}
+
+test "in a year, the moon and a rota that both pass are both named, and nothing else is" {
+  set_time_limit(2m)
+  (length, start) = (each(4..14), each(0, 133, 250))
+  scan = Scan(
+    slept(
+      run_of(365, first: new_year + start),
+      day => moonstruck(day, reach: 3) + 0.75 * rota(day, length / 2, length),
+    )
+  )
+  if not passes_at(scan, length) { return }
+
+  expect scan.suggestions().map(it => it.period).sorted() is [first, second]
+    and is_cycle(first, F64(length), 0.1)
+    and second == period.lunar_month
 }

@@ -69,3 +69,9 @@ pub fn named_in(diary: Diary) -> List<Period> { Scan(diary).suggestions().map(it
 pub fn is_cycle(found: Period, days: F64, within: F64) -> Bool {
   found != period.lunar_month and (period.days(found) - days).abs() <= within + 1e-9
 }
+
+// Says whether a whole number of days passes the test, be it an echo or not.
+pub fn passes_at(scan: Scan, days: Int) -> Bool {
+  tried = Period.units(days * period.units_per_day)
+  period.has_enough_cycles(scan.diary, tried) and scan.rivals_beaten_at(tried) >= 198
+}
