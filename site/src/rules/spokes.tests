@@ -1,0 +1,21 @@
+import ./helpers { drawn_days, named_in, rota, run_of, slept }
+import ./scan { Scan }
+
+test "two bad nights in six are a cycle of exactly 6 days, which is in the table" {
+  scan = Scan(slept(run_of(each(180, 270, 365)), day => rota(day, 2, 6)))
+  expect scan.suggestions().map(it => it.period) == [6]
+  expect scan.strongest().any(it => it.period == 6 and it.score == 100)
+}
+
+test "every other night is a cycle of exactly 2 days" {
+  expect named_in(slept(run_of(100), day => rota(day, 1, 2))) == [2]
+}
+
+test "through noise, two bad nights in six are a cycle of 6 days alone" {
+  set_time_limit(2m)
+  verdicts = List.filled_by(
+    20,
+    seed => named_in(slept(drawn_days(seed, 270), day => rota(day, 2, 6), seed: seed)),
+  )
+  expect verdicts.count(named => named == [6]) >= 16
+}
