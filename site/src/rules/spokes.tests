@@ -1,4 +1,4 @@
-import ./helpers { drawn_days, named_in, rota, run_of, slept }
+import ./helpers { drawn_days, named_in, new_year, passes_at, rota, run_of, slept }
 import ./scan { Scan }
 
 test "two bad nights in six are a cycle of exactly 6 days, which is in the table" {
@@ -18,4 +18,22 @@ test "through noise, two bad nights in six are a cycle of 6 days alone" {
     seed => named_in(slept(drawn_days(seed, 270), day => rota(day, 2, 6), seed: seed)),
   )
   expect verdicts.count(named => named == [6]) >= 16
+}
+
+type Length = Int where 2 <= it <= 26
+type Nights = Int where 80 <= it <= 270
+
+test "any rota whose own period passes is named exactly, and alone" (
+  length: Length,
+  bad: u8,
+  start: u8,
+  nights: Nights,
+) {
+  set_time_limit(2m)
+  scan = Scan(
+    slept(run_of(nights, first: new_year + start), day => rota(day, 1 + bad % (length - 1), length))
+  )
+  if not passes_at(scan, length) { return }
+
+  expect scan.suggestions().map(it => it.period.units) == [length * 10_000]
 }
