@@ -1,124 +1,134 @@
 // One rhythm lights up the dial in several places. A weekly one makes two spokes at 14 days, and
 // one at 3.5. This picks out the rhythm itself, and marks the others as its echoes.
-import math { tau }
 import ./coil { Winding }
-import ./diary { Day, Diary }
+import ./diary { Diary }
 import ./finding { Finding, Source }
 import ./period { Period }
-import ./score { Score }
+import ./remainder { Remainder }
 import ./spokes { Spoke }
 import ./wedges
 
-// Returns, for each of the findings, what it's an echo of.
+// A period that passes, and its spoke in what the rhythms so far have left of the diary.
+data Candidate { found: Finding, spoke: Spoke }
+
+// Returns, for each of the findings, what it's an echo of. Those that pass are judged one by one,
+// and each that's a rhythm has its spoke taken out before the next is chosen.
 pub fn sources(diary: Diary, findings: [Finding]) -> List<Source?> {
   claim result.size == findings.size
 
-  // Thin spokes come first. Only their own nights are leveled, so a week that's really there
-  // outlasts a spoke at 21 days.
-  passing = findings.filter(it => it.is_suggested())
-  (thin, rest) = thin_spokes(diary, passing)
-  var echoes = Map<Int, Source>(), standing = List<Finding>()
-  for found in passing {
-    if spoke_behind(diary, thin, found) is some(rhythm) {
-      echoes[found.period.units] = :rhythm(rhythm)
+  whole = Remainder(diary)
+  var echoes = Map<Int, Source>(), rhythms = List<Spoke>()
+  var waiting = likeliest_last(whole, findings.filter(it => it.is_suggested()))
+  while waiting.pop() is some(next) {
+    if rhythm_behind(whole, rhythms, next) is some(rhythm) {
+      echoes[next.found.period.units] = :rhythm(rhythm)
+    } else if is_trend(without(whole, rhythms), next.found) {
+      echoes[next.found.period.units] = :trend
     } else {
-      standing.push(Finding(rest, found.period, found.rival_scores))
+      rhythms = fitted_together(whole, rhythms + [next.spoke])
+      waiting = likeliest_last(without(whole, rhythms), waiting.map(it => it.found))
     }
   }
 
-  mark_broad_echoes(rest, standing, edit echoes)
-  findings.map(it => if thin.any(spoke => spoke.period == it.period) {
-    none
-  } else {
-    echoes.get(it.period.units)
+  findings.map(it => echoes.get(it.period.units))
+}
+
+// A rhythm's own period has both the best spoke and a lopsided coil. Half of it is as lopsided if
+// the spoke is thin, so longer periods are favored.
+fn likeliest_last(rest: Remainder, findings: [Finding]) -> List<Candidate> {
+  all = findings.map(found => Candidate { found, spoke: spokes.best(rest, found.period) })
+  all.sorted_by(it => {
+    tried = it.found.period
+    (precedence(rest, it, all), it.spoke.merit * rest.pull(tried) * period.days(tried).pow(0.75))
   })
 }
 
-// Returns the spokes from the best down, and the diary that's left without them. A spoke's edges
-// are never quite exact, so one that's slight beside the best may be just what that left behind.
-fn thin_spokes(diary: Diary, passing: [Finding]) -> (List<Spoke>, Diary) {
-  var thin = List<Spoke>(), rest = copy diary
-  for _ in passing {
-    spoke = passing.filter_map(it => spokes.own(rest, it.period)).max_by(it => it.merit) else break
-    if thin is [best, ..] and 16.0 * spoke.merit < best.merit { break }
-    rest = spoke.taken_from(rest)
-    thin.push(spoke)
-  }
+// The moon and the week get the credit first, unless a period that fits better accounts for them.
+// Then they come after all the others.
+fn precedence(rest: Remainder, suspect: Candidate, all: [Candidate]) -> Int {
+  named = suspect.found.period
+  if not period.is_named(named) { return 1 }
 
-  (thin, rest)
+  // The week is any pattern of weekdays, and not only one run of them.
+  merit = if named == period.week { held_by_shape(rest, named) } else { suspect.spoke.merit }
+  better = all.map(it => it.spoke).filter(other => {
+    is_beside = 5 * (other.period.units - named.units).abs() < named.units
+    other.merit > 1.25 * merit
+      or (is_beside and other.merit > merit and other.outdoes(suspect.spoke, rest))
+  })
+
+  left = better.map(it => without(rest, [it]).score_at(named))
+  if left.any(it => finding.has_faded(suspect.found.score, it)) { 0 } else { 2 }
 }
 
-// Returns the period of the spoke without which a finding both fades and fails the test.
-fn spoke_behind(diary: Diary, thin: [Spoke], found: Finding) -> Period? {
-  for i, spoke in thin {
-    left = score.score_without(
-      diary,
-      found.period,
-      day => thin[..i + 1].find_last_where(it => it.has(day)) else -1,
-    )
-    if has_faded(found, left) and left <= finding.score_to_beat(found.rival_scores) {
-      return spoke.period
+// Returns the period of the rhythm that a candidate passes only because of.
+fn rhythm_behind(whole: Remainder, rhythms: [Spoke], next: Candidate) -> Period? {
+  if rhythms.is_empty() { return none }
+  (found, spoke) = (next.found, next.spoke)
+
+  // A spoke's edges are never quite exact, so one that's slight beside it may be just its crumbs.
+  is_slight = rhythms.any(it => 16.0 * spoke.merit < it.merit)
+
+  // One rhythm makes the shuffles harder to beat, so a second that's really there may fail the test
+  // without it. But its spoke is then plain in what's left.
+  is_plain =
+    spoke.is_clear() and (spoke.is_thin() or 3.0 * spoke.merit > without(whole, rhythms).squares())
+  for i, rhythm in rhythms {
+    left = without(whole, rhythms[..i + 1]).score_at(found.period)
+    if finding.has_faded(found.score, left)
+        and (is_slight or not (is_plain or found.would_pass_with(left))) {
+      return rhythm.period
     }
   }
 
-  none
+  fitted = fitted_together(whole, rhythms + [spoke])
+  (others, own) = (fitted[..rhythms.size], fitted[rhythms.size])
+  rest = without(whole, others)
+  others.first_where(it => is_part_of(it.period, rest, found, own))?.period
 }
 
-fn mark_broad_echoes(diary: Diary, passing: [Finding], edit echoes: Map<Int, Source>) {
-  in_turn = passing.sorted_by(it => (precedence(diary, it, passing), -pull(diary, it.period)))
-  var rhythms = List<Period>()
-  for found in in_turn {
-    if rhythms.first_where(rhythm => accounts_for(diary, rhythm, found)) is some(rhythm) {
-      echoes[found.period.units] = :rhythm(rhythm)
-    } else if is_trend(diary, found) {
-      echoes[found.period.units] = :trend
-    } else {
-      rhythms.push(found.period)
+// A rhythm may have more of a shape than one spoke, and what that leaves shows at its fractions and
+// multiples. A second rhythm near one of those drifts against the first, so its spoke explains more
+// than that shape can. The moon or the week need only explain most of it.
+fn is_part_of(rhythm: Period, rest: Remainder, found: Finding, spoke: Spoke) -> Bool {
+  share_needed = if period.is_named(found.period) { 0.67 } else { 1.15 }
+  left = without_shape(rest, rhythm).score_at(found.period)
+  finding.has_faded(found.score, left)
+    and not found.would_pass_with(left)
+    and spoke.merit <= share_needed * held_by_shape(rest, rhythm)
+}
+
+// Each spoke is fitted again without the others, which may have bent it.
+fn fitted_together(whole: Remainder, rhythms: [Spoke]) -> List<Spoke> {
+  var fitted: List<Spoke> = rhythms
+  for _ in 0..2 {
+    for i, rhythm in rhythms {
+      fitted[i] = spokes.best(without(whole, fitted[..i] + fitted[i + 1..]), rhythm.period)
     }
   }
+
+  fitted
 }
 
-// A spoke that's one night wide may fill only part of its wedge. So the wedges are cut into slivers
-// of about a night, as far as there are nights enough to average.
-fn accounts_for(diary: Diary, rhythm: Period, found: Finding) -> Bool {
-  winding = Winding(diary, rhythm)
+fn without(rest: Remainder, rhythms: [Spoke]) -> Remainder {
+  rest.less(day => rhythms.sum(it => it.height_on(day)))
+}
+
+// This takes out a rhythm of any shape, by cutting its turn into slivers of about a night.
+fn without_shape(rest: Remainder, rhythm: Period) -> Remainder {
+  winding = Winding(rest.diary, rhythm)
   nights_in_turn = (rhythm.units + period.units_per_day / 2) / period.units_per_day
-  slivers = max(wedges.wedge_count, min(nights_in_turn, diary.nights.size / 12))
-  fades_without(diary, found, day => wedges.slice_of(winding, day, slivers))
+  rest.leveled(day => wedges.slice_of(winding, day, max(wedges.wedge_count, nights_in_turn)))
+}
+
+fn held_by_shape(rest: Remainder, rhythm: Period) -> F64 {
+  rest.squares() - without_shape(rest, rhythm).squares()
 }
 
 // At a period such as 3.02 days, early nights fall in some wedges and late ones in others, so a
 // slow change scores well. A real rhythm is still there when each few weeks are leveled.
-fn is_trend(diary: Diary, found: Finding) -> Bool {
+fn is_trend(rest: Remainder, found: Finding) -> Bool {
   whole_turns = (3 * period.week.units).ceil_div(found.period.units) * found.period.units
-  fades_without(diary, found, day => (day - diary.first_day()) * period.units_per_day / whole_turns)
-}
-
-fn fades_without(diary: Diary, found: Finding, group_of: fn(Day) -> Int) -> Bool {
-  has_faded(found, score.score_without(diary, found.period, group_of))
-}
-
-// A finding fades if it loses over a third of its score.
-fn has_faded(found: Finding, left: Score) -> Bool { 3 * left.units < 2 * found.score.units }
-
-// The moon and the week get the credit first, unless a period that fits far better accounts for
-// them.
-fn precedence(diary: Diary, found: Finding, passing: [Finding]) -> Int {
-  if not period.is_named(found.period) { return 1 }
-  far_better = passing.filter(other => 2 * other.score.units > 3 * found.score.units)
-  if far_better.any(other => accounts_for(diary, other.period, found)) { 2 } else { 0 }
-}
-
-// This is how lopsided the coil is. Twice a rhythm's period has two spokes, which cancel. Half of
-// it has one, which is as strong if the spoke is thin, so longer periods are favored.
-fn pull(diary: Diary, tried: Period) -> F64 {
-  spread = score.Spread(diary)
-  var x = 0.0, y = 0.0
-  for bead in Winding(diary, tried).beads(diary) {
-    angle = tau * F64(bead.place.phase) / F64(tried.units)
-    x += spread.excess(bead.night) * angle.cos()
-    y += spread.excess(bead.night) * angle.sin()
-  }
-
-  x.hypot(y) * period.days(tried).sqrt()
+  leveled = rest.leveled(day => (day - rest.diary.first_day()) * period.units_per_day / whole_turns)
+  finding.has_faded(rest.score_at(found.period), leveled.score_at(found.period))
 }

@@ -61,6 +61,13 @@ pub fn Finding.standing(self) -> Standing {
 
 pub fn Finding.is_suggested(self) -> Bool { @standing() is :suggested }
 
+pub fn Finding.would_pass_with(self, scored: Score) -> Bool {
+  scored > score_to_beat(@rival_scores)
+}
+
+// A score fades if it loses over a third.
+pub fn has_faded(whole: Score, left: Score) -> Bool { 3 * left.units < 2 * whole.units }
+
 // Returns the highest score that would fail against these rivals.
 pub fn score_to_beat(rival_scores: [Score]) -> Score {
   require rival_scores.size == rival_count

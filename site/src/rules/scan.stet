@@ -3,6 +3,7 @@ import ./diary { Diary }
 import ./echoes
 import ./finding { Finding }
 import ./period { Period }
+import ./remainder { Remainder }
 import ./rivals { Rivals, score_alone }
 import ./score
 import ./spokes
@@ -69,7 +70,7 @@ pub fn Scan.new(diary: Diary, allows_for_week: Bool = false) -> Scan {
   Scan { diary, allows_for_week, sweep: swept, findings }
 }
 
-// The score is level for as long as a thin spoke stays in its wedge, so the peak is anywhere there.
+// The score is level for as long as a spoke stays in its wedges, so the peak is anywhere there.
 // This moves it to where the spoke is straightest, among the periods near it that pass.
 fn sharpened(diary: Diary, swept: Sweep, peak: Period) -> Period {
   claim result == peak or swept.has_tried(result)
@@ -78,16 +79,16 @@ fn sharpened(diary: Diary, swept: Sweep, peak: Period) -> Period {
   near =
     swept.samples.filter(it => it.score > to_beat and sweep.drift(diary, it.period, peak) < 0.5)
   if near.size < 2 { return peak }
-  spacing = spokes.own(diary, peak)?.spacing(diary) else return peak
-  near.min_by(it => (period.days(it.period) - spacing).abs())?.period else peak
+  cycle = spokes.best(Remainder(diary), peak).cycle()
+  near.min_by(it => (it.period.units - cycle).abs())?.period else peak
 }
 
-// Noise moves a rhythm's peak a little to one side of its true period. But one bad night in 30
-// makes a far sharper spoke there than at the moon's.
+// Noise moves a rhythm's peak a little to one side of its true period. But five bad nights in 28
+// make a far sharper spoke there than at the moon's.
 fn is_peak_of(diary: Diary, peak: Period, named: Finding) -> Bool {
-  named.is_suggested()
-    and sweep.drift(diary, peak, named.period) <= 0.3
-    and spokes.own(diary, peak) is none
+  if not named.is_suggested() or sweep.drift(diary, peak, named.period) > 0.3 { return false }
+  whole = Remainder(diary)
+  not spokes.best(whole, peak).outdoes(spokes.best(whole, named.period), whole)
 }
 
 pub fn Scan.moon(self) -> Finding { @findings[0] }

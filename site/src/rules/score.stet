@@ -1,7 +1,7 @@
 // A period's score is the share of the diary's variance that lies between its wedges. It's 100% if
 // a night's wedge tells you its figure, and 0% if all the wedges have the same average.
 import ./coil { Winding }
-import ./diary { Day, Diary, Night }
+import ./diary { Diary, Night }
 import ./period { Period }
 import ./wedges { Tally }
 
@@ -63,6 +63,11 @@ pub fn Spread.explained_by(self, count: Int, total: F64) -> Int {
   (1e9 * excess * excess / F64(count) / @squares).ceil().to_int_clamped(0, 1_000_000_000)
 }
 
+// This is the same, for a wedge whose nights are so far above the mean in all.
+pub fn Spread.explained_by_excess(self, count: Int, excess: F64) -> Int {
+  @explained_by(count, excess + F64(count) * @mean)
+}
+
 pub fn of_billionths(explained: Int) -> Score {
   Score.units(min((explained + 50_000) / 100_000, 10_000))
 }
@@ -80,22 +85,3 @@ pub fn Spread.score_at(self, diary: Diary, period: Period) -> Score {
 }
 
 pub fn Spread.excess(self, night: Night) -> F64 { F64(night.figure.units) - @mean }
-
-// Returns what's left of a period's score once the nights have been grouped in some other way, and
-// the differences between those groups taken out. It's still a share of the whole diary's variance.
-pub fn score_without(diary: Diary, period: Period, group_of: fn(Day) -> Int) -> Score {
-  (winding, spread) = (Winding(diary, period), Spread(diary))
-  var counts = [0; wedges.wedge_count], totals = [0.0; wedges.wedge_count]
-  for _, group in diary.nights.group_by(night => group_of(night.day)) {
-    group_excess = group.sum(night => spread.excess(night)) / F64(group.size)
-    for night in group {
-      wedge = wedges.wedge_of(winding, night.day)
-      counts[wedge] += 1
-      totals[wedge] += F64(night.figure.units) - group_excess
-    }
-  }
-
-  var explained = 0
-  for wedge, count in counts { explained += spread.explained_by(count, totals[wedge]) }
-  of_billionths(explained)
-}
