@@ -290,3 +290,18 @@ test "the offer is made only if the week is suggested and the moon isn't" {
   expect tab.count(css(".duel article.suggested")) == (sunday + full_moon) / 6
   expect tab.is_visible(week_offer) == (sunday > full_moon)
 }
+
+test "setting some weeks aside doesn't turn the moon into a trend" {
+  set_time_limit(2m)
+
+  // These count from 5 January, so the first run is of 1 to 5 January.
+  later = written(147, night => if [-4, 25, 55, 84, 114, 143].any(run => 0 <= night - run < 5) {
+    5
+  } else {
+    7
+  })
+
+  tab = open_with_diary(later + "2026-01-01,5\n2026-01-02,5\n2026-01-03,5\n2026-01-04,5")
+  set_aside(tab, "2026-02-04", "2026-02-28")
+  expect tab.texts(css(".verdict h2")) == ["It looks like the moon."]
+}
