@@ -56,3 +56,36 @@ test "a steady gain or a sudden one is seldom taken for a rhythm, with two break
 
   expect verdicts.count(named => not named.is_empty()) <= 5
 }
+
+type Nights = Int where 89 <= it <= 140
+type Breaks = Int where 0 <= it <= 4
+type Length = Int where 4 <= it <= 29
+type Reach = Int where 1 <= it <= 4
+type Rhythm = moon(Reach) | rota(Length, bad: u8)
+
+test "where nothing drifts, no period is a trend's echo" (
+  rhythm: Rhythm,
+  nights: Nights,
+  breaks: Breaks,
+  seed: u16,
+) {
+  set_time_limit(2m)
+  scan = Scan(slept(drawn_days(seed, nights, break_count: breaks), day => match rhythm {
+    :moon(reach) => moonstruck(day, reach: reach)
+    :rota(length, bad) => rota(day, 1 + bad % (length - 1), length)
+  }))
+
+  expect scan.strongest().all(it => it.standing() != :echo(:trend))
+}
+
+test "a moon that passes beside a real trend is still named" {
+  set_time_limit(2m)
+  moons = List.filled_by(40, seed => {
+    days = drawn_days(seed, 100, break_count: 3)
+    Scan(slept(days, day => moonstruck(day) + if day < days[50] { 1.0 } else { 0.0 }, seed: seed))
+      .moon()
+  })
+
+  expect moons.count(it => it.standing() is :echo(_)) <= 1
+    and moons.count(it => it.is_suggested()) >= 30
+}
