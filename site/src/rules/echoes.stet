@@ -6,6 +6,7 @@ import ./finding { Finding, Source }
 import ./period { Period }
 import ./remainder { Remainder }
 import ./spokes { Spoke }
+import ./trend
 import ./wedges
 
 // A period that passes, and its spoke in what the rhythms so far have left of the diary.
@@ -22,7 +23,7 @@ pub fn sources(diary: Diary, findings: [Finding]) -> List<Source?> {
   while waiting.pop() is some(next) {
     if rhythm_behind(whole, rhythms, next) is some(rhythm) {
       echoes[next.found.period.units] = :rhythm(rhythm)
-    } else if is_trend(without(whole, rhythms), next.found) {
+    } else if trend.accounts_for(without(whole, rhythms), next.found, next.spoke) {
       echoes[next.found.period.units] = :trend
     } else {
       rhythms = fitted_together(whole, rhythms + [next.spoke])
@@ -123,12 +124,4 @@ fn without_shape(rest: Remainder, rhythm: Period) -> Remainder {
 
 fn held_by_shape(rest: Remainder, rhythm: Period) -> F64 {
   rest.squares() - without_shape(rest, rhythm).squares()
-}
-
-// At a period such as 3.02 days, early nights fall in some wedges and late ones in others, so a
-// slow change scores well. A real rhythm is still there when each few weeks are leveled.
-fn is_trend(rest: Remainder, found: Finding) -> Bool {
-  whole_turns = (3 * period.week.units).ceil_div(found.period.units) * found.period.units
-  leveled = rest.leveled(day => (day - rest.diary.first_day()) * period.units_per_day / whole_turns)
-  finding.has_faded(rest.score_at(found.period), leveled.score_at(found.period))
 }

@@ -61,6 +61,14 @@ pub fn Spoke.height_on(self, day: Day) -> F64 {
   if @has(day) { @height } else { 0.0 }
 }
 
+// Returns the same spoke, with the height and the merit that it has in another remainder.
+pub fn Spoke.measured_in(self, rest: Remainder) -> Spoke {
+  if @width == 0 { return self }
+  var arc = Arc {}
+  for night in rest.nights.filter(it => @has(it.day)) { arc = arc.plus(Arc(night)) }
+  @holding(arc, rest.nights.size, rest.squares())
+}
+
 // A thin spoke is three nights wide at most, and a fifth of a turn.
 pub fn Spoke.is_thin(self) -> Bool {
   @width * @period.units <= 3 * units_per_day * @wheel.slot_count
