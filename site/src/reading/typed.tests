@@ -402,3 +402,32 @@ test "a blank night beside another month isn't taken for a start and an end" {
   expect figures("1/3/2026 7 1/4/2026 5 / 2/3/2026 - 2/4/2026 8 / 3/3/2026 6 3/4/2026 4")
     == "7 _ 6 (not line 2) (rest of line 1) (rest of line 3)"
 }
+
+test "a zone with no colon is ignored, as one with a colon is" {
+  zone = each("-0500", "+0100", "-05:00", "+0000", "+0530", "-05")
+  expect figures(
+    "Start,Hours / 2026-03-01 23:10:00 {zone},7.5 / 2026-03-03 00:30:00 {zone},6.5"
+      + " / 2026-03-03 22:45:00 {zone},8.5"
+  ) == "7.5 6.5 8.5"
+}
+
+test "a time in a table's date cell isn't the figure, even if only one row has one" {
+  expect figures(
+    "Date\tHours / 2026-03-01\t7 / 2026-03-02 23:10\t6 / 2026-03-03\t8 / 2026-03-04\t7"
+  ) == "7 6 8 7"
+}
+
+test "among times of day, a line that has only a date and a time is listed" {
+  expect figures("Bedtime, Hours / 2026-03-01 23:00, 7 / 2026-03-02 23:10 / 2026-03-03 22:00, 8")
+    == "7 _ 8 (not line 3)"
+  expect figures("Date,Hours / 2026-03-01 00:00:00,7 / 2026-03-02 00:00:00,6 / 2026-03-03 00:00:00")
+    == "7 6 (not line 4)"
+  expect figures("Date,Hours / 2026-03-01,7 / 2026-03-02 {each("23:10", "00:00")} / 2026-03-03,8")
+    == "7 _ 8 (not line 3)"
+}
+
+test "with no times of day, such a line has a length of sleep" {
+  expect figures("2026-03-01 7:30 / 2026-03-02 6:15") == "7.5 6.25"
+  expect figures("Date,Hours / 2026-03-01,7 / 2026-03-02,6 / 2026-03-03 7:30") == "7 6 7.5"
+  expect figures("2026-03-01 7 / 2026-03-02 6 / 2026-03-03 7:30, 2 / 2026-03-04 8") == "7 6 7.5 8"
+}
