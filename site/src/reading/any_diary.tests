@@ -447,3 +447,59 @@ test "a start and an end date before the figure are one night" (pairs: Pairs, st
   )
   expect figures(lines.join("\n")) == first_nights(pairs.map(pair => (pair.0, none)), 1)
 }
+
+table Zone | mark: Str {
+  local    | ""
+  colon    | " -05:00"
+  west     | " -0500"
+  east     | " +1000"
+  joined   | "+0100"
+  named    | " +0000 UTC"
+}
+
+// A row may lack its time, its figure or both. Its time is in minutes, and is never so early that
+// the night is moved.
+type Stamped = List<(Late?, Hours?)> where it.size < 28
+type Late = Int where 6 * 60 <= it < 24 * 60
+
+test "a table's time of day is never a figure, whichever rows have a time or a figure" (
+  earlier: Stamped,
+  last_time: Late,
+  zone: Zone,
+  has_seconds: Bool,
+  has_remarks: Bool,
+) {
+  separator = each(",", ", ", ";", "\t")
+  nights = earlier + [(some(last_time), some(7))]
+  var text = "Date{separator}Hours\n", listed = List<Text>()
+  for i, (time, hours) in nights {
+    text.add("2026-03-{(i + 1).zero_pad(2)}")
+    if time is some(minutes) {
+      text.add(" {(minutes / 60).zero_pad(2)}:{(minutes % 60).zero_pad(2)}")
+      text.add("{if has_seconds { ":00" } else { "" }}{zone.mark}")
+      if hours is none { listed.push("(not line {i + 2})") }
+    }
+
+    if hours is some(figure) {
+      text.add("{separator}{figure}{if has_remarks { " hot" } else { "" }}")
+    }
+
+    text.add("\n")
+  }
+
+  expect figures(text)
+    == (nights.map(night => night.1.map(it => "{it}") else "_") + listed).join(" ")
+}
+
+test "it makes no difference whether a zone has a colon" (nights: Bedtimes, evening: Evening) {
+  pattern = each(
+    "2026-03-DD HH:MM ZONE,#",
+    "2026-03-DDTHH:MM:00 ZONE,#",
+    "2026-03-DD hh:MM AP ZONE,#",
+    "2026-03-DD HH:MM ZONE #",
+    "2026-03-DDTHH:MM ZONE # hot",
+  ).replace("ZONE", each("-0500", "+0100", "-05:00"))
+  all = nights + [(evening, 7)]
+  lines = List.filled_by(all.size, i => stamped(pattern, i + 1, all[i].0, all[i].1))
+  expect figures(lines.join("\n")) == all.map(night => "{night.1}").join(" ")
+}
