@@ -384,3 +384,22 @@ test "a diary that was saved under the old rules is read by the new ones" {
   tab.click("Edit my diary")
   expect preview_of(tab)[1] == "The figures begin 7, 6."
 }
+
+test "the preview lists a line that has only a bedtime, and counts a night with a zone as moved" {
+  expect preview_of(start_with("2026-03-01 23:00, 7\n2026-03-02 23:10\n2026-03-03 22:00, 8")) == [
+    "2 nights from 1 Mar 2026 to 3 Mar 2026, with 1 missing.",
+    "The figures begin 7, 8.",
+    "1 line will be left out:",
+    "Line 2: “23:10” is taken for a time of day, and not a figure.",
+  ]
+  expect preview_of(
+    start_with(
+      "2026-03-01 23:10:00 -0500,7.5\n2026-03-03 00:30:00 -0500,6.5\n2026-03-03 22:45:00 -0500,8.5"
+    )
+  )
+    == [
+      "3 nights from 1 Mar 2026 to 3 Mar 2026, with none missing.",
+      "The figures begin 7.5, 6.5, 8.5.",
+      "1 night was moved to the evening before, for a bedtime after midnight.",
+    ]
+}

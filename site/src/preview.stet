@@ -78,6 +78,7 @@ fn explain(reason: Reason) -> Text {
     :in_quotes => "it's inside quotation marks that open on an earlier line."
     :unreadable(text) => "“{text.first_bytes(30)}” can't be read as a figure."
     :misplaced(text) => "“{text.first_bytes(30)}” isn't in the same place as the other figures."
+    :time_of_day(text) => "“{text.first_bytes(30)}” is taken for a time of day, and not a figure."
     :repeated(day) => "{wording.date(day)} already has a figure."
   }
 }

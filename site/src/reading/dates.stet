@@ -7,8 +7,12 @@ pub type Order = day_first | month_first
 
 const weekdays = ["monday", "tuesday", "wednesday", "thursday", "friday", "saturday", "sunday"]
 
+// Nobody sleeps so long, so from this hour on it's a time of day.
+pub const afternoon = 16
+
 const digits = ascii_set("0123456789")
 const clock_marks = ascii_set("0123456789:.")
+const signs = ascii_set("+-")
 const letters = ascii_set_where(c => c is 'a'..='z')
 
 // A weekday before the date, and a time after it, are ignored.
@@ -59,6 +63,39 @@ pub fn opening_hour(text: Str) -> Int? {
     "pm" if hour <= 12 => hour % 12 + 12
     else => if hour <= 24 and text.trim_start_chars(digits).starts_with(":") { hour } else { none }
   }
+}
+
+// A very short sleep is written as 0:30, and not as 00:30.
+pub fn is_no_length_of_sleep(time: Str) -> Bool {
+  time.starts_with("00:") or (opening_hour(time) is some(hour) and hour >= afternoon)
+}
+
+// Says whether a word begins with a zone such as -05:00.
+pub fn is_zone(word: Str) -> Bool {
+  word.size >= 6 and signs.has(word[0]) and word[3] == ':' and word.bytes.skip(1, clock_marks) == 6
+}
+
+// Gives a zone such as -0500 or +01 its colon, so that it isn't taken for a number.
+pub fn with_zones_marked(line: Str) -> Text {
+  if not line.has(':') { return line }
+  words = line.split(' ').list()
+  marked = List.filled_by(words.size, i => {
+    (word, before) = (words[i], words[..i].last_items(2).join(" "))
+    end = if word.get(0) is some('+' | '-') { word.bytes.skip(1, clock_marks) } else { 0 }
+    if end is not (3 | 5) or not ends_with_time(before) { return "{word}" }
+    (hours, minutes) = (word[1..3], if end == 5 { word[3..5] } else { "00" })
+    is_offset = hours.parse_digits(10) is some(0..=14)
+      and minutes is "00" | "30" | "45"
+      and (end == 5 or hours[0] == '0')
+    if is_offset { "{word[..3]}:{minutes}{word[end..]}" } else { "{word}" }
+  })
+
+  marked.join(" ")
+}
+
+fn ends_with_time(text: Str) -> Bool {
+  plain = text.lower_ascii().replace(".", "").trim_suffix("am").trim_suffix("pm").trim()
+  plain.trim_end_chars(digits).ends_with(":") and not plain.ends_with(":")
 }
 
 pub fn is_weekday(part: Str) -> Bool { weekdays.any(name => abbreviates(part, name)) }

@@ -8,10 +8,8 @@ import ./sheet { Row }
 import ./typed
 
 // `timed` has a figure such as 7:30 in its date's cell, and `remarked` has prose after its date.
-type Look = tabular | typed | timed | remarked | timed_and_remarked
-
-// Nobody sleeps so long, so from this hour on it's a time of day.
-const afternoon = 16.0
+// `timed_in_prose` has both in its date's cell.
+type Look = tabular | typed | timed | remarked | timed_and_remarked | timed_in_prose
 
 // Says which rows were typed. Where a line could be either, the rest of the diary decides.
 pub fn typed_rows(rows: [Row], lines: [Str], separator: csv.Separator) -> List<Bool> {
@@ -20,16 +18,34 @@ pub fn typed_rows(rows: [Row], lines: [Str], separator: csv.Separator) -> List<B
 
   timed = looks.count(look => look == :timed)
   has_times_of_day = 4 * timed > rows.count(row => not row.is_blank())
-    and timed > looks.count(look => look == :timed_and_remarked)
+    and timed > looks.count(look => look is :timed_and_remarked | :timed_in_prose)
     and List.filled_by(rows.size, i => looks[i] == :timed and rows[i].has_figure()).has(true)
+  is_table = looks.any(look => look is :timed | :timed_and_remarked) and is_mostly_a_table(rows, lines, looks, headings)
   has_remarks = looks.has(:remarked) and lines.any(typed.has_figure_after_date)
 
   looks.map(look => match look {
     :tabular => false
     :typed => true
-    :timed | :timed_and_remarked => not has_times_of_day
+    :timed | :timed_and_remarked => not (has_times_of_day or is_table)
+    :timed_in_prose => not has_times_of_day
     :remarked => has_remarks
   })
+}
+
+// Weighs the rows whose figure has a cell of its own against the lines that were plainly typed.
+// Under a header, a row with a time and a figure is the table's, and a lone time could be either.
+fn is_mostly_a_table(rows: [Row], lines: [Str], looks: [Look], headings: Int) -> Bool {
+  var in_table = 0, typed_count = 0
+  for i, row in rows {
+    line = lines[row.line - 1]
+    if looks[i] == :tabular or (looks[i] == :timed and headings > 1) {
+      if row.has_date() and row.has_figure() { in_table += 1 }
+    } else if looks[i] != :timed and typed.has_figure_after_date(line) {
+      if not (looks[i] == :typed and headings > 1 and is_date(line)) { typed_count += 1 }
+    }
+  }
+
+  in_table > 0 and in_table >= typed_count
 }
 
 fn heading_count(rows: [Row], lines: [Str]) -> Int {
@@ -67,14 +83,21 @@ fn look_of(row: Row, line: Str, separator: csv.Separator, headings: Int) -> Look
   }
 
   // People put a space after a comma, and programs seldom do.
-  is_remarked = not has_headings
-    and (has_prose(beside_date)
-      or (next.starts_with(" ") and has_prose(typed.cut_at_date(next)?.0 else next)))
+  is_next_remarked = next.starts_with(" ")
+    and has_prose(typed.cut_at_date(next)?.0 else next)
+    and not (headings > 1 and is_nights_figure(next))
+  is_remarked = not has_headings and (has_prose(beside_date) or is_next_remarked)
   match pieces.split(beside_date).map(it => Cell(it.text)).first_where(cell => cell.is_figure()) {
     none => if is_remarked { :remarked } else { :tabular }
-    some(:hours(hour)) if hour.value >= afternoon => :timed
-    some(_) => if is_remarked { :timed_and_remarked } else { :timed }
+    some(:hours(hour)) if hour.value >= F64(dates.afternoon) => :timed
+    some(_) if not is_remarked => :timed
+    some(_) => if has_prose(beside_date) { :timed_in_prose } else { :timed_and_remarked }
   }
+}
+
+// The 7 in "7 restless" may be a night's figure, but the 2 in "2 coffees" only counts something.
+fn is_nights_figure(cell: Str) -> Bool {
+  pieces.split(cell) is [first, second, ..] and first.kind == :figure and not pieces.is_count(first.text, second.text)
 }
 
 // The last comma in "2026-03-01, 7,5" or in "2026-03-01T23:10 7,5" is a decimal mark, but one after

@@ -4,7 +4,7 @@ import ./cells { Notation }
 import ./pieces
 import ./sheet { Row }
 
-pub type Reason = no_date | in_quotes | unreadable(Text) | misplaced(Text) | repeated(Day)
+pub type Reason = no_date | in_quotes | unreadable(Text) | misplaced(Text) | time_of_day(Text) | repeated(Day)
 pub type Entry = recorded(Night) | missing | left_out(Reason)
 
 // No figure belongs to the left of `first_column`, or in one of the `stray_columns`.
@@ -93,6 +93,7 @@ pub fn Measure.read(self, row: Row, day: Day?) -> Entry {
   }
 
   if cell == :blank and (day is not none or row.is_blank()) {
+    if row.lone_time is some(time) { return :left_out(:time_of_day(time)) }
     remark = pieces.remark_after_dash(pieces.split(row.text(@column))) else return :missing
     return :left_out(:unreadable(remark))
   }
@@ -115,7 +116,7 @@ pub spec fn Measure.written(self, row: Row, day: Day?) -> Night? {
 
 // These are the only rows that may go without a word: an empty one, a zero that's said to be
 // missing, a mark such as "-" unless it's a dash with a remark, and an empty cell with no stray
-// figure beside it.
+// figure beside it or time of day in its place.
 pub spec fn Measure.may_pass_over(self, row: Row) -> Bool {
   opaque
 
@@ -123,6 +124,7 @@ pub spec fn Measure.may_pass_over(self, row: Row) -> Bool {
     return @zero_is_missing and row.cell(@column).figure(@notation) == 0
   }
 
+  if row.lone_time is not none { return false }
   if pieces.remark_after_dash(pieces.split(row.text(@column))) is not none { return false }
   row.is_blank()
     or not row.text(@column).is_empty()

@@ -165,7 +165,8 @@ pub fn is_count(number: Str, word: Str) -> Bool {
 
 // Counts the words that may be more of this figure, though they can't be read as a part of it.
 fn sequel_size(written: Str, after: [Str]) -> Int {
-  if is_time_of_day(written, after.first() else "") { return 1 }
+  next = after.first() else ""
+  if is_time_of_day(written, next) or (written.has(':') and dates.is_zone(next)) { return 1 }
 
   figure = written.trim_end_chars(endings)
   if after.first_items(3).map(plain) is ["and", "a", "half" | "quarter"] { return 3 }

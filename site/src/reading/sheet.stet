@@ -4,6 +4,7 @@ import /site/src/rules/diary { Day }
 import ./cells { Cell }
 import ./dates { Order, is_date }
 import ./layout
+import ./lone_times
 import ./pieces
 import ./typed
 
@@ -19,6 +20,8 @@ pub data Row {
   words: List<Text> = [],
   // Such a line is part of an earlier row's cell, so it has no date or cells of its own.
   is_in_quotes: Bool = false,
+  // This is a time of day that stands in the place of a figure.
+  lone_time: Text? = none,
 }
 
 fn Row.new(line: Int, cells: [Text]) -> Row {
@@ -69,7 +72,7 @@ pub fn Row.day(self, order: Order) -> Day? { dates.read(try @date, order) }
 pub fn rows(pasted: Str) -> List<Row> {
   var cleaned = pasted.replace("\u{feff}", "").replace("\u{a0}", " ")
   for ending in line_endings { cleaned = cleaned.replace(ending, "\n") }
-  text = cleaned.lines().map(line => "{with_dates_whole(line)}\n").join("")
+  text = cleaned.lines().map(line => "{with_dates_whole(dates.with_zones_marked(line))}\n").join("")
   lines = text.lines()
 
   // The separator that makes the most rows of a table wins, if any does.
@@ -90,7 +93,8 @@ pub fn rows(pasted: Str) -> List<Row> {
     best = List.filled_by(lines.size, i => Row(i + 1, [lines[i]]))
   }
 
-  (with_typed_lines_split(best) + dated_lines_in_quotes(best, lines)).sorted_by(row => row.line)
+  found = lone_times.set_apart(with_typed_lines_split(best))
+  (found + dated_lines_in_quotes(best, lines)).sorted_by(row => row.line)
 }
 
 // Two stray quotes, such as ditto marks, make one cell of all the lines between them. That can't be

@@ -159,7 +159,6 @@ test "a table's times of day and its other columns aren't figures" {
     "DATE 07:10:00 UTC, FIGURE",
     "DATE 07:10 Pacific/Auckland,FIGURE",
     "DATE 00:10 to 07:00,FIGURE",
-    "DATET23:10:00-05:00 FIGURE",
     "DATE 7:10,good,FIGURE",
     "DATE 23:10, good, FIGURE",
     "DATE 0:10, 9 March 2026 7:00, FIGURE",
@@ -422,6 +421,9 @@ test "among times of day, a line that has only a date and a time is listed" {
     == "7 _ 8 (not line 3)"
   expect figures("Date,Hours / 2026-03-01 00:00:00,7 / 2026-03-02 00:00:00,6 / 2026-03-03 00:00:00")
     == "7 6 (not line 4)"
+  expect figures(
+    "2026-03-01T23:10:00-05:00 7 / 2026-03-02T23:10:00-05:00  / 2026-03-03T23:10:00-05:00 6"
+  ) == "7 _ 6 (not line 2)"
   expect figures("Date,Hours / 2026-03-01,7 / 2026-03-02 {each("23:10", "00:00")} / 2026-03-03,8")
     == "7 _ 8 (not line 3)"
 }

@@ -1,0 +1,39 @@
+// In "2026-03-02 7:30" the time is the night's figure, unless the rest of the diary shows that it's
+// a time of day. Then the line has no figure.
+import ./cells { Cell }
+import ./dates
+import ./sheet { Row }
+
+pub fn set_apart(rows: [Row]) -> List<Row> {
+  times = rows.map(opening_time)
+  if times.all(time => time is none) { return rows }
+
+  nights = rows.filter(row => row.has_date() and row.has_figure())
+  in_table = nights.filter(row => row.words.is_empty())
+  typed_count = nights.count(row => not row.words.is_empty() and not is_surely_a_time(row))
+
+  // A table's own times settle it. Other times, or a table with none, only rule out what can't be a
+  // length of sleep.
+  all_are_times = in_table.any(row => row.hour is not none)
+  may_be_times = in_table.size > typed_count or nights.any(row => row.hour is not none)
+  List.filled_by(rows.size, i => {
+    row = rows[i]
+    if times[i] is some(time) and (all_are_times or (may_be_times and is_surely_a_time(row))) {
+      Row { line: row.line, date: row.date, hour: dates.hour_after_date(" {time}"), cells: row.cells[..1], lone_time: time }
+    } else {
+      row
+    }
+  })
+}
+
+// Gives the time that stands where a typed line's figure would, or a date that has only its time.
+fn opening_time(row: Row) -> Text? {
+  date = try row.words.first()
+  if row.hour is not none { return if row.words.size == 1 { date } else { none } }
+  first = try row.cells.first_where(cell => cell != date)
+  if first.has(':') and Cell(first) is :hours(_) { first } else { none }
+}
+
+fn is_surely_a_time(row: Row) -> Bool {
+  opening_time(row) is some(time) and (row.hour is not none or dates.is_no_length_of_sleep(time))
+}
