@@ -403,3 +403,29 @@ test "the preview lists a line that has only a bedtime, and counts a night with 
       "1 night was moved to the evening before, for a bedtime after midnight.",
     ]
 }
+
+test "with no figure that can be read, the dated lines are listed and no year is advised" {
+  remark = each(", 2 coffees", "")
+  tab = start_with("2026-03-01 7/10{remark}\n2026-03-02 6/10{remark}\n2026-03-03 8/10{remark}")
+  expect preview_of(tab) == [
+    "No figures found yet. After each date, try a number or a length of time, such as “7.5” or “7h 30m”.",
+    "3 lines will be left out:",
+    "Line 1: “7/10” can't be read as a figure.",
+    "Line 2: “6/10” can't be read as a figure.",
+    "Line 3: “8/10” can't be read as a figure.",
+  ]
+  expect tab.is_disabled("Wind it up") and not tab.is_visible("Date of the first figure")
+}
+
+test "with no date that can be read, a year is advised" {
+  tab = start_with("1 March 7.5\n2 March 6")
+  expect tab.has_text(css(".preview"), "with a year in each date")
+  expect not tab.is_visible("Date of the first figure")
+}
+
+test "the preview names a table's column, even if it's the only one" {
+  rows = "2026-03-01,7/10,2 coffees\n2026-03-02,6/10,\n2026-03-03,8/10,1 beer"
+  expect preview_of(start_with("Date,Quality,Notes\n{rows}"))[1..]
+    == ["The figures begin 2, 1.", "They come from “Notes”."]
+  expect preview_of(start_with("Date,Quality,\n{rows}"))[2] == "They come from “Column 3”."
+}

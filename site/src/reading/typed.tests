@@ -433,3 +433,22 @@ test "with no times of day, such a line has a length of sleep" {
   expect figures("Date,Hours / 2026-03-01,7 / 2026-03-02,6 / 2026-03-03 7:30") == "7 6 7.5"
   expect figures("2026-03-01 7 / 2026-03-02 6 / 2026-03-03 7:30, 2 / 2026-03-04 8") == "7 6 7.5 8"
 }
+
+test "a number with a remark doesn't stand in for an unreadable figure before it" {
+  expect figures("2026-03-01 6-7, 2 wakings / 2026-03-02 7ish, 3 wakings / 2026-03-03 8, 1 waking")
+    == "_ _ 8 (not line 1) (not line 2)"
+  expect figures(
+    "2026-03-01 7/10, 2 coffees / 2026-03-02 6/10, 3 coffees / 2026-03-03 8/10, 1 beer"
+  ) == "no diary"
+  expect figures("2026-03-01 6-7 hours, 20 min nap / 2026-03-02 6-7 hours, 30 min nap")
+    == "no diary"
+  expect figures(
+    "2026-03-01 23:00-06:30 7.5 / 2026-03-02 6-7, 2 wakings / 2026-03-03 23:00-05:00 6"
+  ) == "7.5 _ 6 (not line 2)"
+}
+
+test "such a number can still be chosen, and a time of day before it isn't an unreadable figure" {
+  expect figures("2026-03-01 6-7, 2 wakings / 2026-03-02 8, 1 waking", column: 2) == "2 1"
+  time = each("11:10 PM", "11pm", "11-7am", "23:00-06:30", "12:30-7:00", "23:10Z", "7:10 -0500")
+  expect figures("2026-03-01 {time} 7.5 hot / 2026-03-02 {time} 6 ill") == "7.5 6"
+}
