@@ -1,4 +1,5 @@
 // Writes generated diaries in the ways that people do, and expects to read back what was meant.
+import ./reading { Paste, Reading }
 import ./typed { figures }
 
 type Hours = Int where 0 <= it <= 14
@@ -502,4 +503,53 @@ test "it makes no difference whether a zone has a colon" (nights: Bedtimes, even
   all = nights + [(evening, 7)]
   lines = List.filled_by(all.size, i => stamped(pattern, i + 1, all[i].0, all[i].1))
   expect figures(lines.join("\n")) == all.map(night => "{night.1}").join(" ")
+}
+
+table Smudge  | text: Str {
+  range       | "6-7"
+  clock_range | "6:30-7:00"
+  ish         | "7ish"
+  clock_ish   | "7:30ish"
+  out_of_ten  | "7/10"
+  roughly     | "~7"
+  queried     | "7?"
+  too_long    | "7h 75m"
+  in_words    | "7 and a half"
+  with_unit   | "6-7 hours"
+}
+
+table Aside | text: Str {
+  wakings   | "2 wakings"
+  beer      | "1 beer"
+  awake     | "3 awake"
+  nap       | "1.5 h nap"
+}
+
+type Scrawl = legible(Hours) | smudged(Smudge)
+type Scrawled = List<(Scrawl, Aside?)> where 1 <= it.size <= 31
+
+test "however many figures can't be read, each is listed, and no remark's number is tested" (
+  nights: Scrawled,
+) {
+  (lead, joint) = (each(" ", ": ", " - ", ", "), each(" ", ", ", " - ", "; "))
+  var text = "", kept = List<Int>(), listed = List<Int>()
+  for i, (sleep, aside) in nights {
+    text.add("2026-03-{(i + 1).zero_pad(2)}{lead}")
+    match sleep {
+      :legible(hours) => {
+        text.add("{hours}")
+        kept.push(1000 * hours)
+      }
+      :smudged(smudge) => {
+        text.add(smudge.text)
+        listed.push(i + 1)
+      }
+    }
+
+    text.add("{aside.map(it => "{joint}{it.text}") else ""}\n")
+  }
+
+  found = Reading(Paste { text })
+  expect (found.diary()?.figures() else []).map(it => it.units) == kept
+  expect found.left_out.map(it => it.line) == listed
 }
