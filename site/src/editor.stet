@@ -163,9 +163,7 @@ view Questions() {
         "Column to test"
         <select value={chosen.index} on.change={@draft.column = value}>
           for column in @draft_reading.columns {
-            <option value="{column.index}">
-              {if column.name.is_empty() { "Column {column.index + 1}" } else { column.name }}
-            </option>
+            <option value="{column.index}">{column.label()}</option>
           }
         </select>
       </label>
@@ -187,7 +185,7 @@ view Questions() {
         </select>
       </label>
     }
-    if not @draft_reading.has_dates {
+    if not @draft_reading.has_dates and @draft_reading.column is not none {
       <label>"Date of the first figure" <input type="date" value={edit @draft.first_date}/></label>
     }
     if @draft_reading.has_zeros {

@@ -73,6 +73,7 @@ test "the answers about columns, dates and zeros are used, and outlast a reload"
   expect preview_of(tab) == [
     "2 nights from 3 Jan 2026 to 3 Feb 2026, with 30 missing.",
     "The figures begin 2, 4.",
+    "They come from “Wakings”.",
     "There's 1 break of 15 or more missing nights, between 3 Jan 2026 and 3 Feb 2026. Is a date mistyped?",
   ]
 }
@@ -313,6 +314,7 @@ test "the preview counts the nights that a bedtime moved, and no others" {
   expect preview_of(tab) == [
     "3 nights from 1 Mar 2026 to 3 Mar 2026, with none missing.",
     "The figures begin 7.5, 6, 8.",
+    "They come from “Hours”.",
     "1 night was moved to the evening before, for a bedtime after midnight.",
   ]
 
@@ -335,6 +337,7 @@ test "the preview counts the nights that a bedtime moved, and no others" {
   expect preview_of(tab) == [
     "3 nights from 1 Mar 2026 to 3 Mar 2026, with none missing.",
     "The figures begin 7.5, 6, 8.",
+    "They come from “Hours”.",
   ]
 }
 
@@ -364,6 +367,7 @@ test "the preview names each line of two months that stand side by side" {
   expect preview_of(tab) == [
     "2 nights from 1 Mar 2026 to 2 Mar 2026, with none missing.",
     "The figures begin 7, 6.",
+    "They come from “Hours”.",
     "2 lines have a second night, and only the first is read:",
     "Line 2: the rest is left out, from “2026-04-01” on.",
     "Line 3: the rest is left out, from “2026-04-02” on.",

@@ -9,7 +9,11 @@ const most_lines_listed = 50
 pub view Preview(found: Reading) {
   <div class="preview" role="status">
     match found.outcome {
-      :ready(read) => <Summary read={read} moved_count={found.moved_count}/>
+      :ready(read) => <Summary read={read} found={found}/>
+      :no_figures if found.has_dates => <p class="warning">
+        "No figures found yet. After each date, try a number or a length of time, such as “7.5” or "
+        "“7h 30m”."
+      </p>
       :no_figures => <p class="warning">
         "No figures found yet. Try lines such as “2026-03-01 7.5”, with a year in each date."
       </p>
@@ -49,15 +53,18 @@ view Lines(label: Str, notes: List<Text>) {
   </ul>
 }
 
-view Summary(read: Diary, moved_count: Int) {
+view Summary(read: Diary, found: Reading) {
   first_figures = read.nights[..min(read.nights.size, 5)].map(night => wording.figure(night.figure))
   breaks = read.breaks()
 
   <p>{wording.extent(read)}</p>
   <p class="muted">"The figures begin {first_figures.join(", ")}."</p>
-  if moved_count > 0 {
+  if found.has_headings and found.column is some(column) {
+    <p class="muted">"They come from “{column.label()}”."</p>
+  }
+  if found.moved_count > 0 {
     <p>
-      "{moved_count.with_noun("night was", "nights were")} moved to the evening before, for a bedtime after midnight."
+      "{found.moved_count.with_noun("night was", "nights were")} moved to the evening before, for a bedtime after midnight."
     </p>
   }
   if breaks.max_by(it => it.length()) is some(longest) {
@@ -76,7 +83,7 @@ fn explain(reason: Reason) -> Text {
   match reason {
     :no_date => "there's no date that can be read."
     :in_quotes => "it's inside quotation marks that open on an earlier line."
-    :unreadable(text) => "“{text.first_bytes(30)}” can't be read as a figure."
+    :unreadable(text) => "“{text.trim_suffix(",").first_bytes(30)}” can't be read as a figure."
     :misplaced(text) => "“{text.first_bytes(30)}” isn't in the same place as the other figures."
     :time_of_day(text) => "“{text.first_bytes(30)}” is taken for a time of day, and not a figure."
     :repeated(day) => "{wording.date(day)} already has a figure."

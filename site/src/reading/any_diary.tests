@@ -456,6 +456,7 @@ table Zone | mark: Str {
   east     | " +1000"
   joined   | "+0100"
   named    | " +0000 UTC"
+  from_gmt | " GMT -0500"
 }
 
 // A row may lack its time, its figure or both. Its time is in minutes, and is never so early that

@@ -75,12 +75,20 @@ pub fn is_zone(word: Str) -> Bool {
   word.size >= 6 and signs.has(word[0]) and word[3] == ':' and word.bytes.skip(1, clock_marks) == 6
 }
 
+// Says whether a time has a zone run into it, as "07:10Z" and "07:10+0100" do.
+pub fn has_zone(time: Str) -> Bool {
+  after = time.trim_start_chars(clock_marks)
+  opening_hour(time) is not none
+    and (after.starts_with("Z")
+      or (after.get(0) is some('+' | '-') and after.bytes.skip(1, digits) == 5))
+}
+
 // Gives a zone such as -0500 or +01 its colon, so that it isn't taken for a number.
 pub fn with_zones_marked(line: Str) -> Text {
   if not line.has(':') { return line }
   words = line.split(' ').list()
   marked = List.filled_by(words.size, i => {
-    (word, before) = (words[i], words[..i].last_items(2).join(" "))
+    (word, before) = (words[i], words[..i].last_items(3).join(" "))
     end = if word.get(0) is some('+' | '-') { word.bytes.skip(1, clock_marks) } else { 0 }
     if end is not (3 | 5) or not ends_with_time(before) { return "{word}" }
     (hours, minutes) = (word[1..3], if end == 5 { word[3..5] } else { "00" })
@@ -94,7 +102,8 @@ pub fn with_zones_marked(line: Str) -> Text {
 }
 
 fn ends_with_time(text: Str) -> Bool {
-  plain = text.lower_ascii().replace(".", "").trim_suffix("am").trim_suffix("pm").trim()
+  var plain = text.lower_ascii().replace(".", "")
+  for word in ["utc", "gmt", "am", "pm"] { plain = plain.trim().trim_suffix(word).trim() }
   plain.trim_end_chars(digits).ends_with(":") and not plain.ends_with(":")
 }
 

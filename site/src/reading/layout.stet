@@ -20,7 +20,8 @@ pub fn typed_rows(rows: [Row], lines: [Str], separator: csv.Separator) -> List<B
   has_times_of_day = 4 * timed > rows.count(row => not row.is_blank())
     and timed > looks.count(look => look is :timed_and_remarked | :timed_in_prose)
     and List.filled_by(rows.size, i => looks[i] == :timed and rows[i].has_figure()).has(true)
-  is_table = looks.any(look => look is :timed | :timed_and_remarked) and is_mostly_a_table(rows, lines, looks, headings)
+  is_table = looks.any(look => look is :timed | :timed_and_remarked)
+    and is_mostly_a_table(rows, lines, looks, headings)
   has_remarks = looks.has(:remarked) and lines.any(typed.has_figure_after_date)
 
   looks.map(look => match look {
@@ -76,6 +77,14 @@ fn look_of(row: Row, line: Str, separator: csv.Separator, headings: Int) -> Look
   has_headings = row.cells.size == headings and headings > 2
   if not has_headings and separator == ',' and cuts_a_number(parts) { return :typed }
 
+  // What follows a figure that can't be read, as in "2026-03-01, 6-7, 2 wakings", is its remark.
+  if not has_headings
+      and next.starts_with(" ")
+      and has_remarked_figure(row)
+      and typed.opens_unreadably(line) {
+    return :typed
+  }
+
   // Without a header to keep to, a lone cell that's more than a figure is read as it was typed.
   if beside_date.is_blank() {
     if headings > 1 and pieces.read_cell(next) != :unreadable { return :tabular }
@@ -95,9 +104,15 @@ fn look_of(row: Row, line: Str, separator: csv.Separator, headings: Int) -> Look
   }
 }
 
+fn has_remarked_figure(row: Row) -> Bool {
+  row.first_figure() is some(at) and not Cell(row.text(at)).is_figure()
+}
+
 // The 7 in "7 restless" may be a night's figure, but the 2 in "2 coffees" only counts something.
 fn is_nights_figure(cell: Str) -> Bool {
-  pieces.split(cell) is [first, second, ..] and first.kind == :figure and not pieces.is_count(first.text, second.text)
+  pieces.split(cell) is [first, second, ..]
+    and first.kind == :figure
+    and not pieces.is_count(first.text, second.text)
 }
 
 // The last comma in "2026-03-01, 7,5" or in "2026-03-01T23:10 7,5" is a decimal mark, but one after

@@ -19,7 +19,13 @@ pub fn set_apart(rows: [Row]) -> List<Row> {
   List.filled_by(rows.size, i => {
     row = rows[i]
     if times[i] is some(time) and (all_are_times or (may_be_times and is_surely_a_time(row))) {
-      Row { line: row.line, date: row.date, hour: dates.hour_after_date(" {time}"), cells: row.cells[..1], lone_time: time }
+      Row {
+        line: row.line,
+        date: row.date,
+        hour: dates.hour_after_date(" {time}"),
+        cells: row.words[..1],
+        lone_time: time,
+      }
     } else {
       row
     }
@@ -29,7 +35,10 @@ pub fn set_apart(rows: [Row]) -> List<Row> {
 // Gives the time that stands where a typed line's figure would, or a date that has only its time.
 fn opening_time(row: Row) -> Text? {
   date = try row.words.first()
-  if row.hour is not none { return if row.words.size == 1 { date } else { none } }
+  if row.hour is not none {
+    return if row.words.size == 1 { date } else { none }
+  }
+
   first = try row.cells.first_where(cell => cell != date)
   if first.has(':') and Cell(first) is :hours(_) { first } else { none }
 }

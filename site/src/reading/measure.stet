@@ -4,7 +4,14 @@ import ./cells { Notation }
 import ./pieces
 import ./sheet { Row }
 
-pub type Reason = no_date | in_quotes | unreadable(Text) | misplaced(Text) | time_of_day(Text) | repeated(Day)
+pub type Reason =
+  | no_date
+  | in_quotes
+  | unreadable(Text)
+  | misplaced(Text)
+  | time_of_day(Text)
+  | repeated(Day)
+
 pub type Entry = recorded(Night) | missing | left_out(Reason)
 
 // No figure belongs to the left of `first_column`, or in one of the `stray_columns`.
@@ -88,6 +95,10 @@ pub fn Measure.read(self, row: Row, day: Day?) -> Entry {
   }
 
   cell = row.cell(@column)
+  if day is not none and row.unreadable_column is some(at) and at < min(@column, @first_column) {
+    return :left_out(:unreadable(row.text(at)))
+  }
+
   if day is not none and @misplaced_figure(row, cell == :blank) is some(at) {
     return :left_out(:misplaced(row.text(at)))
   }

@@ -85,6 +85,27 @@ pub fn Piece.is_prose(self) -> Bool {
   @kind == :word and not clock_words.has(word) and not dates.is_weekday(word)
 }
 
+// Something garbled such as "6-7" or "??" was meant for a figure, unless it tells the time of day.
+pub fn Piece.is_unreadable_figure(self) -> Bool {
+  if @kind != :garbled { return @kind == :mark and @text.has('?') }
+  if dates.is_no_length_of_sleep(@text)
+      or dates.is_zone(@text)
+      or dates.has_zone(@text)
+      or ends_with_clock_word(@text) {
+    return false
+  }
+
+  // "6:30-7:00" is too short to be a night from bedtime to waking.
+  (from, to) = @text.trim_end_chars(endings).cut('-')
+  if Cell(from) is :hours(start)
+      and Cell(to else "") is :hours(end)
+      and 0.0 < end.value - start.value <= 2.0 {
+    return true
+  }
+
+  @text.count(":") < 2
+}
+
 // Parts a figure from a remark that's run into it, as in "7:30,wine", "7—awful" or "7(ill)".
 fn with_spaces(text: Str) -> Text {
   chars = text.char_list()

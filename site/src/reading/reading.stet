@@ -53,11 +53,16 @@ pub PasteV1 is Json
 
 pub data Column { key index: Int, name: Text }
 
+pub fn Column.label(self) -> Text {
+  if @name.is_empty() { "Column {@index + 1}" } else { @name }
+}
+
 pub data Reading {
   outcome: Outcome = :no_figures,
   columns: List<Column> = [],
   column: Column? = none,
-  has_dates: Bool = true,
+  has_dates: Bool,
+  has_headings: Bool = false,
   has_zeros: Bool = false,
   // This counts the diary's nights that a bedtime after midnight put on the evening before.
   moved_count: Int = 0,
@@ -101,8 +106,9 @@ pub fn Reading.new(paste: Paste) -> Reading {
   order = paste.order else likelier_order(whole_rows)
   (rows, later_dates) = second_nights.cut_off(header, whole_rows, order)
   columns = figure_columns(header, rows)
+  has_dates = rows.any(row => row.has_date())
   likeliest = columns.first_where(it => is_clearly_figures(it.index, header, rows))
-    else (columns.first() else return Reading {})
+    else (columns.first() else return Reading { has_dates, left_out: unreadable_lines(rows) })
   chosen =
     paste.column else paste.column_by_words.map(place => column_of_word(place, columns, rows))
   column = columns.first_where(it => it.index == chosen) else likeliest
@@ -111,7 +117,8 @@ pub fn Reading.new(paste: Paste) -> Reading {
   var reading = Reading {
     columns,
     column,
-    has_dates: rows.any(row => row.has_date()),
+    has_dates,
+    has_headings: (header?.cells.size else 0) > 1,
     has_zeros: found.any(cell => cell.figure(notation) == 0),
     unclear_order: if rows.any(row => row.day(:day_first) != row.day(:month_first)) {
       order
@@ -128,6 +135,16 @@ pub fn Reading.new(paste: Paste) -> Reading {
   reading.moved_count = count_moved(rows, days, measure, reading.left_out)
   reading.second_nights = second_nights.named(later_dates, column.index)
   reading
+}
+
+// With no column of figures, this lists each dated row that has something in the place of one.
+fn unreadable_lines(rows: [Row]) -> List<LeftOut> {
+  rows.filter_map(row => {
+    date = try row.date
+    written = row.cells.filter(cell => cell != date and Cell(cell) != :blank)
+    text = written.first_where(cell => cell.bytes.any(c => c.is_digit())) else (try written.first())
+    LeftOut { line: row.line, reason: :unreadable(text.trim()) }
+  })
 }
 
 fn count_moved(rows: [Row], days: [Day?], measure: Measure, left_out: [LeftOut]) -> Int {
@@ -192,13 +209,14 @@ fn without_blank_start(rows: [Row]) -> List<Row> {
   rows[(rows.find_where(row => not row.is_blank()) else rows.size)..]
 }
 
-// A night that has only a remark doesn't count against the column that the remark is in.
+// A night that has only a remark doesn't count against the column that the remark is in. A
+// figure that can't be read counts for its column, if the only number after it is a remark's.
 fn figure_columns(header: Row?, all: [Row]) -> List<Column> {
   rows = all.filter(row => row.has_figure())
   var columns = List<Column>()
   for index in 0..(rows.map(row => row.cells.size).max() else 0) {
-    found = rows.map(row => row.cell(index))
-    figures = found.count(cell => cell.is_figure())
+    found = rows.filter(row => row.unreadable_column != index).map(row => row.cell(index))
+    figures = found.count(cell => cell.is_figure()) + rows.size - found.size
     if figures == 0 or figures < found.count(cell => cell == :unreadable) { continue }
     columns.push(Column { index, name: header?.text(index) else "" })
   }
@@ -210,7 +228,10 @@ fn figure_columns(header: Row?, all: [Row]) -> List<Column> {
 fn is_clearly_figures(column: Int, header: Row?, rows: [Row]) -> Bool {
   filled = rows.filter(row => row.cells.size > column)
   lacks_heading = header is some(it) and 1 < it.cells.size <= column
-  filled.any(row => Cell(row.text(column)).is_figure() and not row.is_in_remark(column))
+  filled.any(
+    row => row.unreadable_column == column
+      or (Cell(row.text(column)).is_figure() and not row.is_in_remark(column))
+  )
     and not lacks_heading
     and 2 * filled.size > rows.count(row => row.has_figure())
 }

@@ -20,6 +20,8 @@ pub data Row {
   words: List<Text> = [],
   // Such a line is part of an earlier row's cell, so it has no date or cells of its own.
   is_in_quotes: Bool = false,
+  // On a typed line such as "6-7, 2 wakings", all that follows this column is its remark.
+  unreadable_column: Int? = none,
   // This is a time of day that stands in the place of a figure.
   lone_time: Text? = none,
 }
@@ -49,6 +51,7 @@ pub fn Row.has_figure(self) -> Bool { @first_figure() is not none }
 
 // Says whether a cell is only a piece of the remark that follows the row's first figure.
 pub fn Row.is_in_remark(self, column: Int) -> Bool {
+  if @unreadable_column is some(at) { return at < column }
   is_typed = not @words.is_empty()
 
   // The space shows that the last comma in "2026-03-01,7 woke at 2, 3" isn't one of the table's.
@@ -198,13 +201,14 @@ fn with_typed_lines_split(all: [Row]) -> List<Row> {
       for word in piece.text.split(' ') { words.push(word) }
     }
 
-    hour = dates.hour_after_date(date) else hour_before_figures(cells)
+    hour = dates.hour_after_date(date) else hour_before_figures(cells.texts)
     found.push(Row {
       line: lines[i].number,
       date,
       hour,
-      cells: List.filled(start, date) + cells,
+      cells: List.filled(start, date) + cells.texts,
       words,
+      unreadable_column: cells.unreadable_place.map(place => start + place),
     })
   }
 

@@ -5,6 +5,9 @@ import ./pieces { Piece, plain }
 
 pub data Line { number: Int, date: Text, pieces: List<Piece> }
 
+// `unreadable_place` is that of a figure which can't be read, and has only a remark after it.
+pub data Cells { texts: List<Text>, unreadable_place: Int? }
+
 const most_words_in_a_date = 6
 const shortest_date = "1/3/26".size
 const breaks = ascii_set(" \t,;")
@@ -63,6 +66,13 @@ pub fn has_figure_after_date(text: Str) -> Bool {
   line.pieces.first_where(it => it.kind != :dash)?.kind == :figure
 }
 
+// Says whether a figure that can't be read comes before any that can, and before any word.
+pub fn opens_unreadably(text: Str) -> Bool {
+  line = Line.of(0, text) else return false
+  line.places().first_where(it => it.kind == :figure or it.is_unreadable_figure()) is some(first)
+    and first.kind != :figure
+}
+
 pub fn Line.of(number: Int, text: Str) -> Line? {
   (date, rest) = try cut_date(text)
 
@@ -104,18 +114,26 @@ fn Line.places(self) -> [Piece] {
 
 fn Line.has_figure(self) -> Bool { @places().any(it => it.kind == :figure) }
 
+// Gives the place of the "6-7" in "6-7, 2 wakings", whose first number has a remark and so only
+// belongs to that remark.
+fn Line.unreadable_place(self) -> Int? {
+  at = try @places().find_where(it => it.kind == :figure)
+  if at + 1 < @places().size or @remark_start() == @pieces.size { return none }
+  @pieces[..at].find_where(it => it.is_unreadable_figure())
+}
+
 fn Line.has_dash(self) -> Bool { @pieces.first()?.kind == :dash }
 
 fn Line.skipping(self, count: Int) -> Line { Line { ..self, pieces: @pieces[count..] } }
 
 // Gives each line's cells. Remarks go to the right of all the lines' figures, so that a number in
 // one never shares a column with them. `has_other_figures` says that a table's rows have some too.
-pub fn in_columns(written: [Line], has_other_figures: Bool) -> List<List<Text>> {
+pub fn in_columns(written: [Line], has_other_figures: Bool) -> List<Cells> {
   nights = without_end_dates(written, has_other_figures)
   lines =
     without_dashes(if has_other_figures { nights } else { without_label(without_weekdays(nights)) })
   width = max(1, lines.map(line => line.places().size).max() else 0)
-  lines.map(line => line.cells(width))
+  lines.map(line => Cells { texts: line.cells(width), unreadable_place: line.unreadable_place() })
 }
 
 fn Line.cells(self, width: Int) -> List<Text> {
@@ -198,10 +216,12 @@ fn without_label(lines: [Line]) -> List<Line> {
   })
 }
 
-// There are none if the number only counts something, as in "woke 3 times".
+// There are none if the number only counts something, as in "woke 3 times", or follows a figure
+// that can't be read.
 fn Line.words_before_figure(self) -> List<Text>? {
   at = try @pieces.find_where(it => it.kind == :figure)
   if pieces.is_count(@pieces[at].text, @pieces.get(at + 1)?.text else "") { return none }
+  if @pieces[..at].any(it => it.is_unreadable_figure()) { return none }
   last_word = try @pieces[..at].find_last_where(it => it.kind == :word)
   @pieces[..last_word + 1].map(it => plain(it.text))
 }

@@ -424,6 +424,7 @@ test "among times of day, a line that has only a date and a time is listed" {
   expect figures(
     "2026-03-01T23:10:00-05:00 7 / 2026-03-02T23:10:00-05:00  / 2026-03-03T23:10:00-05:00 6"
   ) == "7 _ 6 (not line 2)"
+  expect figures("7,2026-03-01 23:00 / 6,2026-03-02 23:00 / 2026-03-03 23:10") == "7 6 (not line 3)"
   expect figures("Date,Hours / 2026-03-01,7 / 2026-03-02 {each("23:10", "00:00")} / 2026-03-03,8")
     == "7 _ 8 (not line 3)"
 }
@@ -440,6 +441,8 @@ test "a number with a remark doesn't stand in for an unreadable figure before it
   expect figures(
     "2026-03-01 7/10, 2 coffees / 2026-03-02 6/10, 3 coffees / 2026-03-03 8/10, 1 beer"
   ) == "no diary"
+  expect figures("2026-03-01 ??, 2 wakings / 2026-03-02 ??, 3 wakings / 2026-03-03 8, 1 waking")
+    == "_ _ 8 (not line 1) (not line 2)"
   expect figures("2026-03-01 6-7 hours, 20 min nap / 2026-03-02 6-7 hours, 30 min nap")
     == "no diary"
   expect figures(

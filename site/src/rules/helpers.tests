@@ -26,7 +26,9 @@ pub fn daily(count: Size, figure_on: fn(Int) -> Int) -> Diary {
 
 pub const new_year = time.Date { year: 2026, month: 1, day: 1 }.day_number()
 
-pub fn run_of(count: Size, first: Int = new_year) -> List<Int> { List.filled_by(count, i => first + i) }
+pub fn run_of(count: Size, first: Int = new_year) -> List<Int> {
+  List.filled_by(count, i => first + i)
+}
 
 // Draws the dates of so many recorded nights, and any breaks of 15 to 60 nights among them.
 pub fn drawn_days(seed: Int, count: Size, break_count: Size = 0) -> List<Int> {
@@ -64,7 +66,9 @@ pub fn moonstruck(day: Int, reach: Int = 2) -> F64 {
 }
 
 // Gives the periods that are suggested, from the shortest up.
-pub fn named_in(diary: Diary) -> List<Period> { Scan(diary).suggestions().map(it => it.period).sorted() }
+pub fn named_in(diary: Diary) -> List<Period> {
+  Scan(diary).suggestions().map(it => it.period).sorted()
+}
 
 pub fn is_cycle(found: Period, days: F64, within: F64) -> Bool {
   found != period.lunar_month and (period.days(found) - days).abs() <= within + 1e-9
