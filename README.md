@@ -93,9 +93,10 @@ shuffle wound and scored just as the real diary is. These are proved too:
 - Every suggestion is in the list for the table and the dial, which has the highest score first.
 
 No proof says that a real rhythm is suggested, that a suggestion is the right one, or that the period
-which scores highest is in the list. It's only tested that planted rhythms are found, that echoes are told
-from them, that noise seldom passes, that shuffles are well mixed, and that the scan's steps are fine
-enough. That the score's formula gives the share of the variance is only tested too.
+which scores highest is in the list. It's only tested that planted rhythms are found, that a rota is named
+by its own period, that echoes and trends are told from rhythms, that noise seldom passes, that shuffles
+are well mixed, and that the scan's steps are fine enough. That the score's formula gives the share of the
+variance is only tested too.
 
 **A line with a date and a figure gives that night its whole figure, or is listed as left out** before
 the diary is saved. Only part of that is proved, and only of the chosen column, in a paste that makes a
@@ -103,13 +104,13 @@ diary. A figure in another column can go unused without a word. These are proved
 
 - Each row after the header is kept or listed, unless its cell is empty, a mark such as `-`, or a zero that
   you've said is missing.
-- A dash with a remark is still listed. So is an empty cell, if the row's first figure has slipped into a
-  column that isn't another measure's.
+- A dash with a remark is still listed, and so is a time of day that stands in a figure's place. So is an
+  empty cell, if the row's first figure has slipped into a column that isn't another measure's.
 - The first row that has a figure for a date is kept, unless that figure is part of a remark.
 - Each row that's cut short at a second night is named.
 
-That the figure is read whole is only tested. So are the preview's count of moved nights, and which break
-it names.
+That the figure is read whole is only tested, and so is telling it from a time of day or a remark's
+number. So are the preview's count of moved nights, and which break it names.
 
 **A remark that begins with an ordinary word never changes a night's figure,** or gives one to a missing
 night. That's only tested. The exceptions are under "Lines that can be read in two ways".
@@ -136,6 +137,20 @@ that isn't a unit. A figure in a table's cell or in a bare list may have a remar
 - A length of time is read whole. One that may go on in a way that can't be read, such as `7h 75m`,
   `7h, 20 min` or `7 and a half`, is listed as left out. A time of day such as `11:10 PM` isn't a
   figure, so a line that has only `10 pm - 6 am` is listed too.
+- **A number with a remark never stands in for an unreadable figure before it.** So `6-7, 2 wakings` is
+  listed, however many lines are like that, as `7ish` and `7/10` are. The wakings can still be chosen. A time
+  of day or a range such as `23:00-06:30` isn't an unreadable figure, but `6:30-7:00` is.
+- If no figure can be read, each dated line that has something in a figure's place is still listed. A year
+  is advised only if no date can be read either.
+- For a table with a header, the preview names the column that it reads, even if there's no other.
+- **A time in a table's date cell is never a figure,** even if only one row has one. A diary is a table if
+  some rows are, and no fewer than the lines that were plainly typed.
+- **A line with only a date and a time is a missing night, and is listed,** if any row of a table has a time
+  in its date's cell. That holds whatever follows the time. In a table with no times, or among typed times
+  such as `11:10 PM`, it holds only if the time can't be a length of sleep: from 16:00 on, like `00:30`, or
+  joined to the date by a `T`.
+- A zone after a time is ignored, be it `-05:00`, `-0500` or `+01`, and shows that the time isn't a figure.
+  So the `-1200` in `7:30 -1200` is a zone too, and that line is listed.
 - A column is all in hours or all in minutes, and the page asks which if it has both plain numbers and
   lengths of time. It guesses hours if some figure is like `7h`, `7:30` or `7.5`, unless most of the
   plain numbers are over 24. So `45 min` is 0.75 beside `7.5`, and `1h 10m` is 70 beside `35`.
@@ -174,12 +189,16 @@ The text can't settle these, so each has a rule, and a diary that means the othe
   too, and for `2026-03-01,7,5`, which is a table's row. Nothing is listed, so the rest is lost unseen.
 - **The 2 in `7h 2` is minutes,** unless another figure follows, or `hours`, `am` or `pm`, or what it
   counts, as in `7h 2 wakings`. Any plural is taken for that, after a single digit, even if it isn't one.
-- **The `7:30` in `2026-03-01 7:30, 2` is a time of day** if over a quarter of the lines are like that,
-  even if it was meant as hours slept. With no comma, it's the first of two figures to choose from.
-- **`2026-03-01 7:30, wine, 2` is a figure and a remark,** unless a header has three headings, the commas
-  have no spaces, or the time is 16:00 or later. Without such a header, `2026-03-01, 2 coffees, 7` is
-  likewise 2 with a remark, and `2026-03-01, 7,5` is 7.5, so a table like that needs its header.
-  In `2026-03-01,7 woke at 2, 3` only the last comma has a space, so it's the remark's own.
+- **The `7:30` in `2026-03-01 7:30, 2` is a time of day** in a table, or if over a quarter of the lines
+  are like that, even if it was meant as hours slept. With no comma, it's the first of two figures to
+  choose from.
+- **`2026-03-01 7:30, wine, 2` is a figure and a remark,** unless it's in a table, a header has three
+  headings, the commas have no spaces, or the time is 16:00 or later. Without such a header,
+  `2026-03-01, 2 coffees, 7` is likewise 2 with a remark, and `2026-03-01, 7,5` is 7.5, so a table like
+  that needs its header. In `2026-03-01,7 woke at 2, 3` only the last comma has a space, so it's the
+  remark's own.
+- **A number with no remark can stand in for an unreadable figure,** if most lines are like `6-7 2`. So can
+  a table's column of notes such as `2 coffees`, and only a header lets the preview name it.
 
 ## The test
 
@@ -190,23 +209,38 @@ beat each shuffle's best score anywhere, which is the dashed line round the dial
 only because of another rhythm, or of a slow trend, is an echo and isn't suggested. The seed is fixed,
 so a diary always gets one verdict.
 
-A spoke that's one night wide scores as well at a half or a third of its period as at its own. So each
-period that passes, from 6 days up, is searched for a spoke of one to three nights that stands clear of
-the nights beside it, and of those a half, a third or any such part of a turn away. That period is named,
-and whatever passes only because of the spoke is its echo, even the week. A second rhythm that's really
-there is still named. This has limits:
+Seven wedges can't tell a rhythm from its neighbors, fractions or multiples. So each period that passes
+is fitted with a spoke, which is the one run of nights in each turn that differs most from the rest, from
+a night wide to half a turn.
 
-- **If a rhythm's own period doesn't pass, it can't be suggested,** and a fraction of it that does pass
-  may be named in its place. In trial years that lost 4 hours on single nights, in noise of 0.8 hours, the
-  period passed 199 times in 200 for the full moon, 60 in 60 for every 21st night, and 41 in 60 for every
-  28th. In 180 nights, the full moon passed 36 times in 60.
-- A faint or ragged spoke may not stand clear, and can then still be taken for its echo. An echo is
-  sometimes named as well, if the spoke always falls on a night that the week also marks.
-- The period that's named is the nearest that was scanned and passes. One that keeps within a night or
-  two of the moon from end to end is called the moon.
+- **A rhythm is named at the period where its spoke is straightest,** of those that were scanned and pass.
+  If a whole number of days fits about as well as its neighbors, it wins.
+- **The moon and the week get the credit first,** unless another period's spoke fits clearly better and
+  accounts for them. Then that period is named, and they're its echoes.
+- **Each rhythm that's named is taken out,** and whatever then loses over a third of its score and fails
+  the test is its echo. A second rhythm whose own spoke is plain in what's left is still named.
+- **A period is a trend's echo only if there's a trend,** and it would fail without it. The trend is a level
+  for each three weeks or more, measured apart from the period's own spoke, so a break or an end makes none.
+
+This has limits:
+
+- **Some rhythms are too close to the moon to tell apart,** and are called the moon if that passes. One that
+  gains or loses two nights or less on it, from end to end of the diary, always is. Up to about six nights it
+  may be, and more if it's faint or has no sharp edges. Six nights is 28 to 31.5 days in a diary of 100
+  nights, 28.4 to 30.8 in 150, and 29 to 30 in a year. In drawn diaries with five bad nights in 28, that
+  cycle was named in 39 of 40 at 150 nights, but in only 24 of 40 at 100.
+- **Beside a real moon,** a rota near a half or a third of it, such as 15 or 10 days, may be taken for part
+  of the moon's shape in under a year. So may a second monthly rhythm.
+- **If a rhythm's own period doesn't pass, it can't be suggested,** and a neighbor, a fraction of it or the
+  moon may pass and be named in its place. In trial years that lost 4 hours on single nights, in noise of
+  0.8 hours, the period passed 199 times in 200 for the full moon, 60 in 60 for every 21st night, and 41 in
+  60 for every 28th. In 180 nights, the full moon passed 36 times in 60.
+- A rota with several runs of bad nights in a turn, or several levels, may be named by a fraction of its
+  period, or with one. Two on, two off and three on, over 14 days, is called 4.67 days.
+- A faint or ragged spoke can still be taken for its echo.
 
 The test is approximate. In a trial on diaries of 180 nights, 42 of 1,000 that were pure noise got a
-suggestion, as did 38 of 500 that were very streaky.
+suggestion, as did 46 of 500 that were very streaky. With breaks, it was 87 of 2,400 and 164 of 3,000.
 
 "Anywhere" means at any period that was scanned. A winding between two of those is never suggested,
 unless it's the moon's. A shuffle can do better there than its best, so the readout may count one as

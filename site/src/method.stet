@@ -41,11 +41,11 @@ pub view Method() {
         "score anywhere. That's the dashed line round the dial."
       </Point>
       <Point title="Echoes">
-        "A weekly rhythm also shows at 3.5 and 14 days. A period that loses over a third of its "
-        "score once a suggested rhythm or a slow trend is taken out is called an echo, and isn't "
-        "suggested. A spoke that's one night wide gets the credit ahead of its echoes, even the "
-        "week. But if its own period fails the test, an echo may be named in its place, so try two "
-        "or three times the period too."
+        "A weekly rhythm also shows at 3.5 and 14 days. A period that passes only because of a "
+        "suggested rhythm or a slow trend is called an echo, and isn't suggested. The sharpest "
+        "spoke gets the credit ahead of its echoes, even the moon or the week. But if its own "
+        "period fails the test, an echo may be named in its place, so try two or three times the "
+        "period too. A cycle that keeps within a few nights of the moon is called the moon."
       </Point>
       <Point title="The moon">
         "This moon keeps an even month of {wording.days(period.lunar_month)} days, so it can be a "
