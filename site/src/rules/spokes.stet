@@ -3,7 +3,7 @@
 // and fixed. A spoke has edges of its own, so it fits best at the rhythm's own period.
 import ./diary { Day, Diary }
 import ./period { Period, units_per_day }
-import ./remainder { Leftover, Remainder }
+import ./remainder { Remainder }
 import ./sweep
 
 const slots_per_night = 8
@@ -36,9 +36,6 @@ pub type Spoke {
   noise: F64 = 0.0,
 }
 
-// This adds up the nights in some slots, and how far each is from the diary's mean.
-data Arc { count: Int = 0, excess: F64 = 0.0, squares: F64 = 0.0 }
-
 // Returns the best spoke at about this period. It's empty if no spoke explains anything.
 pub fn best(rest: Remainder, near: Period) -> Spoke {
   all = cycles_near(rest.diary, near).map(cycle => best_at(rest, near, cycle))
@@ -61,12 +58,19 @@ pub fn Spoke.height_on(self, day: Day) -> F64 {
   if @has(day) { @height } else { 0.0 }
 }
 
-// Returns the same spoke, with the height and the merit that it has in another remainder.
+// Returns the same spoke, with the height, merit and noise that it has in this remainder.
 pub fn Spoke.measured_in(self, rest: Remainder) -> Spoke {
   if @width == 0 { return self }
-  var arc = Arc {}
-  for night in rest.nights.filter(it => @has(it.day)) { arc = arc.plus(Arc(night)) }
-  @holding(arc, rest.nights.size, rest.squares())
+  inside = rest.nights.filter(it => @has(it.day)).map(it => it.excess)
+  (count, all, excess) = (F64(inside.size), F64(rest.nights.size), inside.sum())
+  height = excess / count + excess / (all - count)
+  merit = height * excess
+
+  // Its own scatter counts as noise too, so that a freak night or two can't make a spoke. There's
+  // always a trace of noise, so that a float's last digits don't break a tie.
+  scatter = inside.sum(it => (it - excess / count).powi(2)) / (count - 1.0)
+  squares = rest.squares()
+  Spoke { ..self, height, merit, noise: max(scatter, max(squares - merit, squares / 1e6) / all) }
 }
 
 // A thin spoke is three nights wide at most, and a fifth of a turn.
@@ -105,55 +109,42 @@ fn best_at(rest: Remainder, near: Period, cycle: Int) -> Spoke {
   slot_count = min(near.units * slots_per_night / units_per_day, most_slots)
   one_night = (slot_count * units_per_day + near.units / 2) / near.units
   wheel = Wheel { middle: (rest.diary.first_day() + rest.diary.last_day()) / 2, cycle, slot_count }
-  var slots = List.filled(slot_count, Arc {})
-  for night in rest.nights {
-    slot = wheel.slot_of(night.day)
-    slots[slot] = slots[slot].plus(Arc(night))
-  }
-
-  (count, squares) = (rest.nights.size, rest.squares())
-  var found = Spoke { period: near, wheel }
-  for start in 0..slot_count {
-    var arc = Arc {}
-    for width in 1..=(slot_count + 1) / 2 {
-      arc = arc.plus(slots[(start + width - 1) % slot_count])
-      if width >= one_night
-          and min(arc.count, count - arc.count) >= period.cycles_needed
-          and arc.height(count) * arc.excess > found.merit {
-        found = Spoke { period: near, wheel, start, width }.holding(arc, count, squares)
+  (counts, totals) = wheel.running_sums(rest)
+  (all, fewest) = (F64(rest.nights.size), F64(period.cycles_needed))
+  var merit = 0.0, start = 0, width = 0
+  for from in 0..slot_count {
+    for to in from + one_night..=from + (slot_count + 1) / 2 {
+      (count, excess) = (counts[to] - counts[from], totals[to] - totals[from])
+      balance = count * (all - count) / all
+      if excess * excess > merit * balance and count >= fewest and all - count >= fewest {
+        (merit, start, width) = (excess * excess / balance, from, to - from)
       }
     }
   }
 
-  found
+  Spoke { period: near, wheel, start, width }.measured_in(rest)
 }
 
-// Its own scatter counts as noise too, so that a freak night or two can't make a spoke. There's
-// always a trace of noise, so that a float's last digits don't break a tie.
-fn Spoke.holding(self, arc: Arc, count: Int, squares: F64) -> Spoke {
-  height = arc.height(count)
-  merit = height * arc.excess
-  noise = max(arc.variance(), max(squares - merit, squares / 1e6) / F64(count))
-  Spoke { ..self, height, merit, noise }
+// Counts the nights before each slot, and adds up their excess. It goes round twice, so that no
+// spoke is cut in two.
+fn Wheel.running_sums(self, rest: Remainder) -> (List<F64>, List<F64>) {
+  var counts = List.filled(2 * @slot_count + 1, 0.0), totals = List.filled(2 * @slot_count + 1, 0.0)
+  for night in rest.nights {
+    slot = @slot_of(night.day)
+    for after in [slot + 1, slot + 1 + @slot_count] {
+      counts[after] += 1.0
+      totals[after] += night.excess
+    }
+  }
+
+  for slot in 1..counts.size {
+    counts[slot] += counts[slot - 1]
+    totals[slot] += totals[slot - 1]
+  }
+
+  (counts, totals)
 }
 
 fn Wheel.slot_of(self, day: Day) -> Int {
   ((day - @middle) * units_per_day).floor_mod(@cycle) * @slot_count / @cycle
-}
-
-fn Arc.new(night: Leftover) -> Arc {
-  Arc { count: 1, excess: night.excess, squares: night.excess.powi(2) }
-}
-
-// This is how far the arc's nights are above the others, of so many in all.
-fn Arc.height(self, of: Int) -> F64 { @excess / F64(@count) + @excess / F64(of - @count) }
-
-fn Arc.variance(self) -> F64 { (@squares - @excess.powi(2) / F64(@count)) / F64(@count - 1) }
-
-fn Arc.plus(self, other: Arc) -> Arc {
-  Arc {
-    count: @count + other.count,
-    excess: @excess + other.excess,
-    squares: @squares + other.squares,
-  }
 }
