@@ -88,9 +88,12 @@ pub fn with_zones_marked(line: Str) -> Text {
   if not line.has(':') { return line }
   words = line.split(' ').list()
   marked = List.filled_by(words.size, i => {
-    (word, before) = (words[i], words[..i].last_items(3).join(" "))
+    word = words[i]
     end = if word.get(0) is some('+' | '-') { word.bytes.skip(1, clock_marks) } else { 0 }
-    if end is not (3 | 5) or not ends_with_time(before) { return "{word}" }
+    if end is not (3 | 5) or not ends_with_time(words[..i].last_items(3).join(" ")) {
+      return "{word}"
+    }
+
     (hours, minutes) = (word[1..3], if end == 5 { word[3..5] } else { "00" })
     is_offset = hours.parse_digits(10) is some(0..=14)
       and minutes is "00" | "30" | "45"

@@ -20,14 +20,15 @@ pub fn typed_rows(rows: [Row], lines: [Str], separator: csv.Separator) -> List<B
   has_times_of_day = 4 * timed > rows.count(row => not row.is_blank())
     and timed > looks.count(look => look is :timed_and_remarked | :timed_in_prose)
     and List.filled_by(rows.size, i => looks[i] == :timed and rows[i].has_figure()).has(true)
-  is_table = looks.any(look => look is :timed | :timed_and_remarked)
-    and is_mostly_a_table(rows, lines, looks, headings)
+  is_table = has_times_of_day
+    or (looks.any(look => look is :timed | :timed_and_remarked)
+      and is_mostly_a_table(rows, lines, looks, headings))
   has_remarks = looks.has(:remarked) and lines.any(typed.has_figure_after_date)
 
   looks.map(look => match look {
     :tabular => false
     :typed => true
-    :timed | :timed_and_remarked => not (has_times_of_day or is_table)
+    :timed | :timed_and_remarked => not is_table
     :timed_in_prose => not has_times_of_day
     :remarked => has_remarks
   })
@@ -36,17 +37,17 @@ pub fn typed_rows(rows: [Row], lines: [Str], separator: csv.Separator) -> List<B
 // Weighs the rows whose figure has a cell of its own against the lines that were plainly typed.
 // Under a header, a row with a time and a figure is the table's, and a lone time could be either.
 fn is_mostly_a_table(rows: [Row], lines: [Str], looks: [Look], headings: Int) -> Bool {
-  var in_table = 0, typed_count = 0
+  var in_table = 0, others = List<Str>()
   for i, row in rows {
     line = lines[row.line - 1]
     if looks[i] == :tabular or (looks[i] == :timed and headings > 1) {
       if row.has_date() and row.has_figure() { in_table += 1 }
-    } else if looks[i] != :timed and typed.has_figure_after_date(line) {
-      if not (looks[i] == :typed and headings > 1 and is_date(line)) { typed_count += 1 }
+    } else if looks[i] != :timed and not (looks[i] == :typed and headings > 1 and is_date(line)) {
+      others.push(line)
     }
   }
 
-  in_table > 0 and in_table >= typed_count
+  in_table > 0 and in_table >= others.count(typed.has_figure_after_date)
 }
 
 fn heading_count(rows: [Row], lines: [Str]) -> Int {
@@ -80,6 +81,7 @@ fn look_of(row: Row, line: Str, separator: csv.Separator, headings: Int) -> Look
   // What follows a figure that can't be read, as in "2026-03-01, 6-7, 2 wakings", is its remark.
   if not has_headings
       and next.starts_with(" ")
+      and not Cell(beside_date).is_figure()
       and has_remarked_figure(row)
       and typed.opens_unreadably(line) {
     return :typed

@@ -5,6 +5,10 @@ import ./dates
 import ./sheet { Row }
 
 pub fn set_apart(rows: [Row]) -> List<Row> {
+  if rows.all(row => not row.has_date() or (not row.words.is_empty() and row.hour is none)) {
+    return rows
+  }
+
   times = rows.map(opening_time)
   if times.all(time => time is none) { return rows }
 
