@@ -1,4 +1,4 @@
-import test_tabs { open_tab, wait }
+import test_tabs { css, open_tab, wait }
 import ./pointing { color, days_shown, dial_angle, face, pixel, point }
 
 with test_tabs
@@ -109,4 +109,16 @@ test "the dial snaps to a mark that's close, and to no other" {
   expect days_shown(tab) == 7.0
   point(tab, dial_angle(7.3), 0.78)
   expect days_shown(tab).is_near(7.3, 0.05)
+}
+
+test "typing the moon's period as it's shown winds to the moon itself, and 29.5 doesn't" {
+  (typed, is_moon) = each(("29,53", true), ("29.5", false))
+  tab = open_tab("/")
+  tab.set_reduced_motion(true)
+  wait(100ms)
+  tab.click("Week")
+  tab.type("Days a turn", typed)
+  tab.press("enter")
+  expect tab.attribute("Moon", "aria-pressed") == "{is_moon}"
+  expect tab.texts(css(".readout"))[0].ends_with("Suggested.") == is_moon
 }

@@ -1,5 +1,7 @@
 import test_tabs { BrowserTab, css, open_tab, role, wait }
+import time
 import ./pointing { color, days_shown, dial_angle, nightly, open_with_diary, wind_to, written }
+import ./rules/helpers { new_year }
 
 with test_tabs
 
@@ -182,4 +184,27 @@ test "one bad night a fortnight is named, and the week is shown as its echo" {
   tab = open_with_diary(written(140, night => if night % 14 == 3 { 9 } else { 2 }))
   expect verdict_of(tab)[0] == "No clear sign of the moon. It looks like a cycle of 14 days."
   expect tab.texts(css("{week_card} header")) == ["The week Echo of 14 days"]
+}
+
+// Writes a line for each night from 1 January 2026, with no header.
+fn from_new_year(count: Size, figure_on: fn(Int) -> Int) -> Text {
+  List.filled_by(count, i => "{time.Date.from_day_number(new_year + i)} {figure_on(i)}\n").join("")
+}
+
+test "a 15-day rota is named, and the moon is shown as its echo" {
+  tab = open_with_diary(from_new_year(150, night => if (night + 10) % 15 < 8 { 5 } else { 7 }))
+  expect tab.texts(css(".about"))[0].starts_with("Your diary · Nightly figure 150 nights")
+  expect verdict_of(tab)[0] == "Probably not the moon. It looks like a cycle of 15 days."
+  expect verdict_of(tab)[1]
+    .ends_with("The moon beats the shuffles, but a cycle of 15 days accounts for it.")
+  expect tab.texts(css("{moon_card} header, {moon_card} p"))
+    == ["The moon Echo of 15 days", "Scores 66.8%, which beats 200 of 200 shuffles."]
+}
+
+test "a lasting gain is no rhythm, and the periods that it lights up are shown as its echoes" {
+  tab = open_with_diary(from_new_year(120, night => if night < 60 { 5 } else { 7 }))
+  expect verdict_of(tab)[0] == "No clear sign of the moon."
+  expect tab.count(css(".verdict button, .standing.suggested")) == 0
+  expect tab.texts(css(".ranking tbody tr"))[..2]
+    == ["2.01 72.6% 200 Echo of a slow trend", "2.98 54.5% 199 Echo of a slow trend"]
 }

@@ -1,5 +1,5 @@
 import test_tabs { BrowserTab, css, open_tab, role, wait }
-import ./pointing { in_force, mark_change, open_with_diary, set_aside }
+import ./pointing { in_force, mark_change, nightly, open_with_diary, set_aside }
 
 with test_tabs
 
@@ -139,4 +139,16 @@ test "a diary that couldn't be saved still takes allowances" {
   save(tab, rising)
   mark_change(tab, "2026-03-05")
   expect in_force(tab) == [both[0]] and tab.has_text(css(".about"), "6 nights from 2 Mar")
+}
+
+test "the notice names five dropped allowances and counts the rest, and Undo brings back them all" {
+  set_time_limit(3m)
+  tab = open_with_diary(nightly("2026-03-01", "2026-03-10"))
+  for date in 2..=8 { set_aside(tab, "2026-03-0{date}", "2026-03-0{date}") }
+  save(tab, "2026-03-01 7")
+  made = List.filled_by(7, i => "{i + 2} Mar 2026 set aside")
+  named = made[..5].map(it => "“{it}”").join(", ")
+  expect tab.is_visible("Your diary was changed. 7 allowances were dropped: {named}, and 2 more.")
+  tab.click("Undo")
+  expect in_force(tab) == made
 }

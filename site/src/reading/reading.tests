@@ -104,3 +104,17 @@ test "every written night is kept or reported, and no blank one is kept" (lines:
 }
 
 test "no text makes it panic" (paste: Paste) { expect nights(paste).size <= paste.text.size }
+
+test "a short year is from 1970 to 2069" {
+  expect nights(Paste { text: "13/3/69 7" }) == ["2069-03-13 7.000"]
+  expect nights(Paste { text: "13/3/70 7" }) == ["1970-03-13 7.000"]
+}
+
+test "a date is from 1900 to 2199" {
+  (text, kept, line) = each(
+    ("1899-12-31 7\n1900-01-01 6", "1900-01-01 6.000", 1),
+    ("2199-12-31 7\n2200-01-01 6", "2199-12-31 7.000", 2),
+  )
+  expect nights(Paste { text }) == [kept]
+  expect Reading(Paste { text }).left_out == [LeftOut { line, reason: :no_date }]
+}

@@ -455,3 +455,17 @@ test "such a number can still be chosen, and a time of day before it isn't an un
   time = each("11:10 PM", "11pm", "11-7am", "23:00-06:30", "12:30-7:00", "23:10Z", "7:10 -0500")
   expect figures("2026-03-01 {time} 7.5 hot / 2026-03-02 {time} 6 ill") == "7.5 6"
 }
+
+test "in a table with no times, a lone time is a figure unless it can't be a length of sleep" {
+  rows = "Date,Hours / 2026-03-01,7 / 2026-03-02,6"
+  expect figures("{rows} / 2026-03-03 15:59") == "7 6 15.983"
+  expect figures("{rows} / 2026-03-03 0:30") == "7 6 0.5"
+
+  text = "{rows} / 2026-03-03{each(" 16:00", " 00:30", "T07:30")}"
+  expect figures(text) == "7 6 (not line 4)"
+  expect Reading(Paste { text: text.replace(" / ", "\n") }).left_out[0].reason is :time_of_day(_)
+}
+
+test "what could be an offset after a time is one, so its line has no figure" {
+  expect figures("2026-03-01 7:30 -1200 / 2026-03-02 6 / 2026-03-03 8") == "_ 6 8 (not line 1)"
+}
