@@ -1,5 +1,6 @@
 // Reads one night's figure, which may be a number or a length of time.
 import /site/src/rules/diary { Figure }
+import ./spelling { signs }
 
 pub type Cell = blank | number(Amount) | hours(Amount) | minutes(Amount) | unreadable
 
@@ -14,7 +15,6 @@ pub type Unit = hours | minutes
 pub data Notation { unit: Unit, has_decimal_commas: Bool = false }
 
 const blanks = ["", "-", "--", "–", "—", "?", "na", "n/a", "#n/a", "nan", "null", "missing"]
-const signs = ascii_set("+-")
 
 pub fn Cell.new(written: Str) -> Cell {
   text = written.trim().lower_ascii()

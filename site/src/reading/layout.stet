@@ -2,6 +2,7 @@
 // "March 1, 2026 7.5" and "2026-03-01 7:30, woke twice" do.
 import csv
 import ./cells { Cell }
+import ./clock
 import ./dates { is_date }
 import ./pieces
 import ./sheet { Row }
@@ -100,7 +101,7 @@ fn look_of(row: Row, line: Str, separator: csv.Separator, headings: Int) -> Look
   is_remarked = not has_headings and (has_prose(beside_date) or is_next_remarked)
   match pieces.split(beside_date).map(it => Cell(it.text)).first_where(cell => cell.is_figure()) {
     none => if is_remarked { :remarked } else { :tabular }
-    some(:hours(hour)) if hour.value >= F64(dates.afternoon) => :timed
+    some(figure) if clock.is_too_long_for_sleep(figure) => :timed
     some(_) if not is_remarked => :timed
     some(_) => if has_prose(beside_date) { :timed_in_prose } else { :timed_and_remarked }
   }
@@ -126,9 +127,6 @@ fn cuts_a_number(parts: [Str]) -> Bool {
     and typed.cut_at_date(parts[at]) is none
 }
 
-// A time may have a zone, such as "CET" or "Europe/Oslo", or run "to" another.
 fn has_prose(text: Str) -> Bool {
-  pieces.split(text).any(it => it.is_prose() and not is_zone(it.text) and it.text != "to")
+  pieces.split(text).any(it => it.is_prose() and not clock.may_follow_a_time(it.text))
 }
-
-fn is_zone(word: Str) -> Bool { word.bytes.all(c => c is 'A'..='Z') or word.has('/') }

@@ -1,7 +1,7 @@
 // In "2026-03-02 7:30" the time is the night's figure, unless the rest of the diary shows that it's
 // a time of day. Then the line has no figure.
 import ./cells { Cell }
-import ./dates
+import ./clock
 import ./sheet { Row }
 
 pub fn set_apart(rows: [Row]) -> List<Row> {
@@ -26,7 +26,7 @@ pub fn set_apart(rows: [Row]) -> List<Row> {
       Row {
         line: row.line,
         date: row.date,
-        hour: dates.hour_after_date(" {time}"),
+        hour: clock.first_hour_in(time),
         cells: row.words[..1],
         lone_time: time,
       }
@@ -48,5 +48,5 @@ fn opening_time(row: Row) -> Text? {
 }
 
 fn is_surely_a_time(row: Row) -> Bool {
-  opening_time(row) is some(time) and (row.hour is not none or dates.is_no_length_of_sleep(time))
+  opening_time(row) is some(time) and (row.hour is not none or clock.is_no_length_of_sleep(time))
 }

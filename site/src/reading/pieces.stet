@@ -1,7 +1,9 @@
 // Cuts what's written about a night into figures and words. A figure may run over several words, as
 // "6 hours 30 minutes" does, and is then still one piece.
 import ./cells { Cell }
+import ./clock
 import ./dates
+import ./spelling { endings, letters, plain }
 
 // A word begins a remark. A mark such as "=" doesn't, and nor does something garbled such as "6-7".
 // Only a typed line has a date among its pieces.
@@ -9,15 +11,11 @@ pub type Kind = figure | dash | blank | mark | word | garbled | date
 pub data Piece { text: Text, kind: Kind }
 
 const most_words_in_a_figure = 4
-const endings = ascii_set(",;:.!")
-const punctuation = ascii_set_where(c => c is not ('0'..='9' | 'a'..='z' | 'A'..='Z'))
 
 // No number or unit begins with one of these letters.
 const never_in_a_figure = ascii_set_where(c => c is 'a'..='z' and c is not ('h' | 'm'))
-const letters = ascii_set_where(c => c is 'a'..='z')
 const numerals = ascii_set("0123456789.")
 const dashes = ["-", "--", "–", "—"]
-const clock_words = ["am", "pm", "a.m", "p.m"]
 const fractions = ["1/2", "1/4", "3/4", "½", "¼", "¾"]
 
 const things_counted = [
@@ -82,28 +80,16 @@ fn is_remark(words: [Piece]) -> Bool {
 // This is any word but those that go with a time of day.
 pub fn Piece.is_prose(self) -> Bool {
   word = plain(@text)
-  @kind == :word and not clock_words.has(word) and not dates.is_weekday(word)
+  @kind == :word and not clock.is_am_or_pm(word) and not dates.is_weekday(word)
 }
 
 // Something garbled such as "6-7" or "??" was meant for a figure, unless it tells the time of day.
 pub fn Piece.is_unreadable_figure(self) -> Bool {
-  if @kind != :garbled { return @kind == :mark and @text.has('?') }
-  if dates.is_no_length_of_sleep(@text)
-      or dates.is_zone(@text)
-      or dates.has_zone(@text)
-      or ends_with_clock_word(@text) {
-    return false
+  if @kind == :garbled {
+    not clock.tells_the_time(@text)
+  } else {
+    @kind == :mark and @text.has('?')
   }
-
-  // "6:30-7:00" is too short to be a night from bedtime to waking.
-  (from, to) = @text.trim_end_chars(endings).cut('-')
-  if Cell(from) is :hours(start)
-      and Cell(to else "") is :hours(end)
-      and 0.0 < end.value - start.value <= 2.0 {
-    return true
-  }
-
-  @text.count(":") < 2
 }
 
 // Parts a figure from a remark that's run into it, as in "7:30,wine", "7—awful" or "7(ill)".
@@ -114,21 +100,15 @@ fn with_spaces(text: Str) -> Text {
     next = (chars.get(i + 1) else ' ').lower_ascii()
     if char is '(' | '–' | '—' and next is 'a'..='z' { spaced.push(' ') }
     spaced.push_char(char)
-    if char == ';' or (char == ',' and (not next.is_digit() or ends_with_clock_word(spaced))) {
+
+    // The comma in "11 PM,7.5" can't be a decimal mark.
+    if char == ';'
+        or (char == ',' and (not next.is_digit() or clock.ends_with_twelve_hour_time(spaced))) {
       spaced.push(' ')
     }
   }
 
   spaced
-}
-
-// The comma in "11 PM,7.5" can't be a decimal mark.
-fn ends_with_clock_word(text: Str) -> Bool {
-  end = text.last_bytes(8).trim_end_chars(endings).lower_ascii()
-  clock_words.any(
-    word => end.strip_suffix(word) is some(before)
-      and before.trim_end().bytes.last()?.is_digit() == true
-  )
 }
 
 fn Piece.new(written: Str) -> Piece {
@@ -143,9 +123,6 @@ fn Piece.new(written: Str) -> Piece {
   Piece { text: written, kind: if first.is_digit() { :garbled } else { :word } }
 }
 
-// Gives a word in lower case, without the punctuation round it.
-pub fn plain(word: Str) -> Text { word.trim_chars(punctuation).lower_ascii() }
-
 // Counts the words of the longest figure that these begin with.
 fn figure_size(words: [Str]) -> Int {
   if not words[0].bytes.any(c => c.is_digit()) { return 0 }
@@ -157,18 +134,11 @@ fn figure_size(words: [Str]) -> Int {
     (last, next) = (words[size - 1], words.get(size) else "")
     is_lone_digit = size > 1 and last.size == 1 and last[0].is_digit()
     if is_lone_digit and (is_count(last, next) or Cell(plain(next)).is_figure()) { continue }
-    if size > 1 and (is_time_of_day(last, next) or is_hours(last, next)) { continue }
+    if size > 1 and (clock.is_twelve_hour_time(last, next) or is_hours(last, next)) { continue }
     if Cell(words[..size].join(" ").trim_end_chars(endings)).is_figure() { return size }
   }
 
   0
-}
-
-fn is_time_of_day(number: Str, word: Str) -> Bool {
-  number.cut(':').0.to_float() is some(hour)
-    and hour < 13.0
-    and number[number.size - 1].is_digit()
-    and clock_words.has(plain(word))
 }
 
 fn is_hours(number: Str, word: Str) -> Bool {
@@ -187,7 +157,9 @@ pub fn is_count(number: Str, word: Str) -> Bool {
 // Counts the words that may be more of this figure, though they can't be read as a part of it.
 fn sequel_size(written: Str, after: [Str]) -> Int {
   next = after.first() else ""
-  if is_time_of_day(written, next) or (written.has(':') and dates.is_zone(next)) { return 1 }
+  if clock.is_twelve_hour_time(written, next) or (written.has(':') and clock.is_offset(next)) {
+    return 1
+  }
 
   figure = written.trim_end_chars(endings)
   if after.first_items(3).map(plain) is ["and", "a", "half" | "quarter"] { return 3 }
@@ -205,7 +177,7 @@ fn sequel_size(written: Str, after: [Str]) -> Int {
   is_smudged = Piece(word).kind == :garbled
     and word.first_bytes(2).parse_digits(10) is not none
     and word.bytes.count(c => c.is_digit()) == 2
-    and not clock_words.has(attached)
+    and not clock.is_am_or_pm(attached)
   is_minutes = ["m", "mn"].has(unit) or unit.starts_with("min") or is_smudged
   is_seconds = Cell(figure) is not :number(_) and (unit == "s" or unit.starts_with("sec"))
   if not ((lacks_minutes and is_minutes) or is_seconds) { return 0 }

@@ -2,6 +2,7 @@
 import csv
 import /site/src/rules/diary { Day }
 import ./cells { Cell }
+import ./clock
 import ./dates { Order, is_date }
 import ./layout
 import ./lone_times
@@ -28,7 +29,7 @@ pub data Row {
 
 fn Row.new(line: Int, cells: [Text]) -> Row {
   date = cells.first_where(cell => is_date(cell))
-  Row { line, date, hour: dates.hour_after_date(date else ""), cells }
+  Row { line, date, hour: clock.first_hour_in(date else ""), cells }
 }
 
 pub fn Row.text(self, column: Int) -> Text { @cells.get(column)?.trim() else "" }
@@ -75,7 +76,8 @@ pub fn Row.day(self, order: Order) -> Day? { dates.read(try @date, order) }
 pub fn rows(pasted: Str) -> List<Row> {
   var cleaned = pasted.replace("\u{feff}", "").replace("\u{a0}", " ")
   for ending in line_endings { cleaned = cleaned.replace(ending, "\n") }
-  text = cleaned.lines().map(line => "{with_dates_whole(dates.with_zones_marked(line))}\n").join("")
+  text =
+    cleaned.lines().map(line => "{with_dates_whole(clock.with_offsets_marked(line))}\n").join("")
   lines = text.lines()
 
   // The separator that makes the most rows of a table wins, if any does.
@@ -201,7 +203,7 @@ fn with_typed_lines_split(all: [Row]) -> List<Row> {
       for word in piece.text.split(' ') { words.push(word) }
     }
 
-    hour = dates.hour_after_date(date) else hour_before_figures(cells.texts)
+    hour = clock.first_hour_in(date) else hour_before_figures(cells.texts)
     found.push(Row {
       line: lines[i].number,
       date,
@@ -218,7 +220,7 @@ fn with_typed_lines_split(all: [Row]) -> List<Row> {
 // In "2026-03-01 11:10 PM 7.5" the time goes with the date, but a bare 23:10 there is a figure.
 fn hour_before_figures(cells: [Text]) -> Int? {
   first_figure = try cells.find_where(cell => Cell(cell).is_figure())
-  if first_figure == 0 { none } else { dates.opening_hour(cells[0]) }
+  if first_figure == 0 { none } else { clock.opening_hour(cells[0]) }
 }
 
 // Gives the column for a typed line's first figure. It's the table's own, if the table has a header

@@ -1,7 +1,8 @@
 // Reads lines that were typed by hand. Each has a date, then its figures, and perhaps a remark.
 import ./cells { Cell }
 import ./dates { Order }
-import ./pieces { Piece, plain }
+import ./pieces { Piece }
+import ./spelling { plain }
 
 pub data Line { number: Int, date: Text, pieces: List<Piece> }
 
