@@ -1,7 +1,7 @@
 // Gathers the rows' nights into a diary, and lists the rows that it leaves out.
 import /site/src/rules/diary { Day, Diary, Night }
 import ./measure { Measure, Reason }
-import ./sheet { Row }
+import ./row { Row }
 
 pub data LeftOut { key line: Int, reason: Reason }
 pub type Outcome = ready(Diary) | no_figures | needs_first_date | too_long(first: Day, last: Day)

@@ -5,7 +5,7 @@ import ./cells { Cell }
 import ./clock
 import ./dates { is_date }
 import ./pieces
-import ./sheet { Row }
+import ./row { Row }
 import ./typed
 
 // `timed` has a figure such as 7:30 in its date's cell, and `remarked` has prose after its date.
@@ -42,7 +42,7 @@ fn is_mostly_a_table(rows: [Row], lines: [Str], looks: [Look], headings: Int) ->
   for i, row in rows {
     line = lines[row.line - 1]
     if looks[i] == :tabular or (looks[i] == :timed and headings > 1) {
-      if row.has_date() and row.has_figure() { in_table += 1 }
+      if row.has_date_and_figure() { in_table += 1 }
     } else if looks[i] != :timed and not (looks[i] == :typed and headings > 1 and is_date(line)) {
       others.push(line)
     }

@@ -2,19 +2,17 @@
 // a time of day. Then the line has no figure.
 import ./cells { Cell }
 import ./clock
-import ./sheet { Row }
+import ./row { Row }
 
 pub fn set_apart(rows: [Row]) -> List<Row> {
-  if rows.all(row => not row.has_date() or (not row.words.is_empty() and row.hour is none)) {
-    return rows
-  }
+  if rows.all(row => not row.has_date() or (row.is_typed() and row.hour is none)) { return rows }
 
   times = rows.map(opening_time)
   if times.all(time => time is none) { return rows }
 
-  nights = rows.filter(row => row.has_date() and row.has_figure())
-  in_table = nights.filter(row => row.words.is_empty())
-  typed_count = nights.count(row => not row.words.is_empty() and not is_surely_a_time(row))
+  nights = rows.filter(row => row.has_date_and_figure())
+  in_table = nights.filter(row => not row.is_typed())
+  typed_count = nights.count(row => row.is_typed() and not is_surely_a_time(row))
 
   // A table's own times settle it. Other times, or a table with none, only rule out what can't be a
   // length of sleep.
@@ -23,27 +21,32 @@ pub fn set_apart(rows: [Row]) -> List<Row> {
   List.filled_by(rows.size, i => {
     row = rows[i]
     if times[i] is some(time) and (all_are_times or (may_be_times and is_surely_a_time(row))) {
-      Row {
-        line: row.line,
-        date: row.date,
-        hour: clock.first_hour_in(time),
-        cells: row.words[..1],
-        lone_time: time,
-      }
+      with_lone_time(row, time)
     } else {
       row
     }
   })
 }
 
+fn with_lone_time(row: Row, time: Text) -> Row {
+  date = row.date else panic("a typed line has a date")
+  Row {
+    line: row.line,
+    date,
+    hour: clock.first_hour_in(time),
+    cells: [date],
+    form: :lone_time(time),
+  }
+}
+
 // Gives the time that stands where a typed line's figure would, or a date that has only its time.
 fn opening_time(row: Row) -> Text? {
-  date = try row.words.first()
+  :typed(after_date) = row.form else return none
   if row.hour is not none {
-    return if row.words.size == 1 { date } else { none }
+    return if after_date.is_empty() { row.date } else { none }
   }
 
-  first = try row.cells.first_where(cell => cell != date)
+  first = try row.cells.first_where(cell => cell != row.date)
   if first.has(':') and Cell(first) is :hours(_) { first } else { none }
 }
 

@@ -2,7 +2,7 @@
 import /site/src/rules/diary { Day, Night }
 import ./cells { Notation }
 import ./pieces
-import ./sheet { Row }
+import ./row { Row }
 
 pub type Reason =
   | no_date
@@ -104,13 +104,13 @@ pub fn Measure.read(self, row: Row, day: Day?) -> Entry {
   }
 
   if cell == :blank and (day is not none or row.is_blank()) {
-    if row.lone_time is some(time) { return :left_out(:time_of_day(time)) }
+    if row.form is :lone_time(time) { return :left_out(:time_of_day(time)) }
     remark = pieces.remark_after_dash(pieces.split(row.text(@column))) else return :missing
     return :left_out(:unreadable(remark))
   }
 
   match (day, cell.figure(@notation)) {
-    (none, _) => :left_out(if row.is_in_quotes { :in_quotes } else { :no_date })
+    (none, _) => :left_out(if row.form is :in_quotes { :in_quotes } else { :no_date })
     (_, none) => :left_out(:unreadable(row.text(@column)))
     (_, some(figure)) if figure == 0 and @zero_is_missing => :missing
     (some(on), some(figure)) => :recorded(Night { day: on, figure })
@@ -135,7 +135,7 @@ pub spec fn Measure.may_pass_over(self, row: Row) -> Bool {
     return @zero_is_missing and row.cell(@column).figure(@notation) == 0
   }
 
-  if row.lone_time is not none { return false }
+  if row.form is :lone_time(_) { return false }
   if pieces.remark_after_dash(pieces.split(row.text(@column))) is not none { return false }
   row.is_blank()
     or not row.text(@column).is_empty()

@@ -8,8 +8,9 @@ import ./cells { Cell, Notation, Unit }
 import ./dates { Order }
 import ./gathering { LeftOut, Outcome }
 import ./measure { Measure }
+import ./row { Row }
 import ./second_nights { SecondNight }
-import ./sheet { Row }
+import ./sheet
 
 // What was pasted, and the answers to any questions about it. Where one is none, it's guessed.
 pub data Paste {
@@ -238,17 +239,32 @@ fn is_clearly_figures(column: Int, header: Row?, rows: [Row]) -> Bool {
 
 // Finds the column whose figures begin with the words at that place. A table's haven't moved.
 fn column_of_word(place: Int, columns: [Column], rows: [Row]) -> Int {
-  matches = columns.map(
-    column => rows.count(
-      row => row.words.get(place) is some(word) and row.text(column.index).cut(' ').0 == word
-    )
-  )
+  var matches = List.filled(columns.size, 0)
+  for row in rows {
+    words = words_of(row)
+    word = words.get(place) else continue
+    for i, column in columns {
+      if row.text(column.index).cut(' ').0 == word { matches[i] += 1 }
+    }
+  }
+
   best = matches.find_max_by(count => count) else return place
-  if matches[best] > rows.count(row => row.words.is_empty() and row.cell(place).is_figure()) {
+  if matches[best] > rows.count(row => not row.is_typed() and row.cell(place).is_figure()) {
     columns[best].index
   } else {
     place
   }
+}
+
+// Only a typed line was cut into words, and its whole date was the first.
+fn words_of(row: Row) -> List<Text> {
+  (some(date), :typed(after_date)) = (row.date, row.form) else return []
+  var words: List<Text> = [date]
+  for piece in after_date {
+    for word in piece.text.split(' ') { words.push(word) }
+  }
+
+  words
 }
 
 // The right order reads more of the dates, or else keeps them closer together.

@@ -3,7 +3,7 @@
 import /site/src/rules/diary
 import ./dates { Order, is_date }
 import ./pieces
-import ./sheet { Row }
+import ./row { Row }
 import ./typed
 
 pub data SecondNight { key line: Int, date: Text }

@@ -1,77 +1,14 @@
 // Splits pasted text into rows and cells. It may be from a spreadsheet, a CSV file or a notes app.
 import csv
-import /site/src/rules/diary { Day }
 import ./cells { Cell }
 import ./clock
-import ./dates { Order, is_date }
+import ./dates { is_date }
 import ./layout
 import ./lone_times
-import ./pieces
+import ./row { Row }
 import ./typed
 
 const line_endings = ["\r\n", "\r", "\u{b}", "\u{c}", "\u{85}", "\u{2028}", "\u{2029}"]
-
-pub data Row {
-  line: Int,
-  date: Text?,
-  // This is the hour of the time of day that comes with the date.
-  hour: Int? = none,
-  cells: List<Text>,
-  // Only a typed line has these, and its date is the first.
-  words: List<Text> = [],
-  // Such a line is part of an earlier row's cell, so it has no date or cells of its own.
-  is_in_quotes: Bool = false,
-  // On a typed line such as "6-7, 2 wakings", all that follows this column is its remark.
-  unreadable_column: Int? = none,
-  // This is a time of day that stands in the place of a figure.
-  lone_time: Text? = none,
-}
-
-fn Row.new(line: Int, cells: [Text]) -> Row {
-  date = cells.first_where(cell => is_date(cell))
-  Row { line, date, hour: clock.first_hour_in(date else ""), cells }
-}
-
-pub fn Row.text(self, column: Int) -> Text { @cells.get(column)?.trim() else "" }
-
-pub fn Row.cell(self, column: Int) -> Cell { pieces.read_cell(@text(column)) }
-
-pub fn Row.is_blank(self) -> Bool { not @is_in_quotes and @cells.all(cell => cell.is_blank()) }
-
-// A bare figure has no remark, so it can't be a note such as "2 coffees".
-pub fn Row.first_bare_figure(self) -> Int? {
-  at = try @cells.find_where(cell => Cell(cell).is_figure())
-  if @is_in_remark(at) { none } else { at }
-}
-
-pub fn Row.first_figure(self) -> Int? {
-  @cells.find_where(cell => pieces.read_cell(cell).is_figure())
-}
-
-pub fn Row.has_figure(self) -> Bool { @first_figure() is not none }
-
-// Says whether a cell is only a piece of the remark that follows the row's first figure.
-pub fn Row.is_in_remark(self, column: Int) -> Bool {
-  if @unreadable_column is some(at) { return at < column }
-  is_typed = not @words.is_empty()
-
-  // The space shows that the last comma in "2026-03-01,7 woke at 2, 3" isn't one of the table's.
-  if not (2 <= column < @cells.size and (is_typed or @cells[column].starts_with(" "))) {
-    return false
-  }
-
-  at = @first_figure() else return false
-  if not (0 < at < column) { return false }
-  if is_typed {
-    return @cells[at..column].any(cell => pieces.split(cell).first()?.kind == :word)
-  }
-
-  not @cells[at].starts_with(" ") and not Cell(@cells[at]).is_figure()
-}
-
-pub fn Row.has_date(self) -> Bool { @date is not none }
-
-pub fn Row.day(self, order: Order) -> Day? { dates.read(try @date, order) }
 
 pub fn rows(pasted: Str) -> List<Row> {
   var cleaned = pasted.replace("\u{feff}", "").replace("\u{a0}", " ")
@@ -111,7 +48,7 @@ fn dated_lines_in_quotes(found: [Row], lines: [Str]) -> List<Row> {
     if starts.has(i + 1) { continue }
     plain = line.replace("\"", "").replace("\t", ",").replace(";", ",")
     if plain.split(',').any(cell => typed.cut_date(cell) is not none) {
-      quoted.push(Row { line: i + 1, date: none, cells: [], is_in_quotes: true })
+      quoted.push(Row { line: i + 1, date: none, cells: [], form: :in_quotes })
     }
   }
 
@@ -195,21 +132,16 @@ fn with_typed_lines_split(all: [Row]) -> List<Row> {
   }
 
   start = shared_column(found, lines.size)
-  has_other_figures = found.any(row => row.has_date() and row.has_figure())
+  has_other_figures = found.any(row => row.has_date_and_figure())
   for i, cells in typed.in_columns(lines, has_other_figures) {
     date = lines[i].date
-    var words: List<Text> = [date]
-    for piece in lines[i].pieces {
-      for word in piece.text.split(' ') { words.push(word) }
-    }
-
     hour = clock.first_hour_in(date) else hour_before_figures(cells.texts)
     found.push(Row {
       line: lines[i].number,
       date,
       hour,
       cells: List.filled(start, date) + cells.texts,
-      words,
+      form: :typed(lines[i].pieces),
       unreadable_column: cells.unreadable_place.map(place => start + place),
     })
   }
