@@ -4,6 +4,7 @@ import csv
 import ./cells { Cell }
 import ./clock
 import ./dates { is_date }
+import ./headers
 import ./pieces
 import ./row { Row }
 import ./typed
@@ -14,7 +15,7 @@ type Look = tabular | typed | timed | remarked | timed_and_remarked | timed_in_p
 
 // Says which rows were typed. Where a line could be either, the rest of the diary decides.
 pub fn typed_rows(rows: [Row], lines: [Str], separator: csv.Separator) -> List<Bool> {
-  headings = heading_count(rows, lines)
+  headings = headers.heading_count(rows, lines)
   looks = rows.map(row => look_of(row, lines[row.line - 1], separator, headings))
 
   timed = looks.count(look => look == :timed)
@@ -49,15 +50,6 @@ fn is_mostly_a_table(rows: [Row], lines: [Str], looks: [Look], headings: Int) ->
   }
 
   in_table > 0 and in_table >= others.count(typed.has_figure_after_date)
-}
-
-fn heading_count(rows: [Row], lines: [Str]) -> Int {
-  first = rows.first_where(row => not row.is_blank()) else return 0
-  if first.has_date() or typed.cut_date(lines[first.line - 1]) is not none {
-    0
-  } else {
-    first.cells.size
-  }
 }
 
 fn look_of(row: Row, line: Str, separator: csv.Separator, headings: Int) -> Look {

@@ -7,6 +7,7 @@ import /site/src/rules/rivals
 import ./cells { Cell, Notation, Unit }
 import ./dates { Order }
 import ./gathering { LeftOut, Outcome }
+import ./headers
 import ./measure { Measure }
 import ./row { Row }
 import ./second_nights { SecondNight }
@@ -76,8 +77,8 @@ pub data Reading {
 }
 
 pub fn Reading.new(paste: Paste) -> Reading {
-  spec heading = split_header(sheet.rows(paste.text)).0
-  spec whole = split_header(sheet.rows(paste.text)).1
+  spec heading = headers.split_off(sheet.rows(paste.text)).0
+  spec whole = headers.split_off(sheet.rows(paste.text)).1
   spec likely_order = paste.order else likelier_order(whole)
   spec kept = second_nights.cut_off(heading, whole, likely_order).0
   claim if result.outcome is :ready(made) {
@@ -103,7 +104,7 @@ pub fn Reading.new(paste: Paste) -> Reading {
     }
   }
 
-  (header, whole_rows) = split_header(sheet.rows(paste.text))
+  (header, whole_rows) = headers.split_off(sheet.rows(paste.text))
   order = paste.order else likelier_order(whole_rows)
   (rows, later_dates) = second_nights.cut_off(header, whole_rows, order)
   columns = figure_columns(header, rows)
@@ -180,34 +181,6 @@ pub proof fn pasted_figures_add_up_exactly(paste: Paste, study: Study) {
 fn nightly_cells(rows: [Row], column: Int) -> List<Cell> {
   has_dates = rows.any(row => row.has_date())
   rows.filter(row => row.has_date() or not has_dates).map(row => row.cell(column))
-}
-
-// The first row is a header if it has neither a date nor a figure.
-fn split_header(all: [Row]) -> (Row?, List<Row>) {
-  claim every row in all {
-    if not row.is_blank() and row.has_date() { result.1.has(row) }
-  }
-
-  rows = without_blank_start(all)
-  first = rows.first() else return (none, [])
-  if may_be_a_night(first, rows.any(row => row.has_date())) { return (none, rows) }
-  (first, without_blank_start(rows[1..]))
-}
-
-fn may_be_a_night(row: Row, has_dates: Bool) -> Bool {
-  if row.has_date() or row.first_bare_figure() is not none { return true }
-  [only] = row.cells else return false
-  numbers = only.bytes.chunks_by(c => c.is_digit()).filter_map(run => run.utf8()?.parse_digits(10))
-
-  // It takes three numbers to give a day, a year and a figure.
-  if has_dates { return numbers.size >= 3 }
-  opens_with_year = numbers is [year, ..] and dates.is_plausible(year)
-  opens_with_digit = only.trim().get(0)?.is_digit() == true
-  (opens_with_digit or row.has_figure()) and not opens_with_year
-}
-
-fn without_blank_start(rows: [Row]) -> List<Row> {
-  rows[(rows.find_where(row => not row.is_blank()) else rows.size)..]
 }
 
 // A night that has only a remark doesn't count against the column that the remark is in. A

@@ -3,6 +3,7 @@ import csv
 import ./cells { Cell }
 import ./clock
 import ./dates { is_date }
+import ./headers
 import ./layout
 import ./lone_times
 import ./row { Row }
@@ -165,8 +166,5 @@ fn shared_column(table_rows: [Row], typed_count: Int) -> Int {
     row => row.has_date() and row.cells.all(cell => (typed.cut_at_date(cell)?.0 else "").is_blank())
   )
   column = dated.filter_map(row => row.first_bare_figure()).min() else return 1
-  has_heading = table_rows.first_where(row => not row.is_blank()) is some(first)
-    and not first.has_date()
-    and first.cells.size > column
-  if has_heading or dated.size > typed_count { column } else { 1 }
+  if headers.has_heading_for(table_rows, column) or dated.size > typed_count { column } else { 1 }
 }
