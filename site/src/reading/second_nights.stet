@@ -123,7 +123,7 @@ fn dates_from(usual: Int, header: Row?, row: Row) -> List<LaterDate> {
 
   // Under a heading, a cell is no part of an earlier cell's remark.
   has_headings = row.cells.size <= (header?.cells.size else 0)
-  remark_column = if has_headings { none } else { row.cells.find_where(has_prose) }
+  remark_column = if has_headings { none } else { row.cells.find_where(has_prose_besides_a_date) }
   last_figure = row.cells.find_last_where(cell => pieces.read_cell(cell).is_figure())
 
   var found = List<LaterDate>()
@@ -140,7 +140,8 @@ fn dates_from(usual: Int, header: Row?, row: Row) -> List<LaterDate> {
       last_figure is some(at) and at > column and (before.is_blank() or not has_headings)
     if not (has_figure_in_cell or has_figure_further_on) { continue }
 
-    is_in_remark = has_prose(before) or (remark_column is some(start) and start < column)
+    is_in_remark =
+      has_prose_besides_a_date(before) or (remark_column is some(start) and start < column)
     found.push(LaterDate {
       line: row.line,
       column,
@@ -153,6 +154,6 @@ fn dates_from(usual: Int, header: Row?, row: Row) -> List<LaterDate> {
   found
 }
 
-fn has_prose(text: Str) -> Bool {
+fn has_prose_besides_a_date(text: Str) -> Bool {
   not is_date(text) and pieces.split(text).any(it => it.is_prose())
 }
