@@ -2,30 +2,31 @@
 // a time of day. Then the line has no figure.
 import ./cells { Cell }
 import ./clock
+import ./layout { Kind }
 import ./row { Row }
 
 pub fn set_apart(rows: [Row]) -> List<Row> {
+  // This saves the work in a diary that's all typed, and has no times with its dates.
   if rows.all(row => not row.has_date() or (row.is_typed() and row.hour is none)) { return rows }
 
   times = rows.map(opening_time)
   if times.all(time => time is none) { return rows }
 
-  nights = rows.filter(row => row.has_date_and_figure())
-  in_table = nights.filter(row => not row.is_typed())
-  typed_count = nights.count(row => row.is_typed() and not is_surely_a_time(row))
-
-  // A table's own times settle it. Other times, or a table with none, only rule out what can't be a
-  // length of sleep.
-  all_are_times = in_table.any(row => row.hour is not none)
-  may_be_times = in_table.size > typed_count or nights.any(row => row.hour is not none)
-  List.filled_by(rows.size, i => {
-    row = rows[i]
-    if times[i] is some(time) and (all_are_times or (may_be_times and is_surely_a_time(row))) {
-      with_lone_time(row, time)
-    } else {
-      row
-    }
+  kind = Kind.after_splitting(rows, is_surely_a_time)
+  List.filled_by(rows.size, i => match times[i] {
+    some(time) if is_time_of_day(rows[i], kind) => with_lone_time(rows[i], time)
+    else => rows[i]
   })
+}
+
+// A table's own times settle it. Other times, or a table with none, only rule out what can't be a
+// length of sleep.
+fn is_time_of_day(row: Row, kind: Kind) -> Bool {
+  match kind {
+    :tabular_with_times => true
+    :tabular | :typed_with_times => is_surely_a_time(row)
+    :typed => false
+  }
 }
 
 fn with_lone_time(row: Row, time: Text) -> Row {

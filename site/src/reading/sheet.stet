@@ -3,7 +3,6 @@ import csv
 import ./cells { Cell }
 import ./clock
 import ./dates { is_date }
-import ./headers
 import ./layout
 import ./lone_times
 import ./row { Row }
@@ -132,7 +131,7 @@ fn with_typed_lines_split(all: [Row]) -> List<Row> {
     }
   }
 
-  start = shared_column(found, lines.size)
+  start = layout.shared_column(found, lines.size)
   has_other_figures = found.any(row => row.has_date_and_figure())
   for i, cells in typed.in_columns(lines, has_other_figures) {
     date = lines[i].date
@@ -154,17 +153,4 @@ fn with_typed_lines_split(all: [Row]) -> List<Row> {
 fn hour_before_figures(cells: [Text]) -> Int? {
   first_figure = try cells.find_where(cell => Cell(cell).is_figure())
   if first_figure == 0 { none } else { clock.opening_hour(cells[0]) }
-}
-
-// Gives the column for a typed line's first figure. It's the table's own, if the table has a header
-// or most of the nights.
-fn shared_column(table_rows: [Row], typed_count: Int) -> Int {
-  if typed_count == 0 { return 1 }
-
-  // Where two lines have run together, the second's figure isn't in the table's column.
-  dated = table_rows.filter(
-    row => row.has_date() and row.cells.all(cell => (typed.cut_at_date(cell)?.0 else "").is_blank())
-  )
-  column = dated.filter_map(row => row.first_bare_figure()).min() else return 1
-  if headers.has_heading_for(table_rows, column) or dated.size > typed_count { column } else { 1 }
 }
