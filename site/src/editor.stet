@@ -8,7 +8,8 @@ import ./journal
 import ./preview { Preview }
 import ./reading/cells { Unit }
 import ./reading/dates { Order }
-import ./reading/reading { Paste, Reading }
+import ./reading/paste { Paste }
+import ./reading/reading { Reading }
 import ./rules/sifting { Sifting }
 import ./wording
 

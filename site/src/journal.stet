@@ -2,7 +2,8 @@
 import storage
 import worker
 import ./examples { Example }
-import ./reading/reading { Paste, Reading }
+import ./reading/paste { Paste }
+import ./reading/reading { Reading }
 import ./rules/allowances { Allowance, Refusal, Study }
 import ./rules/sifting { Sifting }
 import ./rules/trial { Trial }

@@ -1,5 +1,6 @@
 // Writes generated diaries in the ways that people do, and expects to read back what was meant.
-import ./reading { Paste, Reading }
+import ./paste { Paste }
+import ./reading { Reading }
 import ./typed { figures }
 
 type Hours = Int where 0 <= it <= 14

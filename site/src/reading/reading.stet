@@ -1,7 +1,6 @@
 // Turns pasted text into a diary, and accounts for every line that it leaves out.
-import json { Json }
 import time
-import /site/src/rules/allowances { Allowance, Study }
+import /site/src/rules/allowances { Study }
 import /site/src/rules/diary { Day, Diary }
 import /site/src/rules/rivals
 import ./cells { Cell, Notation, Unit }
@@ -9,49 +8,11 @@ import ./dates { Order }
 import ./gathering { LeftOut, Outcome }
 import ./headers
 import ./measure { Measure }
+import ./old_saves
+import ./paste { Paste }
 import ./row { Row }
 import ./second_nights { SecondNight }
 import ./sheet
-
-// What was pasted, and the answers to any questions about it. Where one is none, it's guessed.
-pub data Paste {
-  text: Text = "",
-  column: Int? = none,
-  // This is the column that a PasteV1 chose.
-  column_by_words: Int? = none,
-  order: Order? = none,
-  first_date: time.Date? = none,
-  zero_is_missing: Bool = false,
-  unit: Unit? = none,
-  // These play no part in reading the text. They're here so that neither is saved without the
-  // other.
-  allowances: List<Allowance> = [],
-}
-
-pub Paste is Json {
-  is_saved = true
-  version = 2
-  fn upgrade(take old: PasteV1) -> Paste {
-    Paste {
-      text: old.text,
-      column_by_words: old.column,
-      order: old.order,
-      first_date: old.first_date,
-      zero_is_missing: old.zero_is_missing,
-    }
-  }
-}
-
-// When this was saved, each word of a typed line was a column.
-data PasteV1 {
-  text: Text = "",
-  column: Int? = none,
-  order: Order? = none,
-  first_date: time.Date? = none,
-  zero_is_missing: Bool = false,
-}
-
-pub PasteV1 is Json
 
 pub data Column { key index: Int, name: Text }
 
@@ -111,8 +72,8 @@ pub fn Reading.new(paste: Paste) -> Reading {
   has_dates = rows.any(row => row.has_date())
   likeliest = columns.first_where(it => is_clearly_figures(it.index, header, rows))
     else (columns.first() else return Reading { has_dates, left_out: unreadable_lines(rows) })
-  chosen =
-    paste.column else paste.column_by_words.map(place => column_of_word(place, columns, rows))
+  chosen = paste.column
+    else paste.column_by_words.map(place => old_saves.column_of_word(place, columns, rows))
   column = columns.first_where(it => it.index == chosen) else likeliest
   found = nightly_cells(rows, column.index)
   notation = Notation.of(found, paste.unit)
@@ -208,36 +169,6 @@ fn is_clearly_figures(column: Int, header: Row?, rows: [Row]) -> Bool {
   )
     and not lacks_heading
     and 2 * filled.size > rows.count(row => row.has_figure())
-}
-
-// Finds the column whose figures begin with the words at that place. A table's haven't moved.
-fn column_of_word(place: Int, columns: [Column], rows: [Row]) -> Int {
-  var matches = List.filled(columns.size, 0)
-  for row in rows {
-    words = words_of(row)
-    word = words.get(place) else continue
-    for i, column in columns {
-      if row.text(column.index).cut(' ').0 == word { matches[i] += 1 }
-    }
-  }
-
-  best = matches.find_max_by(count => count) else return place
-  if matches[best] > rows.count(row => not row.is_typed() and row.cell(place).is_figure()) {
-    columns[best].index
-  } else {
-    place
-  }
-}
-
-// Only a typed line was cut into words, and its whole date was the first.
-fn words_of(row: Row) -> List<Text> {
-  (some(date), :typed(after_date)) = (row.date, row.form) else return []
-  var words: List<Text> = [date]
-  for piece in after_date {
-    for word in piece.text.split(' ') { words.push(word) }
-  }
-
-  words
 }
 
 // The right order reads more of the dates, or else keeps them closer together.

@@ -1,3 +1,4 @@
+import json
 import /site/src/rules/helpers { day_of }
 
 fn nights(paste: Paste) -> List<Text> {

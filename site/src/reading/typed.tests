@@ -1,6 +1,7 @@
 import time
 import /site/src/rules/helpers { day_of }
-import ./reading { Paste, Reading }
+import ./paste { Paste }
+import ./reading { Reading }
 
 // Gives each night's figure from 1 March 2026 on, with _ for a missing one, and then the lines that
 // were left out or have a second night. A slash in `lines` stands for a new line.
