@@ -1,8 +1,8 @@
 // Only a diary that an earlier version saved needs what's here.
 import json { Json }
 import time
+import ./columns { Column }
 import ./dates { Order }
-import ./reading { Column }
 import ./row { Row }
 
 // When this was saved, each word of a typed line was a column.

@@ -1,4 +1,5 @@
 import json
+import time
 import /site/src/rules/helpers { day_of }
 
 fn nights(paste: Paste) -> List<Text> {
