@@ -1,21 +1,18 @@
 import ./rules/allowances { Study }
+import ./rules/drawing { named_in }
 import ./rules/period
-import ./rules/scan { Scan }
 import ./rules/trial { Trial }
 
-fn suggested(example: Example) -> List<Text> {
-  Scan(example.diary()).suggestions().map(it => period.days(it.period).to_fixed(1))
-}
-
 test "each example has the rhythm that was planted in it, and no other" {
-  expect suggested(:moonstruck) == ["29.5"]
-  expect suggested(:sundays) == ["7.0"]
-  expect suggested(:rota) == ["9.0"]
-  expect suggested(:streaks).is_empty() and suggested(:newcomer).is_empty()
+  expect named_in(Example.moonstruck.diary()) == [period.lunar_month]
+  expect named_in(Example.sundays.diary()) == [period.week]
+  expect named_in(Example.rota.diary()) == [9]
+  expect named_in(Example.streaks.diary()).is_empty()
+    and named_in(Example.newcomer.diary()).is_empty()
 }
 
 test "the night owl's moon shows only once the week is allowed for" {
-  expect suggested(:weekends) == ["7.0"]
+  expect named_in(Example.weekends.diary()) == [period.week]
   allowed = Trial(Study(Example.weekends.diary(), [:week]))
   expect allowed.scan.suggestions() == [allowed.scan.moon()]
   expect allowed.plain_moon.standing() == :like_chance

@@ -1,4 +1,5 @@
-import ./helpers { drawn_days, named_in, new_year, passes_at, rota, run_of, slept }
+import ./drawing { drawn_days, named_in, passes_at, rota, slept, verdicts }
+import ./helpers { new_year, run_of }
 import ./scan { Scan }
 
 test "two bad nights in six are a cycle of exactly 6 days, which is in the table" {
@@ -13,11 +14,9 @@ test "every other night is a cycle of exactly 2 days" {
 
 test "through noise, two bad nights in six are a cycle of 6 days alone" {
   set_time_limit(2m)
-  verdicts = List.filled_by(
-    20,
-    seed => named_in(slept(drawn_days(seed, 270), day => rota(day, 2, 6), seed: seed)),
-  )
-  expect verdicts.count(named => named == [6]) >= 16
+  expect verdicts(20, seed => slept(drawn_days(seed, 270), day => rota(day, 2, 6), seed: seed))
+      .count(named => named == [6])
+    >= 16
 }
 
 type Length = Int where 2 <= it <= 26

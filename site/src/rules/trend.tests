@@ -1,6 +1,6 @@
-import ./helpers { day_of, drawn_days, is_cycle, moonstruck, named_in, rota, run_of, slept }
+import ./drawing { drawn_days, is_about, moonstruck, named_in, rota, slept, verdicts }
+import ./helpers { day_of, run_of }
 import ./scan { Scan }
-import ./period
 
 const bad_runs = [
   "2026-01-01", "2026-01-30", "2026-03-01", "2026-03-30", "2026-04-29", "2026-05-28",
@@ -16,13 +16,13 @@ test "bad full moons are the moon, wherever the diary begins, ends or breaks" {
     from_to("2026-01-01", "2026-02-03") + from_to("2026-03-01", "2026-05-31"),
     from_to("2026-01-30", "2026-05-03"),
   )
-  diary = slept(days, day => if bad_runs.any(it => 0 <= day - day_of(it) < 5) { 2.0 } else { 0.0 })
+  diary = slept(days, day => if bad_runs.any(it => 0 <= day - day_of(it) < 5) { -2.0 } else { 0.0 })
   expect named_in(diary) == [period.lunar_month]
 }
 
 test "a 28-day cycle that's recorded in two winters is named, and nothing else is" {
   days = from_to("2026-01-01", "2026-03-31") + from_to("2027-01-01", "2027-03-31")
-  expect named_in(slept(days, day => rota(day, 6, 28))) is [only] and is_cycle(only, 28.0, 0.3)
+  expect named_in(slept(days, day => rota(day, 6, 28))) is [only] and is_about(only, 28.0)
 }
 
 test "the moon is found through noise and two breaks" {
@@ -37,24 +37,22 @@ test "the moon is found through noise and two breaks" {
 test "a steady gain or a sudden one is seldom taken for a rhythm, with two breaks" {
   set_time_limit(3m)
   is_steady = each(true, false)
-  verdicts = List.filled_by(100, seed => {
+  all = verdicts(100, seed => {
     days = drawn_days(seed, 100, break_count: 2)
-    named_in(
-      slept(
-        days,
-        day => if is_steady {
-          -2.0 * F64(day - days[0]) / F64(days[99] - days[0])
-        } else if day >= days[50] {
-          -2.0
-        } else {
-          0.0
-        },
-        seed: seed,
-      )
+    slept(
+      days,
+      day => if is_steady {
+        2.0 * F64(day - days[0]) / F64(days[99] - days[0])
+      } else if day >= days[50] {
+        2.0
+      } else {
+        0.0
+      },
+      seed: seed,
     )
   })
 
-  expect verdicts.count(named => not named.is_empty()) <= 5
+  expect all.count(named => not named.is_empty()) <= 5
 }
 
 type Nights = Int where 89 <= it <= 140
@@ -82,7 +80,7 @@ test "a moon that passes beside a real trend is still named" {
   set_time_limit(2m)
   moons = List.filled_by(40, seed => {
     days = drawn_days(seed, 100, break_count: 3)
-    Scan(slept(days, day => moonstruck(day) + if day < days[50] { 1.0 } else { 0.0 }, seed: seed))
+    Scan(slept(days, day => moonstruck(day) - if day < days[50] { 1.0 } else { 0.0 }, seed: seed))
       .moon()
   })
 

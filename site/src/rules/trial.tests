@@ -1,54 +1,46 @@
-import random
 import ./allowances { Allowance }
-import ./diary { Day, Diary, Figure, Night }
-import ./helpers { daily, day_of }
-import ./moon
+import ./diary { Figure }
+import ./drawing { moonstruck, patchy, patchy_start, weekend }
+import ./helpers { daily }
 
-// It has 180 nights of 7 hours, noise of 0.8 hours and 8% missing. Fridays and Saturdays gain 2
-// hours, and every night from the 91st gains 1.5. The first day of 1970 was a Thursday.
-fn drawn(seed: Int, lost_to_moon: F64) -> Study {
-  var rng = random.new(seed), nights = List<Night>()
-  first = day_of("2025-01-01") + rng.below(365)
-  for day in first..first + 180 {
-    var hours = 7.0 + 0.8 * rng.normal()
-    if day % 7 is 1 | 2 { hours += 2.0 }
-    if day >= first + 90 { hours += 1.5 }
-    if (moon.nearest_full_night(day) - day).abs() <= 1 { hours -= lost_to_moon }
-    if rng.chance(0.08) { continue }
-    nights.push(Night { day, figure: Figure.units((1000.0 * hours).round().to_int_clamped()) })
-  }
+// It has 180 nights with long weekends, and every night from the 91st gains 1.5 hours. Both are
+// allowed for.
+fn night_owl(seed: Int, lost_to_moon: F64) -> Study {
+  change = patchy_start(seed) + 90
+  recorded = patchy(180, seed, day => {
+    gain = if day >= change { 1.5 } else { 0.0 }
+    weekend(day) + gain + lost_to_moon / 2.0 * moonstruck(day, reach: 1)
+  })
 
-  var made = Diary(nights[0])
-  for night in nights { _ = made.record(night) }
-  Study(made, [:week, :change(on: first + 90)])
+  Study(recorded, [:week, :change(on: change)])
 }
 
 test "allowing for lie-ins and a change raises few false alarms" {
   set_time_limit(3m)
-  trials = List.filled_by(100, seed => Trial(drawn(seed, 0.0)))
+  trials = List.filled_by(100, seed => Trial(night_owl(seed, 0.0)))
   expect trials.count(it => not it.scan.suggestions().is_empty()) <= 10
 }
 
 test "allowing for lie-ins and a change lets the moon show" {
   set_time_limit(2m)
-  trials = List.filled_by(20, seed => Trial(drawn(seed, 1.5)))
+  trials = List.filled_by(20, seed => Trial(night_owl(seed, 1.5)))
   expect trials.count(it => it.scan.moon().is_suggested()) >= 15
 }
 
 test "the count with no allowances is the one that the moon had before" {
-  study = drawn(1, 1.5)
+  study = night_owl(1, 1.5)
   before = Scan(study.recorded).moon().rivals_beaten()
   expect Trial(study).plain_moon.rivals_beaten() == before
     and before < Trial(study).scan.moon().rivals_beaten()
 }
 
 test "with no allowances, the scan is the diary's own" {
-  recorded = drawn(1, 1.5).recorded
+  recorded = night_owl(1, 1.5).recorded
   expect Trial(Study(recorded, [])).scan == Scan(recorded)
 }
 
 test "nights that are set aside are scanned as missing, whatever their figures" {
-  study = drawn(2, 1.5)
+  study = night_owl(2, 1.5)
   (from, to) = each((0, 40), (80, 100), (150, 150))
   (first, last) = (study.recorded.nights[from].day, study.recorded.nights[to].day)
   wild = study.recorded.with_figures(
