@@ -1,7 +1,7 @@
 // Writes generated diaries in the ways that people do, and expects to read back what was meant.
 import ./paste { Paste }
+import ./pasting { figures }
 import ./reading { Reading }
-import ./typed { figures }
 
 type Hours = Int where 0 <= it <= 14
 type Minutes = Int where 0 <= it < 60
@@ -49,6 +49,10 @@ table Style   | pattern: Str {
   in_full     | "Tuesday, March D, 2026"
 }
 
+fn Style.on(self, day: Int) -> Text {
+  @pattern.replace("DD", day.zero_pad(2)).replace("D", "{day}")
+}
+
 // This comes between the date and the figure.
 table Lead | mark: Str {
   space    | " "
@@ -79,7 +83,7 @@ fn Amount.meant(self, is_in_hours: Bool) -> F64 {
 }
 
 fn Entry.written(self, day: Int) -> Text {
-  var line = @style.pattern.replace("DD", day.zero_pad(2)).replace("D", "{day}") + @lead.mark
+  var line = @style.on(day) + @lead.mark
   if @amount is some(amount) { line.add(amount.written()) }
   if @remark is some((joint, remark)) { line.add("{joint.mark}{remark.words}") }
   line
@@ -102,6 +106,8 @@ fn meant(entries: [Entry], first_line: Int = 1) -> Text {
 }
 
 type Month = List<Entry> where it.size < 31
+
+// These are about figures and remarks.
 
 test "each night gets its whole figure, and no remark changes or supplies one" (
   earlier: Month,
@@ -162,28 +168,53 @@ test "whatever comes before a figure, its night gets it or its line is listed" (
   }
 }
 
-table Note | text: Str {
-  empty    | ""
-  ditto    | "\""
-  unclosed | "\"late"
-  inches   | "snow 6\""
-  quoted   | "\"hot, 28\""
+table Smudge  | text: Str {
+  range       | "6-7"
+  clock_range | "6:30-7:00"
+  ish         | "7ish"
+  clock_ish   | "7:30ish"
+  out_of_ten  | "7/10"
+  roughly     | "~7"
+  queried     | "7?"
+  too_long    | "7h 75m"
+  in_words    | "7 and a half"
+  with_unit   | "6-7 hours"
 }
 
-type Noted = List<(Hours, Note)> where 1 <= it.size <= 31
+table Aside | text: Str {
+  wakings   | "2 wakings"
+  beer      | "1 beer"
+  awake     | "3 awake"
+  nap       | "1.5 h nap"
+}
 
-test "whatever quotes its notes have, a night gets its figure or its line is listed" (
-  nights: Noted,
+type Scrawl = legible(Hours) | smudged(Smudge)
+type Scrawled = List<(Scrawl, Aside?)> where 1 <= it.size <= 31
+
+test "however many figures can't be read, each is listed, and no remark's number is tested" (
+  nights: Scrawled,
 ) {
-  separator = each(",", ";", "\t")
-  lines = List.filled_by(
-    nights.size,
-    i => "{i + 1} March 2026{separator}{nights[i].0}{separator}{nights[i].1.text}",
-  )
-  said = figures(lines.join("\n"))
-  for i, (hours, _) in nights {
-    expect said.words().list().get(i) == "{hours}"[..] or said.contains("(not line {i + 1})")
+  (lead, joint) = (each(" ", ": ", " - ", ", "), each(" ", ", ", " - ", "; "))
+  var text = "", kept = List<Int>(), listed = List<Int>()
+  for i, (sleep, aside) in nights {
+    text.add("2026-03-{(i + 1).zero_pad(2)}{lead}")
+    match sleep {
+      :legible(hours) => {
+        text.add("{hours}")
+        kept.push(1000 * hours)
+      }
+      :smudged(smudge) => {
+        text.add(smudge.text)
+        listed.push(i + 1)
+      }
+    }
+
+    text.add("{aside.map(it => "{joint}{it.text}") else ""}\n")
   }
+
+  found = Reading(Paste { text })
+  expect (found.diary()?.figures() else []).map(it => it.units) == kept
+  expect found.left_out.map(it => it.line) == listed
 }
 
 type Indent = Int where 1 <= it <= 3
@@ -202,6 +233,15 @@ test "however many separators come before a figure, it's kept or listed" (nights
     expect said.words().list().get(i) == "{hours}"[..] or said.contains("(not line {i + 1})")
   }
 }
+
+// These are all of Unicode's ways to end a line.
+test "it makes no difference how the lines end" (entries: Month) {
+  ending = each("\r\n", "\r", "\u{b}", "\u{c}", "\u{85}", "\u{2028}", "\u{2029}")
+  lines = List.filled_by(entries.size, i => entries[i].written(i + 1))
+  expect figures(lines.join(ending)) == figures(lines.join("\n"))
+}
+
+// These are about commas and units.
 
 type Thousandths = Int where -2_000_000 <= it <= 2_000_000
 type Column = List<Thousandths> where it.size < 31
@@ -224,6 +264,56 @@ test "commas between thousands change no figure" (amounts: Column) {
   whole = amounts + [0]
   expect figures(dated(whole.map(it => it.with_commas()), each(";", "\t", " ")))
     == whole.map(it => "{it}").join(" ")
+}
+
+type Awake = Int where 25 <= it <= 600
+type Sleep = Int where 0 <= it <= 24 * 4
+type Lengths = List<(Awake, Sleep, Units?)> where it.size < 31
+
+fn length(minutes: Int, units: Units) -> Text {
+  if minutes < 60 {
+    "{minutes} min"
+  } else {
+    "{minutes / 60}{units.hour}{minutes % 60}{units.minute}"
+  }
+}
+
+test "a night has the same figure whether or not its unit is written" (nights: Lengths) {
+  var awake: List<Text> = ["35"], slept: List<Text> = ["7.5"]
+  for (minutes, quarters, units) in nights {
+    awake.push(units.map(it => length(minutes, it)) else "{minutes}")
+    slept.push(units.map(it => length(15 * quarters, it)) else decimal(250 * quarters))
+  }
+
+  expect figures(dated(awake, " ")) == (["35"] + nights.map(night => "{night.0}")).join(" ")
+  expect figures(dated(slept, " "))
+    == (["7.5"] + nights.map(night => decimal(250 * night.1))).join(" ")
+}
+
+// These are about quotes.
+
+table Note | text: Str {
+  empty    | ""
+  ditto    | "\""
+  unclosed | "\"late"
+  inches   | "snow 6\""
+  quoted   | "\"hot, 28\""
+}
+
+type Noted = List<(Hours, Note)> where 1 <= it.size <= 31
+
+test "whatever quotes its notes have, a night gets its figure or its line is listed" (
+  nights: Noted,
+) {
+  separator = each(",", ";", "\t")
+  lines = List.filled_by(
+    nights.size,
+    i => "{i + 1} March 2026{separator}{nights[i].0}{separator}{nights[i].1.text}",
+  )
+  said = figures(lines.join("\n"))
+  for i, (hours, _) in nights {
+    expect said.words().list().get(i) == "{hours}"[..] or said.contains("(not line {i + 1})")
+  }
 }
 
 type Quoted = List<(Thousandths, Remark)> where 1 <= it.size <= 31
@@ -271,29 +361,7 @@ test "it makes no difference which of a table's cells are quoted" (
     == nights.map(night => "{night.0}").join(" ")
 }
 
-type Awake = Int where 25 <= it <= 600
-type Sleep = Int where 0 <= it <= 24 * 4
-type Lengths = List<(Awake, Sleep, Units?)> where it.size < 31
-
-fn length(minutes: Int, units: Units) -> Text {
-  if minutes < 60 {
-    "{minutes} min"
-  } else {
-    "{minutes / 60}{units.hour}{minutes % 60}{units.minute}"
-  }
-}
-
-test "a night has the same figure whether or not its unit is written" (nights: Lengths) {
-  var awake: List<Text> = ["35"], slept: List<Text> = ["7.5"]
-  for (minutes, quarters, units) in nights {
-    awake.push(units.map(it => length(minutes, it)) else "{minutes}")
-    slept.push(units.map(it => length(15 * quarters, it)) else decimal(250 * quarters))
-  }
-
-  expect figures(dated(awake, " ")) == (["35"] + nights.map(night => "{night.0}")).join(" ")
-  expect figures(dated(slept, " "))
-    == (["7.5"] + nights.map(night => decimal(250 * night.1))).join(" ")
-}
+// These are about times of day, zones and bedtimes.
 
 type ClockHour = Int where 1 <= it <= 12
 
@@ -316,11 +384,48 @@ test "a time of day or a second length of time never adds to a figure, or become
   expect figures("2026-03-01 {figure} / 2026-03-02 {clock} {words}") == "{alone} (not line 2)"
 }
 
-// These are all of Unicode's ways to end a line.
-test "it makes no difference how the lines end" (entries: Month) {
-  ending = each("\r\n", "\r", "\u{b}", "\u{c}", "\u{85}", "\u{2028}", "\u{2029}")
-  lines = List.filled_by(entries.size, i => entries[i].written(i + 1))
-  expect figures(lines.join(ending)) == figures(lines.join("\n"))
+table Zone | mark: Str {
+  local    | ""
+  colon    | " -05:00"
+  west     | " -0500"
+  east     | " +1000"
+  joined   | "+0100"
+  named    | " +0000 UTC"
+  from_gmt | " GMT -0500"
+}
+
+// A row may lack its time, its figure or both. Its time is in minutes, and is never so early that
+// the night is moved.
+type Stamped = List<(Late?, Hours?)> where it.size < 28
+type Late = Int where 6 * 60 <= it < 24 * 60
+
+test "a table's time of day is never a figure, whichever rows have a time or a figure" (
+  earlier: Stamped,
+  last_time: Late,
+  zone: Zone,
+  has_seconds: Bool,
+  has_remarks: Bool,
+) {
+  separator = each(",", ", ", ";", "\t")
+  nights = earlier + [(some(last_time), some(7))]
+  var text = "Date{separator}Hours\n", listed = List<Text>()
+  for i, (time, hours) in nights {
+    text.add("2026-03-{(i + 1).zero_pad(2)}")
+    if time is some(minutes) {
+      text.add(" {(minutes / 60).zero_pad(2)}:{(minutes % 60).zero_pad(2)}")
+      text.add("{if has_seconds { ":00" } else { "" }}{zone.mark}")
+      if hours is none { listed.push("(not line {i + 2})") }
+    }
+
+    if hours is some(figure) {
+      text.add("{separator}{figure}{if has_remarks { " hot" } else { "" }}")
+    }
+
+    text.add("\n")
+  }
+
+  expect figures(text)
+    == (nights.map(night => night.1.map(it => "{it}") else "_") + listed).join(" ")
 }
 
 // This is in minutes from the midnight that begins a night's date, so from 18:00 to 05:59.
@@ -385,6 +490,21 @@ test "a time in another column or in a remark moves no night" (nights: Wakings) 
     == (nights.map(night => "{night.1}") + ["7"]).join(" ")
 }
 
+test "it makes no difference whether a zone has a colon" (nights: Bedtimes, evening: Evening) {
+  pattern = each(
+    "2026-03-DD HH:MM ZONE,#",
+    "2026-03-DDTHH:MM:00 ZONE,#",
+    "2026-03-DD hh:MM AP ZONE,#",
+    "2026-03-DD HH:MM ZONE #",
+    "2026-03-DDTHH:MM ZONE # hot",
+  ).replace("ZONE", each("-0500", "+0100", "-05:00"))
+  all = nights + [(evening, 7)]
+  lines = List.filled_by(all.size, i => stamped(pattern, i + 1, all[i].0, all[i].1))
+  expect figures(lines.join("\n")) == all.map(night => "{night.1}").join(" ")
+}
+
+// These are about second nights.
+
 type Pairs = List<(Amount, Amount?)> where 1 <= it.size <= 15
 
 // Gives what `figures` should say if each line's first night is kept, and the rest is named.
@@ -400,10 +520,6 @@ fn first_nights(pairs: [(Amount, Amount?)], step: Int) -> Text {
   }
 
   ([meant(entries)] + named).join(" ")
-}
-
-fn Style.on(self, day: Int) -> Text {
-  @pattern.replace("DD", day.zero_pad(2)).replace("D", "{day}")
 }
 
 test "where two lines have run together, the first night is kept whole and the line is named" (
@@ -448,110 +564,4 @@ test "a start and an end date before the figure are one night" (pairs: Pairs, st
     i => "{style.on(i + 1)}{joint}{style.on(i + 2)}{lead}{pairs[i].0.written()}",
   )
   expect figures(lines.join("\n")) == first_nights(pairs.map(pair => (pair.0, none)), 1)
-}
-
-table Zone | mark: Str {
-  local    | ""
-  colon    | " -05:00"
-  west     | " -0500"
-  east     | " +1000"
-  joined   | "+0100"
-  named    | " +0000 UTC"
-  from_gmt | " GMT -0500"
-}
-
-// A row may lack its time, its figure or both. Its time is in minutes, and is never so early that
-// the night is moved.
-type Stamped = List<(Late?, Hours?)> where it.size < 28
-type Late = Int where 6 * 60 <= it < 24 * 60
-
-test "a table's time of day is never a figure, whichever rows have a time or a figure" (
-  earlier: Stamped,
-  last_time: Late,
-  zone: Zone,
-  has_seconds: Bool,
-  has_remarks: Bool,
-) {
-  separator = each(",", ", ", ";", "\t")
-  nights = earlier + [(some(last_time), some(7))]
-  var text = "Date{separator}Hours\n", listed = List<Text>()
-  for i, (time, hours) in nights {
-    text.add("2026-03-{(i + 1).zero_pad(2)}")
-    if time is some(minutes) {
-      text.add(" {(minutes / 60).zero_pad(2)}:{(minutes % 60).zero_pad(2)}")
-      text.add("{if has_seconds { ":00" } else { "" }}{zone.mark}")
-      if hours is none { listed.push("(not line {i + 2})") }
-    }
-
-    if hours is some(figure) {
-      text.add("{separator}{figure}{if has_remarks { " hot" } else { "" }}")
-    }
-
-    text.add("\n")
-  }
-
-  expect figures(text)
-    == (nights.map(night => night.1.map(it => "{it}") else "_") + listed).join(" ")
-}
-
-test "it makes no difference whether a zone has a colon" (nights: Bedtimes, evening: Evening) {
-  pattern = each(
-    "2026-03-DD HH:MM ZONE,#",
-    "2026-03-DDTHH:MM:00 ZONE,#",
-    "2026-03-DD hh:MM AP ZONE,#",
-    "2026-03-DD HH:MM ZONE #",
-    "2026-03-DDTHH:MM ZONE # hot",
-  ).replace("ZONE", each("-0500", "+0100", "-05:00"))
-  all = nights + [(evening, 7)]
-  lines = List.filled_by(all.size, i => stamped(pattern, i + 1, all[i].0, all[i].1))
-  expect figures(lines.join("\n")) == all.map(night => "{night.1}").join(" ")
-}
-
-table Smudge  | text: Str {
-  range       | "6-7"
-  clock_range | "6:30-7:00"
-  ish         | "7ish"
-  clock_ish   | "7:30ish"
-  out_of_ten  | "7/10"
-  roughly     | "~7"
-  queried     | "7?"
-  too_long    | "7h 75m"
-  in_words    | "7 and a half"
-  with_unit   | "6-7 hours"
-}
-
-table Aside | text: Str {
-  wakings   | "2 wakings"
-  beer      | "1 beer"
-  awake     | "3 awake"
-  nap       | "1.5 h nap"
-}
-
-type Scrawl = legible(Hours) | smudged(Smudge)
-type Scrawled = List<(Scrawl, Aside?)> where 1 <= it.size <= 31
-
-test "however many figures can't be read, each is listed, and no remark's number is tested" (
-  nights: Scrawled,
-) {
-  (lead, joint) = (each(" ", ": ", " - ", ", "), each(" ", ", ", " - ", "; "))
-  var text = "", kept = List<Int>(), listed = List<Int>()
-  for i, (sleep, aside) in nights {
-    text.add("2026-03-{(i + 1).zero_pad(2)}{lead}")
-    match sleep {
-      :legible(hours) => {
-        text.add("{hours}")
-        kept.push(1000 * hours)
-      }
-      :smudged(smudge) => {
-        text.add(smudge.text)
-        listed.push(i + 1)
-      }
-    }
-
-    text.add("{aside.map(it => "{joint}{it.text}") else ""}\n")
-  }
-
-  found = Reading(Paste { text })
-  expect (found.diary()?.figures() else []).map(it => it.units) == kept
-  expect found.left_out.map(it => it.line) == listed
 }

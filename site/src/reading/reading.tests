@@ -1,11 +1,6 @@
-import json
 import time
 import /site/src/rules/helpers { day_of }
-
-fn nights(paste: Paste) -> List<Text> {
-  found = Reading(paste).diary() else return []
-  found.nights.map(night => "{time.Date.from_day_number(night.day)} {night.figure}")
-}
+import ./pasting { nights }
 
 test "the same diary is read from each kind of text" {
   text = each(
@@ -39,58 +34,6 @@ test "each line that's left out is reported" {
   ]
 }
 
-test "a bare list needs its first date, and a blank line in it is a missing night" {
-  paste = Paste { text: "\nHours\n-\n7\n\n-\n6,5\n" }
-  expect Reading(paste).outcome == :needs_first_date
-  expect Reading(Paste { ..paste, first_date: time.Date.of(26, 3, 1) }).outcome == :needs_first_date
-  expect nights(Paste { ..paste, first_date: time.Date.of(2026, 3, 1) })
-    == ["2026-03-01 7.000", "2026-03-04 6.500"]
-}
-
-test "any column of figures can be chosen" {
-  paste = Paste { text: "Date,Hours,Note,Wakings\n2026-03-01,7,hot,2" }
-  expect Reading(paste).columns.map(column => column.name) == ["Hours", "Wakings"]
-  expect nights(Paste { ..paste, column: 3 }) == ["2026-03-01 2.000"]
-  expect nights(Paste { ..paste, column: 9 }) == ["2026-03-01 7.000"]
-}
-
-test "a column that an earlier version saved is still the one that's read" {
-  (first, second, column) = each(
-    (" - 7 2", " - 6 4", 3),
-    (" 7h 45m 2 85", " 6h 30m 4 70", 3),
-    (" - 2 7", " - 4 6", 2),
-    (" slept 7 mood 2", " slept 6 mood 4", 4),
-    (", 7h 45m, 85, 2", ", 6h 30m, 70, 4", 3),
-  )
-  text = json.encode("2026-03-01{first}\n2026-03-02{second}")
-  saved = json.decode_saved<Paste>("\{\"text\":{text},\"column\":{column}}")
-  expect nights(saved) == ["2026-03-01 2.000", "2026-03-02 4.000"]
-  expect Reading(Paste { ..saved, column: 1 }).column?.index == 1
-}
-
-test "the order of a date can be overruled, and is only in question if it matters" {
-  expect nights(Paste { text: "3/1/2026 7", order: :month_first }) == ["2026-03-01 7.000"]
-  expect Reading(Paste { text: "3/1/2026 7\n3/13/2026 7" }).unclear_order == :month_first
-  expect Reading(Paste { text: "2026-03-01 7" }).unclear_order is none
-}
-
-test "a zero is a figure, unless it's said to mean a missing night" {
-  paste = Paste { text: "2026-03-01 7\n2026-03-02 0" }
-  expect nights(paste) == ["2026-03-01 7.000", "2026-03-02 0.000"]
-  expect nights(Paste { ..paste, zero_is_missing: true }) == ["2026-03-01 7.000"]
-}
-
-test "a chosen unit only applies while there are plain numbers to go with it" {
-  expect nights(Paste { text: "2026-03-01 7:30", unit: :minutes }) == ["2026-03-01 7.500"]
-  expect nights(Paste { text: "2026-03-01 7\n2026-03-02 45 min", unit: :hours })
-    == ["2026-03-01 7.000", "2026-03-02 0.750"]
-}
-
-test "a diary may span ten years, and no more" {
-  expect nights(Paste { text: "2016-01-01 7\n2025-12-31 7" }).size == 2
-  expect Reading(Paste { text: "2016-01-01 7\n2026-01-01 7" }).outcome is :too_long(_, _)
-}
-
 test "every written night is kept or reported, and no blank one is kept" (lines: List<(u8, u16?)>) {
   separator = each(",", ";", "\t", " ")
   var text = "", expected = Map<u8, Text>()
@@ -105,7 +48,11 @@ test "every written night is kept or reported, and no blank one is kept" (lines:
     == lines.count(line => line.1 is not none)
 }
 
-test "no text makes it panic" (paste: Paste) { expect nights(paste).size <= paste.text.size }
+test "a zero is a figure, unless it's said to mean a missing night" {
+  paste = Paste { text: "2026-03-01 7\n2026-03-02 0" }
+  expect nights(paste) == ["2026-03-01 7.000", "2026-03-02 0.000"]
+  expect nights(Paste { ..paste, zero_is_missing: true }) == ["2026-03-01 7.000"]
+}
 
 test "a short year is from 1970 to 2069" {
   expect nights(Paste { text: "13/3/69 7" }) == ["2069-03-13 7.000"]
@@ -120,3 +67,10 @@ test "a date is from 1900 to 2199" {
   expect nights(Paste { text }) == [kept]
   expect Reading(Paste { text }).left_out == [LeftOut { line, reason: :no_date }]
 }
+
+test "a diary may span ten years, and no more" {
+  expect nights(Paste { text: "2016-01-01 7\n2025-12-31 7" }).size == 2
+  expect Reading(Paste { text: "2016-01-01 7\n2026-01-01 7" }).outcome is :too_long(_, _)
+}
+
+test "no text makes it panic" (paste: Paste) { expect nights(paste).size <= paste.text.size }
