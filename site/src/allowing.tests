@@ -1,14 +1,12 @@
 import test_tabs { BrowserTab, TestColor, css, open_tab, role, wait }
-import time
-import ./pointing {
-  color, face, in_force, mark_change, nightly, open_with_diary, pixel, point, read_night, set_aside,
-  wind_to, written,
+import ./page_helpers {
+  color, face, in_force, key_ends, mark_change, moon_card, nightly, open_with_diary, pixel, point,
+  read_night, rising, set_aside, typed_out, week_card, week_switch, wind_to, written,
 }
 
 with test_tabs
 
 const with_a_typo = "2026-03-02 7\n2026-03-03 6\n2026-03-04 75\n2026-03-06 8"
-const week_card = ".duel article:last-of-type"
 
 fn take_back(tab: BrowserTab, allowance: Str) {
   tab.click("Take back: {allowance}")
@@ -36,7 +34,7 @@ test "a night that's set aside is counted apart, averaged nowhere, and still rea
   expect read_night(tab, 2) == "Wednesday 4 Mar 2026: 75, set aside"
   expect read_night(tab, 3) == "Thursday 5 Mar 2026: not recorded"
   expect read_night(tab, 4) == "Friday 6 Mar 2026: 8"
-  expect tab.texts(css(".legend button span")).filter(it => it != "") == ["6.00", "8.00"]
+  expect key_ends(tab) == ["6.00", "8.00"]
 }
 
 // The full moon is on the night of 3 March, which goes at the top.
@@ -84,6 +82,21 @@ test "nights that are set aside make a break, or shorten the diary, as missing o
   take_back(tab, "10 Feb 2026 to 14 Feb 2026 set aside")
   set_aside(tab, "2026-01-01", "2026-01-01")
   expect tab.has_text(css(".reasons"), "this diary needs 1 more.")
+}
+
+test "setting some weeks aside doesn't turn the moon into a trend" {
+  set_time_limit(2m)
+
+  // These count from 5 January, so the first run is of 1 to 5 January.
+  later = written(147, night => if [-4, 25, 55, 84, 114, 143].any(run => 0 <= night - run < 5) {
+    5
+  } else {
+    7
+  })
+
+  tab = open_with_diary(later + "2026-01-01,5\n2026-01-02,5\n2026-01-03,5\n2026-01-04,5")
+  set_aside(tab, "2026-02-04", "2026-02-28")
+  expect tab.texts(css(".verdict h2")) == ["It looks like the moon."]
 }
 
 fn restless(night: Int) -> Int {
@@ -165,11 +178,11 @@ test "only a night in play is offered, until Escape or a turn of the dial" {
 }
 
 test "a figure that's far out is pointed out, and stays in play until it's set aside" {
-  var text = ""
-  for night in 0..89 {
-    figure = if night == 40 { 75 } else if night == 50 { 0 } else { 6 + night % 2 * 2 }
-    text.add("{time.Date.from_day_number(20_454 + night)} {figure}\n")
-  }
+  text = typed_out("2026-01-01", "2026-03-30", night => match night {
+    40 => 75
+    50 => 0
+    else => 6 + night % 2 * 2
+  })
 
   tab = open_with_diary(text)
   expect tab.texts(css(".outliers span")) == ["10 Feb 2026: 75"] and in_force(tab).is_empty()
@@ -181,15 +194,9 @@ test "a figure that's far out is pointed out, and stays in play until it's set a
   expect in_force(tab) == ["10 Feb 2026 set aside", "20 Feb 2026 set aside"]
 }
 
-fn rising() -> BrowserTab {
-  open_with_diary(
-    "2026-03-02 5\n2026-03-03 6\n2026-03-04 7\n2026-03-05 8\n2026-03-06 9\n2026-03-07 10"
-  )
-}
-
 test "a change levels the figures that are averaged, and a night reads both of its own" {
   set_time_limit(2m)
-  tab = rising()
+  tab = open_with_diary(rising)
   mark_change(tab, "2026-03-05")
   expect tab.texts(css("{week_card} .value"))
     == ["6.50", "7.50", "8.50", "6.50", "7.50", "8.50", "–"]
@@ -201,7 +208,7 @@ test "a change levels the figures that are averaged, and a night reads both of i
 
 test "a change is marked on the coil, which is colored and shuffled by the adjusted figures" {
   set_time_limit(2m)
-  tab = rising()
+  tab = open_with_diary(rising)
   wind_to(tab, 7.0)
   (pitch, mark) = (0.45 * 7.0 / 13.0, TestColor { r: 141, g: 255, b: 122, a: 255 })
   mark_change(tab, "2026-03-05")
@@ -237,7 +244,6 @@ test "a change is refused with its reason" {
   expect in_force(tab) == [5, 9, 3, 4, 6].map(date => "Change on {date} Mar 2026")
 }
 
-const week_switch = role(:switch, "Allow for the week")
 const week_offer = role(:button, "Allow for the week")
 
 test "the week's card has its averages from after the changes, and before it's allowed for" {
@@ -262,7 +268,7 @@ test "the verdict offers to allow for the week, which shows the night owl's moon
   wait(100ms)
   at_first = tab.texts(css(".findings"))
   expect tab.texts(css(".duel header")) == ["The moon Could be chance", "The week Suggested"]
-  count = tab.texts(css(".duel article:first-of-type p"))[0].cut_text("which ").1 else ""
+  count = tab.texts(css("{moon_card} p"))[0].cut_text("which ").1 else ""
   tab.click(week_offer)
   wait(100ms)
   expect tab.texts(css(".verdict h2")) == ["It looks like the moon."]
@@ -289,19 +295,4 @@ test "the offer is made only if the week is suggested and the moon isn't" {
   )
   expect tab.count(css(".duel article.suggested")) == (sunday + full_moon) / 6
   expect tab.is_visible(week_offer) == (sunday > full_moon)
-}
-
-test "setting some weeks aside doesn't turn the moon into a trend" {
-  set_time_limit(2m)
-
-  // These count from 5 January, so the first run is of 1 to 5 January.
-  later = written(147, night => if [-4, 25, 55, 84, 114, 143].any(run => 0 <= night - run < 5) {
-    5
-  } else {
-    7
-  })
-
-  tab = open_with_diary(later + "2026-01-01,5\n2026-01-02,5\n2026-01-03,5\n2026-01-04,5")
-  set_aside(tab, "2026-02-04", "2026-02-28")
-  expect tab.texts(css(".verdict h2")) == ["It looks like the moon."]
 }

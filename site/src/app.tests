@@ -1,5 +1,5 @@
 import test_tabs { css, open_tab, wait }
-import ./pointing { set_aside }
+import ./page_helpers { set_aside }
 
 with test_tabs
 

@@ -1,5 +1,5 @@
 import test_tabs { css, open_tab, wait }
-import ./pointing { color, days_shown, dial_angle, face, pixel, point }
+import ./page_helpers { color, days_shown, dial_angle, face, pixel, point }
 
 with test_tabs
 
@@ -79,6 +79,18 @@ test "a period can be typed, and one that's off the dial is turned down" {
   expect tab.is_visible("The dial takes a number of days from 2 to 90.")
 }
 
+test "typing the moon's period as it's shown winds to the moon itself, and 29.5 doesn't" {
+  (typed, is_moon) = each(("29,53", true), ("29.5", false))
+  tab = open_tab("/")
+  tab.set_reduced_motion(true)
+  wait(100ms)
+  tab.click("Week")
+  tab.type("Days a turn", typed)
+  tab.press("enter")
+  expect tab.attribute("Moon", "aria-pressed") == "{is_moon}"
+  expect tab.texts(css(".readout"))[0].ends_with("Suggested.") == is_moon
+}
+
 test "a preset glides to its period, unless the dial is turned on the way" {
   tab = open_tab("/")
   tab.set_frame_rate(10)
@@ -109,16 +121,4 @@ test "the dial snaps to a mark that's close, and to no other" {
   expect days_shown(tab) == 7.0
   point(tab, dial_angle(7.3), 0.78)
   expect days_shown(tab).is_near(7.3, 0.05)
-}
-
-test "typing the moon's period as it's shown winds to the moon itself, and 29.5 doesn't" {
-  (typed, is_moon) = each(("29,53", true), ("29.5", false))
-  tab = open_tab("/")
-  tab.set_reduced_motion(true)
-  wait(100ms)
-  tab.click("Week")
-  tab.type("Days a turn", typed)
-  tab.press("enter")
-  expect tab.attribute("Moon", "aria-pressed") == "{is_moon}"
-  expect tab.texts(css(".readout"))[0].ends_with("Suggested.") == is_moon
 }

@@ -1,5 +1,5 @@
 import test_tabs { BrowserTab, css, open_tab }
-import ./pointing { nightly, open_with_diary }
+import ./page_helpers { nightly, open_with_diary }
 
 with test_tabs
 

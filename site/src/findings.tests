@@ -1,7 +1,8 @@
 import test_tabs { BrowserTab, css, open_tab, role, wait }
-import time
-import ./pointing { color, days_shown, dial_angle, nightly, open_with_diary, wind_to, written }
-import ./rules/helpers { new_year }
+import ./page_helpers {
+  color, days_shown, dial_angle, moon_card, nightly, open_with_diary, typed_out, week_card, wind_to,
+  written,
+}
 
 with test_tabs
 
@@ -59,9 +60,6 @@ test "one diary's verdict is never shown over another" {
   wait(100ms)
   expect verdict_of(tab)[0] == "No clear sign of the moon."
 }
-
-const moon_card = ".duel article:first-of-type"
-const week_card = ".duel article:last-of-type"
 
 test "the week's card has each weekday's average, which a missing Sunday doesn't lower" {
   tab = open_with_diary(written(140, bad_sundays))
@@ -186,13 +184,13 @@ test "one bad night a fortnight is named, and the week is shown as its echo" {
   expect tab.texts(css("{week_card} header")) == ["The week Echo of 14 days"]
 }
 
-// Writes a line for each night from 1 January 2026, with no header.
-fn from_new_year(count: Size, figure_on: fn(Int) -> Int) -> Text {
-  List.filled_by(count, i => "{time.Date.from_day_number(new_year + i)} {figure_on(i)}\n").join("")
-}
-
 test "a 15-day rota is named, and the moon is shown as its echo" {
-  tab = open_with_diary(from_new_year(150, night => if (night + 10) % 15 < 8 { 5 } else { 7 }))
+  tab = open_with_diary(typed_out("2026-01-01", "2026-05-30", night => if (night + 10) % 15 < 8 {
+    5
+  } else {
+    7
+  }))
+
   expect tab.texts(css(".about"))[0].starts_with("Your diary · Nightly figure 150 nights")
   expect verdict_of(tab)[0] == "Probably not the moon. It looks like a cycle of 15 days."
   expect verdict_of(tab)[1]
@@ -202,7 +200,12 @@ test "a 15-day rota is named, and the moon is shown as its echo" {
 }
 
 test "a lasting gain is no rhythm, and the periods that it lights up are shown as its echoes" {
-  tab = open_with_diary(from_new_year(120, night => if night < 60 { 5 } else { 7 }))
+  tab = open_with_diary(typed_out("2026-01-01", "2026-04-30", night => if night < 60 {
+    5
+  } else {
+    7
+  }))
+
   expect verdict_of(tab)[0] == "No clear sign of the moon."
   expect tab.count(css(".verdict button, .standing.suggested")) == 0
   expect tab.texts(css(".ranking tbody tr"))[..2]

@@ -1,6 +1,6 @@
 import test_tabs { TestColor, open_tab, wait }
 import ./examples { Example }
-import ./pointing { color, dial_angle, open_with_diary, wind_to, written }
+import ./page_helpers { color, dial_angle, open_with_diary, wind_to, written }
 import ./rules/scan { Scan }
 
 with test_tabs

@@ -1,12 +1,12 @@
-import test_tabs { BrowserTab, css, open_tab, role, wait }
-import ./pointing { in_force, mark_change, nightly, open_with_diary, set_aside }
+import test_tabs { BrowserTab, css, open_tab, wait }
+import ./page_helpers {
+  in_force, mark_change, nightly, open_with_diary, rising, set_aside, week_switch,
+}
 
 with test_tabs
 
-const rising = "2026-03-02 5\n2026-03-03 6\n2026-03-04 7\n2026-03-05 8\n2026-03-06 9\n2026-03-07 10"
 const april = "2026-04-01 7\n2026-04-02 6"
 const both: List<Text> = ["Change on 5 Mar 2026", "7 Mar 2026 set aside"]
-const week_switch = role(:switch, "Allow for the week")
 
 fn with_both() -> BrowserTab {
   tab = open_with_diary(rising)
@@ -85,6 +85,18 @@ test "an allowance that's dropped stays so, even if a later edit would fit it" {
   expect in_force(tab) == [both[0]]
 }
 
+test "the notice names five dropped allowances and counts the rest, and Undo brings back them all" {
+  set_time_limit(3m)
+  tab = open_with_diary(nightly("2026-03-01", "2026-03-10"))
+  for date in 2..=8 { set_aside(tab, "2026-03-0{date}", "2026-03-0{date}") }
+  save(tab, "2026-03-01 7")
+  made = List.filled_by(7, i => "{i + 2} Mar 2026 set aside")
+  named = made[..5].map(it => "“{it}”").join(", ")
+  expect tab.is_visible("Your diary was changed. 7 allowances were dropped: {named}, and 2 more.")
+  tab.click("Undo")
+  expect in_force(tab) == made
+}
+
 test "erasing the diary erases its allowances, and Undo brings them back" {
   set_time_limit(2m)
   tab = with_both()
@@ -139,16 +151,4 @@ test "a diary that couldn't be saved still takes allowances" {
   save(tab, rising)
   mark_change(tab, "2026-03-05")
   expect in_force(tab) == [both[0]] and tab.has_text(css(".about"), "6 nights from 2 Mar")
-}
-
-test "the notice names five dropped allowances and counts the rest, and Undo brings back them all" {
-  set_time_limit(3m)
-  tab = open_with_diary(nightly("2026-03-01", "2026-03-10"))
-  for date in 2..=8 { set_aside(tab, "2026-03-0{date}", "2026-03-0{date}") }
-  save(tab, "2026-03-01 7")
-  made = List.filled_by(7, i => "{i + 2} Mar 2026 set aside")
-  named = made[..5].map(it => "“{it}”").join(", ")
-  expect tab.is_visible("Your diary was changed. 7 allowances were dropped: {named}, and 2 more.")
-  tab.click("Undo")
-  expect in_force(tab) == made
 }

@@ -1,9 +1,8 @@
-import test_tabs { BrowserTab, TestColor, css, open_tab, role, wait }
-import time
-import ./pointing {
-  color, days_shown, face, in_force, mark_change, open_with_diary, read_night, set_aside, wind_to,
+import test_tabs { BrowserTab, TestColor, css, open_tab, wait }
+import ./page_helpers {
+  color, days_shown, face, in_force, key_ends, mark_change, open_with_diary, read_night, rising,
+  set_aside, typed_out, week_switch, wind_to,
 }
-import ./rules/helpers { day_of }
 
 with test_tabs
 
@@ -12,10 +11,6 @@ const dimmest = TestColor { r: 40, g: 48, b: 104, a: 255 }
 const brightest = TestColor { r: 255, g: 244, b: 204, a: 255 }
 
 fn is_on(tab: BrowserTab) -> Bool { tab.attribute("Smooth", "aria-pressed") == "true" }
-
-fn key_ends(tab: BrowserTab) -> List<Text> {
-  tab.texts(css(".legend button span")).filter(it => it != "")
-}
 
 fn smoothed_week(text: Str) -> BrowserTab {
   tab = open_with_diary(text)
@@ -144,9 +139,7 @@ test "a night reads its smoothed figure last, and only while Smooth is on" {
 
 test "it's the adjusted figures that are smoothed, while a change is marked" {
   set_time_limit(2m)
-  tab = smoothed_week(
-    "2026-03-02 5\n2026-03-03 6\n2026-03-04 7\n2026-03-05 8\n2026-03-06 9\n2026-03-07 10"
-  )
+  tab = smoothed_week(rising)
   mark_change(tab, "2026-03-05")
   expect smoothed_figures(tab, 6) == ["7", "7.5", "7.5", "7.5", "7.5", "8"]
   expect reds(tiles(tab, 6)) == [40, 160, 160, 160, 160, 255]
@@ -179,14 +172,9 @@ test "a night that's missing or set aside has no smoothed figure, and is in no o
   ]
 }
 
+// The diary begins on a Thursday.
 fn long_sundays() -> Text {
-  var text = ""
-  for day in day_of("2026-01-01")..=day_of("2026-03-30") {
-    date = time.Date.from_day_number(day)
-    text.add("{date} {if date.weekday() == 7 { 9 } else { 6 }}\n")
-  }
-
-  text
+  typed_out("2026-01-01", "2026-03-30", night => if night % 7 == 3 { 9 } else { 6 })
 }
 
 test "Smooth changes no finding or score, starts no scan and doesn't turn the dial" {
@@ -214,8 +202,6 @@ test "Smooth changes no finding or score, starts no scan and doesn't turn the di
 test "a long Sunday spreads to the nights beside it, until the week is allowed for" {
   set_time_limit(3m)
   tab = smoothed_week(long_sundays())
-
-  // The diary begins on a Thursday.
   expect smoothed_figures(tab, 89) == List<Text>.filled_by(89, night => if night == 88 {
     "7.5"
   } else if night % 7 is 2..=4 {
@@ -224,7 +210,7 @@ test "a long Sunday spreads to the nights beside it, until the week is allowed f
     "6"
   })
 
-  tab.click(role(:switch, "Allow for the week"))
+  tab.click(week_switch)
   expect read_night(tab, 3) == "Sunday 4 Jan 2026: 9, adjusted to 6.438, smoothed to 6.438"
 }
 

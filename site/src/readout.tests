@@ -1,5 +1,5 @@
 import test_tabs { BrowserTab, css }
-import ./pointing { color, face, open_with_diary, pixel, point, wind_to, written }
+import ./page_helpers { color, face, open_with_diary, pixel, point, week_card, wind_to, written }
 import ./rules/helpers { diary_of }
 import ./rules/scan { Scan }
 
@@ -52,7 +52,7 @@ test "the readout counts the shuffles beaten at the dial's winding, as the card 
 
   beaten = scan.rivals_beaten_at(period.week)
   expect 0 < beaten < 200
-  expect tab.has_text(css(".duel article:last-of-type"), "beats {beaten} of 200 shuffles")
+  expect tab.has_text(css("{week_card}"), "beats {beaten} of 200 shuffles")
 }
 
 test "pointing at a night names it, until the pointer leaves" {
