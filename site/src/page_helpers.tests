@@ -9,6 +9,7 @@ pub const week_switch = role(:switch, "Allow for the week")
 pub const moon_card = ".duel article:first-of-type"
 pub const week_card = ".duel article:last-of-type"
 
+pub const two_nights = "2026-03-01 7.5\n2026-03-04 6"
 pub const rising =
   "2026-03-02 5\n2026-03-03 6\n2026-03-04 7\n2026-03-05 8\n2026-03-06 9\n2026-03-07 10"
 
@@ -44,6 +45,16 @@ pub fn open_with_diary(text: Str) -> BrowserTab {
   wait(100ms)
   tab
 }
+
+// Pastes into the editor, and leaves it open.
+pub fn start_with(text: Str) -> BrowserTab {
+  tab = open_tab("/")
+  tab.click("Paste my diary")
+  tab.paste("Nightly figures", text)
+  tab
+}
+
+pub fn preview_of(tab: BrowserTab) -> List<Text> { tab.texts(css(".preview p, .preview li")) }
 
 pub fn wind_to(tab: BrowserTab, days: F64) {
   tab.type("Days a turn", "{days}")
