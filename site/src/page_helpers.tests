@@ -10,6 +10,7 @@ pub const moon_card = ".duel article:first-of-type"
 pub const week_card = ".duel article:last-of-type"
 
 pub const two_nights = "2026-03-01 7.5\n2026-03-04 6"
+
 pub const rising =
   "2026-03-02 5\n2026-03-03 6\n2026-03-04 7\n2026-03-05 8\n2026-03-06 9\n2026-03-07 10"
 

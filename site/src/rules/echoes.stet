@@ -1,5 +1,9 @@
 // One rhythm lights up the dial in several places. A weekly one makes two spokes at 14 days, and
 // one at 3.5. This picks out the rhythm itself, and marks the others as its echoes.
+//
+// The periods that pass are judged one by one, from the likeliest down. Each is an echo of a rhythm
+// that's already named, or else of a trend, or else it's named too. Then its spoke is taken out of
+// the diary, and the rest are put in order again. The numbers are explained in tuning.stet.
 import ./coil { Winding }
 import ./diary { Diary }
 import ./finding { Finding, Source }
@@ -7,13 +11,17 @@ import ./period { Period }
 import ./remainder { Remainder }
 import ./spokes { Spoke }
 import ./trend
+import ./tuning
 import ./wedges
 
 // A period that passes, and its spoke in what the rhythms so far have left of the diary.
 data Candidate { found: Finding, spoke: Spoke }
 
-// Returns, for each of the findings, what it's an echo of. Those that pass are judged one by one,
-// and each that's a rhythm has its spoke taken out before the next is chosen.
+// A suspect is the moon or the week. It gets the credit first, unless a period that fits better
+// accounts for it. A higher rank is judged sooner.
+type Rank = outdone_suspect | other_period | suspect
+
+// Returns, for each of the findings, what it's an echo of.
 pub fn sources(diary: Diary, findings: [Finding]) -> List<Source?> {
   claim result.size == findings.size
 
@@ -34,50 +42,47 @@ pub fn sources(diary: Diary, findings: [Finding]) -> List<Source?> {
   findings.map(it => echoes.get(it.period.units))
 }
 
-// A rhythm's own period has both the best spoke and a lopsided coil. Half of it is as lopsided if
-// the spoke is thin, so longer periods are favored.
 fn likeliest_last(rest: Remainder, findings: [Finding]) -> List<Candidate> {
   all = findings.map(found => Candidate { found, spoke: spokes.best(rest, found.period) })
-  all.sorted_by(it => {
-    tried = it.found.period
-    (precedence(rest, it, all), it.spoke.merit * rest.pull(tried) * period.days(tried).pow(0.75))
-  })
+  all.sorted_by(it => (Int(it.rank(rest, all)), it.likelihood(rest)))
 }
 
-// The moon and the week get the credit first, unless a period that fits better accounts for them.
-// Then they come after all the others.
-fn precedence(rest: Remainder, suspect: Candidate, all: [Candidate]) -> Int {
-  named = suspect.found.period
-  if not period.is_named(named) { return 1 }
+// A rhythm's own period has both the best spoke and a lopsided coil.
+fn Candidate.likelihood(self, rest: Remainder) -> F64 {
+  @spoke.merit * rest.pull(@found.period) * period.days(@found.period).pow(tuning.length_power)
+}
+
+fn Candidate.rank(self, rest: Remainder, all: [Candidate]) -> Rank {
+  named = @found.period
+  if not period.is_named(named) { return :other_period }
 
   // The week is any pattern of weekdays, and not only one run of them.
-  merit = if named == period.week { held_by_shape(rest, named) } else { suspect.spoke.merit }
+  merit = if named == period.week { held_by_shape(rest, named) } else { @spoke.merit }
   better = all.map(it => it.spoke).filter(other => {
-    is_beside = 5 * (other.period.units - named.units).abs() < named.units
-    other.merit > 1.25 * merit
-      or (is_beside and other.merit > merit and other.outdoes(suspect.spoke, rest))
+    is_beside = tuning.beside_parts * (other.period.units - named.units).abs() < named.units
+    other.merit > tuning.clearly_better * merit
+      or (is_beside and other.merit > merit and other.outdoes(@spoke, rest))
   })
 
   left = better.map(it => without(rest, [it]).score_at(named))
-  if left.any(it => finding.has_faded(suspect.found.score, it)) { 0 } else { 2 }
+  if left.any(it => finding.has_faded(@found.score, it)) { :outdone_suspect } else { :suspect }
 }
 
 // Returns the period of the rhythm that a candidate passes only because of.
 fn rhythm_behind(whole: Remainder, rhythms: [Spoke], next: Candidate) -> Period? {
   if rhythms.is_empty() { return none }
   (found, spoke) = (next.found, next.spoke)
-
-  // A spoke's edges are never quite exact, so one that's slight beside it may be just its crumbs.
-  is_slight = rhythms.any(it => 16.0 * spoke.merit < it.merit)
+  may_be_crumbs = rhythms.any(it => tuning.crumb_parts * spoke.merit < it.merit)
 
   // One rhythm makes the shuffles harder to beat, so a second that's really there may fail the test
-  // without it. But its spoke is then plain in what's left.
-  is_plain =
-    spoke.is_clear() and (spoke.is_thin() or 3.0 * spoke.merit > without(whole, rhythms).squares())
+  // without it. But its spoke then stands out in what's left.
+  stands_out = spoke.is_clear()
+    and (spoke.is_thin()
+      or tuning.standing_out_parts * spoke.merit > without(whole, rhythms).squares())
   for i, rhythm in rhythms {
     left = without(whole, rhythms[..i + 1]).score_at(found.period)
     if finding.has_faded(found.score, left)
-        and (is_slight or not (is_plain or found.would_pass_with(left))) {
+        and (may_be_crumbs or not (stands_out or found.would_pass_with(left))) {
       return rhythm.period
     }
   }
@@ -92,7 +97,12 @@ fn rhythm_behind(whole: Remainder, rhythms: [Spoke], next: Candidate) -> Period?
 // multiples. A second rhythm near one of those drifts against the first, so its spoke explains more
 // than that shape can. The moon or the week need only explain most of it.
 fn is_part_of(rhythm: Period, rest: Remainder, found: Finding, spoke: Spoke) -> Bool {
-  share_needed = if period.is_named(found.period) { 0.67 } else { 1.15 }
+  share_needed = if period.is_named(found.period) {
+    tuning.suspect_over_shape
+  } else {
+    tuning.other_over_shape
+  }
+
   left = without_shape(rest, rhythm).score_at(found.period)
   finding.has_faded(found.score, left)
     and not found.would_pass_with(left)
@@ -102,7 +112,7 @@ fn is_part_of(rhythm: Period, rest: Remainder, found: Finding, spoke: Spoke) -> 
 // Each spoke is fitted again without the others, which may have bent it.
 fn fitted_together(whole: Remainder, rhythms: [Spoke]) -> List<Spoke> {
   var fitted: List<Spoke> = rhythms
-  for _ in 0..2 {
+  for _ in 0..tuning.refitting_rounds {
     for i, rhythm in rhythms {
       fitted[i] = spokes.best(without(whole, fitted[..i] + fitted[i + 1..]), rhythm.period)
     }

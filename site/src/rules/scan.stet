@@ -8,6 +8,7 @@ import ./rivals { Rivals, score_alone }
 import ./score
 import ./spokes
 import ./sweep { Sweep }
+import ./tuning
 
 part proofs/scan
 
@@ -76,8 +77,9 @@ fn sharpened(diary: Diary, swept: Sweep, peak: Period) -> Period {
   claim result == peak or swept.has_tried(result)
 
   to_beat = finding.score_to_beat(swept.rival_bests)
-  near =
-    swept.samples.filter(it => it.score > to_beat and sweep.drift(diary, it.period, peak) < 0.5)
+  near = swept.samples.filter(
+    it => it.score > to_beat and sweep.drift(diary, it.period, peak) < tuning.sharpening_drift
+  )
   if near.size < 2 { return peak }
   cycle = spokes.best(Remainder(diary), peak).cycle()
   near.min_by(it => (it.period.units - cycle).abs())?.period else peak
@@ -86,7 +88,10 @@ fn sharpened(diary: Diary, swept: Sweep, peak: Period) -> Period {
 // Noise moves a rhythm's peak a little to one side of its true period. But five bad nights in 28
 // make a far sharper spoke there than at the moon's.
 fn is_peak_of(diary: Diary, peak: Period, named: Finding) -> Bool {
-  if not named.is_suggested() or sweep.drift(diary, peak, named.period) > 0.3 { return false }
+  if not named.is_suggested() or sweep.drift(diary, peak, named.period) > tuning.own_peak_drift {
+    return false
+  }
+
   whole = Remainder(diary)
   not spokes.best(whole, peak).outdoes(spokes.best(whole, named.period), whole)
 }

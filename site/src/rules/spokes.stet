@@ -5,21 +5,12 @@ import ./diary { Day, Diary }
 import ./period { Period, units_per_day }
 import ./remainder { Remainder }
 import ./sweep
+import ./tuning
 
 const slots_per_night = 8
 
 // The work grows with the square of this.
 const most_slots = 360
-
-// The real moon can be a night early at one end of a diary, and a night late at the other.
-const moons_leeway = 2
-
-// Thousands of spokes are tried, so chance alone gives some of them a few times the noise in merit.
-// These are how many times it takes to be believed.
-const to_be_clear = 40.0
-const to_outdo_a_suspect = 16.0
-const to_outdo_whole_days = 10.0
-const to_outdo_the_peak = 4.0
 
 // A turn is cut into slots. Its length, in a Period's units, may be between two that were scanned.
 data Wheel { middle: Day, cycle: Int, slot_count: Int }
@@ -44,8 +35,8 @@ pub fn best(rest: Remainder, near: Period) -> Spoke {
 
 // Of cycles that fit about as well, a whole number of days wins, and then the period itself.
 fn Spoke.head_start(self) -> F64 {
-  if @cycle() % units_per_day == 0 { return to_outdo_whole_days }
-  if @cycle() == @period.units { to_outdo_the_peak } else { 0.0 }
+  if @cycle() % units_per_day == 0 { return tuning.to_outdo_whole_days }
+  if @cycle() == @period.units { tuning.to_outdo_the_peak } else { 0.0 }
 }
 
 pub fn Spoke.cycle(self) -> Int { @wheel.cycle }
@@ -73,21 +64,22 @@ pub fn Spoke.measured_in(self, rest: Remainder) -> Spoke {
   Spoke { ..self, height, merit, noise: max(scatter, max(squares - merit, squares / 1e6) / all) }
 }
 
-// A thin spoke is three nights wide at most, and a fifth of a turn.
 pub fn Spoke.is_thin(self) -> Bool {
-  @width * @period.units <= 3 * units_per_day * @wheel.slot_count
-    and 5 * @width <= @wheel.slot_count
+  @width * @period.units <= tuning.thin_nights * units_per_day * @wheel.slot_count
+    and tuning.thin_parts * @width <= @wheel.slot_count
 }
 
-pub fn Spoke.is_clear(self) -> Bool { @merit > to_be_clear * @noise }
+pub fn Spoke.is_clear(self) -> Bool { @merit > tuning.to_be_clear * @noise }
 
-// Says whether this can be told from the spoke of the moon or the week, which is close by. Even
-// with no noise it has to be a little better, since a spoke's edges are never quite exact.
+// Says whether this can be told from the spoke of the moon or the week, which is close by.
 pub fn Spoke.outdoes(self, suspect: Spoke, rest: Remainder) -> Bool {
   nights_gained =
     period.turns(rest.diary, @period) * (period.days(@period) - period.days(suspect.period))
-  nights_gained.abs() > F64(moons_leeway)
-    and @merit - suspect.merit > max(to_outdo_a_suspect * suspect.noise, suspect.merit / 14.0)
+  if nights_gained.abs() <= F64(tuning.moons_leeway) { return false }
+
+  lead_needed =
+    max(tuning.to_outdo_a_suspect * suspect.noise, suspect.merit / tuning.edge_error_parts)
+  @merit - suspect.merit > lead_needed
     and (@is_thin() or rest.pull(@period) > rest.pull(suspect.period))
 }
 
@@ -97,11 +89,12 @@ fn cycles_near(diary: Diary, near: Period) -> List<Int> {
   if near == period.week { return [near.units] }
   step = near.units / (2 * diary.span())
   is_moon = near == period.lunar_month
-  reach = if is_moon { 2 * moons_leeway } else { near.units / (2 * units_per_day) }
+  reach = if is_moon { 2 * tuning.moons_leeway } else { near.units / (2 * units_per_day) }
   stepped = List.filled_by(2 * reach + 1, i => near.units + (i - reach) * step)
   if is_moon { return stepped }
   whole = Set.of(stepped.map(it => period.nearest((F64(it) / F64(units_per_day)).round()))).keys()
-  stepped + whole.filter(it => sweep.drift(diary, near, it) < 0.5).map(it => it.units)
+  stepped
+    + whole.filter(it => sweep.drift(diary, near, it) < tuning.whole_days_drift).map(it => it.units)
 }
 
 // A spoke is from one night wide to half a turn, since a wider one is a narrower one upside down.
