@@ -7,7 +7,7 @@ pub type Bright = high | low
 
 pub data Shades { dimmest: F64, brightest: F64 }
 
-// The legend's gradient, in style.css, has these same colors.
+// The legend's gradient, in readout.css, has these same colors.
 const ramp = [(40, 48, 104), (72, 64, 142), (160, 92, 156), (244, 162, 108), (255, 244, 204)]
 
 // The scale leaves out the most extreme few nights, so that one of them can't dim all the rest.

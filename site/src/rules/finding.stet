@@ -14,7 +14,7 @@ pub type Source = rhythm(Period) | trend
 
 pub type Finding {
   pub readonly period: Period,
-  pub readonly diary_span: Int,
+  pub readonly counted_span: Int,
   pub readonly score: Score,
   pub readonly rival_scores: List<Score>,
   pub echo_of: Source? = none,
@@ -30,21 +30,21 @@ pub fn Finding.new(diary: Diary, tried: Period, rival_scores: [Score]) -> Findin
 
   Finding {
     period: tried,
-    diary_span: diary.counted_span(),
+    counted_span: diary.counted_span(),
     score: score.score_at(diary, tried),
     rival_scores,
   }
 }
 
 pub spec fn Finding.is_about(self, diary: Diary) -> Bool {
-  @diary_span == diary.nights_outside_breaks() and @score == score.score_at(diary, @period)
+  @counted_span == diary.nights_outside_breaks() and @score == score.score_at(diary, @period)
 }
 
 // A tie goes to the shuffle.
 pub fn Finding.rivals_beaten(self) -> Int { @rival_scores.count(rival => rival < @score) }
 
 pub fn Finding.standing(self) -> Standing {
-  spec has_three_cycles = @diary_span * 10_000 >= 3 * @period.units
+  spec has_three_cycles = @counted_span * 10_000 >= 3 * @period.units
   spec passes = @rival_scores.count(rival => rival < @score) >= 198
   claim (result is :suggested)
     == (has_three_cycles and passes and @echo_of is none and not @is_allowed_for)
@@ -53,7 +53,7 @@ pub fn Finding.standing(self) -> Standing {
   // Nobody is told of a rhythm that chance has matched more than twice.
   claim if result is :suggested { @rival_scores.count(rival => rival >= @score) <= 2 }
 
-  if @diary_span < period.span_needed(@period) { return :too_few_cycles }
+  if @counted_span < period.span_needed(@period) { return :too_few_cycles }
   if @is_allowed_for { return :allowed_for }
   if @rivals_beaten() < pass_mark { return :like_chance }
   if @echo_of is some(source) { :echo(source) } else { :suggested }

@@ -1,7 +1,7 @@
 // The rivals score 0.01%, 0.02% and so on, up to 2%.
-fn weekly(diary_span: Int, percent: Score) -> Finding {
+fn weekly(counted_span: Int, percent: Score) -> Finding {
   rival_scores = List.filled_by(rival_count, i => Score.units(rival_count - i))
-  Finding { period: 7, diary_span, score: percent, rival_scores }
+  Finding { period: 7, counted_span, score: percent, rival_scores }
 }
 
 test "198 shuffles have to be beaten, and a tie doesn't count" {

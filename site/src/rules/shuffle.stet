@@ -19,9 +19,6 @@ pub fn shuffled(diary: Diary, number: Int) -> Diary {
   claim result.nights.size == diary.nights.size
   claim every i, night in result.nights { night.day == diary.nights[i].day }
   claim is_permutation(result.figures(), diary.figures())
-  claim every figure: Figure {
-    uses_of(figure, result.figures()) == uses_of(figure, diary.figures())
-  }
 
   var rng = random.stream(seed, number)
   var runs = cut(diary.figures(), longest_run(diary), edit rng)
