@@ -1,5 +1,5 @@
 import test_tabs { css, open_tab, wait }
-import ./page_helpers { set_aside }
+import ./page_helpers { preview_of, set_aside, start_with }
 
 with test_tabs
 
@@ -45,4 +45,28 @@ test "whatever has a tooltip can be reached with Tab" {
   wait(100ms)
   expect tab.count(css(".duel [data-tip]")) > 0
   expect tab.count(css("[data-tip]:not(button, [tabindex='0'])")) == 0
+}
+
+test "the examples in README.md go as shown" {
+  set_time_limit(2m)
+  tab = start_with(
+    "2026-03-01 7.5\n2026-03-02 6h 15m, woke twice\n2026-03-04 7ish\n2026-03-05 8:00"
+  )
+  expect preview_of(tab) == [
+    "3 nights from 1 Mar 2026 to 5 Mar 2026, with 2 missing.",
+    "The figures begin 7.5, 6.25, 8.",
+    "1 line will be left out:",
+    "Line 3: “7ish” can't be read as a figure.",
+  ]
+  tab.click("Wind it up")
+  wait(100ms)
+  expect tab.texts(css(".verdict h2")) == ["Too soon to judge the moon."]
+
+  tab.click("Edit my diary")
+  tab.add_file("sundays.txt", "text/plain", "7\n7\n7\n7\n7\n7\n4\n".repeat(20).bytes)
+  tab.drop_files("Nightly figures", ["sundays.txt"])
+  tab.type("Date of the first figure", "2026-01-05")
+  tab.click("Wind it up")
+  wait(100ms)
+  expect tab.texts(css(".verdict h2")) == ["No clear sign of the moon. It looks like the week."]
 }
