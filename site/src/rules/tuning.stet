@@ -5,6 +5,8 @@
 // known rhythm. `own_peak_drift` and `weeks_in_a_level` are as old as the scan, and the others came
 // with the fitting of spokes.
 //
+// Each is guarded by the tests in tuning.tests that have its name, except where a comment says not.
+//
 // A spoke's merit is the sum of squares that it explains, and its noise is the variance that's
 // left.
 
@@ -49,7 +51,8 @@ pub const length_power = 0.75
 // A spoke with over this many times the moon's or the week's merit fits clearly better.
 pub const clearly_better = 1.25
 
-// A period is beside the moon or the week if it's within one part in this many of it.
+// A period is beside the moon or the week if it's within one part in this many of it. No test
+// guards this, since halving or doubling it spoiled none of some 11,000 right verdicts.
 pub const beside_parts = 5
 
 // A spoke with under one part in this many of a rhythm's merit may be only the crumbs of its edges.
@@ -63,7 +66,8 @@ pub const standing_out_parts = 3.0
 pub const suspect_over_shape = 0.67
 pub const other_over_shape = 1.15
 
-// The rhythms' spokes are each fitted again without the others, this many times.
+// The rhythms' spokes are each fitted again without the others, this many times. Like
+// `beside_parts`, this has no guard.
 pub const refitting_rounds = 2
 
 // These recognize a trend, in trend.stet.
@@ -71,7 +75,8 @@ pub const refitting_rounds = 2
 // Each of a trend's levels lasts for this many weeks at least.
 pub const weeks_in_a_level = 3
 
-// The levels and the spoke are each measured without the other, this many times.
+// The levels and the spoke are each measured without the other, this many times. Like
+// `beside_parts`, this has no guard.
 pub const settling_rounds = 3
 
 // A trend is real if its levels differ by over this many times what noise would make them.
